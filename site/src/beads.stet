@@ -1,0 +1,51 @@
+// The kinds of bead, and how alike two of them seem to an ant.
+
+pub const hue_count = 36
+
+// Hues lie round a wheel, so the last one is next to the first.
+pub type Hue = Int where 0 <= it < hue_count
+
+pub type BeadSize = tiny | small | medium | large
+pub type Shine = frosted | pearly | glossy | glittering
+
+pub data Kind { hue: Hue, size: BeadSize, shine: Shine }
+
+// The traits that the ants notice. With none, every bead seems the same to them.
+pub data Senses { hue: Bool = false, size: Bool = false, shine: Bool = false }
+
+pub const same = 100
+pub const clashing = -30
+
+// A likeness above zero draws a bead in, and one below zero drives it away.
+pub type Likeness = Int where clashing <= it <= same
+
+// Beads one step apart in any trait still attract each other a little, which is what makes heaps
+// shade into gradients.
+const cost_per_hue = 12
+const cost_per_grade = 70
+
+pub fn Senses.likeness(self, a: Kind, b: Kind) -> Likeness {
+  // Only a trait that the ants notice can set two beads apart, and it always does.
+  claim (result == same)
+    == ((not @hue or a.hue == b.hue)
+      and (not @size or a.size == b.size)
+      and (not @shine or a.shine == b.shine))
+
+  // The trait that differs most decides, so that noticing several doesn't make everything clash.
+  var cost = 0
+  if @hue { cost = hues_apart(a.hue, b.hue) * cost_per_hue }
+  if @size {
+    cost = max(cost, (Int(a.size) - Int(b.size)).abs() * cost_per_grade)
+  }
+
+  if @shine {
+    cost = max(cost, (Int(a.shine) - Int(b.shine)).abs() * cost_per_grade)
+  }
+
+  max(same - cost, clashing)
+}
+
+fn hues_apart(a: Hue, b: Hue) -> Int {
+  gap = (a - b).abs()
+  min(gap, hue_count - gap)
+}
