@@ -1,0 +1,59 @@
+import test_tabs { BrowserTab, TestColor, css, open_blank_tab, open_tab, wait }
+
+with test_tabs
+
+const canvas = css("canvas")
+
+// The GPU is drawn in software, so the window is small, and it only draws when a test looks.
+fn open_table() -> BrowserTab {
+  tab = open_blank_tab()
+  tab.add_gpu()
+  tab.resize(420, 300)
+  tab.visit("/")
+  tab.set_frame_rate(10)
+  tab.set_gpu_drawing(false)
+  tab
+}
+
+fn look(tab: BrowserTab) {
+  tab.set_gpu_drawing(true)
+  wait(100ms)
+}
+
+// The colors of evenly spaced pixels along a line.
+fn colors_along(
+  tab: BrowserTab,
+  from: (F64, F64),
+  step: (F64, F64),
+  count: Size,
+) -> List<TestColor> {
+  List.filled_by(
+    count,
+    k => tab.color_at(canvas, from.0 + step.0 * F64(k), from.1 + step.1 * F64(k)),
+  )
+}
+
+fn is_slate(c: TestColor) -> Bool { 15 < c.b < 70 and c.r < 60 and c.g < 60 }
+fn is_walnut(c: TestColor) -> Bool { 45 < c.r < 130 and c.r > c.g + 12 and c.g > c.b + 8 }
+fn is_red(c: TestColor) -> Bool { c.r > 130 and c.r > c.g * 2 and c.r > c.b * 3 / 2 }
+fn is_green(c: TestColor) -> Bool { c.g > 110 and c.g > c.r * 3 / 2 and c.g > c.b * 5 / 4 }
+fn is_blue(c: TestColor) -> Bool { c.b > 130 and c.b > c.r * 3 / 2 and c.b > c.g * 5 / 4 }
+
+test "beads of many colors spill onto a bare table with a wooden rim" {
+  set_time_limit(120s)
+  tab = open_table()
+  look(tab)
+  expect colors_along(tab, (320.0, 40.0), (0.0, 20.0), 10).all(is_slate)
+  expect colors_along(tab, (320.0, 0.0), (0.0, 2.0), 10).any(is_walnut)
+
+  tab.set_gpu_drawing(false)
+  wait(7s)
+  look(tab)
+  seen = colors_along(tab, (100.0, 150.0), (2.0, 0.0), 100)
+  expect seen.any(is_red) and seen.any(is_green) and seen.any(is_blue)
+}
+
+test "a browser without WebGPU is told so" {
+  tab = open_tab("/")
+  expect tab.is_visible("This page needs WebGPU.")
+}

@@ -1,0 +1,32 @@
+// Which part of the table the window shows.
+import shading { Camera2d, Vec2, vec2 }
+import extra/zoomable/zoom { Extent, Zoom }
+import ./draw_table { rim_width }
+
+const margin: F32 = rim_width + 0.6
+
+// `window` is in the page's pixels. At a scale of 1, the whole table just fits inside it.
+pub data Camera { window: Vec2, table_size: Vec2, lens: Zoom = Zoom.new() }
+
+fn Camera.picture_size(self) -> Vec2 { @table_size + margin * 2.0 }
+
+fn Camera.extents(self) -> (Extent, Extent) {
+  fits = @window / @picture_size()
+  picture = (@picture_size() * min(fits.x, fits.y)).to_f64()
+  (Extent.new(F64(@window.x), picture.x), Extent.new(F64(@window.y), picture.y))
+}
+
+// The place on the table that's drawn at a pixel.
+pub fn Camera.place_at(self, x: F64, y: F64) -> Vec2 {
+  (across, down) = @extents()
+  share = vec2(
+    F32(zoom.point_at(x, @lens.x, @lens.scale, across)),
+    F32(zoom.point_at(y, @lens.y, @lens.scale, down)),
+  )
+  share * @picture_size() - margin
+}
+
+pub fn Camera.seen(self) -> Camera2d {
+  top_left = @place_at(0.0, 0.0)
+  Camera2d { top_left, size: @place_at(F64(@window.x), F64(@window.y)) - top_left }
+}

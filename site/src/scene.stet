@@ -1,0 +1,80 @@
+// Draws the world, from the table upward.
+import browser
+import gpu
+import graphics { Frame, RenderPass, Texture }
+import shading { Camera2d, Rgb, Vec2, transparent }
+import ./colors
+import ./draw_beads { Bead }
+import ./draw_table
+import ./world { World }
+
+const glass: List<Rgb> = colors.glass()
+
+pub fn draw(canvas: HTMLCanvasElement, world: World, seen: Camera2d) {
+  var frame = Frame.new(canvas)
+  (size, pixel_size) = (world.shape.size(), seen.size.y / F32(frame.height))
+
+  // An F32 can't count hours finely, and nobody notices the glitter start over.
+  time = F32(world.time.floor_mod(3600.0))
+  (resting, raised) = beads_by_layer(world)
+  glow = render_glow(edit frame, world, resting)
+  frame.render_to_screen(draw_table.floor_color, (edit pass) => {
+    pass.camera = seen
+    pass.fill(pixel => {
+      at = pixel.position_2d()
+      draw_table.color_at(at, size, pixel.sample(glow, at / size).rgb(), pixel_size)
+    })
+
+    draw_layer(edit pass, resting, pixel_size, time)
+    draw_layer(edit pass, raised, pixel_size, time)
+  })
+}
+
+// The beads that lie on the table, and then those that are above them.
+fn beads_by_layer(world: World) -> (gpu.Buffer<Bead>, gpu.Buffer<Bead>) {
+  var resting = List<Bead>(), raised = List<Bead>()
+  for id in 0..world.jar.poured {
+    kind = world.book.kinds[id]
+    is_resting = world.book.places[id] is :lying(_) | :pinned(_)
+    bead = Bead {
+      at: world.bodies[id].at,
+      radius: draw_beads.radius_of(kind.size),
+      color: glass[kind.hue],
+      shine: kind.shine,
+      height: if is_resting { 0.0 } else { 0.3 },
+      quirk: shading.random(id),
+    }
+
+    if is_resting { resting.push(bead) } else { raised.push(bead) }
+  }
+
+  (gpu.Buffer.of(resting), gpu.Buffer.of(raised))
+}
+
+// The glow is so soft that one pixel for each cell is enough, however close the viewer comes.
+fn render_glow(edit frame: Frame, world: World, resting: gpu.Buffer<Bead>) -> Texture {
+  frame.render_to_texture(world.shape.columns, world.shape.rows, transparent, (edit pass) => {
+    pass.camera = Camera2d { top_left: Vec2.zero(), size: world.shape.size() }
+    pass.draw_quads(
+      resting,
+      :add,
+      bead => bead.glow_quad(),
+      (pixel, bead) => bead.glow_at(pixel.position_2d()),
+    )
+  })
+}
+
+fn draw_layer(edit pass: RenderPass, layer: gpu.Buffer<Bead>, pixel_size: F32, time: F32) {
+  pass.draw_quads(
+    layer,
+    :premultiplied,
+    bead => bead.shadow_quad(),
+    (pixel, bead) => bead.shadow_at(pixel.position_2d()),
+  )
+  pass.draw_quads(
+    layer,
+    :premultiplied,
+    bead => bead.quad(pixel_size),
+    (pixel, bead) => bead.color_at(pixel.position_2d(), pixel_size, time),
+  )
+}
