@@ -21,7 +21,7 @@ pub type Likeness = Int where clashing <= it <= same
 
 // Beads one step apart in any trait still attract each other a little, which is what makes heaps
 // shade into gradients.
-const cost_per_hue = 12
+const cost_per_hue = 11
 const cost_per_grade = 70
 
 pub fn Senses.likeness(self, a: Kind, b: Kind) -> Likeness {
@@ -31,18 +31,14 @@ pub fn Senses.likeness(self, a: Kind, b: Kind) -> Likeness {
       and (not @size or a.size == b.size)
       and (not @shine or a.shine == b.shine))
 
-  // The trait that differs most decides, so that noticing several doesn't make everything clash.
+  // The costs are averaged. If they added up, nearly every pair would clash once the ants noticed
+  // two traits, and no heap could get started.
   var cost = 0
-  if @hue { cost = hues_apart(a.hue, b.hue) * cost_per_hue }
-  if @size {
-    cost = max(cost, (Int(a.size) - Int(b.size)).abs() * cost_per_grade)
-  }
-
-  if @shine {
-    cost = max(cost, (Int(a.shine) - Int(b.shine)).abs() * cost_per_grade)
-  }
-
-  max(same - cost, clashing)
+  if @hue { cost += hues_apart(a.hue, b.hue) * cost_per_hue }
+  if @size { cost += (Int(a.size) - Int(b.size)).abs() * cost_per_grade }
+  if @shine { cost += (Int(a.shine) - Int(b.shine)).abs() * cost_per_grade }
+  noticed = Int(@hue) + Int(@size) + Int(@shine)
+  max(same - cost / max(noticed, 1), clashing)
 }
 
 fn hues_apart(a: Hue, b: Hue) -> Int {

@@ -58,6 +58,8 @@ pub fn offsets_within(radius: F32) -> List<Offset> {
 }
 
 pub fn Lattice.neighbor(self, cell: Cell, offset: Offset) -> Cell? {
+  claim if result is some(found) { found < @cell_count() }
+
   from_row = cell / @columns
   row = from_row + offset.down
   halves = (cell - from_row * @columns) * 2 + from_row % 2 + offset.halves

@@ -11,9 +11,9 @@ pub type Roll = Int where 0 <= it < certain
 // Neither chance is ever zero, so that no heap is final and no ant is stuck with its bead.
 const whim = 3
 
-const tolerable_fit = 70
+const tolerable_fit = 50
 const perfect_fit = 440
-const settled_fit = 560
+const settled_fit = 520
 
 pub fn drop_chance(fit: Int) -> Chance {
   claim result > 0
@@ -40,5 +40,5 @@ pub proof fn a_better_fit_never_hurts(worse: Int, better: Int) {
   claim lift_chance(worse) >= lift_chance(better)
 }
 
-expect [-300, 70, 255, 440, 2000].map(drop_chance) == [3, 3, 501, 1000, 1000]
-expect [-300, 0, 280, 560, 2000].map(lift_chance) == [903, 903, 228, 3, 3]
+expect [-300, 50, 245, 440, 2000].map(drop_chance) == [3, 3, 501, 1000, 1000]
+expect [-300, 0, 260, 520, 2000].map(lift_chance) == [903, 903, 228, 3, 3]

@@ -1,18 +1,24 @@
 // Everything that's on the table, and how it moves on from one moment to the next.
 import random { Rng }
 import shading { exp }
+import ./ants { Ant }
+import ./beads { Senses }
 import ./bodies { Body }
+import ./feelers { Feelers }
 import ./lattice { Lattice }
 import ./ledger { Ledger }
 import ./spill { Spill }
 
 // Beads fill a little under half of the table, which leaves room between the islands.
 const beads_per_hundred_cells = 48
+const ants_per_hundred_cells = 14
 
 pub type World {
   pub readonly shape: Lattice,
   pub readonly book: Ledger,
   pub readonly bodies: List<Body>,
+  pub readonly ants: List<Ant>,
+  pub readonly feelers: Feelers,
   pub readonly jar: Spill,
   pub readonly time: F64 = 0.0,
   rng: Rng,
@@ -21,21 +27,43 @@ pub type World {
 pub fn World.new(shape: Lattice, seed: Int) -> World {
   var rng = random.new(seed)
   bead_count = shape.cell_count() * beads_per_hundred_cells / 100
+  ant_count = shape.cell_count() * ants_per_hundred_cells / 100
   World {
     shape,
-    book: Ledger.new(spill.mixed_beads(bead_count, edit rng), shape.cell_count(), 0),
+    book: Ledger.new(spill.mixed_beads(bead_count, edit rng), shape.cell_count(), ant_count),
     bodies: List.filled(bead_count, Body {}),
+    ants: List.filled_by(ant_count, _ => Ant.at_rim(shape, edit rng)),
+    feelers: Feelers { shape },
     jar: Spill.new(shape.size()),
     rng,
   }
 }
 
-pub fn World.step(edit self, seconds: F32) {
+pub fn World.notice(edit self, senses: Senses) {
+  claim identical(@book, old @book)
+
+  @feelers.senses = senses
+}
+
+// The ants live `pace` times as fast as everything else.
+pub fn World.step(edit self, seconds: F32, pace: F32 = 1.0) {
   claim @book.keeps_beads_and_pins(old @book)
 
   @time += F64(seconds)
   @jar.step(edit @bodies, edit @rng, seconds)
+  @move_ants(seconds * pace)
   @move_beads(seconds)
+}
+
+fn World.move_ants(edit self, seconds: F32) {
+  claim @book.keeps_beads_and_pins(old @book)
+
+  steps = (seconds / ants.longest_step).ceil().to_int_clamped(0, 1000)
+  for _ in 0..steps {
+    for id, edit ant in @ants {
+      ant.step(id, edit @book, @feelers, edit @rng, seconds / F32(steps))
+    }
+  }
 }
 
 fn World.move_beads(edit self, seconds: F32) {
@@ -47,7 +75,7 @@ fn World.move_beads(edit self, seconds: F32) {
     match @book.places[bead] {
       :loose => body.roll(bead, edit @book, @shape, edit @rng, seconds)
       :lying(cell) | :pinned(cell) => body.ease_toward(@shape.center(cell), easing)
-      :carried(_) => continue
+      :carried(ant) => body.at = @ants[ant].at
     }
   }
 }

@@ -1,15 +1,17 @@
+import ./tidiness
+
 const small_table = Lattice { columns: 44, rows: 34 }
 
-fn run_for(edit world: World, seconds: Int) {
-  for _ in 0..seconds * 20 { world.step(0.05) }
+fn run_for(edit world: World, seconds: Int, pace: F32 = 1.0) {
+  for _ in 0..seconds * 20 { world.step(0.05, pace) }
 }
 
 test "a spill empties the jar, and every bead comes to rest in a cell of its own" {
   var world = World.new(small_table, 1)
-  run_for(edit world, 1)
+  run_for(edit world, 1, pace: 0.0)
   expect 100 < world.jar.poured < 200
 
-  run_for(edit world, 19)
+  run_for(edit world, 19, pace: 0.0)
   expect world.book.cells.count(held => held is not none) == 718
   for bead, place in world.book.places {
     expect place == :lying(small_table.cell_at(world.bodies[bead].at))
@@ -19,10 +21,40 @@ test "a spill empties the jar, and every bead comes to rest in a cell of its own
 test "a spill reaches every quarter of the table, whichever way round that is" {
   shape = each(small_table, Lattice { columns: 26, rows: 58 })
   var world = World.new(shape, 2)
-  run_for(edit world, 10)
+  run_for(edit world, 10, pace: 0.0)
   middle = shape.size() / 2.0
   (is_left, is_top) = (each(true, false), each(true, false))
   expect world.bodies.count(
     body => (body.at.x < middle.x) == is_left and (body.at.y < middle.y) == is_top
   ) > 100
+}
+
+fn sorted_by(world: World, senses: Senses) -> Int {
+  tidiness.percent_sorted(world.book, Feelers { shape: world.shape, senses })
+}
+
+const each_sense = [Senses { hue: true }, Senses { size: true }, Senses { shine: true }]
+
+test "the ants sort by the trait that they notice, and by no other" {
+  noticed = each_sense[each(0..3)]
+  var world = World.new(small_table, 3)
+  world.notice(noticed)
+  run_for(edit world, 30, pace: 4.0)
+  for senses in each_sense {
+    expect if senses == noticed {
+      sorted_by(world, senses) > 70
+    } else {
+      sorted_by(world, senses) < 25
+    }
+  }
+}
+
+test "the ants stay on the table, and a carried bead goes with its ant" {
+  var world = World.new(small_table, 4)
+  run_for(edit world, 15)
+  expect world.ants.all(ant => small_table.has(ant.at))
+  expect world.book.jaws.count(held => held is not none) > 20
+  for id, held in world.book.jaws {
+    if held is some(bead) { expect world.bodies[bead].at == world.ants[id].at }
+  }
 }

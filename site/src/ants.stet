@@ -1,0 +1,108 @@
+// How an ant walks.
+import random { Rng }
+import shading { Vec2, vec2 }
+import ./beads { Kind }
+import ./choices
+import ./feelers { Feelers }
+import ./lattice { Lattice }
+import ./ledger { AntId, Cell, Ledger }
+import ./urges
+
+const cells_a_second: F32 = 7.0
+const handling_seconds: F32 = 0.15
+
+// In a step any longer than this, an ant might pass over a cell without noticing it.
+pub const longest_step: F32 = 0.07
+
+// `at` is where its jaws are, and `heading` has a length of 1.0. It turns by `curve` radians for
+// each cell that it walks, and stands still for the next `pause` seconds. `stride` moves its legs.
+pub data Ant {
+  at: Vec2,
+  heading: Vec2,
+  cell: Cell,
+  curve: F32 = 0.0,
+  pause: F32 = 0.0,
+  stride: F32 = 0.0,
+}
+
+// The ants wait along the rim, and set off one by one as the beads arrive.
+pub fn Ant.at_rim(shape: Lattice, edit rng: Rng) -> Ant {
+  (x, y) = rng.normal32_pair()
+  (depth, patience) = rng.float32_pair()
+  outward = vec2(x, y).normalize() else vec2(1.0, 0.0)
+  at = shape.keep_inside(
+    (outward / outward.max_abs_component() + 1.0) * shape.size() / 2.0,
+    1.5 + depth * depth * 7.0,
+  )
+  Ant {
+    at,
+    heading: outward * -1.0,
+    cell: shape.cell_at(at),
+    pause: (1.0 - depth) * 3.0 + patience * 2.0,
+    stride: patience,
+  }
+}
+
+pub fn Ant.step(
+  edit self,
+  id: AntId,
+  edit book: Ledger,
+  feelers: Feelers,
+  edit rng: Rng,
+  seconds: F32,
+) {
+  claim book.keeps_beads_and_pins(old book)
+
+  if @pause > 0.0 {
+    @pause -= seconds
+    return
+  }
+
+  @walk(feelers.shape, cells_a_second * seconds)
+  cell = feelers.shape.cell_at(@at)
+  if cell == @cell { return }
+  @cell = cell
+
+  (luck, whim) = rng.float32_pair()
+  carried_before = book.jaws[id]
+  choices.choose(
+    edit book,
+    id,
+    cell,
+    feelers,
+    (luck * F32(urges.certain)).to_int_clamped(0, urges.certain - 1),
+  )
+  if book.jaws[id] != carried_before { @pause = handling_seconds }
+
+  @curve = (whim - 0.5) * 0.5
+  if book.jaws[id] is some(bead) { @curve += @lean(book, book.kinds[bead], feelers) }
+}
+
+fn Ant.walk(edit self, shape: Lattice, distance: F32) {
+  // It feels the rim coming, and turns away before it gets there.
+  ahead = @at + @heading * 2.0
+  shove = shape.keep_inside(ahead, 0.3) - ahead
+  turn = if shove == Vec2.zero() { @curve } else { F32(0.9).copysign(@heading.cross(shove)) }
+  @heading = (@heading + @heading.perpendicular() * (turn * distance)).normalize() else @heading
+  @at = shape.keep_inside(@at + @heading * distance, 0.3)
+  @stride = shading.fract(@stride + distance * 0.8)
+}
+
+// An ant with a bead turns toward whichever feeler finds more beads like it.
+fn Ant.lean(self, book: Ledger, kind: Kind, feelers: Feelers) -> F32 {
+  right = @feel_along(@heading.rotate(vec2(0.825, 0.565)), book, kind, feelers)
+  left = @feel_along(@heading.rotate(vec2(0.825, -0.565)), book, kind, feelers)
+  (F32(right - left) * 0.0016).clamp(-1.0, 1.0)
+}
+
+fn Ant.feel_along(self, way: Vec2, book: Ledger, kind: Kind, feelers: Feelers) -> Int {
+  var found = 0
+  for reach in 1..=3 {
+    tip = @at + way * (F32(reach) * 2.0)
+    if feelers.shape.has(tip) {
+      found += max(feelers.likeness_at(book, kind, feelers.shape.cell_at(tip)), 0)
+    }
+  }
+
+  found
+}

@@ -1,0 +1,29 @@
+const shape = Lattice { columns: 9, rows: 9 }
+const middle = 40
+const red = Kind { hue: 0, size: :small, shine: :glossy }
+const teal = Kind { hue: 18, size: :small, shine: :glossy }
+
+// A table with a bead of one kind in each of these cells.
+fn table_of(kind: Kind, cells: [Cell]) -> Ledger {
+  var book = Ledger.new(List.filled(cells.size, kind), shape.cell_count(), 1)
+  for bead, cell in cells { book.settle(bead, cell) }
+  book
+}
+
+test "a bead fits its own kind best, bare table next, and another kind worst" {
+  feelers = Feelers { shape }
+  everywhere = List<Cell>.filled_by(81, cell => cell)
+  expect feelers.fit(table_of(red, everywhere), red, middle) == 1000
+  expect feelers.fit(table_of(red, []), red, middle) == 0
+  expect feelers.fit(table_of(teal, everywhere), red, middle) == -300
+}
+
+test "only the beads nearby count, and not the one underfoot" {
+  expect Feelers { shape }.fit(table_of(red, [middle, middle + 2, middle + 3, 0]), red, middle)
+    == 33
+}
+
+test "a trait that isn't noticed makes no difference" {
+  by_size = Feelers { shape, senses: Senses { size: true } }
+  expect by_size.fit(table_of(teal, [39, 41, 42]), red, middle) == 100
+}
