@@ -79,11 +79,13 @@ pub fn Ant.step(
 }
 
 fn Ant.walk(edit self, shape: Lattice, distance: F32) {
-  // It feels the rim coming, and turns away before it gets there.
-  ahead = @at + @heading * 2.0
-  shove = shape.keep_inside(ahead, 0.3) - ahead
-  turn = if shove == Vec2.zero() { @curve } else { F32(0.9).copysign(@heading.cross(shove)) }
-  @heading = (@heading + @heading.perpendicular() * (turn * distance)).normalize() else @heading
+  // It feels the rim coming, and turns toward the middle. Turning away from the nearest side would
+  // trap it in a corner, where each side sends it to the other.
+  if not shape.has(@at + @heading * 2.5) {
+    @curve = F32(0.9).copysign(@heading.cross(shape.size() / 2.0 - @at))
+  }
+
+  @heading = (@heading + @heading.perpendicular() * (@curve * distance)).normalize() else @heading
   @at = shape.keep_inside(@at + @heading * distance, 0.3)
   @stride = shading.fract(@stride + distance * 0.8)
 }

@@ -35,6 +35,7 @@ fn colors_along(
 
 fn is_slate(c: TestColor) -> Bool { 15 < c.b < 70 and c.r < 60 and c.g < 60 }
 fn is_walnut(c: TestColor) -> Bool { 45 < c.r < 130 and c.r > c.g + 12 and c.g > c.b + 8 }
+fn is_ant(c: TestColor) -> Bool { 60 < c.r < 160 and c.r > c.g + 15 and c.g > c.b }
 fn is_red(c: TestColor) -> Bool { c.r > 130 and c.r > c.g * 2 and c.r > c.b * 3 / 2 }
 fn is_green(c: TestColor) -> Bool { c.g > 110 and c.g > c.r * 3 / 2 and c.g > c.b * 5 / 4 }
 fn is_blue(c: TestColor) -> Bool { c.b > 130 and c.b > c.r * 3 / 2 and c.b > c.g * 5 / 4 }
@@ -43,7 +44,7 @@ test "beads of many colors spill onto a bare table with a wooden rim" {
   set_time_limit(120s)
   tab = open_table()
   look(tab)
-  expect colors_along(tab, (320.0, 40.0), (0.0, 20.0), 10).all(is_slate)
+  expect colors_along(tab, (300.0, 80.0), (0.0, 15.0), 10).all(is_slate)
   expect colors_along(tab, (320.0, 0.0), (0.0, 2.0), 10).any(is_walnut)
 
   tab.set_gpu_drawing(false)
@@ -56,4 +57,17 @@ test "beads of many colors spill onto a bare table with a wooden rim" {
 test "a browser without WebGPU is told so" {
   tab = open_tab("/")
   expect tab.is_visible("This page needs WebGPU.")
+}
+
+test "ants wait along the rim, and then march inward" {
+  set_time_limit(120s)
+  tab = open_table()
+  look(tab)
+  expect colors_along(tab, (385.0, 60.0), (0.0, 3.0), 60).any(is_ant)
+  expect not colors_along(tab, (335.0, 90.0), (0.0, 2.0), 60).any(is_ant)
+
+  tab.set_gpu_drawing(false)
+  wait(2500ms)
+  look(tab)
+  expect colors_along(tab, (335.0, 90.0), (0.0, 2.0), 60).any(is_ant)
 }

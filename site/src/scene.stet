@@ -4,6 +4,7 @@ import gpu
 import graphics { Frame, RenderPass, Texture }
 import shading { Camera2d, Rgb, Vec2, transparent }
 import ./colors
+import ./draw_ants { Figure }
 import ./draw_beads { Bead }
 import ./draw_table
 import ./world { World }
@@ -26,6 +27,12 @@ pub fn draw(canvas: HTMLCanvasElement, world: World, seen: Camera2d) {
     })
 
     draw_layer(edit pass, resting, pixel_size, time)
+    pass.draw_quads(
+      figures(world),
+      :premultiplied,
+      ant => ant.quad(),
+      (pixel, ant) => ant.color_at(pixel.position_2d(), pixel_size),
+    )
     draw_layer(edit pass, raised, pixel_size, time)
   })
 }
@@ -49,6 +56,14 @@ fn beads_by_layer(world: World) -> (gpu.Buffer<Bead>, gpu.Buffer<Bead>) {
   }
 
   (gpu.Buffer.of(resting), gpu.Buffer.of(raised))
+}
+
+fn figures(world: World) -> gpu.Buffer<Figure> {
+  gpu.Buffer.of(world.ants.map(ant => Figure {
+    head: ant.at - ant.heading * 0.33,
+    heading: ant.heading,
+    stride: ant.stride,
+  }))
 }
 
 // The glow is so soft that one pixel for each cell is enough, however close the viewer comes.

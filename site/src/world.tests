@@ -58,3 +58,11 @@ test "the ants stay on the table, and a carried bead goes with its ant" {
     if held is some(bead) { expect world.bodies[bead].at == world.ants[id].at }
   }
 }
+
+test "ants don't pile up in the corners" {
+  var world = World.new(small_table, 5)
+  run_for(edit world, 15, pace: 4.0)
+  middle = small_table.size() / 2.0
+  cornered = world.ants.count(ant => (middle - (ant.at - middle).abs()).length() < 2.0)
+  expect cornered < world.ants.size / 20
+}
