@@ -4,11 +4,12 @@ with test_tabs
 
 const canvas = css("canvas")
 
-// The GPU is drawn in software, so the window is small, and it only draws when a test looks.
-fn open_table() -> BrowserTab {
+// The GPU is drawn in software, so the window is small, and it only draws when a test looks. The
+// usual size leaves 420 by 300 pixels for the canvas.
+fn open_table(width: Int = 420, height: Int = 452) -> BrowserTab {
   tab = open_blank_tab()
   tab.add_gpu()
-  tab.resize(420, 300)
+  tab.resize(width, height)
   tab.visit("/")
   tab.set_frame_rate(10)
   tab.set_gpu_drawing(false)
@@ -70,4 +71,57 @@ test "ants wait along the rim, and then march inward" {
   wait(2500ms)
   look(tab)
   expect colors_along(tab, (335.0, 90.0), (0.0, 2.0), 60).any(is_ant)
+}
+
+fn percent_sorted(tab: BrowserTab) -> Int {
+  text = tab.texts(css(".sorted span"))[0]
+  text.strip_suffix("% sorted")?.to_int() else panic("the readout says {text}")
+}
+
+test "the readout follows the sorting, and starts again when the ants notice another trait" {
+  set_time_limit(120s)
+  tab = open_table()
+  wait(6s)
+  expect percent_sorted(tab) < 10
+
+  tab.click("Hurry")
+  wait(12s)
+  expect percent_sorted(tab) > 60
+
+  tab.click("Pause")
+  tab.click("Hue")
+  tab.click("Size")
+  wait(2s)
+  expect tab.texts(css("[aria-label='What the ants notice'] [aria-pressed=true]")) == ["Size"]
+  expect percent_sorted(tab) < 35
+
+  tab.click("Hurry")
+  wait(12s)
+  expect percent_sorted(tab) > 70
+}
+
+test "a full window has thousands of ants, which pick nothing up while they're paused" {
+  set_time_limit(120s)
+
+  // This makes a table of 161 by 93 cells.
+  tab = open_table(width: 1200, height: 708)
+  tab.click("Pause")
+  wait(7s)
+  expect tab.texts(css(".counts")) == ["7,187 beads · 2,096 ants · 0 carried"]
+
+  tab.click("Play")
+  wait(7s)
+  expect tab.texts(css(".counts"))[0].starts_with("7,187 beads · 2,096 ants · 1,")
+}
+
+test "the sorting survives the loss of the GPU" {
+  set_time_limit(120s)
+  tab = open_table()
+  tab.click("Hurry")
+  wait(12s)
+  tab.lose_gpu(missing_for: 1s)
+  wait(4s)
+  look(tab)
+  expect percent_sorted(tab) > 60
+  expect colors_along(tab, (320.0, 0.0), (0.0, 2.0), 10).any(is_walnut)
 }

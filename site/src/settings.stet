@@ -1,0 +1,36 @@
+// What the viewer has chosen.
+import ./beads { Senses }
+
+pub table Trait | label: Str {
+  hue           | "Hue"
+  size          | "Size"
+  shine         | "Shine"
+}
+
+pub table Pace | label: Str | times: F32 {
+  paused       | "Pause"    | 0.0
+  slow         | "Slow"     | 0.25
+  steady       | "Play"     | 1.0
+  hurried      | "Hurry"    | 6.0
+}
+
+pub var senses = Senses { hue: true }
+pub var pace = Pace.steady
+
+pub fn is_noticed(which: Trait) -> Bool {
+  match which {
+    :hue => @senses.hue
+    :size => @senses.size
+    :shine => @senses.shine
+  }
+}
+
+pub fn toggle(which: Trait) {
+  match which {
+    :hue => @senses.hue = not @senses.hue
+    :size => @senses.size = not @senses.size
+    :shine => @senses.shine = not @senses.shine
+  }
+}
+
+pub fn set_pace(chosen: Pace) { @pace = chosen }

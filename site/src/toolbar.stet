@@ -1,0 +1,46 @@
+// The controls under the table.
+import icons { Icon }
+import ./settings { Pace, Trait }
+
+pub view Toolbar() {
+  <footer class="toolbar">
+    <Noticing/>
+    <Paces/>
+  </footer>
+}
+
+view Noticing() {
+  <div class="row">
+    <span class="muted wide-only">"Ants notice"</span>
+    <div class="segmented" role="group" aria-label="What the ants notice">
+      for which in Trait.all {
+        <button aria-pressed={settings.is_noticed(which)} on.click={settings.toggle(which)}>
+          {which.label}
+        </button>
+      }
+    </div>
+  </div>
+}
+
+table pace_icon(pace: Pace) -> icons.Drawing {
+  :paused  => icons.pause
+  :slow    => icons.snail
+  :steady  => icons.play
+  :hurried => icons.fast_forward
+}
+
+view Paces() {
+  <div class="segmented" role="group" aria-label="The ants' pace">
+    for pace in Pace.all {
+      <button
+        class="icon"
+        aria-label={pace.label}
+        data-tip={pace.label}
+        aria-pressed={settings.pace == pace}
+        on.click={settings.set_pace(pace)}
+      >
+        <Icon name={pace_icon(pace)}/>
+      </button>
+    }
+  </div>
+}
