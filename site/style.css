@@ -23,6 +23,9 @@ main { position: fixed; inset: 0; display: grid; grid-template: 3rem minmax(0, 1
 .toolbar .row { --gap: 0.5rem; flex-wrap: nowrap; }
 .toolbar .segmented button[aria-pressed="true"] { background: #3d3120; color: #ffd995; }
 
+.swatches { display: inline-flex; gap: 1px; }
+.swatch { display: inline-block; width: 0.7rem; height: 0.7rem; border-radius: 50%; background-image: radial-gradient(circle at 35% 30%, #fffc, #fff0 40%); }
+
 @media (max-width: 60rem) {
   main { grid-template-rows: 3rem minmax(0, 1fr) 6.5rem; }
   .toolbar { column-gap: 0.75rem; }

@@ -32,7 +32,7 @@ pub fn Ant.at_rim(shape: Lattice, edit rng: Rng) -> Ant {
   outward = vec2(x, y).normalize() else vec2(1.0, 0.0)
   at = shape.keep_inside(
     (outward / outward.max_abs_component() + 1.0) * shape.size() / 2.0,
-    1.5 + depth * depth * 7.0,
+    1.5 + depth * min(shape.size().x, shape.size().y) * 0.15,
   )
   Ant {
     at,

@@ -34,7 +34,10 @@ task find_gpu {
 // The world keeps nothing on the GPU, so it just waits if that's lost.
 task play {
   run while @screen is some(canvas)
+  restart on settings.spill_count
 
+  readout.clear()
+  glass = settings.jar.colors()
   var last_frame = await Window.next_frame(), next_reading = 0.0
   var world = World.new(Lattice.for_window(size_of(canvas)), Random.below(1 << 30))
   loop {
@@ -56,6 +59,7 @@ task play {
     scene.draw(
       canvas,
       world,
+      glass,
       Camera { window: size_of(canvas), table_size: world.shape.size() }.seen(),
     )
   }

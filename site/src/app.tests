@@ -125,3 +125,30 @@ test "the sorting survives the loss of the GPU" {
   expect percent_sorted(tab) > 60
   expect colors_along(tab, (320.0, 0.0), (0.0, 2.0), 10).any(is_walnut)
 }
+
+// The jar's glass is a pale blue-green gray.
+fn is_jar(c: TestColor) -> Bool {
+  c.r > 90 and c.b > c.r + 10 and (c.g - c.b).abs() < 12 and c.r > c.g * 2 / 3
+}
+
+test "another jar starts over, in its own colors" {
+  set_time_limit(120s)
+  tab = open_table()
+  tab.click("Hurry")
+  wait(10s)
+  expect percent_sorted(tab) > 40
+
+  tab.click("Pause")
+  tab.click("Spill a jar")
+  tab.click("Embers")
+  wait(200ms)
+  look(tab)
+  expect percent_sorted(tab) == 0
+  expect colors_along(tab, (135.0, 150.0), (0.0, 1.0), 130).any(is_jar)
+
+  tab.set_gpu_drawing(false)
+  wait(7s)
+  look(tab)
+  seen = colors_along(tab, (100.0, 150.0), (2.0, 0.0), 100)
+  expect seen.any(is_red) and not seen.any(is_green)
+}

@@ -11,6 +11,8 @@ var counts: Counts? = none
 // The latest readings of how well sorted the table is, oldest first.
 var percents: List<Int> = []
 
+pub fn clear() { @percents.clear() }
+
 pub fn take_reading(world: World) {
   @counts = Counts {
     beads: world.book.places.size,

@@ -3,21 +3,19 @@ import browser
 import gpu
 import graphics { Frame, RenderPass, Texture }
 import shading { Camera2d, Rgb, Vec2, transparent }
-import ./colors
 import ./draw_ants { Figure }
 import ./draw_beads { Bead }
+import ./draw_jar
 import ./draw_table
 import ./world { World }
 
-const glass: List<Rgb> = colors.glass()
-
-pub fn draw(canvas: HTMLCanvasElement, world: World, seen: Camera2d) {
+pub fn draw(canvas: HTMLCanvasElement, world: World, glass: [Rgb], seen: Camera2d) {
   var frame = Frame.new(canvas)
   (size, pixel_size) = (world.shape.size(), seen.size.y / F32(frame.height))
 
   // An F32 can't count hours finely, and nobody notices the glitter start over.
   time = F32(world.time.floor_mod(3600.0))
-  (resting, raised) = beads_by_layer(world)
+  (resting, raised) = beads_by_layer(world, glass)
   glow = render_glow(edit frame, world, resting)
   frame.render_to_screen(draw_table.floor_color, (edit pass) => {
     pass.camera = seen
@@ -34,11 +32,18 @@ pub fn draw(canvas: HTMLCanvasElement, world: World, seen: Camera2d) {
       (pixel, ant) => ant.color_at(pixel.position_2d(), pixel_size),
     )
     draw_layer(edit pass, raised, pixel_size, time)
+    colors = gpu.Buffer.of(glass)
+    pass.draw_quads(
+      gpu.Buffer.of(draw_jar.figures(world.jar)),
+      :premultiplied,
+      jar => jar.quad(),
+      (pixel, jar) => jar.color_at(pixel.position_2d(), colors, pixel_size),
+    )
   })
 }
 
 // The beads that lie on the table, and then those that are above them.
-fn beads_by_layer(world: World) -> (gpu.Buffer<Bead>, gpu.Buffer<Bead>) {
+fn beads_by_layer(world: World, glass: [Rgb]) -> (gpu.Buffer<Bead>, gpu.Buffer<Bead>) {
   var resting = List<Bead>(), raised = List<Bead>()
   for id in 0..world.jar.poured {
     kind = world.book.kinds[id]

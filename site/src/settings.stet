@@ -1,5 +1,6 @@
 // What the viewer has chosen.
 import ./beads { Senses }
+import ./jars { Jar }
 
 pub table Trait | label: Str {
   hue           | "Hue"
@@ -16,6 +17,10 @@ pub table Pace | label: Str | times: F32 {
 
 pub var senses = Senses { hue: true }
 pub var pace = Pace.steady
+pub var jar = Jar.rainbow
+
+// The world starts over whenever this changes.
+pub var spill_count = 0
 
 pub fn is_noticed(which: Trait) -> Bool {
   match which {
@@ -34,3 +39,8 @@ pub fn toggle(which: Trait) {
 }
 
 pub fn set_pace(chosen: Pace) { @pace = chosen }
+
+pub fn spill(chosen: Jar) {
+  @jar = chosen
+  @spill_count += 1
+}

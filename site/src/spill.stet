@@ -5,7 +5,7 @@ import shading { Vec2, cos, direction, saturate, sin, vec2 }
 import ./beads { BeadSize, Kind, Shine }
 import ./bodies { Body }
 
-const pouring_seconds: F32 = 5.0
+const pouring_seconds: F32 = 6.0
 
 pub fn mixed_beads(count: Size, edit rng: Rng) -> List<Kind> {
   List.filled_by(count, _ => Kind {
@@ -26,13 +26,13 @@ pub fn Spill.progress(self) -> F32 { @seconds / pouring_seconds }
 // The jar weaves along the table's longer side.
 pub fn Spill.mouth(self) -> Vec2 {
   along = 0.17 + 0.86 * @progress()
-  across = 0.5 + 0.26 * sin(@progress() * pi * 5.0)
+  across = 0.5 + 0.26 * sin(@progress() * pi * 4.0)
   (if @is_wide() { vec2(along, across) } else { vec2(across, along) }) * @table_size
 }
 
 // The angle at which beads leave. The jar is drawn backward, away from what it has poured.
 pub fn Spill.aim(self) -> F32 {
-  swing = 0.55 * cos(@progress() * pi * 5.0)
+  swing = 0.55 * cos(@progress() * pi * 4.0)
   if @is_wide() { pi + swing } else { -pi / 2.0 - swing }
 }
 

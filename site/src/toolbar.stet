@@ -1,11 +1,15 @@
 // The controls under the table.
 import icons { Icon }
+import shading { Rgb }
+import widgets/menus
+import ./jars { Jar }
 import ./settings { Pace, Trait }
 
 pub view Toolbar() {
   <footer class="toolbar">
     <Noticing/>
     <Paces/>
+    <Shelf/>
   </footer>
 }
 
@@ -43,4 +47,26 @@ view Paces() {
       </button>
     }
   </div>
+}
+
+view Shelf() {
+  <menus.Menu class="primary">
+    view label() { "Spill a jar" }
+    for jar in Jar.all {
+      <menus.MenuItem on.click={settings.spill(jar)}>
+        <span class="swatches" aria-hidden="true">
+          for k, color in jar.colors() key k {
+            if k % 4 == 0 { <Swatch color={color}/> }
+          }
+        </span>
+        {jar.label}
+      </menus.MenuItem>
+    }
+  </menus.Menu>
+}
+
+view Swatch(color: Rgb) {
+  shown = color.to_srgb() * 255.0
+
+  <i class="swatch" style.background-color="rgb({F64(shown.r)} {F64(shown.g)} {F64(shown.b)})"></i>
 }
