@@ -2,20 +2,18 @@
 import browser
 import gpu
 import graphics
-import shading { Vec2, vec2 }
 import widgets/tooltips
-import ./camera { Camera }
 import ./lattice { Lattice }
 import ./readout { Readout }
 import ./scene
 import ./settings
+import ./tabletop { Tabletop }
 import ./toolbar { Toolbar }
 import ./world { World }
 
 const longest_frame_ms = 100.0
 const ms_between_readings = 1000.0
 
-var screen: HTMLCanvasElement? = none
 var has_gpu: Bool? = none
 
 // A browser may take its GPU away, as after a long sleep, and then have none for a while.
@@ -33,13 +31,14 @@ task find_gpu {
 
 // The world keeps nothing on the GPU, so it just waits if that's lost.
 task play {
-  run while @screen is some(canvas)
+  run while tabletop.screen is some(canvas)
   restart on settings.spill_count
 
   readout.clear()
   glass = settings.jar.colors()
   var last_frame = await Window.next_frame(), next_reading = 0.0
-  var world = World.new(Lattice.for_window(size_of(canvas)), Random.below(1 << 30))
+  var world = World.new(Lattice.for_window(tabletop.size_of(canvas)), Random.below(1 << 30))
+  tabletop.show_table(world.shape.size())
   loop {
     now = await Window.next_frame()
 
@@ -56,17 +55,9 @@ task play {
     }
 
     graphics.resize_to_display(canvas)
-    scene.draw(
-      canvas,
-      world,
-      glass,
-      Camera { window: size_of(canvas), table_size: world.shape.size() }.seen(),
-    )
+    tabletop.fit_to(canvas)
+    scene.draw(canvas, world, glass, tabletop.viewpoint.seen())
   }
-}
-
-fn size_of(canvas: HTMLCanvasElement) -> Vec2 {
-  vec2(F32(max(canvas.client_width, 1)), F32(max(canvas.client_height, 1)))
 }
 
 view Page() {
@@ -75,14 +66,9 @@ view Page() {
       <h1>"The Bead Sorters"</h1>
       <Readout/>
     </header>
-    <div class="tabletop">
-      <canvas
-        role="img"
-        aria-label="Ants sorting glass beads on a table"
-        on.mount={@screen = element}
-      ></canvas>
+    <Tabletop>
       if @has_gpu == false { <p class="caption">"This page needs WebGPU."</p> }
-    </div>
+    </Tabletop>
     <Toolbar/>
     <tooltips.Tooltips/>
   </main>

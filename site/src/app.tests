@@ -152,3 +152,19 @@ test "another jar starts over, in its own colors" {
   seen = colors_along(tab, (100.0, 150.0), (2.0, 0.0), 100)
   expect seen.any(is_red) and not seen.any(is_green)
 }
+
+test "the wheel and the buttons zoom in, until the rim is out of sight" {
+  set_time_limit(120s)
+  tab = open_table()
+  tab.click("Pause")
+  tab.point_at(canvas, 330.0, 150.0)
+  tab.scroll_by(canvas, 0.0, -300.0)
+  tab.click("Zoom in")
+  look(tab)
+  expect colors_along(tab, (320.0, 0.0), (0.0, 2.0), 10).all(is_slate)
+
+  tab.set_gpu_drawing(false)
+  tab.click("Show all")
+  look(tab)
+  expect colors_along(tab, (320.0, 0.0), (0.0, 2.0), 10).any(is_walnut)
+}

@@ -1,8 +1,10 @@
 // Which part of the table the window shows.
 import shading { Camera2d, Vec2, vec2 }
+import extra/gestures { Motion }
 import extra/zoomable/zoom { Extent, Zoom }
 import ./draw_table { rim_width }
 
+pub const most_zoom = 10.0
 const margin: F32 = rim_width + 0.6
 
 // `window` is in the page's pixels. At a scale of 1, the whole table just fits inside it.
@@ -29,4 +31,21 @@ pub fn Camera.place_at(self, x: F64, y: F64) -> Vec2 {
 pub fn Camera.seen(self) -> Camera2d {
   top_left = @place_at(0.0, 0.0)
   Camera2d { top_left, size: @place_at(F64(@window.x), F64(@window.y)) - top_left }
+}
+
+pub fn Camera.move(edit self, motion: Motion) {
+  (across, down) = @extents()
+  @lens.follow(motion, across, down, most_zoom)
+}
+
+pub fn Camera.zoom_by(edit self, scale: F64) {
+  @move(Motion { x: F64(@window.x) / 2.0, y: F64(@window.y) / 2.0, scale })
+}
+
+pub fn Camera.resize(edit self, window: Vec2) {
+  if window == @window { return }
+  @window = window
+
+  // This brings the view back within the table, if the new shape reaches past its edge.
+  @zoom_by(1.0)
 }
