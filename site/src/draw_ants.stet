@@ -79,7 +79,8 @@ fn Figure.distance_to_limbs(self, at: Vec2) -> F32 {
     vec2(0.06, 0.26),
     vec2(0.38, 0.27) + swing.perpendicular() * 0.4,
   )
-  min(min(front, middle), min(hind, antenna))
+  jaw = distance_to_limb(mirrored, vec2(-0.05, 0.07), vec2(0.06, 0.11), vec2(0.15, 0.06))
+  min(min(front, middle), min(hind, min(antenna, jaw)))
 }
 
 fn distance_to_limb(at: Vec2, root: Vec2, joint: Vec2, tip: Vec2) -> F32 {

@@ -1,15 +1,16 @@
 // Glass beads, with their shadows and the light that they throw on the table.
 import shading {
-  Quad, Rgb, Rgba, Vec2, cos, exp, gray, mix, noise, rgb, saturate, sin, smoothstep, vec2, white,
+  Quad, Rgb, Rgba, Vec2, cos, direction, exp, gray, mix, noise, rgb, saturate, sin, smoothstep,
+  vec2, white,
 }
 import ./beads { BeadSize, Shine }
 import ./light { ball_normal, coverage, glint_at, shadow_way, to_lamp }
 
 pub table radius_of(size: BeadSize) -> F32 {
   :tiny   => 0.33
-  :small  => 0.42
-  :medium => 0.5
-  :large  => 0.59
+  :small  => 0.41
+  :medium => 0.48
+  :large  => 0.55
 }
 
 // `height` is how far it's raised off the table. `quirk` is from 0.0 to 1.0, and makes each bead a
@@ -54,12 +55,23 @@ pub fn Bead.color_at(self, at: Vec2, pixel_size: F32, time: F32) -> Rgba {
   }
 
   sparkle = if @shine is :glittering { @sparkle(offset, blur, time) } else { 0.0 }
-  surface.opaque() * coverage(offset.length() - 1.0, blur) + gray(sparkle).with_alpha(0.0)
+  @drilled(surface, offset, blur).opaque() * coverage(offset.length() - 1.0, blur)
+    + gray(sparkle).with_alpha(0.0)
+}
+
+// The hole for the thread points a different way in each bead, and only shows from close up.
+fn Bead.drilled(self, surface: Rgb, offset: Vec2, blur: F32) -> Rgb {
+  axis = ball_normal(direction(@quirk * 900.0) * (0.3 + @quirk * 0.65))
+  from_axis = (ball_normal(offset) - axis).length()
+  hole = smoothstep(0.22, 0.17, from_axis)
+  lip = smoothstep(0.07, 0.0, (from_axis - 0.25).abs())
+  surface * (1.0 + (lip * 0.35 - hole * 0.85) * smoothstep(0.3, 0.1, blur))
 }
 
 fn Bead.frosted(self, offset: Vec2, blur: F32) -> Rgb {
   frost = (noise(offset * 11.0 + @quirk * 90.0) - 0.5) * smoothstep(0.25, 0.05, blur)
-  @color.mix(white, 0.04) * (0.42 + 0.42 * ball_normal(offset).dot(to_lamp) + frost * 0.14)
+  lit = 0.34 + 0.56 * ball_normal(offset).dot(to_lamp) + frost * 0.14
+  @color.mix(white, 0.04) * max(lit, 0.16)
 }
 
 fn Bead.pearly(self, offset: Vec2) -> Rgb {

@@ -65,7 +65,7 @@ fn beads_by_layer(world: World, glass: [Rgb]) -> (gpu.Buffer<Bead>, gpu.Buffer<B
 
 fn figures(world: World) -> gpu.Buffer<Figure> {
   gpu.Buffer.of(world.ants.map(ant => Figure {
-    head: ant.at - ant.heading * 0.33,
+    head: ant.at - ant.heading * 0.42,
     heading: ant.heading,
     stride: ant.stride,
   }))
