@@ -3,6 +3,7 @@ import browser
 import gpu
 import graphics
 import widgets/tooltips
+import ./hand
 import ./lattice { Lattice }
 import ./readout { Readout }
 import ./scene
@@ -45,8 +46,10 @@ task play {
     // A hidden tab gets no frames, so the gap is limited.
     seconds = F32((now - last_frame).clamp(0.0, longest_frame_ms) / 1000.0)
     last_frame = now
+    gestures = tabletop.take_gestures()
     if @has_gpu != true { continue }
 
+    for gesture in gestures { hand.stir(edit world, gesture, tabletop.viewpoint.reach()) }
     world.notice(settings.senses)
     world.step(seconds, settings.pace.times)
     if now >= next_reading {

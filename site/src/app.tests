@@ -168,3 +168,33 @@ test "the wheel and the buttons zoom in, until the rim is out of sight" {
   look(tab)
   expect colors_along(tab, (320.0, 0.0), (0.0, 2.0), 10).any(is_walnut)
 }
+
+fn is_silver(c: TestColor) -> Bool { c.r > 100 and 0 < c.b - c.r < 25 and c.r <= c.g <= c.b }
+
+test "a drag stirs with a spoon, and spoils the sorting" {
+  set_time_limit(120s)
+  tab = open_table()
+  tab.click("Hurry")
+  wait(14s)
+  tab.click("Pause")
+  wait(1s)
+  before = percent_sorted(tab)
+
+  tab.point_at(canvas, 60.0, 80.0)
+  tab.pointer_down()
+  for (x, y) in [(360.0, 80.0), (60.0, 150.0), (360.0, 220.0), (200.0, 120.0)] {
+    tab.point_at(canvas, x, y)
+    wait(200ms)
+  }
+
+  // The handle runs down and to the right of the pointer.
+  look(tab)
+  expect colors_along(tab, (240.0, 150.0), (2.0, 1.5), 8).all(is_silver)
+
+  tab.set_gpu_drawing(false)
+  tab.pointer_up()
+  wait(4s)
+  look(tab)
+  expect not colors_along(tab, (240.0, 150.0), (2.0, 1.5), 8).any(is_silver)
+  expect percent_sorted(tab) < before - 20
+}

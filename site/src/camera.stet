@@ -49,3 +49,6 @@ pub fn Camera.resize(edit self, window: Vec2) {
   // This brings the view back within the table, if the new shape reaches past its edge.
   @zoom_by(1.0)
 }
+
+// The spoon's reach. It looks about the same size however far the viewer has zoomed in.
+pub fn Camera.reach(self) -> F32 { max(min(@seen().size.x, @seen().size.y) * 0.075, 1.5) }

@@ -2,6 +2,7 @@
 // x runs forward and y to its right.
 import math { tau }
 import shading { Quad, Rgb, Rgba, Vec2, black, exp, mix, rgb, sign, sin, smoothstep, vec2 }
+import ./geometry { distance_to_line }
 import ./light { coverage, paint, shadow_way }
 
 const chitin: Rgb = rgb(0.23, 0.075, 0.022)
@@ -84,5 +85,5 @@ fn Figure.distance_to_limbs(self, at: Vec2) -> F32 {
 }
 
 fn distance_to_limb(at: Vec2, root: Vec2, joint: Vec2, tip: Vec2) -> F32 {
-  min(light.distance_to_line(at, root, joint), light.distance_to_line(at, joint, tip))
+  min(distance_to_line(at, root, joint), distance_to_line(at, joint, tip))
 }

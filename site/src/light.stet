@@ -18,8 +18,3 @@ pub fn coverage(distance: F32, pixel_size: F32) -> F32 { saturate(0.5 - distance
 
 // Lays a color over a premultiplied one.
 pub fn paint(under: Rgba, color: Rgb, amount: F32) -> Rgba { under.mix(color.opaque(), amount) }
-
-pub fn distance_to_line(at: Vec2, from: Vec2, to: Vec2) -> F32 {
-  along = saturate((at - from).dot(to - from) / (to - from).length_squared())
-  (at - from.mix(to, along)).length()
-}

@@ -6,6 +6,7 @@ import shading { Camera2d, Rgb, Vec2, transparent }
 import ./draw_ants { Figure }
 import ./draw_beads { Bead }
 import ./draw_jar
+import ./draw_spoon
 import ./draw_table
 import ./world { World }
 
@@ -32,6 +33,12 @@ pub fn draw(canvas: HTMLCanvasElement, world: World, glass: [Rgb], seen: Camera2
       (pixel, ant) => ant.color_at(pixel.position_2d(), pixel_size),
     )
     draw_layer(edit pass, raised, pixel_size, time)
+    pass.draw_quads(
+      gpu.Buffer.of(draw_spoon.figures(world.spoon)),
+      :premultiplied,
+      spoon => spoon.quad(),
+      (pixel, spoon) => spoon.color_at(pixel.position_2d(), pixel_size),
+    )
     colors = gpu.Buffer.of(glass)
     pass.draw_quads(
       gpu.Buffer.of(draw_jar.figures(world.jar)),

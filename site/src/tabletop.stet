@@ -4,11 +4,20 @@ import shading { Vec2, vec2 }
 import extra/gestures { Motion }
 import extra/zoomable/buttons
 import ./camera { Camera }
+import ./hand { Gesture }
 
 pub var screen: HTMLCanvasElement? = none
 pub var viewpoint = Camera { window: vec2(1.0, 1.0), table_size: vec2(1.0, 1.0) }
 
 var pointers = gestures.Pointers.new()
+
+// A drag with the main button uses the tool, and one with any other moves the view.
+var is_main_button = true
+
+// These wait for the next frame, so that none is lost however quick it was.
+var waiting: List<Gesture> = []
+
+pub fn take_gestures() -> List<Gesture> { replace(edit @waiting, []) }
 
 pub fn size_of(canvas: HTMLCanvasElement) -> Vec2 {
   vec2(F32(max(canvas.client_width, 1)), F32(max(canvas.client_height, 1)))
@@ -23,9 +32,33 @@ pub fn fit_to(canvas: HTMLCanvasElement) { @viewpoint.resize(size_of(canvas)) }
 
 pub fn pan_and_zoom(motion: Motion) { @viewpoint.move(motion) }
 
+fn press(event: PointerEvent) {
+  @pointers.press(event)
+  @is_main_button = event.button == 0
+  if @pointers.count() > 1 {
+    @waiting.push(:release)
+  } else if @is_main_button and not event.touch {
+    // A finger may be the first of a pinch, but a mouse can start stirring at once.
+    at = @viewpoint.place_at(event.x, event.y)
+    @waiting.push(:drag(at, at))
+  }
+}
+
 fn move(event: PointerEvent) {
   motion = @pointers.move(event) else return
-  pan_and_zoom(motion)
+  if motion.pointer_count > 1 or not @is_main_button { return pan_and_zoom(motion) }
+  from = @viewpoint.place_at(motion.x - motion.dx, motion.y - motion.dy)
+  @waiting.push(:drag(from, @viewpoint.place_at(motion.x, motion.y)))
+}
+
+fn lift(event: PointerEvent) {
+  is_tap = @pointers.lift(event) and @is_main_button
+  @waiting.push(if is_tap { :tap(@viewpoint.place_at(event.x, event.y)) } else { :release })
+}
+
+fn cancel(event: PointerEvent) {
+  @pointers.cancel(event)
+  @waiting.push(:release)
 }
 
 pub view Tabletop(children: view()) {
@@ -34,10 +67,11 @@ pub view Tabletop(children: view()) {
       role="img"
       aria-label="Ants sorting glass beads on a table"
       on.mount={@screen = element}
-      on.pointerdown={@pointers.press(event)}
+      on.pointerdown={press(event)}
       on.pointermove={move(event)}
-      on.pointerup={@pointers.lift(event)}
-      on.pointercancel={@pointers.cancel(event)}
+      on.pointerup={lift(event)}
+      on.pointercancel={cancel(event)}
+      on.contextmenu={event.prevent_default()}
       on.wheel.prevent={pan_and_zoom(gestures.wheel(event, always_zooms: true))}
     ></canvas>
     <buttons.Buttons

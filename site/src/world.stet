@@ -1,6 +1,6 @@
 // Everything that's on the table, and how it moves on from one moment to the next.
 import random { Rng }
-import shading { exp }
+import shading { Vec2, exp }
 import ./ants { Ant }
 import ./beads { Senses }
 import ./bodies { Body }
@@ -8,6 +8,7 @@ import ./feelers { Feelers }
 import ./lattice { Lattice }
 import ./ledger { Ledger }
 import ./spill { Spill }
+import ./spoon { Spoon }
 
 // Beads fill a little under half of the table, which leaves room between the islands.
 const beads_per_hundred_cells = 48
@@ -20,6 +21,7 @@ pub type World {
   pub readonly ants: List<Ant>,
   pub readonly feelers: Feelers,
   pub readonly jar: Spill,
+  pub readonly spoon: Spoon = Spoon.raised(),
   pub readonly time: F64 = 0.0,
   rng: Rng,
 }
@@ -45,14 +47,36 @@ pub fn World.notice(edit self, senses: Senses) {
   @feelers.senses = senses
 }
 
+pub fn World.dip_spoon(edit self, at: Vec2, radius: F32) {
+  claim identical(@book, old @book)
+
+  @spoon.dip(at, radius)
+}
+
+pub fn World.let_go(edit self) {
+  claim identical(@book, old @book)
+
+  @spoon.let_go()
+}
+
 // The ants live `pace` times as fast as everything else.
 pub fn World.step(edit self, seconds: F32, pace: F32 = 1.0) {
   claim @book.keeps_beads_and_pins(old @book)
 
   @time += F64(seconds)
   @jar.step(edit @bodies, edit @rng, seconds)
+  @move_spoon(seconds)
   @move_ants(seconds * pace)
   @move_beads(seconds)
+}
+
+fn World.move_spoon(edit self, seconds: F32) {
+  claim @book.keeps_beads_and_pins(old @book)
+
+  if @spoon.depth == 0.0 { return }
+  @spoon.step(seconds)
+  @spoon.stir(edit @book, edit @bodies[..@jar.poured], seconds)
+  @spoon.scare(edit @ants)
 }
 
 fn World.move_ants(edit self, seconds: F32) {

@@ -1,3 +1,5 @@
+import shading { vec2 }
+import ./ledger { census }
 import ./tidiness
 
 const small_table = Lattice { columns: 44, rows: 34 }
@@ -65,4 +67,39 @@ test "ants don't pile up in the corners" {
   middle = small_table.size() / 2.0
   cornered = world.ants.count(ant => (middle - (ant.at - middle).abs()).length() < 2.0)
   expect cornered < world.ants.size / 20
+}
+
+test "a quick stroke of the spoon scatters all that's in its path, and nothing else" {
+  var world = World.new(small_table, 6)
+  run_for(edit world, 15, pace: 0.0)
+  before = copy world
+  world.dip_spoon(vec2(5.0, 15.0), 3.0)
+  world.dip_spoon(vec2(40.0, 15.0), 3.0)
+  world.step(0.02, 0.0)
+  for bead, body in before.bodies {
+    off_path = (body.at.y - 15.0).abs()
+    if off_path < 2.9 and 5.0 < body.at.x < 40.0 { expect world.book.places[bead] is :loose }
+    if off_path > 3.1 { expect world.book.places[bead] == before.book.places[bead] }
+  }
+
+  world.let_go()
+  run_for(edit world, 15, pace: 0.0)
+  expect world.book.places.all(place => place is :lying(_))
+}
+
+test "stirring undoes the sorting, and loses no bead" {
+  var world = World.new(small_table, 7)
+  spilled = census(world.book)
+  run_for(edit world, 20, pace: 4.0)
+  expect sorted_by(world, world.feelers.senses) > 60
+
+  for k in 0..60 {
+    world.dip_spoon(small_table.size() / 2.0 + shading.direction(F32(k) * 0.3) * 10.0, 6.0)
+    world.step(0.05)
+  }
+
+  world.let_go()
+  run_for(edit world, 4, pace: 0.0)
+  expect sorted_by(world, world.feelers.senses) < 30
+  expect census(world.book) == spilled
 }
