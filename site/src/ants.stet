@@ -90,7 +90,7 @@ fn Ant.walk(edit self, shape: Lattice, distance: F32) {
   @stride = shading.fract(@stride + distance * 0.8)
 }
 
-// An ant with a bead turns toward whichever feeler finds more beads like it.
+// An ant with a bead turns toward whichever feeler finds more beads like it, or their scent.
 fn Ant.lean(self, book: Ledger, kind: Kind, feelers: Feelers) -> F32 {
   right = @feel_along(@heading.rotate(vec2(0.825, 0.565)), book, kind, feelers)
   left = @feel_along(@heading.rotate(vec2(0.825, -0.565)), book, kind, feelers)
@@ -101,9 +101,9 @@ fn Ant.feel_along(self, way: Vec2, book: Ledger, kind: Kind, feelers: Feelers) -
   var found = 0
   for reach in 1..=3 {
     tip = @at + way * (F32(reach) * 2.0)
-    if feelers.shape.has(tip) {
-      found += max(feelers.likeness_at(book, kind, feelers.shape.cell_at(tip)), 0)
-    }
+    if not feelers.shape.has(tip) { continue }
+    cell = feelers.shape.cell_at(tip)
+    found += max(feelers.likeness_at(book, kind, cell), 0) + feelers.lure_at(kind, cell)
   }
 
   found

@@ -3,7 +3,7 @@ import browser
 import gpu
 import graphics
 import widgets/tooltips
-import ./hand
+import ./hand { Hand }
 import ./lattice { Lattice }
 import ./readout { Readout }
 import ./scene
@@ -39,6 +39,7 @@ task play {
   glass = settings.jar.colors()
   var last_frame = await Window.next_frame(), next_reading = 0.0
   var world = World.new(Lattice.for_window(tabletop.size_of(canvas)), Random.below(1 << 30))
+  var fingers = Hand()
   tabletop.show_table(world.shape.size())
   loop {
     now = await Window.next_frame()
@@ -49,7 +50,10 @@ task play {
     gestures = tabletop.take_gestures()
     if @has_gpu != true { continue }
 
-    for gesture in gestures { hand.stir(edit world, gesture, tabletop.viewpoint.reach()) }
+    for gesture in gestures {
+      fingers.use(settings.tool, gesture, edit world, tabletop.viewpoint.reach())
+    }
+
     world.notice(settings.senses)
     world.step(seconds, settings.pace.times)
     if now >= next_reading {
@@ -70,7 +74,11 @@ view Page() {
       <Readout/>
     </header>
     <Tabletop>
-      if @has_gpu == false { <p class="caption">"This page needs WebGPU."</p> }
+      if @has_gpu == false {
+        <p class="caption">"This page needs WebGPU."</p>
+      } else if tabletop.hint is some(hint) {
+        <p class="caption">{hint}</p>
+      }
     </Tabletop>
     <Toolbar/>
     <tooltips.Tooltips/>

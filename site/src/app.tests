@@ -34,6 +34,14 @@ fn colors_along(
   )
 }
 
+// The colors of every pixel in a square.
+fn colors_in(tab: BrowserTab, top_left: (F64, F64), side: Size) -> List<TestColor> {
+  List.filled_by(
+    side * side,
+    k => tab.color_at(canvas, top_left.0 + F64(k % side), top_left.1 + F64(k / side)),
+  )
+}
+
 fn is_slate(c: TestColor) -> Bool { 15 < c.b < 70 and c.r < 60 and c.g < 60 }
 fn is_walnut(c: TestColor) -> Bool { 45 < c.r < 130 and c.r > c.g + 12 and c.g > c.b + 8 }
 fn is_ant(c: TestColor) -> Bool { 60 < c.r < 160 and c.r > c.g + 15 and c.g > c.b }
@@ -197,4 +205,48 @@ test "a drag stirs with a spoon, and spoils the sorting" {
   look(tab)
   expect not colors_along(tab, (240.0, 150.0), (2.0, 1.5), 8).any(is_silver)
   expect percent_sorted(tab) < before - 20
+}
+
+fn is_brass(c: TestColor) -> Bool { c.r > 170 and c.r > c.g + 10 and c.g > c.b + 40 and c.b > 70 }
+
+fn drag(tab: BrowserTab, from: (F64, F64), to: (F64, F64)) {
+  tab.point_at(canvas, from.0, from.1)
+  tab.pointer_down()
+  tab.point_at(canvas, to.0, to.1)
+  tab.pointer_up()
+}
+
+fn tap(tab: BrowserTab, x: F64, y: F64) { drag(tab, (x, y), (x, y)) }
+
+test "a bead is dragged to a corner and pinned, and a tap frees it" {
+  set_time_limit(120s)
+  tab = open_table()
+  tab.click("Pause")
+  expect tab.texts(css(".caption")) == ["Drag through the beads to stir them."]
+  tab.click("Pin")
+  expect tab.has_text(css(".caption"), "Tap a bead to pin it")
+
+  wait(9s)
+  drag(tab, (200.0, 150.0), (70.0, 70.0))
+  wait(1s)
+  look(tab)
+  expect tab.count(css(".caption")) == 0
+  brass_with_pin = colors_in(tab, (72.0, 46.0), 12).count(is_brass)
+
+  tab.set_gpu_drawing(false)
+  tap(tab, 70.0, 70.0)
+  look(tab)
+  expect brass_with_pin > colors_in(tab, (72.0, 46.0), 12).count(is_brass) + 25
+}
+
+test "the readout counts the pins" {
+  set_time_limit(120s)
+  tab = open_table(width: 1000, height: 300)
+  tab.click("Pin")
+  tab.click("Pause")
+  wait(9s)
+  tap(tab, 400.0, 100.0)
+  tap(tab, 600.0, 100.0)
+  wait(2s)
+  expect tab.texts(css(".counts"))[0].ends_with("0 carried · 2 pinned")
 }

@@ -2,11 +2,17 @@
 import ./beads { Kind, Senses }
 import ./lattice { Lattice, Offset }
 import ./ledger { Cell, Ledger }
+import ./pins { Scent }
 
 // An ant can feel the 30 cells that are nearest to it.
 const within_reach: List<Offset> = lattice.offsets_within(2.7)
 
-pub data Feelers { shape: Lattice, senses: Senses = Senses { hue: true } }
+// `scents` has an item for each cell, or is empty until the first pin.
+pub data Feelers {
+  shape: Lattice,
+  senses: Senses = Senses { hue: true },
+  scents: List<Scent?> = [],
+}
 
 // How like `kind` the bead in a cell is. A bare cell, or one beyond the rim, counts for nothing.
 pub fn Feelers.likeness_at(self, book: Ledger, kind: Kind, place: Cell?) -> Int {
@@ -15,12 +21,22 @@ pub fn Feelers.likeness_at(self, book: Ledger, kind: Kind, place: Cell?) -> Int 
   @senses.likeness(kind, book.kinds[bead])
 }
 
-// How well a bead would match the beads around a cell, on the scale that urges.stet uses.
+pub fn Feelers.lure_at(self, kind: Kind, cell: Cell) -> Int {
+  if @scents.get(cell) is some(some(scent)) { scent.lure_for(kind, @senses) } else { 0 }
+}
+
+// What the scent of a pin adds to a bead's fit in a cell, or takes from it.
+fn Feelers.pull_at(self, kind: Kind, cell: Cell) -> Int {
+  if @scents.get(cell) is some(some(scent)) { scent.pull_on(kind, @senses) } else { 0 }
+}
+
+// How well a bead would match what's around a cell, on the scale that urges.stet uses.
 pub fn Feelers.fit(self, book: Ledger, kind: Kind, cell: Cell) -> Int {
   require book.cells.size == @shape.cell_count()
   claim never panics
 
-  within_reach.sum(offset => @likeness_at(book, kind, @shape.neighbor(cell, offset))) / 3
+  company = within_reach.sum(offset => @likeness_at(book, kind, @shape.neighbor(cell, offset)))
+  company / 3 + @pull_at(kind, cell)
 }
 
 // If every cell holds something at least as like the bead as it did, the bead fits at least as

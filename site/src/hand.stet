@@ -1,18 +1,36 @@
 // What the viewer's gestures do to the world.
 import shading { Vec2 }
+import ./ledger { BeadId }
 import ./world { World }
+
+pub table Tool | label: Str | hint: Str {
+  stir         | "Stir"     | "Drag through the beads to stir them."
+  pin          | "Pin"      | "Tap a bead to pin it, or drag it somewhere new. Its kind will gather there."
+}
 
 // Places and lengths are the table's. A drag is any number of `drag`s, and then a `release`.
 pub type Gesture = tap(at: Vec2) | drag(from: Vec2, to: Vec2) | release
 
-// `reach` is the radius of the spoon's swirl.
-pub fn stir(edit world: World, gesture: Gesture, reach: F32) {
-  match gesture {
-    :tap(at) => {
-      world.dip_spoon(at, reach)
-      world.let_go()
+pub type Hand { dragged: BeadId? = none }
+
+pub fn Hand.new() -> Hand { Hand {} }
+
+// `reach` is the radius of the spoon's swirl. The other tools are finer.
+pub fn Hand.use(edit self, tool: Tool, gesture: Gesture, edit world: World, reach: F32) {
+  claim world.book.kinds == old world.book.kinds
+
+  match (tool, gesture) {
+    (:stir, :tap(at) | :drag(_, at)) => world.dip_spoon(at, reach)
+    (:pin, :tap(at)) => if world.bead_near(at, reach / 2.0) is some(bead) { world.toggle_pin(bead) }
+    (:pin, :drag(from, to)) => {
+      if @dragged is none { @dragged = world.bead_near(from, reach / 2.0) }
+      if @dragged is some(bead) { world.move_pin(bead, to) }
     }
-    :drag(_, to) => world.dip_spoon(to, reach)
-    :release => world.let_go()
+    (_, :release) => {}
+  }
+
+  if gesture is :tap(_) | :release {
+    @dragged = none
+    world.let_go()
   }
 }

@@ -146,3 +146,23 @@ pub fn Ledger.set_pinned(edit self, bead: BeadId, is_pinned: Bool) {
     :loose | :carried(_) => return
   }
 }
+
+// Pins a resting bead in another cell, and knocks loose whatever lay there. If that has a pin of
+// its own, nothing changes.
+pub fn Ledger.move_pin(edit self, bead: BeadId, to: Cell) {
+  claim @kinds == old @kinds
+  claim every other, place in old @places {
+    if other != bead and place is :pinned(_) { @places[other] == place }
+  }
+
+  if @places[bead] is not :lying(_) | :pinned(_) { return }
+  if @cells[to] is some(other) {
+    if @places[other] is :pinned(_) { return }
+    @knock_loose(other)
+  }
+
+  @set_pinned(bead, false)
+  @knock_loose(bead)
+  @settle(bead, to)
+  @set_pinned(bead, true)
+}

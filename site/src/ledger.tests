@@ -6,6 +6,7 @@ type Move =
   | knock_loose(Few)
   | settle(Few, Few)
   | set_pinned(Few, Bool)
+  | move_pin(Few, Few)
 
 fn four_beads() -> Ledger {
   Ledger.new([0, 0, 9, 18].map(hue => Kind { hue, size: :small, shine: :glossy }), 4, 4)
@@ -62,6 +63,7 @@ test "no run of moves changes the number of any kind" (moves: List<Move>) {
       :knock_loose(bead) => book.knock_loose(bead)
       :settle(bead, cell) => book.settle(bead, cell)
       :set_pinned(bead, is_pinned) => book.set_pinned(bead, is_pinned)
+      :move_pin(bead, cell) => book.move_pin(bead, cell)
     }
 
     expect census(book) == spilled

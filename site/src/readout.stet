@@ -4,7 +4,7 @@ import ./world { World }
 
 const most_readings = 120
 
-data Counts { beads: Size, ants: Size, carried: Size }
+data Counts { beads: Size, ants: Size, carried: Size, pinned: Size }
 
 var counts: Counts? = none
 
@@ -18,6 +18,7 @@ pub fn take_reading(world: World) {
     beads: world.book.places.size,
     ants: world.ants.size,
     carried: world.book.jaws.count(held => held is not none),
+    pinned: world.pinned().size,
   }
 
   if @percents.size == most_readings { _ = @percents.remove(0) }
@@ -29,6 +30,7 @@ pub view Readout() {
     <p class="counts muted">
       "{counts.beads.with_commas()} beads · {counts.ants.with_commas()} ants · "
       "{counts.carried.with_commas()} carried"
+      if counts.pinned > 0 { " · {counts.pinned.with_commas()} pinned" }
     </p>
   }
   if @percents.last() is some(percent) {

@@ -6,6 +6,7 @@ import shading { Camera2d, Rgb, Vec2, transparent }
 import ./draw_ants { Figure }
 import ./draw_beads { Bead }
 import ./draw_jar
+import ./draw_pins { Pin }
 import ./draw_spoon
 import ./draw_table
 import ./world { World }
@@ -17,6 +18,8 @@ pub fn draw(canvas: HTMLCanvasElement, world: World, glass: [Rgb], seen: Camera2
   // An F32 can't count hours finely, and nobody notices the glitter start over.
   time = F32(world.time.floor_mod(3600.0))
   (resting, raised) = beads_by_layer(world, glass)
+  pins = gpu.Buffer.of(world.pinned()
+    .map(id => Pin { at: world.bodies[id].at, color: glass[world.book.kinds[id].hue] }))
   glow = render_glow(edit frame, world, resting)
   frame.render_to_screen(draw_table.floor_color, (edit pass) => {
     pass.camera = seen
@@ -25,6 +28,12 @@ pub fn draw(canvas: HTMLCanvasElement, world: World, glass: [Rgb], seen: Camera2
       draw_table.color_at(at, size, pixel.sample(glow, at / size).rgb(), pixel_size)
     })
 
+    pass.draw_quads(
+      pins,
+      :add,
+      pin => pin.scent_quad(),
+      (pixel, pin) => pin.scent_at(pixel.position_2d(), time),
+    )
     draw_layer(edit pass, resting, pixel_size, time)
     pass.draw_quads(
       figures(world),
@@ -33,6 +42,12 @@ pub fn draw(canvas: HTMLCanvasElement, world: World, glass: [Rgb], seen: Camera2
       (pixel, ant) => ant.color_at(pixel.position_2d(), pixel_size),
     )
     draw_layer(edit pass, raised, pixel_size, time)
+    pass.draw_quads(
+      pins,
+      :premultiplied,
+      pin => pin.quad(pixel_size),
+      (pixel, pin) => pin.color_at(pixel.position_2d(), pixel_size),
+    )
     pass.draw_quads(
       gpu.Buffer.of(draw_spoon.figures(world.spoon)),
       :premultiplied,

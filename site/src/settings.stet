@@ -1,5 +1,6 @@
 // What the viewer has chosen.
 import ./beads { Senses }
+import ./hand { Tool }
 import ./jars { Jar }
 
 pub table Trait | label: Str {
@@ -15,6 +16,7 @@ pub table Pace | label: Str | times: F32 {
   hurried      | "Hurry"    | 6.0
 }
 
+pub var tool = Tool.stir
 pub var senses = Senses { hue: true }
 pub var pace = Pace.steady
 pub var jar = Jar.rainbow
@@ -37,6 +39,8 @@ pub fn toggle(which: Trait) {
     :shine => @senses.shine = not @senses.shine
   }
 }
+
+pub fn pick_up(chosen: Tool) { @tool = chosen }
 
 pub fn set_pace(chosen: Pace) { @pace = chosen }
 

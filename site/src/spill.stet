@@ -25,7 +25,7 @@ pub fn Spill.progress(self) -> F32 { @seconds / pouring_seconds }
 
 // The jar weaves along the table's longer side.
 pub fn Spill.mouth(self) -> Vec2 {
-  along = 0.17 + 0.86 * @progress()
+  along = 0.15 + 0.86 * @progress()
   across = 0.5 + 0.26 * sin(@progress() * pi * 4.0)
   (if @is_wide() { vec2(along, across) } else { vec2(across, along) }) * @table_size
 }

@@ -4,7 +4,8 @@ import shading { Vec2, vec2 }
 import extra/gestures { Motion }
 import extra/zoomable/buttons
 import ./camera { Camera }
-import ./hand { Gesture }
+import ./hand { Gesture, Tool }
+import ./settings
 
 pub var screen: HTMLCanvasElement? = none
 pub var viewpoint = Camera { window: vec2(1.0, 1.0), table_size: vec2(1.0, 1.0) }
@@ -17,7 +18,14 @@ var is_main_button = true
 // These wait for the next frame, so that none is lost however quick it was.
 var waiting: List<Gesture> = []
 
-pub fn take_gestures() -> List<Gesture> { replace(edit @waiting, []) }
+// A tool's hint shows until it has been tried.
+var tried = Set<Tool>()
+pub live hint: Str? = if @tried.has(settings.tool) { none } else { settings.tool.hint }
+
+pub fn take_gestures() -> List<Gesture> {
+  if not @waiting.is_empty() { @tried.add(settings.tool) }
+  replace(edit @waiting, [])
+}
 
 pub fn size_of(canvas: HTMLCanvasElement) -> Vec2 {
   vec2(F32(max(canvas.client_width, 1)), F32(max(canvas.client_height, 1)))
@@ -37,7 +45,7 @@ fn press(event: PointerEvent) {
   @is_main_button = event.button == 0
   if @pointers.count() > 1 {
     @waiting.push(:release)
-  } else if @is_main_button and not event.touch {
+  } else if @is_main_button and settings.tool == :stir and not event.touch {
     // A finger may be the first of a pinch, but a mouse can start stirring at once.
     at = @viewpoint.place_at(event.x, event.y)
     @waiting.push(:drag(at, at))

@@ -2,15 +2,33 @@
 import icons { Icon }
 import shading { Rgb }
 import widgets/menus
+import ./hand { Tool }
 import ./jars { Jar }
 import ./settings { Pace, Trait }
 
 pub view Toolbar() {
   <footer class="toolbar">
+    <Tools/>
     <Noticing/>
     <Paces/>
     <Shelf/>
   </footer>
+}
+
+table tool_icon(tool: Tool) -> icons.Drawing {
+  :stir => icons.tornado
+  :pin  => icons.pin
+}
+
+view Tools() {
+  <div class="segmented" role="group" aria-label="Tool">
+    for tool in Tool.all {
+      <button aria-pressed={settings.tool == tool} on.click={settings.pick_up(tool)}>
+        <Icon name={tool_icon(tool)} class="wide-only"/>
+        {tool.label}
+      </button>
+    }
+  </div>
 }
 
 view Noticing() {

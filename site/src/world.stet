@@ -6,7 +6,8 @@ import ./beads { Senses }
 import ./bodies { Body }
 import ./feelers { Feelers }
 import ./lattice { Lattice }
-import ./ledger { Ledger }
+import ./ledger { BeadId, Ledger }
+import ./pins
 import ./spill { Spill }
 import ./spoon { Spoon }
 
@@ -41,6 +42,47 @@ pub fn World.new(shape: Lattice, seed: Int) -> World {
   }
 }
 
+pub fn World.pinned(self) -> List<BeadId> {
+  var found = List<BeadId>()
+  for bead, place in @book.places {
+    if place is :pinned(_) { found.push(bead) }
+  }
+
+  found
+}
+
+// The nearest bead that's resting on the table. Beads are small, so a pinned one has a head start,
+// or its pin would be hard to take out.
+pub fn World.bead_near(self, at: Vec2, reach: F32) -> BeadId? {
+  var nearest: BeadId? = none, shortest = reach
+  for bead, place in @book.places {
+    if place is not :lying(_) | :pinned(_) { continue }
+    head_start: F32 = if place is :pinned(_) { reach * 0.6 } else { 0.0 }
+    distance = (@bodies[bead].at - at).length() - head_start
+    if distance < shortest { (nearest, shortest) = (bead, distance) }
+  }
+
+  nearest
+}
+
+// ## What the viewer does
+
+pub fn World.toggle_pin(edit self, bead: BeadId) {
+  claim @book.kinds == old @book.kinds
+
+  @book.set_pinned(bead, @book.places[bead] is :lying(_))
+  @feelers.scents = pins.scents(@book, @shape)
+}
+
+pub fn World.move_pin(edit self, bead: BeadId, to: Vec2) {
+  claim @book.kinds == old @book.kinds
+
+  if @book.places[bead] == :pinned(@shape.cell_at(to)) { return }
+  @book.set_pinned(bead, true)
+  @book.move_pin(bead, @shape.cell_at(to))
+  @feelers.scents = pins.scents(@book, @shape)
+}
+
 pub fn World.notice(edit self, senses: Senses) {
   claim identical(@book, old @book)
 
@@ -58,6 +100,8 @@ pub fn World.let_go(edit self) {
 
   @spoon.let_go()
 }
+
+// ## Time passing
 
 // The ants live `pace` times as fast as everything else.
 pub fn World.step(edit self, seconds: F32, pace: F32 = 1.0) {

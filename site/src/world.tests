@@ -2,9 +2,9 @@ import shading { vec2 }
 import ./ledger { census }
 import ./tidiness
 
-const small_table = Lattice { columns: 44, rows: 34 }
+pub const small_table = Lattice { columns: 44, rows: 34 }
 
-fn run_for(edit world: World, seconds: Int, pace: F32 = 1.0) {
+pub fn run_for(edit world: World, seconds: Int, pace: F32 = 1.0) {
   for _ in 0..seconds * 20 { world.step(0.05, pace) }
 }
 
@@ -93,8 +93,10 @@ test "stirring undoes the sorting, and loses no bead" {
   run_for(edit world, 20, pace: 4.0)
   expect sorted_by(world, world.feelers.senses) > 60
 
-  for k in 0..60 {
-    world.dip_spoon(small_table.size() / 2.0 + shading.direction(F32(k) * 0.3) * 10.0, 6.0)
+  // The spoon spirals inward from the rim, so that it misses no heap.
+  for k in 0..80 {
+    outward = shading.direction(F32(k) * 0.3) * (1.0 - F32(k) / 80.0)
+    world.dip_spoon(small_table.size() * (outward + 1.0) / 2.0, 6.0)
     world.step(0.05)
   }
 

@@ -1,0 +1,76 @@
+import shading { vec2 }
+import ./feelers
+import ./lattice { Lattice }
+import ./ledger { census }
+import ./world { run_for, small_table }
+
+fn spilled_world() -> World {
+  var world = World.new(small_table, 8)
+  run_for(edit world, 15, pace: 0.0)
+  world
+}
+
+test "a tap pins a bead, and another tap nearby frees that same one" {
+  var world = spilled_world(), hand = Hand()
+  at = world.bodies[100].at
+  hand.use(:pin, :tap(at), edit world, 3.0)
+  expect world.pinned() == [100]
+
+  hand.use(:pin, :tap(at + vec2(0.7, 0.0)), edit world, 3.0)
+  expect world.pinned().is_empty()
+}
+
+test "a dragged bead is pinned where it's left, and never takes another pin's cell" {
+  var world = spilled_world(), hand = Hand()
+  (first, second, taken) = (world.bodies[100].at, world.bodies[600].at, world.bodies[300].at)
+  for from in [first, second] {
+    hand.use(:pin, :drag(from, taken), edit world, 3.0)
+    hand.use(:pin, :release, edit world, 3.0)
+  }
+
+  expect world.book.places[100] == :pinned(small_table.cell_at(taken))
+  expect world.book.places[600] == :pinned(small_table.cell_at(second))
+  expect world.book.places[300] is :loose
+}
+
+test "a pinned bead stays put, and its kind gathers round it" {
+  var world = spilled_world(), hand = Hand()
+  (bead, corner) = (each(100, 200, 300), vec2(36.0, 22.0))
+  hand.use(:pin, :drag(world.bodies[bead].at, corner), edit world, 3.0)
+  hand.use(:pin, :release, edit world, 3.0)
+  hand.use(:stir, :tap(corner), edit world, 6.0)
+  run_for(edit world, 20, pace: 4.0)  // The heap takes about a minute to fill in.
+
+  expect world.book.places[bead] == :pinned(small_table.cell_at(corner))
+  unscented = feelers.Feelers { shape: small_table }
+  expect unscented.fit(world.book, world.book.kinds[bead], small_table.cell_at(corner)) > 600
+}
+
+// These reach past the table's rim on every side.
+type Spot = Int where -3 <= it <= 14
+type Act = tap(Tool, Spot, Spot) | drag(Tool, Spot, Spot, Spot, Spot) | release(Tool) | wait
+
+fn place(x: Spot, y: Spot) -> Vec2 { vec2(F32(x), F32(y)) }
+
+test "whatever the viewer does, the beads stay the same, and only the viewer moves a pin" (
+  acts: List<Act>,
+) {
+  var world = World.new(Lattice { columns: 10, rows: 10 }, 9), hand = Hand()
+  spilled = census(world.book)
+  for _ in 0..12 { world.step(0.3) }
+  for act in acts {
+    match act {
+      :tap(tool, x, y) => hand.use(tool, :tap(place(x, y)), edit world, 3.0)
+      :drag(tool, x, y, to_x, to_y) =>
+        hand.use(tool, :drag(place(x, y), place(to_x, to_y)), edit world, 3.0)
+      :release(tool) => hand.use(tool, :release, edit world, 3.0)
+      :wait => world.step(0.1, 6.0)
+    }
+
+    pinned_before = world.pinned().map(bead => (bead, world.book.places[bead]))
+    world.step(0.1)
+    expect world.pinned().map(bead => (bead, world.book.places[bead])) == pinned_before
+    expect census(world.book) == spilled
+    expect world.bodies.all(body => body.at.is_finite())
+  }
+}
