@@ -5,6 +5,7 @@ import graphics
 import widgets/tooltips
 import ./hand { Hand }
 import ./lattice { Lattice }
+import ./looks { Eyes }
 import ./readout { Readout }
 import ./scene
 import ./settings
@@ -36,7 +37,7 @@ task play {
   restart on settings.spill_count
 
   readout.clear()
-  glass = settings.jar.colors()
+  var eyes = Eyes { glass: settings.jar.colors() }
   var last_frame = await Window.next_frame(), next_reading = 0.0
   var world = World.new(Lattice.for_window(tabletop.size_of(canvas)), Random.below(1 << 30))
   var fingers = Hand()
@@ -61,9 +62,10 @@ task play {
       next_reading = now + ms_between_readings
     }
 
+    eyes.adjust(settings.senses, settings.has_ants_eyes, seconds)
     graphics.resize_to_display(canvas)
     tabletop.fit_to(canvas)
-    scene.draw(canvas, world, glass, tabletop.viewpoint.seen())
+    scene.draw(canvas, world, eyes, tabletop.viewpoint.seen())
   }
 }
 

@@ -250,3 +250,16 @@ test "the readout counts the pins" {
   wait(2s)
   expect tab.texts(css(".counts"))[0].ends_with("0 carried · 2 pinned")
 }
+
+test "to ants that notice nothing, every bead is gray" {
+  set_time_limit(120s)
+  tab = open_table()
+  tab.click("Pause")
+  tab.click("Hue")
+  tab.click("See as the ants do")
+  wait(8s)
+  look(tab)
+  seen = colors_along(tab, (100.0, 150.0), (2.0, 0.0), 100)
+  expect seen.count(c => c.g > 110) > 20
+  expect not seen.any(c => is_red(c) or is_green(c) or is_blue(c))
+}

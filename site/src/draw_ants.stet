@@ -2,6 +2,7 @@
 // x runs forward and y to its right.
 import math { tau }
 import shading { Quad, Rgb, Rgba, Vec2, black, exp, mix, rgb, sign, sin, smoothstep, vec2 }
+import ./ants { Ant }
 import ./geometry { distance_to_line }
 import ./light { coverage, paint, shadow_way }
 
@@ -9,6 +10,10 @@ const chitin: Rgb = rgb(0.23, 0.075, 0.022)
 
 // `head` is the tip of its head, which is behind any bead that it holds.
 pub data Figure { head: Vec2, heading: Vec2, stride: F32 }
+
+pub fn figure(ant: Ant) -> Figure {
+  Figure { head: ant.at - ant.heading * 0.42, heading: ant.heading, stride: ant.stride }
+}
 
 pub fn Figure.quad(self) -> Quad {
   Quad {

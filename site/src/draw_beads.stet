@@ -3,15 +3,8 @@ import shading {
   Quad, Rgb, Rgba, Vec2, cos, direction, exp, gray, mix, noise, rgb, saturate, sin, smoothstep,
   vec2, white,
 }
-import ./beads { BeadSize, Shine }
+import ./beads { Shine }
 import ./light { ball_normal, coverage, glint_at, shadow_way, to_lamp }
-
-pub table radius_of(size: BeadSize) -> F32 {
-  :tiny   => 0.33
-  :small  => 0.41
-  :medium => 0.48
-  :large  => 0.55
-}
 
 // `height` is how far it's raised off the table. `quirk` is from 0.0 to 1.0, and makes each bead a
 // little different from the rest of its kind.

@@ -2,79 +2,55 @@
 import browser
 import gpu
 import graphics { Frame, RenderPass, Texture }
-import shading { Camera2d, Rgb, Vec2, transparent }
-import ./draw_ants { Figure }
+import shading { Camera2d, Vec2, transparent }
+import ./draw_ants
 import ./draw_beads { Bead }
 import ./draw_jar
 import ./draw_pins { Pin }
 import ./draw_spoon
 import ./draw_table
+import ./looks { Eyes }
 import ./world { World }
 
-pub fn draw(canvas: HTMLCanvasElement, world: World, glass: [Rgb], seen: Camera2d) {
+// `pixel_size` is in the table's units.
+data Scene { pixel_size: F32, time: F32 }
+
+pub fn draw(canvas: HTMLCanvasElement, world: World, eyes: Eyes, seen: Camera2d) {
   var frame = Frame.new(canvas)
-  (size, pixel_size) = (world.shape.size(), seen.size.y / F32(frame.height))
 
   // An F32 can't count hours finely, and nobody notices the glitter start over.
-  time = F32(world.time.floor_mod(3600.0))
-  (resting, raised) = beads_by_layer(world, glass)
-  pins = gpu.Buffer.of(world.pinned()
-    .map(id => Pin { at: world.bodies[id].at, color: glass[world.book.kinds[id].hue] }))
+  scene = Scene {
+    pixel_size: seen.size.y / F32(frame.height),
+    time: F32(world.time.floor_mod(3600.0)),
+  }
+
+  (resting, raised) = beads_by_layer(world, eyes)
+  pins = pins_of(world, eyes)
   glow = render_glow(edit frame, world, resting)
   frame.render_to_screen(draw_table.floor_color, (edit pass) => {
     pass.camera = seen
-    pass.fill(pixel => {
-      at = pixel.position_2d()
-      draw_table.color_at(at, size, pixel.sample(glow, at / size).rgb(), pixel_size)
-    })
-
-    pass.draw_quads(
-      pins,
-      :add,
-      pin => pin.scent_quad(),
-      (pixel, pin) => pin.scent_at(pixel.position_2d(), time),
-    )
-    draw_layer(edit pass, resting, pixel_size, time)
-    pass.draw_quads(
-      figures(world),
-      :premultiplied,
-      ant => ant.quad(),
-      (pixel, ant) => ant.color_at(pixel.position_2d(), pixel_size),
-    )
-    draw_layer(edit pass, raised, pixel_size, time)
-    pass.draw_quads(
-      pins,
-      :premultiplied,
-      pin => pin.quad(pixel_size),
-      (pixel, pin) => pin.color_at(pixel.position_2d(), pixel_size),
-    )
-    pass.draw_quads(
-      gpu.Buffer.of(draw_spoon.figures(world.spoon)),
-      :premultiplied,
-      spoon => spoon.quad(),
-      (pixel, spoon) => spoon.color_at(pixel.position_2d(), pixel_size),
-    )
-    colors = gpu.Buffer.of(glass)
-    pass.draw_quads(
-      gpu.Buffer.of(draw_jar.figures(world.jar)),
-      :premultiplied,
-      jar => jar.quad(),
-      (pixel, jar) => jar.color_at(pixel.position_2d(), colors, pixel_size),
-    )
+    scene.add_table(edit pass, world.shape.size(), glow)
+    scene.add_scents(edit pass, pins)
+    scene.add_beads(edit pass, resting)
+    scene.add_ants(edit pass, world)
+    scene.add_beads(edit pass, raised)
+    scene.add_pins(edit pass, pins)
+    scene.add_spoon(edit pass, world)
+    scene.add_jar(edit pass, world, eyes)
   })
 }
 
 // The beads that lie on the table, and then those that are above them.
-fn beads_by_layer(world: World, glass: [Rgb]) -> (gpu.Buffer<Bead>, gpu.Buffer<Bead>) {
+fn beads_by_layer(world: World, eyes: Eyes) -> (gpu.Buffer<Bead>, gpu.Buffer<Bead>) {
   var resting = List<Bead>(), raised = List<Bead>()
   for id in 0..world.jar.poured {
-    kind = world.book.kinds[id]
+    look = eyes.see(world.book.kinds[id])
     is_resting = world.book.places[id] is :lying(_) | :pinned(_)
     bead = Bead {
       at: world.bodies[id].at,
-      radius: draw_beads.radius_of(kind.size),
-      color: glass[kind.hue],
-      shine: kind.shine,
+      radius: look.radius,
+      color: look.color,
+      shine: look.shine,
       height: if is_resting { 0.0 } else { 0.3 },
       quirk: shading.random(id),
     }
@@ -85,12 +61,9 @@ fn beads_by_layer(world: World, glass: [Rgb]) -> (gpu.Buffer<Bead>, gpu.Buffer<B
   (gpu.Buffer.of(resting), gpu.Buffer.of(raised))
 }
 
-fn figures(world: World) -> gpu.Buffer<Figure> {
-  gpu.Buffer.of(world.ants.map(ant => Figure {
-    head: ant.at - ant.heading * 0.42,
-    heading: ant.heading,
-    stride: ant.stride,
-  }))
+fn pins_of(world: World, eyes: Eyes) -> gpu.Buffer<Pin> {
+  gpu.Buffer.of(world.pinned()
+    .map(id => Pin { at: world.bodies[id].at, color: eyes.see(world.book.kinds[id]).color }))
 }
 
 // The glow is so soft that one pixel for each cell is enough, however close the viewer comes.
@@ -106,7 +79,23 @@ fn render_glow(edit frame: Frame, world: World, resting: gpu.Buffer<Bead>) -> Te
   })
 }
 
-fn draw_layer(edit pass: RenderPass, layer: gpu.Buffer<Bead>, pixel_size: F32, time: F32) {
+fn Scene.add_table(self, edit pass: RenderPass, size: Vec2, glow: Texture) {
+  pass.fill(pixel => {
+    at = pixel.position_2d()
+    draw_table.color_at(at, size, pixel.sample(glow, at / size).rgb(), @pixel_size)
+  })
+}
+
+fn Scene.add_scents(self, edit pass: RenderPass, pins: gpu.Buffer<Pin>) {
+  pass.draw_quads(
+    pins,
+    :add,
+    pin => pin.scent_quad(),
+    (pixel, pin) => pin.scent_at(pixel.position_2d(), @time),
+  )
+}
+
+fn Scene.add_beads(self, edit pass: RenderPass, layer: gpu.Buffer<Bead>) {
   pass.draw_quads(
     layer,
     :premultiplied,
@@ -116,7 +105,44 @@ fn draw_layer(edit pass: RenderPass, layer: gpu.Buffer<Bead>, pixel_size: F32, t
   pass.draw_quads(
     layer,
     :premultiplied,
-    bead => bead.quad(pixel_size),
-    (pixel, bead) => bead.color_at(pixel.position_2d(), pixel_size, time),
+    bead => bead.quad(@pixel_size),
+    (pixel, bead) => bead.color_at(pixel.position_2d(), @pixel_size, @time),
+  )
+}
+
+fn Scene.add_ants(self, edit pass: RenderPass, world: World) {
+  pass.draw_quads(
+    gpu.Buffer.of(world.ants.map(draw_ants.figure)),
+    :premultiplied,
+    ant => ant.quad(),
+    (pixel, ant) => ant.color_at(pixel.position_2d(), @pixel_size),
+  )
+}
+
+fn Scene.add_pins(self, edit pass: RenderPass, pins: gpu.Buffer<Pin>) {
+  pass.draw_quads(
+    pins,
+    :premultiplied,
+    pin => pin.quad(@pixel_size),
+    (pixel, pin) => pin.color_at(pixel.position_2d(), @pixel_size),
+  )
+}
+
+fn Scene.add_spoon(self, edit pass: RenderPass, world: World) {
+  pass.draw_quads(
+    gpu.Buffer.of(draw_spoon.figures(world.spoon)),
+    :premultiplied,
+    spoon => spoon.quad(),
+    (pixel, spoon) => spoon.color_at(pixel.position_2d(), @pixel_size),
+  )
+}
+
+fn Scene.add_jar(self, edit pass: RenderPass, world: World, eyes: Eyes) {
+  colors = gpu.Buffer.of(eyes.glass)
+  pass.draw_quads(
+    gpu.Buffer.of(draw_jar.figures(world.jar)),
+    :premultiplied,
+    jar => jar.quad(),
+    (pixel, jar) => jar.color_at(pixel.position_2d(), colors, @pixel_size),
   )
 }

@@ -18,6 +18,7 @@ pub table Pace | label: Str | times: F32 {
 
 pub var tool = Tool.stir
 pub var senses = Senses { hue: true }
+pub var has_ants_eyes = false
 pub var pace = Pace.steady
 pub var jar = Jar.rainbow
 
@@ -39,6 +40,8 @@ pub fn toggle(which: Trait) {
     :shine => @senses.shine = not @senses.shine
   }
 }
+
+pub fn toggle_eyes() { @has_ants_eyes = not @has_ants_eyes }
 
 pub fn pick_up(chosen: Tool) { @tool = chosen }
 

@@ -41,6 +41,17 @@ view Noticing() {
         </button>
       }
     </div>
+    <div class="segmented">
+      <button
+        class="icon"
+        aria-label="See as the ants do"
+        data-tip="See as the ants do"
+        aria-pressed={settings.has_ants_eyes}
+        on.click={settings.toggle_eyes()}
+      >
+        <Icon name={icons.eye}/>
+      </button>
+    </div>
   </div>
 }
 
