@@ -19,6 +19,13 @@ main { position: fixed; inset: 0; display: grid; grid-template: 3rem minmax(0, 1
 .tabletop canvas { position: absolute; inset: 0; width: 100%; height: 100%; touch-action: none; }
 .caption { position: absolute; inset: auto 1rem 1.75rem; width: fit-content; margin: 0 auto; padding: 0.45rem 1rem; border-radius: 1.1rem; background: #0d0f12e0; text-align: center; pointer-events: none; }
 
+/* The card's size is fixed, since what it says changes at each of the ant's steps. */
+.thought { display: flex; flex-direction: column; gap: 0.2rem; width: min(21rem, 100% - 2rem); height: 8.5rem; bottom: 3.25rem; padding-block: 0.75rem; }
+.thought p { margin: 0; }
+.thought button { margin: auto auto 0; pointer-events: auto; }
+.gauge { display: grid; grid-template-columns: 8rem 1fr 2.5rem; align-items: center; gap: 0.5rem; text-align: right; font-variant-numeric: tabular-nums; }
+.gauge progress { width: 100%; }
+
 .toolbar { display: flex; flex-wrap: wrap; place-content: center; align-items: center; gap: 0.5rem 1.75rem; padding: 0 0.5rem; }
 .toolbar .row { --gap: 0.5rem; flex-wrap: nowrap; }
 .toolbar .segmented button[aria-pressed="true"] { background: #3d3120; color: #ffd995; }

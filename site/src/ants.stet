@@ -78,6 +78,8 @@ pub fn Ant.step(
   if book.jaws[id] is some(bead) { @curve += @lean(book, book.kinds[bead], feelers) }
 }
 
+pub fn Ant.middle(self) -> Vec2 { @at - @heading * 0.72 }
+
 fn Ant.walk(edit self, shape: Lattice, distance: F32) {
   // It feels the rim coming, and turns toward the middle. Turning away from the nearest side would
   // trap it in a corner, where each side sends it to the other.

@@ -1,4 +1,4 @@
-import test_tabs { BrowserTab, TestColor, css, open_blank_tab, open_tab, wait }
+import test_tabs { BrowserTab, TestColor, becomes_true, css, open_blank_tab, open_tab, wait }
 
 with test_tabs
 
@@ -262,4 +262,30 @@ test "to ants that notice nothing, every bead is gray" {
   seen = colors_along(tab, (100.0, 150.0), (2.0, 0.0), 100)
   expect seen.count(c => c.g > 110) > 20
   expect not seen.any(c => is_red(c) or is_green(c) or is_blue(c))
+}
+
+fn is_ring(c: TestColor) -> Bool { c.r > 235 and c.g > 230 and 210 < c.b < 245 }
+
+test "the view closes in on a followed ant, and slows down until it's let go" {
+  set_time_limit(120s)
+  tab = open_table()
+  tab.click("Follow")
+  wait(9s)
+  tap(tab, 210.0, 120.0)
+  wait(3s)
+  expect tab.attribute("Slow", "aria-pressed") == "true"
+  expect becomes_true(30s, () => tab.has_text(css(".thought"), "Carrying a "))
+  expect tab.texts(css(".gauge .muted")) == ["Match here", "Urge to put down"]
+
+  // The view is 18 cells high, so the ring's radius is 25 pixels.
+  tab.click("Pause")
+  wait(2s)
+  look(tab)
+  expect colors_along(tab, (178.0, 150.0), (1.0, 0.0), 15).any(is_ring)
+  expect colors_along(tab, (228.0, 150.0), (1.0, 0.0), 15).any(is_ring)
+
+  tab.set_gpu_drawing(false)
+  tab.click("Slow")
+  tab.click("Let it go")
+  expect tab.count(css(".thought")) == 0 and tab.attribute("Play", "aria-pressed") == "true"
 }

@@ -5,6 +5,9 @@ import extra/zoomable/zoom { Extent, Zoom }
 import ./draw_table { rim_width }
 
 pub const most_zoom = 10.0
+
+// A close view is this many cells across, the shorter way.
+const close_view: F32 = 18.0
 const margin: F32 = rim_width + 0.6
 
 // `window` is in the page's pixels. At a scale of 1, the whole table just fits inside it.
@@ -45,10 +48,23 @@ pub fn Camera.zoom_by(edit self, scale: F64) {
 pub fn Camera.resize(edit self, window: Vec2) {
   if window == @window { return }
   @window = window
-
-  // This brings the view back within the table, if the new shape reaches past its edge.
-  @zoom_by(1.0)
+  @keep_on_table()
 }
 
 // The spoon's reach. It looks about the same size however far the viewer has zoomed in.
 pub fn Camera.reach(self) -> F32 { max(min(@seen().size.x, @seen().size.y) * 0.075, 1.5) }
+
+// Goes a share of the way toward having this place in the middle, and perhaps toward a close view.
+pub fn Camera.glide_to(edit self, place: Vec2, share: F32, closes_in: Bool) {
+  goal = ((place + margin) / @picture_size()).to_f64()
+  too_wide = if closes_in { F64(min(@seen().size.x, @seen().size.y) / close_view) } else { 1.0 }
+  @lens = Zoom.new(
+    @lens.scale * too_wide.pow(F64(share)),
+    @lens.x + (goal.x - @lens.x) * F64(share),
+    @lens.y + (goal.y - @lens.y) * F64(share),
+  )
+  @keep_on_table()
+}
+
+// The lens keeps to its limits whenever it follows a motion, even one that goes nowhere.
+fn Camera.keep_on_table(edit self) { @zoom_by(1.0) }

@@ -56,9 +56,9 @@ pub fn Bead.color_at(self, at: Vec2, pixel_size: F32, time: F32) -> Rgba {
 fn Bead.drilled(self, surface: Rgb, offset: Vec2, blur: F32) -> Rgb {
   axis = ball_normal(direction(@quirk * 900.0) * (0.3 + @quirk * 0.65))
   from_axis = (ball_normal(offset) - axis).length()
-  hole = smoothstep(0.22, 0.17, from_axis)
-  lip = smoothstep(0.07, 0.0, (from_axis - 0.25).abs())
-  surface * (1.0 + (lip * 0.35 - hole * 0.85) * smoothstep(0.3, 0.1, blur))
+  hole = smoothstep(0.19, 0.14, from_axis)
+  lip = smoothstep(0.07, 0.0, (from_axis - 0.22).abs())
+  surface * (1.0 + (lip * 0.35 - hole * 0.72) * smoothstep(0.3, 0.1, blur))
 }
 
 fn Bead.frosted(self, offset: Vec2, blur: F32) -> Rgb {

@@ -6,6 +6,7 @@ import ./world { World }
 pub table Tool | label: Str | hint: Str {
   stir         | "Stir"     | "Drag through the beads to stir them."
   pin          | "Pin"      | "Tap a bead to pin it, or drag it somewhere new. Its kind will gather there."
+  follow       | "Follow"   | "Tap an ant to follow it, or drag to look around."
 }
 
 // Places and lengths are the table's. A drag is any number of `drag`s, and then a `release`.
@@ -26,7 +27,7 @@ pub fn Hand.use(edit self, tool: Tool, gesture: Gesture, edit world: World, reac
       if @dragged is none { @dragged = world.bead_near(from, reach / 2.0) }
       if @dragged is some(bead) { world.move_pin(bead, to) }
     }
-    (_, :release) => {}
+    (:follow, _) | (_, :release) => {}
   }
 
   if gesture is :tap(_) | :release {

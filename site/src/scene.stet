@@ -7,15 +7,17 @@ import ./draw_ants
 import ./draw_beads { Bead }
 import ./draw_jar
 import ./draw_pins { Pin }
+import ./draw_ring
 import ./draw_spoon
 import ./draw_table
+import ./ledger { AntId }
 import ./looks { Eyes }
 import ./world { World }
 
 // `pixel_size` is in the table's units.
 data Scene { pixel_size: F32, time: F32 }
 
-pub fn draw(canvas: HTMLCanvasElement, world: World, eyes: Eyes, seen: Camera2d) {
+pub fn draw(canvas: HTMLCanvasElement, world: World, eyes: Eyes, seen: Camera2d, followed: AntId?) {
   var frame = Frame.new(canvas)
 
   // An F32 can't count hours finely, and nobody notices the glitter start over.
@@ -35,6 +37,7 @@ pub fn draw(canvas: HTMLCanvasElement, world: World, eyes: Eyes, seen: Camera2d)
     scene.add_ants(edit pass, world)
     scene.add_beads(edit pass, raised)
     scene.add_pins(edit pass, pins)
+    scene.add_ring(edit pass, world, followed)
     scene.add_spoon(edit pass, world)
     scene.add_jar(edit pass, world, eyes)
   })
@@ -116,6 +119,16 @@ fn Scene.add_ants(self, edit pass: RenderPass, world: World) {
     :premultiplied,
     ant => ant.quad(),
     (pixel, ant) => ant.color_at(pixel.position_2d(), @pixel_size),
+  )
+}
+
+fn Scene.add_ring(self, edit pass: RenderPass, world: World, followed: AntId?) {
+  ant = followed else return
+  pass.draw_quads(
+    gpu.Buffer.of([world.ants[ant].middle()]),
+    :premultiplied,
+    center => draw_ring.quad(center),
+    (pixel, center) => draw_ring.color_at(center, pixel.position_2d(), @pixel_size),
   )
 }
 

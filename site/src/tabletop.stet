@@ -40,6 +40,12 @@ pub fn fit_to(canvas: HTMLCanvasElement) { @viewpoint.resize(size_of(canvas)) }
 
 pub fn pan_and_zoom(motion: Motion) { @viewpoint.move(motion) }
 
+pub fn zoom_by(scale: F64) { @viewpoint.zoom_by(scale) }
+
+pub fn glide_to(place: Vec2, share: F32, closes_in: Bool = false) {
+  @viewpoint.glide_to(place, share, closes_in)
+}
+
 fn press(event: PointerEvent) {
   @pointers.press(event)
   @is_main_button = event.button == 0
@@ -57,6 +63,7 @@ fn move(event: PointerEvent) {
   if motion.pointer_count > 1 or not @is_main_button { return pan_and_zoom(motion) }
   from = @viewpoint.place_at(motion.x - motion.dx, motion.y - motion.dy)
   @waiting.push(:drag(from, @viewpoint.place_at(motion.x, motion.y)))
+  if settings.tool == :follow { pan_and_zoom(motion) }
 }
 
 fn lift(event: PointerEvent) {
@@ -85,7 +92,7 @@ pub view Tabletop(children: view()) {
     <buttons.Buttons
       can_zoom_in={@viewpoint.lens.scale < camera.most_zoom}
       can_zoom_out={@viewpoint.lens.scale > 1.0}
-      on.zoom={@viewpoint.zoom_by(value)}
+      on.zoom={zoom_by(value)}
     />
     children()
   </div>

@@ -1,10 +1,10 @@
 // The controls under the table.
 import icons { Icon }
-import shading { Rgb }
 import widgets/menus
 import ./hand { Tool }
 import ./jars { Jar }
 import ./settings { Pace, Trait }
+import ./swatch { Swatch }
 
 pub view Toolbar() {
   <footer class="toolbar">
@@ -16,8 +16,9 @@ pub view Toolbar() {
 }
 
 table tool_icon(tool: Tool) -> icons.Drawing {
-  :stir => icons.tornado
-  :pin  => icons.pin
+  :stir   => icons.tornado
+  :pin    => icons.pin
+  :follow => icons.search
 }
 
 view Tools() {
@@ -92,10 +93,4 @@ view Shelf() {
       </menus.MenuItem>
     }
   </menus.Menu>
-}
-
-view Swatch(color: Rgb) {
-  shown = color.to_srgb() * 255.0
-
-  <i class="swatch" style.background-color="rgb({F64(shown.r)} {F64(shown.g)} {F64(shown.b)})"></i>
 }

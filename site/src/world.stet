@@ -6,7 +6,7 @@ import ./beads { Senses }
 import ./bodies { Body }
 import ./feelers { Feelers }
 import ./lattice { Lattice }
-import ./ledger { BeadId, Ledger }
+import ./ledger { AntId, BeadId, Ledger }
 import ./pins
 import ./spill { Spill }
 import ./spoon { Spoon }
@@ -63,6 +63,10 @@ pub fn World.bead_near(self, at: Vec2, reach: F32) -> BeadId? {
   }
 
   nearest
+}
+
+pub fn World.ant_near(self, at: Vec2) -> AntId? {
+  List<AntId>.filled_by(@ants.size, id => id).min_by(id => (@ants[id].middle() - at).length())
 }
 
 // ## What the viewer does

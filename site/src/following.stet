@@ -1,0 +1,92 @@
+// Following one ant: the view closes in on it, and a card shows what it's weighing up.
+import shading { Rgb, Vec2, exp, white }
+import ./ledger { AntId }
+import ./looks { Eyes }
+import ./settings { Pace }
+import ./swatch { Swatch }
+import ./tabletop
+import ./thoughts { Thought, Verdict, thought_of }
+import ./world { World }
+
+// After this long the viewer has the zoom back.
+const closing_in_seconds: F32 = 1.5
+
+pub var ant: AntId? = none
+var seconds_followed: F32 = 0.0
+var pace_before = Pace.steady
+var thought = Thought.searching
+var bead_color: Rgb = white
+
+// An ant is too quick to watch at its usual pace, so this slows them all until it's let go.
+pub fn start(world: World, near: Vec2) {
+  if @ant is none {
+    @pace_before = settings.pace
+    if settings.pace != :paused { settings.set_pace(:slow) }
+  }
+
+  @ant = world.ant_near(near)
+  @seconds_followed = 0.0
+}
+
+pub fn stop() {
+  if @ant is not none and settings.pace == :slow and @pace_before != :paused {
+    settings.set_pace(@pace_before)
+  }
+
+  @ant = none
+}
+
+pub fn keep_up(world: World, eyes: Eyes, seconds: F32) {
+  if settings.tool != :follow { stop() }
+  id = @ant else return
+  @seconds_followed += seconds
+  tabletop.glide_to(
+    world.ants[id].middle(),
+    1.0 - exp(-6.0 * seconds),
+    closes_in: @seconds_followed < closing_in_seconds,
+  )
+  @thought = thought_of(world, id)
+  if @thought is :inspecting(verdict) | :carrying(verdict) {
+    @bead_color = eyes.see(verdict.kind).color
+  }
+}
+
+pub view Card() {
+  <section class="caption thought" aria-label="The ant that you're following">
+    match @thought {
+      :searching => <p>"Looking for a bead that's out of place"</p>
+      :inspecting(verdict) => <Weighing
+        doing="Inspecting"
+        urge="Urge to pick up"
+        verdict={verdict}
+      />
+      :carrying(verdict) => <Weighing doing="Carrying" urge="Urge to put down" verdict={verdict}/>
+    }
+    <button
+      class="small"
+      on.click={
+        stop()
+        tabletop.zoom_by(0.0)
+      }
+    >
+      "Let it go"
+    </button>
+  </section>
+}
+
+view Weighing(doing: Str, urge: Str, verdict: Verdict) {
+  <p>
+    <Swatch color={@bead_color}/>
+    " {doing} a {verdict.kind.size.name} {verdict.kind.shine.name} bead"
+  </p>
+  <Gauge label="Match here" percent={verdict.fit}/>
+  <Gauge label={urge} percent={verdict.chance}/>
+}
+
+view Gauge(label: Str, percent: Int) {
+  <div class="gauge">
+    <span class="muted">{label}</span>
+    <progress aria-label={label} max="100" value={percent}></progress>
+    <span>"{percent}%"</span>
+  </div>
+}
