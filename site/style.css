@@ -30,17 +30,23 @@ main { position: fixed; inset: 0; display: grid; grid-template: 3rem minmax(0, 1
 .toolbar .row { --gap: 0.5rem; flex-wrap: nowrap; }
 .toolbar .segmented button[aria-pressed="true"] { background: #3d3120; color: #ffd995; }
 
+.help { width: min(40rem, 100% - 2rem); max-width: none; white-space: normal; }
+@media (min-width: 48rem) { .help dl { display: grid; grid-template-columns: 1fr 1fr; column-gap: 2rem; } }
+.help h2 { outline: none; }
+
 .swatches { display: inline-flex; gap: 1px; }
 .swatch { display: inline-block; width: 0.7rem; height: 0.7rem; border-radius: 50%; background-image: radial-gradient(circle at 35% 30%, #fffc, #fff0 40%); }
 
 @media (max-width: 60rem) {
   main { grid-template-rows: 3rem minmax(0, 1fr) 6.5rem; }
-  .toolbar { column-gap: 0.75rem; }
+  .toolbar { max-width: 30rem; margin-inline: auto; column-gap: 0.75rem; }
+  .toolbar > .segmented { order: -1; }
+  .caption { bottom: 3.25rem; }
   .counts { display: none; }
 }
 
 @media (max-width: 34rem) {
   .top { gap: 0.5rem; padding: 0 0.75rem; }
   .top h1 { font-size: 1.1rem; }
-  .sorted svg { width: 2.5rem; }
+  .sorted svg { display: none; }
 }

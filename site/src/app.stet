@@ -1,16 +1,18 @@
 // The page. play.stet runs the world that it shows.
 import widgets/tooltips
 import ./following
+import ./keys
 import ./play
 import ./readout { Readout }
 import ./tabletop { Tabletop }
 import ./toolbar { Toolbar }
 
 view Page() {
-  <main class="dark">
+  <main class="dark" on.keydown={keys.press(event)}>
     <header class="top">
       <h1>"The Bead Sorters"</h1>
       <Readout/>
+      <keys.Help/>
     </header>
     <Tabletop><Caption/></Tabletop>
     <Toolbar/>

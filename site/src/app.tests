@@ -289,3 +289,27 @@ test "the view closes in on a followed ant, and slows down until it's let go" {
   tab.click("Let it go")
   expect tab.count(css(".thought")) == 0 and tab.attribute("Play", "aria-pressed") == "true"
 }
+
+test "the keys work the controls, and the help lists them" {
+  tab = open_tab("/")
+  for key in ["p", "1", "3", "e", "k"] { tab.press(key) }
+  for label in ["Pin", "Shine", "See as the ants do", "Pause"] {
+    expect tab.attribute(label, "aria-pressed") == "true"
+  }
+
+  expect tab.count(css("[aria-pressed=true]")) == 4
+
+  tab.press("?")
+  expect tab.is_visible("Nobody is in charge") and tab.is_visible("Notice shine")
+  tab.click("Back to the table")
+  expect not tab.is_visible("Nobody is in charge")
+}
+
+test "every control fits on a small phone" {
+  tab = open_tab("/")
+  tab.resize(360, 640)
+  for label in ["Stir", "Hurry", "Hue", "Spill a jar", "Help"] {
+    box = tab.bounding_box(label)
+    expect box.x >= 8.0 and box.x + box.width <= 352.0 and box.y + box.height <= 640.0
+  }
+}

@@ -36,6 +36,11 @@ pub fn stop() {
   @ant = none
 }
 
+pub fn stop_and_zoom_out() {
+  stop()
+  tabletop.zoom_by(0.0)
+}
+
 pub fn keep_up(world: World, eyes: Eyes, seconds: F32) {
   if settings.tool != :follow { stop() }
   id = @ant else return
@@ -62,15 +67,7 @@ pub view Card() {
       />
       :carrying(verdict) => <Weighing doing="Carrying" urge="Urge to put down" verdict={verdict}/>
     }
-    <button
-      class="small"
-      on.click={
-        stop()
-        tabletop.zoom_by(0.0)
-      }
-    >
-      "Let it go"
-    </button>
+    <button class="small" on.click={stop_and_zoom_out()}>"Let it go"</button>
   </section>
 }
 

@@ -1,0 +1,79 @@
+// The keyboard's shortcuts, and the help that lists them.
+import icons { Icon }
+import extra/gestures
+import widgets/dialog
+import widgets/shortcuts { Command }
+import ./following
+import ./hand { Tool }
+import ./settings { Trait }
+import ./tabletop
+
+type Order =
+  | take_tool(Tool)
+  | notice(Trait)
+  | swap_eyes
+  | pause
+  | hurry
+  | spill
+  | look_at_all
+  | help
+
+const commands: List<Command<Order>> = [
+  Command { id: :take_tool(:stir), label: "Stir", keys: "s" },
+  Command { id: :take_tool(:pin), label: "Pin", keys: "p" },
+  Command { id: :take_tool(:follow), label: "Follow an ant", keys: "f" },
+  Command { id: :notice(:hue), label: "Notice hue", keys: "1" },
+  Command { id: :notice(:size), label: "Notice size", keys: "2" },
+  Command { id: :notice(:shine), label: "Notice shine", keys: "3" },
+  Command { id: :swap_eyes, label: "See as the ants do", keys: "e" },
+  Command { id: :pause, label: "Pause the ants", keys: "k" },
+  Command { id: :hurry, label: "Hurry the ants", keys: "h" },
+  Command { id: :spill, label: "Spill the jar again", keys: "shift+n" },
+  Command { id: :look_at_all, label: "Show the whole table", keys: "escape" },
+  Command { id: :help, label: "Help", keys: "?" },
+]
+
+var listener = shortcuts.Listener()
+var shows_help = false
+
+pub fn press(event: KeyEvent) {
+  window = tabletop.viewpoint.window.to_f64()
+  if @listener.press(event, commands) is some(order) {
+    run(order)
+  } else if gestures.key(event, window.x, window.y) is some(motion) {
+    tabletop.pan_and_zoom(motion)
+  }
+}
+
+fn run(order: Order) {
+  match order {
+    :take_tool(tool) => settings.pick_up(tool)
+    :notice(which) => settings.toggle(which)
+    :swap_eyes => settings.toggle_eyes()
+    :pause => settings.set_pace(if settings.pace == :paused { :steady } else { :paused })
+    :hurry => settings.set_pace(if settings.pace == :hurried { :steady } else { :hurried })
+    :spill => settings.spill(settings.jar)
+    :look_at_all => following.stop_and_zoom_out()
+    :help => @shows_help = true
+  }
+}
+
+pub view Help() {
+  <button class="ghost icon" aria-label="Help" data-tip="Help" on.click={@shows_help = true}>
+    <Icon name={icons.circle_question_mark}/>
+  </button>
+  if @shows_help {
+    <dialog.Dialog aria-label="Help" class="help" on.close={@shows_help = false}>
+      <h2 tabindex="-1" autofocus>"Nobody is in charge"</h2>
+      <p>
+        "An ant knows only what lies nearby. It tends to pick up a bead that differs from its "
+        "surroundings, and to put it down among similar ones. The mosaic comes from that alone."
+      </p>
+      <p>"Scroll or pinch to zoom. To look around, drag with two fingers or the right button."</p>
+      <shortcuts.Sheet commands={commands} class="wide-only"/>
+      <footer>
+        <button class="primary" on.click={@shows_help = false}>"Back to the table"</button>
+      </footer>
+    </dialog.Dialog>
+  }
+}
