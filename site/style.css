@@ -4,8 +4,7 @@
 :root { --font-heading: "Iowan Old Style", Palatino, Georgia, serif; --font-size: 15px; }
 html, body { height: 100%; overflow: hidden; background: #0d0f12; }
 
-/* The bars have fixed heights, so that the table never moves when their words change. */
-main { position: fixed; inset: 0; display: grid; grid-template: 3rem minmax(0, 1fr) 3.75rem / minmax(0, 1fr); background: #0d0f12; }
+main { position: fixed; inset: 0; display: grid; grid-template: 3rem minmax(0, 1fr) auto / minmax(0, 1fr); background: #0d0f12; }
 
 .top { display: flex; align-items: center; gap: 1.25rem; padding: 0 1.25rem; white-space: nowrap; }
 .top h1 { margin: 0 auto 0 0; font-size: 1.35rem; font-weight: 500; color: #f3e3c6; }
@@ -26,8 +25,9 @@ main { position: fixed; inset: 0; display: grid; grid-template: 3rem minmax(0, 1
 .gauge { display: grid; grid-template-columns: 8rem 1fr 2.5rem; align-items: center; gap: 0.5rem; text-align: right; font-variant-numeric: tabular-nums; }
 .gauge progress { width: 100%; }
 
-.toolbar { display: flex; flex-wrap: wrap; place-content: center; align-items: center; gap: 0.5rem 1.75rem; padding: 0 0.5rem; }
+.toolbar { min-height: 3.75rem; display: flex; flex-wrap: wrap; place-content: center; align-items: center; gap: 0.5rem 1.75rem; padding: 0 0.5rem; }
 .toolbar .row { --gap: 0.5rem; flex-wrap: nowrap; }
+.landscape input { width: 6rem; }
 .toolbar .segmented button[aria-pressed="true"] { background: #3d3120; color: #ffd995; }
 
 .help { width: min(40rem, 100% - 2rem); max-width: none; white-space: normal; }
@@ -37,15 +37,20 @@ main { position: fixed; inset: 0; display: grid; grid-template: 3rem minmax(0, 1
 .swatches { display: inline-flex; gap: 1px; }
 .swatch { display: inline-block; width: 0.7rem; height: 0.7rem; border-radius: 50%; background-image: radial-gradient(circle at 35% 30%, #fffc, #fff0 40%); }
 
-@media (max-width: 60rem) {
-  main { grid-template-rows: 3rem minmax(0, 1fr) 6.5rem; }
-  .toolbar { max-width: 30rem; margin-inline: auto; column-gap: 0.75rem; }
+@media (max-width: 72rem) {
+  .toolbar { min-height: 6.5rem; max-width: 44rem; margin-inline: auto; column-gap: 0.75rem; }
   .toolbar > .segmented { order: -1; }
   .caption { bottom: 3.25rem; }
+}
+
+@media (max-width: 52rem) {
   .counts { display: none; }
 }
 
 @media (max-width: 34rem) {
+  .toolbar { min-height: 8.5rem; }
+  .landscape { order: 1; }
+  .landscape input { width: 10rem; }
   .top { gap: 0.5rem; padding: 0 0.75rem; }
   .top h1 { font-size: 1.1rem; }
   .sorted svg { display: none; }

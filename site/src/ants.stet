@@ -96,7 +96,7 @@ fn Ant.walk(edit self, shape: Lattice, distance: F32) {
 fn Ant.lean(self, book: Ledger, kind: Kind, feelers: Feelers) -> F32 {
   right = @feel_along(@heading.rotate(vec2(0.825, 0.565)), book, kind, feelers)
   left = @feel_along(@heading.rotate(vec2(0.825, -0.565)), book, kind, feelers)
-  (F32(right - left) * 0.0016).clamp(-1.0, 1.0)
+  (F32(right - left) * (0.0004 + F32(feelers.keenness) * 0.0004)).clamp(-1.0, 1.0)
 }
 
 fn Ant.feel_along(self, way: Vec2, book: Ledger, kind: Kind, feelers: Feelers) -> Int {

@@ -6,7 +6,7 @@ const canvas = css("canvas")
 
 // The GPU is drawn in software, so the window is small, and it only draws when a test looks. The
 // usual size leaves 420 by 300 pixels for the canvas.
-fn open_table(width: Int = 420, height: Int = 452) -> BrowserTab {
+fn open_table(width: Int = 420, height: Int = 484) -> BrowserTab {
   tab = open_blank_tab()
   tab.add_gpu()
   tab.resize(width, height)
@@ -305,11 +305,16 @@ test "the keys work the controls, and the help lists them" {
   expect not tab.is_visible("Nobody is in charge")
 }
 
-test "every control fits on a small phone" {
+test "every control fits in the window, from a small phone upward" {
+  set_time_limit(120s)
   tab = open_tab("/")
-  tab.resize(360, 640)
-  for label in ["Stir", "Hurry", "Hue", "Spill a jar", "Help"] {
-    box = tab.bounding_box(label)
-    expect box.x >= 8.0 and box.x + box.width <= 352.0 and box.y + box.height <= 640.0
+  for (width, height) in [(360, 640), (560, 640), (800, 360), (1160, 700)] {
+    tab.resize(width, height)
+    for label in ["Stir", "Hurry", "Hue", "From islands to rivers", "Spill a jar", "Help"] {
+      box = tab.bounding_box(label)
+      expect box.x >= 8.0
+        and box.x + box.width <= F64(width - 8)
+        and box.y + box.height <= F64(height)
+    }
   }
 }

@@ -7,10 +7,16 @@ import ./pins { Scent }
 // An ant can feel the 30 cells that are nearest to it.
 const within_reach: List<Offset> = lattice.offsets_within(2.7)
 
+// How sharply an ant with a bead turns toward beads like it. Dull ants wander and build round
+// islands. Keen ones run along the bands of their own color, and draw the heaps out into rivers.
+pub type Keenness = Int where 0 <= it <= 10
+pub const usual_keenness: Keenness = 3
+
 // `scents` has an item for each cell, or is empty until the first pin.
 pub data Feelers {
   shape: Lattice,
   senses: Senses = Senses { hue: true },
+  keenness: Keenness = usual_keenness,
   scents: List<Scent?> = [],
 }
 

@@ -65,6 +65,7 @@ fn Session.start(canvas: HTMLCanvasElement) -> Session {
 
 fn Session.obey_viewer(edit self) {
   @world.notice(settings.senses)
+  @world.set_keenness(settings.keenness)
   for gesture in tabletop.take_gestures() {
     @hand.use(settings.tool, gesture, edit @world, tabletop.viewpoint.reach())
     match (settings.tool, gesture) {

@@ -1,5 +1,6 @@
 // What the viewer has chosen.
 import ./beads { Senses }
+import ./feelers { Keenness }
 import ./hand { Tool }
 import ./jars { Jar }
 
@@ -18,6 +19,7 @@ pub table Pace | label: Str | times: F32 {
 
 pub var tool = Tool.stir
 pub var senses = Senses { hue: true }
+pub var keenness: Keenness = feelers.usual_keenness
 pub var has_ants_eyes = false
 pub var pace = Pace.steady
 pub var jar = Jar.rainbow
@@ -44,6 +46,8 @@ pub fn toggle(which: Trait) {
 pub fn toggle_eyes() { @has_ants_eyes = not @has_ants_eyes }
 
 pub fn pick_up(chosen: Tool) { @tool = chosen }
+
+pub fn set_keenness(chosen: Keenness) { @keenness = chosen }
 
 pub fn set_pace(chosen: Pace) { @pace = chosen }
 

@@ -10,6 +10,7 @@ pub view Toolbar() {
   <footer class="toolbar">
     <Tools/>
     <Noticing/>
+    <Landscape/>
     <Paces/>
     <Shelf/>
   </footer>
@@ -53,6 +54,21 @@ view Noticing() {
         <Icon name={icons.eye}/>
       </button>
     </div>
+  </div>
+}
+
+view Landscape() {
+  <div class="row landscape muted">
+    "Islands"
+    <input
+      type="range"
+      min="0"
+      max="10"
+      aria-label="From islands to rivers"
+      value={settings.keenness}
+      on.input={settings.set_keenness(value)}
+    />
+    "Rivers"
   </div>
 }
 

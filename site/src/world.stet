@@ -4,7 +4,7 @@ import shading { Vec2, exp }
 import ./ants { Ant }
 import ./beads { Senses }
 import ./bodies { Body }
-import ./feelers { Feelers }
+import ./feelers { Feelers, Keenness }
 import ./lattice { Lattice }
 import ./ledger { AntId, BeadId, Ledger }
 import ./pins
@@ -91,6 +91,12 @@ pub fn World.notice(edit self, senses: Senses) {
   claim identical(@book, old @book)
 
   @feelers.senses = senses
+}
+
+pub fn World.set_keenness(edit self, keenness: Keenness) {
+  claim identical(@book, old @book)
+
+  @feelers.keenness = keenness
 }
 
 pub fn World.dip_spoon(edit self, at: Vec2, radius: F32) {
