@@ -15,7 +15,7 @@ main { position: fixed; inset: 0; display: grid; grid-template: 3rem minmax(0, 1
 .sorted polyline { fill: none; stroke: #e8b25c; stroke-width: 1.5; stroke-linejoin: round; vector-effect: non-scaling-stroke; }
 
 .tabletop { position: relative; }
-.tabletop canvas { position: absolute; inset: 0; width: 100%; height: 100%; touch-action: none; }
+.tabletop canvas { position: absolute; inset: 0; width: 100%; height: 100%; touch-action: none; cursor: crosshair; outline-offset: -2px; }
 .caption { position: absolute; inset: auto 1rem 1.75rem; width: fit-content; margin: 0 auto; padding: 0.45rem 1rem; border-radius: 1.1rem; background: #0d0f12e0; text-align: center; pointer-events: none; }
 
 /* The card's size is fixed, since what it says changes at each of the ant's steps. */

@@ -11,6 +11,10 @@ import ./urges
 const cells_a_second: F32 = 7.0
 const handling_seconds: F32 = 0.15
 
+// The feelers point about 35 degrees to either side.
+const right_feeler: Vec2 = vec2(0.825, 0.565)
+const left_feeler: Vec2 = vec2(0.825, -0.565)
+
 // In a step any longer than this, an ant might pass over a cell without noticing it.
 pub const longest_step: F32 = 0.07
 
@@ -64,14 +68,9 @@ pub fn Ant.step(
   @cell = cell
 
   (luck, whim) = rng.float32_pair()
+  roll = (luck * F32(urges.certain)).to_int_clamped(0, urges.certain - 1)
   carried_before = book.jaws[id]
-  choices.choose(
-    edit book,
-    id,
-    cell,
-    feelers,
-    (luck * F32(urges.certain)).to_int_clamped(0, urges.certain - 1),
-  )
+  choices.choose(edit book, id, cell, feelers, roll)
   if book.jaws[id] != carried_before { @pause = handling_seconds }
 
   @curve = (whim - 0.5) * 0.5
@@ -94,8 +93,8 @@ fn Ant.walk(edit self, shape: Lattice, distance: F32) {
 
 // An ant with a bead turns toward whichever feeler finds more beads like it, or their scent.
 fn Ant.lean(self, book: Ledger, kind: Kind, feelers: Feelers) -> F32 {
-  right = @feel_along(@heading.rotate(vec2(0.825, 0.565)), book, kind, feelers)
-  left = @feel_along(@heading.rotate(vec2(0.825, -0.565)), book, kind, feelers)
+  right = @feel_along(@heading.rotate(right_feeler), book, kind, feelers)
+  left = @feel_along(@heading.rotate(left_feeler), book, kind, feelers)
   (F32(right - left) * (0.0004 + F32(feelers.keenness) * 0.0004)).clamp(-1.0, 1.0)
 }
 

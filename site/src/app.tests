@@ -1,53 +1,10 @@
-import test_tabs { BrowserTab, TestColor, becomes_true, css, open_blank_tab, open_tab, wait }
+import test_tabs { becomes_true, css, open_tab, wait }
+import ./viewer {
+  brightness, canvas, colors_along, colors_in, drag, is_ant, is_blue, is_brass, is_green, is_jar,
+  is_red, is_ring, is_silver, is_slate, is_walnut, look, open_table, percent_sorted, tap,
+}
 
 with test_tabs
-
-const canvas = css("canvas")
-
-// The GPU is drawn in software, so the window is small, and it only draws when a test looks. The
-// usual size leaves 420 by 300 pixels for the canvas.
-fn open_table(width: Int = 420, height: Int = 484) -> BrowserTab {
-  tab = open_blank_tab()
-  tab.add_gpu()
-  tab.resize(width, height)
-  tab.visit("/")
-  tab.set_frame_rate(10)
-  tab.set_gpu_drawing(false)
-  tab
-}
-
-fn look(tab: BrowserTab) {
-  tab.set_gpu_drawing(true)
-  wait(100ms)
-}
-
-// The colors of evenly spaced pixels along a line.
-fn colors_along(
-  tab: BrowserTab,
-  from: (F64, F64),
-  step: (F64, F64),
-  count: Size,
-) -> List<TestColor> {
-  List.filled_by(
-    count,
-    k => tab.color_at(canvas, from.0 + step.0 * F64(k), from.1 + step.1 * F64(k)),
-  )
-}
-
-// The colors of every pixel in a square.
-fn colors_in(tab: BrowserTab, top_left: (F64, F64), side: Size) -> List<TestColor> {
-  List.filled_by(
-    side * side,
-    k => tab.color_at(canvas, top_left.0 + F64(k % side), top_left.1 + F64(k / side)),
-  )
-}
-
-fn is_slate(c: TestColor) -> Bool { 15 < c.b < 70 and c.r < 60 and c.g < 60 }
-fn is_walnut(c: TestColor) -> Bool { 45 < c.r < 130 and c.r > c.g + 12 and c.g > c.b + 8 }
-fn is_ant(c: TestColor) -> Bool { 60 < c.r < 160 and c.r > c.g + 15 and c.g > c.b }
-fn is_red(c: TestColor) -> Bool { c.r > 130 and c.r > c.g * 2 and c.r > c.b * 3 / 2 }
-fn is_green(c: TestColor) -> Bool { c.g > 110 and c.g > c.r * 3 / 2 and c.g > c.b * 5 / 4 }
-fn is_blue(c: TestColor) -> Bool { c.b > 130 and c.b > c.r * 3 / 2 and c.b > c.g * 5 / 4 }
 
 test "beads of many colors spill onto a bare table with a wooden rim" {
   set_time_limit(120s)
@@ -55,6 +12,12 @@ test "beads of many colors spill onto a bare table with a wooden rim" {
   look(tab)
   expect colors_along(tab, (300.0, 80.0), (0.0, 15.0), 10).all(is_slate)
   expect colors_along(tab, (320.0, 0.0), (0.0, 2.0), 10).any(is_walnut)
+
+  // None has come to rest yet, so these are drawn with the beads that ants carry.
+  tab.set_gpu_drawing(false)
+  wait(200ms)
+  look(tab)
+  expect colors_in(tab, (40.0, 130.0), 20).any(c => is_red(c) or is_green(c) or is_blue(c))
 
   tab.set_gpu_drawing(false)
   wait(7s)
@@ -79,11 +42,6 @@ test "ants wait along the rim, and then march inward" {
   wait(2500ms)
   look(tab)
   expect colors_along(tab, (335.0, 90.0), (0.0, 2.0), 60).any(is_ant)
-}
-
-fn percent_sorted(tab: BrowserTab) -> Int {
-  text = tab.texts(css(".sorted span"))[0]
-  text.strip_suffix("% sorted")?.to_int() else panic("the readout says {text}")
 }
 
 test "the readout follows the sorting, and starts again when the ants notice another trait" {
@@ -134,11 +92,6 @@ test "the sorting survives the loss of the GPU" {
   expect colors_along(tab, (320.0, 0.0), (0.0, 2.0), 10).any(is_walnut)
 }
 
-// The jar's glass is a pale blue-green gray.
-fn is_jar(c: TestColor) -> Bool {
-  c.r > 90 and c.b > c.r + 10 and (c.g - c.b).abs() < 12 and c.r > c.g * 2 / 3
-}
-
 test "another jar starts over, in its own colors" {
   set_time_limit(120s)
   tab = open_table()
@@ -177,8 +130,6 @@ test "the wheel and the buttons zoom in, until the rim is out of sight" {
   expect colors_along(tab, (320.0, 0.0), (0.0, 2.0), 10).any(is_walnut)
 }
 
-fn is_silver(c: TestColor) -> Bool { c.r > 100 and 0 < c.b - c.r < 25 and c.r <= c.g <= c.b }
-
 test "a drag stirs with a spoon, and spoils the sorting" {
   set_time_limit(120s)
   tab = open_table()
@@ -207,17 +158,6 @@ test "a drag stirs with a spoon, and spoils the sorting" {
   expect percent_sorted(tab) < before - 20
 }
 
-fn is_brass(c: TestColor) -> Bool { c.r > 170 and c.r > c.g + 10 and c.g > c.b + 40 and c.b > 70 }
-
-fn drag(tab: BrowserTab, from: (F64, F64), to: (F64, F64)) {
-  tab.point_at(canvas, from.0, from.1)
-  tab.pointer_down()
-  tab.point_at(canvas, to.0, to.1)
-  tab.pointer_up()
-}
-
-fn tap(tab: BrowserTab, x: F64, y: F64) { drag(tab, (x, y), (x, y)) }
-
 test "a bead is dragged to a corner and pinned, and a tap frees it" {
   set_time_limit(120s)
   tab = open_table()
@@ -232,11 +172,13 @@ test "a bead is dragged to a corner and pinned, and a tap frees it" {
   look(tab)
   expect tab.count(css(".caption")) == 0
   brass_with_pin = colors_in(tab, (72.0, 46.0), 12).count(is_brass)
+  light_with_scent = brightness(colors_in(tab, (42.0, 48.0), 12))
 
   tab.set_gpu_drawing(false)
   tap(tab, 70.0, 70.0)
   look(tab)
   expect brass_with_pin > colors_in(tab, (72.0, 46.0), 12).count(is_brass) + 25
+  expect light_with_scent > brightness(colors_in(tab, (42.0, 48.0), 12)) + 10
 }
 
 test "the readout counts the pins" {
@@ -263,8 +205,6 @@ test "to ants that notice nothing, every bead is gray" {
   expect seen.count(c => c.g > 110) > 20
   expect not seen.any(c => is_red(c) or is_green(c) or is_blue(c))
 }
-
-fn is_ring(c: TestColor) -> Bool { c.r > 235 and c.g > 230 and 210 < c.b < 245 }
 
 test "the view closes in on a followed ant, and slows down until it's let go" {
   set_time_limit(120s)
@@ -317,4 +257,33 @@ test "every control fits in the window, from a small phone upward" {
         and box.y + box.height <= F64(height)
     }
   }
+}
+
+test "a pinch zooms without stirring, even if one finger lingers" {
+  set_time_limit(120s)
+  tab = open_table()
+  tab.finger_down(canvas, 190.0, 100.0)
+  tab.finger_down(canvas, 230.0, 100.0, finger: 2)
+  tab.finger_move(canvas, 300.0, 100.0, finger: 2)
+  tab.finger_up(finger: 2)
+  tab.finger_move(canvas, 120.0, 100.0)
+  tab.finger_up()
+  wait(200ms)
+  expect not tab.is_disabled("Zoom out")
+  expect tab.is_visible("Drag through the beads to stir them.")
+
+  tab.finger_down(canvas, 190.0, 100.0)
+  tab.finger_move(canvas, 120.0, 100.0)
+  wait(200ms)
+  expect not tab.is_visible("Drag through the beads to stir them.")
+}
+
+test "the keys still zoom after a button or the slider is used" {
+  tab = open_tab("/")
+  tab.click("Pin")
+  tab.press("+")
+  expect not tab.is_disabled("Zoom out")
+
+  tab.press_in("From islands to rivers", "escape")
+  expect tab.is_disabled("Zoom out")
 }

@@ -11,7 +11,8 @@ pub data Pin { at: Vec2, color: Rgb }
 pub fn Pin.scent_quad(self) -> Quad { Quad.square(@at, scent_radius) }
 
 // A ripple of the bead's color spreads out again and again.
-pub fn Pin.scent_at(self, place: Vec2, time: F32) -> Rgba {
+pub fn Pin.scent_at(self, place: Vec2, table_size: Vec2, time: F32) -> Rgba? {
+  if not (0.0 < place.x < table_size.x and 0.0 < place.y < table_size.y) { return none }
   distance = (place - @at).length() / scent_radius
   ripple = exp(-((distance - fract(time * 0.3 + @at.x * 0.07)) * 24.0).powi(2))
   @color.with_alpha(smoothstep(1.0, 0.0, distance) * (0.03 + ripple * 0.16))

@@ -1,6 +1,5 @@
 // The keyboard's shortcuts, and the help that lists them.
 import icons { Icon }
-import extra/gestures
 import widgets/dialog
 import widgets/shortcuts { Command }
 import ./following
@@ -15,6 +14,7 @@ type Order =
   | pause
   | hurry
   | spill
+  | zoom(F64)
   | look_at_all
   | help
 
@@ -29,20 +29,24 @@ const commands: List<Command<Order>> = [
   Command { id: :pause, label: "Pause the ants", keys: "k" },
   Command { id: :hurry, label: "Hurry the ants", keys: "h" },
   Command { id: :spill, label: "Spill the jar again", keys: "shift+n" },
+  Command { id: :zoom(1.5), label: "Zoom in", keys: "plus" },
+  Command { id: :zoom(1.0 / 1.5), label: "Zoom out", keys: "-" },
   Command { id: :look_at_all, label: "Show the whole table", keys: "escape" },
   Command { id: :help, label: "Help", keys: "?" },
 ]
+
+// On many keyboards a plus is typed with Shift, which counts as another shortcut.
+const shifted_plus: Command<Order> = Command {
+  id: :zoom(1.5),
+  label: "Zoom in",
+  keys: "shift+plus",
+}
 
 var listener = shortcuts.Listener()
 var shows_help = false
 
 pub fn press(event: KeyEvent) {
-  window = tabletop.viewpoint.window.to_f64()
-  if @listener.press(event, commands) is some(order) {
-    run(order)
-  } else if gestures.key(event, window.x, window.y) is some(motion) {
-    tabletop.pan_and_zoom(motion)
-  }
+  if @listener.press(event, commands + [shifted_plus]) is some(order) { run(order) }
 }
 
 fn run(order: Order) {
@@ -53,6 +57,7 @@ fn run(order: Order) {
     :pause => settings.set_pace(if settings.pace == :paused { :steady } else { :paused })
     :hurry => settings.set_pace(if settings.pace == :hurried { :steady } else { :hurried })
     :spill => settings.spill(settings.jar)
+    :zoom(scale) => tabletop.zoom_by(scale)
     :look_at_all => following.stop_and_zoom_out()
     :help => @shows_help = true
   }

@@ -3,7 +3,7 @@ import browser
 import gpu
 import graphics
 import ./following
-import ./hand { Hand }
+import ./hand { Gesture, Hand }
 import ./lattice { Lattice }
 import ./looks { Eyes }
 import ./readout
@@ -42,10 +42,11 @@ task run_frames {
     // A hidden tab gets no frames, so the gap is limited.
     seconds = F32((now - last_frame).clamp(0.0, longest_frame_ms) / 1000.0)
     last_frame = now
+    gestures = tabletop.take_gestures()
 
     // The world keeps nothing on the GPU, so it just waits if that's lost.
     if @has_gpu == true {
-      session.obey_viewer()
+      session.obey_viewer(gestures)
       session.step(seconds)
       session.draw(canvas)
     }
@@ -63,10 +64,10 @@ fn Session.start(canvas: HTMLCanvasElement) -> Session {
   Session { world, eyes: Eyes { glass: settings.jar.colors() } }
 }
 
-fn Session.obey_viewer(edit self) {
+fn Session.obey_viewer(edit self, gestures: [Gesture]) {
   @world.notice(settings.senses)
   @world.set_keenness(settings.keenness)
-  for gesture in tabletop.take_gestures() {
+  for gesture in gestures {
     @hand.use(settings.tool, gesture, edit @world, tabletop.viewpoint.reach())
     match (settings.tool, gesture) {
       (:follow, :tap(at)) => following.start(@world, at)

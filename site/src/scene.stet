@@ -32,7 +32,7 @@ pub fn draw(canvas: HTMLCanvasElement, world: World, eyes: Eyes, seen: Camera2d,
   frame.render_to_screen(draw_table.floor_color, (edit pass) => {
     pass.camera = seen
     scene.add_table(edit pass, world.shape.size(), glow)
-    scene.add_scents(edit pass, pins)
+    scene.add_scents(edit pass, pins, world.shape.size())
     scene.add_beads(edit pass, resting)
     scene.add_ants(edit pass, world)
     scene.add_beads(edit pass, raised)
@@ -89,12 +89,12 @@ fn Scene.add_table(self, edit pass: RenderPass, size: Vec2, glow: Texture) {
   })
 }
 
-fn Scene.add_scents(self, edit pass: RenderPass, pins: gpu.Buffer<Pin>) {
+fn Scene.add_scents(self, edit pass: RenderPass, pins: gpu.Buffer<Pin>, size: Vec2) {
   pass.draw_quads(
     pins,
     :add,
     pin => pin.scent_quad(),
-    (pixel, pin) => pin.scent_at(pixel.position_2d(), @time),
+    (pixel, pin) => pin.scent_at(pixel.position_2d(), size, @time),
   )
 }
 

@@ -12,8 +12,9 @@ pub var viewpoint = Camera { window: vec2(1.0, 1.0), table_size: vec2(1.0, 1.0) 
 
 var pointers = gestures.Pointers.new()
 
-// A drag with the main button uses the tool, and one with any other moves the view.
-var is_main_button = true
+// One finger or the main button uses the tool, and anything else moves the view. That includes the
+// finger that's left after a pinch.
+var uses_tool = true
 
 // These wait for the next frame, so that none is lost however quick it was.
 var waiting: List<Gesture> = []
@@ -23,7 +24,7 @@ var tried = Set<Tool>()
 pub live hint: Str? = if @tried.has(settings.tool) { none } else { settings.tool.hint }
 
 pub fn take_gestures() -> List<Gesture> {
-  if not @waiting.is_empty() { @tried.add(settings.tool) }
+  if @waiting.any(gesture => gesture is not :release) { @tried.add(settings.tool) }
   replace(edit @waiting, [])
 }
 
@@ -38,7 +39,7 @@ pub fn show_table(table_size: Vec2) {
 
 pub fn fit_to(canvas: HTMLCanvasElement) { @viewpoint.resize(size_of(canvas)) }
 
-pub fn pan_and_zoom(motion: Motion) { @viewpoint.move(motion) }
+fn pan_and_zoom(motion: Motion) { @viewpoint.move(motion) }
 
 pub fn zoom_by(scale: F64) { @viewpoint.zoom_by(scale) }
 
@@ -48,10 +49,10 @@ pub fn glide_to(place: Vec2, share: F32, closes_in: Bool = false) {
 
 fn press(event: PointerEvent) {
   @pointers.press(event)
-  @is_main_button = event.button == 0
-  if @pointers.count() > 1 {
+  @uses_tool = event.button == 0 and @pointers.count() == 1
+  if not @uses_tool {
     @waiting.push(:release)
-  } else if @is_main_button and settings.tool == :stir and not event.touch {
+  } else if settings.tool == :stir and not event.touch {
     // A finger may be the first of a pinch, but a mouse can start stirring at once.
     at = @viewpoint.place_at(event.x, event.y)
     @waiting.push(:drag(at, at))
@@ -60,14 +61,14 @@ fn press(event: PointerEvent) {
 
 fn move(event: PointerEvent) {
   motion = @pointers.move(event) else return
-  if motion.pointer_count > 1 or not @is_main_button { return pan_and_zoom(motion) }
+  if not @uses_tool { return pan_and_zoom(motion) }
   from = @viewpoint.place_at(motion.x - motion.dx, motion.y - motion.dy)
   @waiting.push(:drag(from, @viewpoint.place_at(motion.x, motion.y)))
   if settings.tool == :follow { pan_and_zoom(motion) }
 }
 
 fn lift(event: PointerEvent) {
-  is_tap = @pointers.lift(event) and @is_main_button
+  is_tap = @pointers.lift(event) and @uses_tool
   @waiting.push(if is_tap { :tap(@viewpoint.place_at(event.x, event.y)) } else { :release })
 }
 
@@ -76,11 +77,21 @@ fn cancel(event: PointerEvent) {
   @waiting.push(:release)
 }
 
+// The arrows move the view only while the table has the focus, since the slider uses them too.
+fn press_key(event: KeyEvent) {
+  window = @viewpoint.window.to_f64()
+  motion = gestures.key(event, window.x, window.y) else return
+  event.stop_propagation()
+  pan_and_zoom(motion)
+}
+
 pub view Tabletop(children: view()) {
   <div class="tabletop">
     <canvas
       role="img"
       aria-label="Ants sorting glass beads on a table"
+      tabindex="0"
+      on.keydown={press_key(event)}
       on.mount={@screen = element}
       on.pointerdown={press(event)}
       on.pointermove={move(event)}

@@ -1,0 +1,80 @@
+// Steps that the page's tests share, and the colors that they look for.
+import test_tabs { BrowserTab, TestColor, css, open_blank_tab, wait }
+
+pub const canvas = css("canvas")
+
+// The GPU is drawn in software, so the window is small, and it only draws when a test looks. The
+// usual size leaves 420 by 300 pixels for the canvas.
+pub fn open_table(width: Int = 420, height: Int = 484) -> BrowserTab {
+  tab = open_blank_tab()
+  tab.add_gpu()
+  tab.resize(width, height)
+  tab.visit("/")
+  tab.set_frame_rate(10)
+  tab.set_gpu_drawing(false)
+  tab
+}
+
+pub fn look(tab: BrowserTab) {
+  tab.set_gpu_drawing(true)
+  wait(100ms)
+}
+
+// The colors of evenly spaced pixels along a line.
+pub fn colors_along(
+  tab: BrowserTab,
+  from: (F64, F64),
+  step: (F64, F64),
+  count: Size,
+) -> List<TestColor> {
+  List.filled_by(
+    count,
+    k => tab.color_at(canvas, from.0 + step.0 * F64(k), from.1 + step.1 * F64(k)),
+  )
+}
+
+// The colors of every pixel in a square.
+pub fn colors_in(tab: BrowserTab, top_left: (F64, F64), side: Size) -> List<TestColor> {
+  List.filled_by(
+    side * side,
+    k => tab.color_at(canvas, top_left.0 + F64(k % side), top_left.1 + F64(k / side)),
+  )
+}
+
+pub fn percent_sorted(tab: BrowserTab) -> Int {
+  text = tab.texts(css(".sorted span"))[0]
+  text.strip_suffix("% sorted")?.to_int() else panic("the readout says {text}")
+}
+
+pub fn drag(tab: BrowserTab, from: (F64, F64), to: (F64, F64)) {
+  tab.point_at(canvas, from.0, from.1)
+  tab.pointer_down()
+  tab.point_at(canvas, to.0, to.1)
+  tab.pointer_up()
+}
+
+pub fn tap(tab: BrowserTab, x: F64, y: F64) { drag(tab, (x, y), (x, y)) }
+
+// ## Colors
+
+pub fn is_slate(c: TestColor) -> Bool { 15 < c.b < 70 and c.r < 60 and c.g < 60 }
+pub fn is_walnut(c: TestColor) -> Bool { 45 < c.r < 130 and c.r > c.g + 12 and c.g > c.b + 8 }
+pub fn is_ant(c: TestColor) -> Bool { 60 < c.r < 160 and c.r > c.g + 15 and c.g > c.b }
+pub fn is_red(c: TestColor) -> Bool { c.r > 130 and c.r > c.g * 2 and c.r > c.b * 3 / 2 }
+pub fn is_green(c: TestColor) -> Bool { c.g > 110 and c.g > c.r * 3 / 2 and c.g > c.b * 5 / 4 }
+pub fn is_blue(c: TestColor) -> Bool { c.b > 130 and c.b > c.r * 3 / 2 and c.b > c.g * 5 / 4 }
+
+// The jar's glass is a pale blue-green gray.
+pub fn is_jar(c: TestColor) -> Bool {
+  c.r > 90 and c.b > c.r + 10 and (c.g - c.b).abs() < 12 and c.r > c.g * 2 / 3
+}
+
+pub fn is_silver(c: TestColor) -> Bool { c.r > 100 and 0 < c.b - c.r < 25 and c.r <= c.g <= c.b }
+
+pub fn is_brass(c: TestColor) -> Bool {
+  c.r > 170 and c.r > c.g + 10 and c.g > c.b + 40 and c.b > 70
+}
+
+pub fn is_ring(c: TestColor) -> Bool { c.r > 235 and c.g > 230 and 210 < c.b < 245 }
+
+pub fn brightness(colors: [TestColor]) -> Int { colors.sum(c => c.r + c.g + c.b) / colors.size }
