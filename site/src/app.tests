@@ -287,3 +287,36 @@ test "the keys still zoom after a button or the slider is used" {
   tab.press_in("From islands to rivers", "escape")
   expect tab.is_disabled("Zoom out")
 }
+
+// Through the ants' eyes, a trait that they don't notice is the same in every bead. So noticing it
+// changes the picture only if it's drawn.
+test "each bead's size and shine show in the picture" {
+  set_time_limit(120s)
+  tab = open_table()
+  tab.click("Pause")
+  tab.click("See as the ants do")
+  wait(20s)
+  look(tab)
+  plain = colors_along(tab, (150.0, 150.0), (1.0, 0.0), 60)
+  for (label, is_noticed) in [("Size", true), ("Size", false), ("Shine", true)] {
+    tab.click(label)
+    look(tab)
+    seen = colors_along(tab, (150.0, 150.0), (1.0, 0.0), 60)
+    changed = List.filled_by(60, k => seen[k] != plain[k]).count(differs => differs)
+    expect if is_noticed { changed >= 10 } else { changed == 0 }
+  }
+}
+
+test "the slider makes the ants keener, so that they sort a spill sooner" {
+  set_time_limit(120s)
+  tab = open_table(width: 800, height: 600)
+  percents = ["0", "10"].map(keenness => {
+    tab.type("From islands to rivers", keenness)
+    tab.click("Spill a jar")
+    tab.click("Rainbow")
+    wait(25s)
+    percent_sorted(tab)
+  })
+
+  expect percents[1] > percents[0] + 7
+}
