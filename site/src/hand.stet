@@ -19,6 +19,7 @@ pub fn Hand.new() -> Hand { Hand {} }
 // `reach` is the radius of the spoon's swirl. The other tools are finer.
 pub fn Hand.use(edit self, tool: Tool, gesture: Gesture, edit world: World, reach: F32) {
   claim world.book.kinds == old world.book.kinds
+  claim tool == :pin or identical(world.book, old world.book)
 
   match (tool, gesture) {
     (:stir, :tap(at) | :drag(_, at)) => world.dip_spoon(at, reach)
