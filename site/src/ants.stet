@@ -34,10 +34,8 @@ pub fn Ant.at_rim(shape: Lattice, edit rng: Rng) -> Ant {
   (x, y) = rng.normal32_pair()
   (depth, patience) = rng.float32_pair()
   outward = vec2(x, y).normalize() else vec2(1.0, 0.0)
-  at = shape.keep_inside(
-    (outward / outward.max_abs_component() + 1.0) * shape.size() / 2.0,
-    1.5 + depth * min(shape.size().x, shape.size().y) * 0.15,
-  )
+  on_rim = outward / outward.max_abs_component()
+  at = (on_rim * (0.97 - depth * 0.24) + 1.0) * shape.size() / 2.0
   Ant {
     at,
     heading: outward * -1.0,
