@@ -45,3 +45,31 @@ fn hues_apart(a: Hue, b: Hue) -> Int {
   gap = (a - b).abs()
   min(gap, hue_count - gap)
 }
+
+// ## What "more like" means
+
+// The fewest steps between two hues, either way round the wheel. It's said without `hues_apart`, so
+// that a slip there can't change the meaning too.
+spec fn steps_round(a: Hue, b: Hue) -> Int {
+  min((a - b).floor_mod(hue_count), (b - a).floor_mod(hue_count))
+}
+
+spec fn steps_along(a: Int, b: Int) -> Int { max(a, b) - min(a, b) }
+
+// Says that in every trait that's noticed, `near` is at least as close to `kind` as `far` is.
+pub spec fn Senses.is_as_near(self, kind: Kind, near: Kind, far: Kind) -> Bool {
+  (size, shine) = (Int(kind.size), Int(kind.shine))
+  (not @hue or steps_round(kind.hue, near.hue) <= steps_round(kind.hue, far.hue))
+    and (not @size or steps_along(size, Int(near.size)) <= steps_along(size, Int(far.size)))
+    and (not @shine or steps_along(shine, Int(near.shine)) <= steps_along(shine, Int(far.shine)))
+}
+
+pub proof fn a_nearer_bead_is_more_alike(senses: Senses, kind: Kind, near: Kind, far: Kind) {
+  require senses.is_as_near(kind, near, far)
+  claim senses.likeness(kind, near) >= senses.likeness(kind, far)
+
+  // Every step counts, until the beads are so far apart that they clash.
+  claim senses.is_as_near(kind, far, near)
+    or senses.likeness(kind, near) > senses.likeness(kind, far)
+    or senses.likeness(kind, near) == clashing
+}
