@@ -3,6 +3,7 @@ import ./beads { Kind, Senses }
 import ./lattice { Lattice, Offset }
 import ./ledger { Cell, Ledger }
 import ./pins { Scent }
+import ./urges
 
 // An ant can feel the 30 cells that are nearest to it.
 const within_reach: List<Offset> = lattice.offsets_within(2.7)
@@ -45,6 +46,8 @@ pub fn Feelers.fit(self, book: Ledger, kind: Kind, cell: Cell) -> Int {
   company / 3 + @pull_at(kind, cell)
 }
 
+// ## What a better match is
+
 // If every cell holds something at least as like the bead as it did, the bead fits at least as
 // well.
 pub proof fn better_company_fits_better(
@@ -66,4 +69,61 @@ pub proof fn better_company_fits_better(
     offset => feelers.likeness_at(worse, kind, feelers.shape.neighbor(cell, offset)),
     offset => feelers.likeness_at(better, kind, feelers.shape.neighbor(cell, offset)),
   )
+}
+
+// A bead that an ant brings to a cell, and all that's around it.
+pub spec data Visit { feelers: Feelers, book: Ledger, kind: Kind, cell: Cell }
+
+// How like the visiting bead its neighbor is. It's said without `likeness_at`, so that a slip there
+// can't change the meaning too.
+spec fn Visit.company(self, offset: Offset) -> Int {
+  if @feelers.shape.neighbor(@cell, offset) is some(near)
+      and @book.cells.get(near) is some(some(bead)) {
+    @feelers.senses.likeness(@kind, @book.kinds[bead])
+  } else {
+    0
+  }
+}
+
+spec fn Visit.scent(self) -> Scent? { @feelers.scents.get(@cell) else none }
+
+// Says that each neighbor is at least as like the bead as in the other visit, and so is the pin, if
+// there's a scent of one. Nothing that's out of reach comes into it.
+spec fn Visit.matches_as_well_as(self, other: Visit) -> Bool {
+  has_as_good_a_scent = match (@scent(), other.scent()) {
+    (none, none) => true
+    (some(here), some(there)) => here.strength == there.strength
+      and @feelers.senses.likeness(@kind, here.kind)
+        >= other.feelers.senses.likeness(other.kind, there.kind)
+    else => false
+  }
+
+  has_as_good_a_scent and every offset in within_reach { @company(offset) >= other.company(offset) }
+}
+
+// The two visits may differ in everything: the bead, the cell, the table and what the ants notice.
+pub proof fn a_better_match_never_hurts(worse: Visit, better: Visit) {
+  require worse.book.cells.size == worse.feelers.shape.cell_count()
+  require better.book.cells.size == better.feelers.shape.cell_count()
+  require better.matches_as_well_as(worse)
+
+  spec worse_fit = worse.feelers.fit(worse.book, worse.kind, worse.cell)
+  spec better_fit = better.feelers.fit(better.book, better.kind, better.cell)
+  claim urges.drop_chance(worse_fit) <= urges.drop_chance(better_fit)
+  claim urges.lift_chance(worse_fit) >= urges.lift_chance(better_fit)
+
+  sum_le(
+    within_reach,
+    offset => worse.feelers.likeness_at(
+      worse.book,
+      worse.kind,
+      worse.feelers.shape.neighbor(worse.cell, offset),
+    ),
+    offset => better.feelers.likeness_at(
+      better.book,
+      better.kind,
+      better.feelers.shape.neighbor(better.cell, offset),
+    ),
+  )
+  urges.a_better_fit_never_hurts(worse_fit, better_fit)
 }

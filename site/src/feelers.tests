@@ -27,3 +27,12 @@ test "a trait that isn't noticed makes no difference" {
   by_size = Feelers { shape, senses: Senses { size: true } }
   expect by_size.fit(table_of(teal, [39, 41, 42]), red, middle) == 100
 }
+
+test "close to a pin, its scent helps a bead of its kind most, and drives a stranger away" {
+  fits = [(0, 93), (1, 93), (4, 93), (5, 93), (18, 93), (0, 75), (0, 65)].map(((hue, strength)) => {
+    scents = List<Scent?>.filled(81, Scent { kind: red, strength })
+    Feelers { shape, scents }.fit(table_of(red, []), Kind { ..red, hue }, middle)
+  })
+
+  expect fits == [572, 458, 114, 0, -155, 164, 0]
+}

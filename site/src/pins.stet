@@ -22,6 +22,24 @@ pub fn Scent.pull_on(self, kind: Kind, senses: Senses) -> Int {
   @lure_for(kind, senses) * max(@strength - 65, 0) / 25
 }
 
+// The more like the pinned bead one is, the more it's drawn. At the extremes, the pin's own kind is
+// always drawn in, and a bead that clashes with it never is.
+pub proof fn a_scent_favors_its_like(senses: Senses, scent: Scent, kind: Kind, other: Kind) {
+  spec likeness = senses.likeness(kind, scent.kind)
+  claim if likeness >= senses.likeness(other, scent.kind) {
+    scent.lure_for(kind, senses) >= scent.lure_for(other, senses)
+      and scent.pull_on(kind, senses) >= scent.pull_on(other, senses)
+  }
+
+  claim if likeness == beads.same {
+    scent.pull_on(kind, senses) >= 0
+      and (scent.strength == 0 or scent.lure_for(kind, senses) > 0)
+      and (scent.strength < 70 or scent.pull_on(kind, senses) > 0)
+  }
+
+  claim if likeness <= 0 { scent.lure_for(kind, senses) <= 0 and scent.pull_on(kind, senses) <= 0 }
+}
+
 // The scent in each cell, which is that of the nearest pin.
 pub fn scents(book: Ledger, shape: Lattice) -> List<Scent?> {
   var found = List<Scent?>.filled(shape.cell_count(), none)
