@@ -6,7 +6,7 @@ import ./choices
 import ./feelers { Feelers }
 import ./lattice { Lattice }
 import ./ledger { AntId, Cell, Ledger }
-import ./urges
+import ./urges { Roll }
 
 const cells_a_second: F32 = 7.0
 const handling_seconds: F32 = 0.15
@@ -55,6 +55,21 @@ pub fn Ant.step(
 ) {
   claim book.keeps_beads_and_pins(old book)
 
+  // Unless it's pausing, it walks on, whatever it carries and whatever lies there.
+  claim if old @pause > 0.0 {
+    identical(self, Ant { ..old self, pause: old @pause - seconds })
+  } else {
+    identical(@at, (old self).walked(feelers.shape, seconds).at)
+      and @cell == feelers.shape.cell_at(@at)
+  }
+
+  // It makes one choice in each cell that it enters, by a roll that no bead has any say in.
+  claim if @cell == old @cell {
+    identical(book, old book)
+  } else {
+    choices.is_choice(old book, book, id, @cell, feelers, next_roll(old rng))
+  }
+
   if @pause > 0.0 {
     @pause -= seconds
     return
@@ -66,13 +81,29 @@ pub fn Ant.step(
   @cell = cell
 
   (luck, whim) = rng.float32_pair()
-  roll = (luck * F32(urges.certain)).to_int_clamped(0, urges.certain - 1)
   carried_before = book.jaws[id]
-  choices.choose(edit book, id, cell, feelers, roll)
+  choices.choose(edit book, id, cell, feelers, roll_of(luck))
   if book.jaws[id] != carried_before { @pause = handling_seconds }
 
   @curve = (whim - 0.5) * 0.5
   if book.jaws[id] is some(bead) { @curve += @lean(book, book.kinds[bead], feelers) }
+}
+
+// `luck` is from 0.0 up to 1.0.
+fn roll_of(luck: F32) -> Roll {
+  (luck * F32(urges.certain)).to_int_clamped(0, urges.certain - 1)
+}
+
+spec fn next_roll(rng: Rng) -> Roll {
+  var drawn_from = rng
+  (luck, _) = drawn_from.float32_pair()
+  roll_of(luck)
+}
+
+spec fn Ant.walked(self, shape: Lattice, seconds: F32) -> Ant {
+  var ant = self
+  ant.walk(shape, cells_a_second * seconds)
+  ant
 }
 
 pub fn Ant.middle(self) -> Vec2 { @at - @heading * 0.72 }

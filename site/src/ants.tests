@@ -14,3 +14,42 @@ test "an ant turns toward beads like its own, and more sharply if it's keen" {
   expect 0.0 < lean_with(red, 0) < lean_with(red, 3) < lean_with(red, 10)
   expect lean_with(Kind { ..red, hue: 18 }, 10) == 0.0
 }
+
+test "each roll takes an equal share of luck" {
+  for roll in 0..1000 {
+    expect roll_of((F32(roll) + 0.01) / 1000.0) == roll == roll_of((F32(roll) + 0.99) / 1000.0)
+  }
+}
+
+// An ant walks into a free cell with a red bead, a thousand times over. `company` beads of one hue
+// lie in the cells around. This counts the times that it puts the bead down.
+fn drops_on_arrival(hue: beads.Hue, company: Size) -> Int {
+  var book = Ledger.new([red] + List.filled(company, Kind { ..red, hue }), 400, 1)
+  book.settle(0, 210)
+  book.lift(0, 210)
+  for k, offset in lattice.offsets_within(2.7)[..company] {
+    book.settle(k + 1, shape.neighbor(210, offset) else panic("the cell is far from the rim"))
+  }
+
+  var rng = random.new(1), drops = 0
+  for _ in 0..1000 {
+    var tried = copy book
+    var ant = Ant { at: shape.center(210) - vec2(0.6, 0.0), heading: vec2(1.0, 0.0), cell: 209 }
+    ant.step(0, edit tried, Feelers { shape }, edit rng, 0.05)
+    if tried.places[0] == :lying(210) { drops += 1 }
+  }
+
+  drops
+}
+
+test "a walking ant puts its bead down more often as the match gets better, right up to the best" {
+  by_number = [0, 3, 6, 9, 12, 15, 20, 25, 30].map(company => drops_on_arrival(0, company))
+  by_hue = [18, 10, 8, 7, 6, 5, 3, 1, 0].map(hue => drops_on_arrival(hue, 30))
+  for drops in [by_number, by_hue] {
+    expect drops == drops.sorted()
+    expect drops[0] < 10 and drops[5..] == [1000; 4]
+  }
+
+  // Six of its kind make a fit of 200, where the chance is 386 in a thousand.
+  expect 340 < by_number[2] < 430
+}
