@@ -13,12 +13,14 @@ pub spec fn is_choice(
   feelers: Feelers,
   roll: Roll,
 ) -> Bool {
-  if before.jaws[ant] is some(bead) and before.cells[cell] is none
-    and roll < drop_chance(feelers.fit(before, before.kinds[bead], cell)) {
+  if before.jaws[ant] is some(bead)
+      and before.cells[cell] is none
+      and roll < drop_chance(feelers.fit(before, before.kinds[bead], cell)) {
     after.places == before.places.with_item_at(bead, :lying(cell))
-  } else if before.jaws[ant] is none and before.cells[cell] is some(bead)
-    and before.places[bead] is :lying(_)
-    and roll < lift_chance(feelers.fit(before, before.kinds[bead], cell)) {
+  } else if before.jaws[ant] is none
+      and before.cells[cell] is some(bead)
+      and before.places[bead] is :lying(_)
+      and roll < lift_chance(feelers.fit(before, before.kinds[bead], cell)) {
     after.places == before.places.with_item_at(bead, :carried(ant))
   } else {
     identical(after, before)

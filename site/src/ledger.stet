@@ -36,10 +36,13 @@ pub type Ledger {
   claim every ant, held in @jaws {
     if held is some(bead) { bead < @places.size and @places[bead] == :carried(ant) }
   }
+  // These hold for a method that's added later, too.
+  claim every method { @has_same_beads(old self) }
+  claim every method except [set_pinned, move_pin] { @keeps_beads_and_pins(old self) }
 
 // Starts with a full jar and a bare table.
 pub fn Ledger.new(take kinds: List<Kind>, cell_count: Size, ant_count: Size) -> Ledger {
-  claim result.kinds == kinds
+  claim result.kinds == kinds and result.cells.size == cell_count and result.jaws.size == ant_count
   claim every place in result.places { place is :loose }
 
   Ledger {
@@ -50,15 +53,23 @@ pub fn Ledger.new(take kinds: List<Kind>, cell_count: Size, ant_count: Size) -> 
   }
 }
 
+// Says that these are the same beads as before, on a table of the same size and with as many ants.
+pub spec fn Ledger.has_same_beads(self, before: Ledger) -> Bool {
+  @kinds == before.kinds and @cells.size == before.cells.size and @jaws.size == before.jaws.size
+}
+
 // Says that these are the same beads as before, with the same ones pinned in the same cells.
 pub spec fn Ledger.keeps_beads_and_pins(self, before: Ledger) -> Bool {
-  @kinds == before.kinds and every bead, place in before.places {
+  @has_same_beads(before) and every bead, place in before.places {
     if place is :pinned(_) or @places[bead] is :pinned(_) { @places[bead] == place }
   }
 }
 
 // The bead that's lying in a cell, unless it's pinned there.
 pub fn Ledger.movable_at(self, cell: Cell) -> BeadId? {
+  require cell < @cells.size
+  claim never panics
+
   bead = try @cells[cell]
   if @places[bead] is :lying(_) { bead } else { none }
 }
@@ -67,7 +78,6 @@ pub fn Ledger.movable_at(self, cell: Cell) -> BeadId? {
 
 // An ant picks up the bead in a cell, unless that's pinned or its jaws are full.
 pub fn Ledger.lift(edit self, ant: AntId, cell: Cell) {
-  claim @keeps_beads_and_pins(old self)
   claim if old @jaws[ant] is none and old @movable_at(cell) is some(bead) {
     @places == (old @places).with_item_at(bead, :carried(ant))
   } else {
@@ -83,7 +93,6 @@ pub fn Ledger.lift(edit self, ant: AntId, cell: Cell) {
 
 // An ant puts its bead down in a cell, unless that's taken.
 pub fn Ledger.put_down(edit self, ant: AntId, cell: Cell) {
-  claim @keeps_beads_and_pins(old self)
   claim if old @cells[cell] is none and old @jaws[ant] is some(bead) {
     @places == (old @places).with_item_at(bead, :lying(cell))
   } else {
@@ -101,7 +110,6 @@ pub fn Ledger.put_down(edit self, ant: AntId, cell: Cell) {
 
 // Sets a bead rolling, from a cell or from an ant's jaws. A pinned one stays where it is.
 pub fn Ledger.knock_loose(edit self, bead: BeadId) {
-  claim @keeps_beads_and_pins(old self)
   claim old @places[bead] is :pinned(_) or @places == (old @places).with_item_at(bead, :loose)
 
   match @places[bead] {
@@ -115,7 +123,6 @@ pub fn Ledger.knock_loose(edit self, bead: BeadId) {
 
 // A loose bead comes to rest in a cell, unless that's taken.
 pub fn Ledger.settle(edit self, bead: BeadId, cell: Cell) {
-  claim @keeps_beads_and_pins(old self)
   claim if old @places[bead] is :loose and old @cells[cell] is none {
     @places == (old @places).with_item_at(bead, :lying(cell))
   } else {
@@ -131,7 +138,7 @@ pub fn Ledger.settle(edit self, bead: BeadId, cell: Cell) {
 
 // Pins a bead that's lying in a cell, or takes its pin out.
 pub fn Ledger.set_pinned(edit self, bead: BeadId, is_pinned: Bool) {
-  claim @kinds == old @kinds and @cells == old @cells and @jaws == old @jaws
+  claim @cells == old @cells and @jaws == old @jaws
   claim every other, place in old @places { other == bead or @places[other] == place }
   claim if old @places[bead] is :lying(_) | :pinned(_) {
     (@places[bead] is :pinned(_)) == is_pinned
@@ -150,7 +157,6 @@ pub fn Ledger.set_pinned(edit self, bead: BeadId, is_pinned: Bool) {
 // Pins a resting bead in another cell, and knocks loose whatever lay there. If that has a pin of
 // its own, nothing changes.
 pub fn Ledger.move_pin(edit self, bead: BeadId, to: Cell) {
-  claim @kinds == old @kinds
   claim every other, place in old @places {
     if other != bead and place is :pinned(_) { @places[other] == place }
   }

@@ -37,7 +37,9 @@ pub proof fn a_scent_favors_its_like(senses: Senses, scent: Scent, kind: Kind, o
       and (scent.strength < 70 or scent.pull_on(kind, senses) > 0)
   }
 
-  claim if likeness <= 0 { scent.lure_for(kind, senses) <= 0 and scent.pull_on(kind, senses) <= 0 }
+  claim if likeness <= 0 {
+    scent.lure_for(kind, senses) <= 0 and scent.pull_on(kind, senses) <= 0
+  }
 }
 
 // The scent in each cell, which is that of the nearest pin.

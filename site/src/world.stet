@@ -26,6 +26,13 @@ pub type World {
   pub readonly time: F64 = 0.0,
   rng: Rng,
 }
+  // Each bead has one body and each ant one pair of jaws, and all of them are on the same table.
+  claim @bodies.size == @book.kinds.size and @ants.size == @book.jaws.size
+  claim @book.cells.size == @shape.cell_count() and @feelers.shape == @shape
+  // These hold for a method that's added later, too.
+  claim every method { @book.has_same_beads(old @book) and @shape == old @shape }
+  claim every method except [toggle_pin, move_pin] { @book.keeps_beads_and_pins(old @book) }
+  claim every method except [notice] { @feelers.senses == old @feelers.senses }
 
 pub fn World.new(shape: Lattice, seed: Int) -> World {
   var rng = random.new(seed)
@@ -72,15 +79,11 @@ pub fn World.ant_near(self, at: Vec2) -> AntId? {
 // ## What the viewer does
 
 pub fn World.toggle_pin(edit self, bead: BeadId) {
-  claim @book.kinds == old @book.kinds
-
   @book.set_pinned(bead, @book.places[bead] is :lying(_))
   @feelers.scents = pins.scents(@book, @shape)
 }
 
 pub fn World.move_pin(edit self, bead: BeadId, to: Vec2) {
-  claim @book.kinds == old @book.kinds
-
   if @book.places[bead] == :pinned(@shape.cell_at(to)) { return }
   @book.set_pinned(bead, true)
   @book.move_pin(bead, @shape.cell_at(to))
@@ -89,12 +92,14 @@ pub fn World.move_pin(edit self, bead: BeadId, to: Vec2) {
 
 pub fn World.notice(edit self, senses: Senses) {
   claim identical(@book, old @book)
+  claim @feelers.senses == senses
 
   @feelers.senses = senses
 }
 
 pub fn World.set_keenness(edit self, keenness: Keenness) {
   claim identical(@book, old @book)
+  claim @feelers.keenness == keenness
 
   @feelers.keenness = keenness
 }
@@ -115,8 +120,6 @@ pub fn World.let_go(edit self) {
 
 // The ants live `pace` times as fast as everything else.
 pub fn World.step(edit self, seconds: F32, pace: F32 = 1.0) {
-  claim @book.keeps_beads_and_pins(old @book)
-
   @time += F64(seconds)
   @jar.step(edit @bodies, edit @rng, seconds)
   @move_spoon(seconds)
@@ -125,8 +128,6 @@ pub fn World.step(edit self, seconds: F32, pace: F32 = 1.0) {
 }
 
 fn World.move_spoon(edit self, seconds: F32) {
-  claim @book.keeps_beads_and_pins(old @book)
-
   if @spoon.depth == 0.0 { return }
   @spoon.step(seconds)
   @spoon.stir(edit @book, edit @bodies[..@jar.poured], seconds)
@@ -134,8 +135,6 @@ fn World.move_spoon(edit self, seconds: F32) {
 }
 
 fn World.move_ants(edit self, seconds: F32) {
-  claim @book.keeps_beads_and_pins(old @book)
-
   steps = (seconds / ants.longest_step).ceil().to_int_clamped(0, 1000)
   for _ in 0..steps {
     for id, edit ant in @ants {
@@ -145,8 +144,6 @@ fn World.move_ants(edit self, seconds: F32) {
 }
 
 fn World.move_beads(edit self, seconds: F32) {
-  claim @book.keeps_beads_and_pins(old @book)
-
   easing = 1.0 - exp(-14.0 * seconds)
   for bead in 0..@jar.poured {
     edit body = @bodies[bead]
