@@ -1,11 +1,19 @@
 // The page. play.stet runs the world that it shows.
 import widgets/tooltips
+import ./ants
+import ./choices
 import ./following
 import ./keys
+import ./ledger
 import ./play
 import ./readout { Readout }
 import ./tabletop { Tabletop }
 import ./toolbar { Toolbar }
+
+// An ant only ever picks a bead up or puts it down by its own choice, as it walks.
+claim never uses ledger.Ledger.lift except [choices.choose]
+claim never uses ledger.Ledger.put_down except [choices.choose]
+claim never uses choices.choose except [ants.Ant.step]
 
 view Page() {
   <main class="dark" on.keydown={keys.press(event)}>

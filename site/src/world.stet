@@ -120,6 +120,8 @@ pub fn World.let_go(edit self) {
 
 // The ants live `pace` times as fast as everything else.
 pub fn World.step(edit self, seconds: F32, pace: F32 = 1.0) {
+  claim World.move_ants(seconds: seconds * pace) called
+
   @time += F64(seconds)
   @jar.step(edit @bodies, edit @rng, seconds)
   @move_spoon(seconds)
@@ -134,8 +136,16 @@ fn World.move_spoon(edit self, seconds: F32) {
   @spoon.scare(edit @ants)
 }
 
+fn steps_in(seconds: F32) -> Size { (seconds / ants.longest_step).ceil().to_int_clamped(0, 1000) }
+
 fn World.move_ants(edit self, seconds: F32) {
-  steps = (seconds / ants.longest_step).ceil().to_int_clamped(0, 1000)
+  // There's a turn for each ant in each step, and all have the same feelers and the same time.
+  claim Ant.step.calls.size == steps_in(seconds) * @ants.size
+  claim before Ant.step(_, _, _, felt, _, time) {
+    felt == old @feelers and identical(time, seconds / F32(steps_in(seconds)))
+  }
+
+  steps = steps_in(seconds)
   for _ in 0..steps {
     for id, edit ant in @ants {
       ant.step(id, edit @book, @feelers, edit @rng, seconds / F32(steps))

@@ -1,4 +1,5 @@
 import shading { vec2 }
+import ./lattice
 import ./ledger { census }
 import ./tidiness
 
@@ -49,6 +50,64 @@ test "the ants sort by the trait that they notice, and by no other" {
       sorted_by(world, senses) < 25
     }
   }
+}
+
+// An ant with a bead has come to a free cell, with `alike` beads of the same size within its reach.
+data Arrival { alike: Size, has_dropped: Bool }
+
+// Watches from outside, by where the ants and the beads are.
+fn watch_arrivals(edit world: World, seconds: Int) -> List<Arrival> {
+  within_reach = lattice.offsets_within(2.7)
+  var arrivals = List<Arrival>()
+  for _ in 0..seconds * 20 {
+    before = copy world
+    world.step(0.05)
+    for id, ant in world.ants {
+      expect (ant.at != before.ants[id].at) == (before.ants[id].pause <= 0.0)
+      bead = before.book.jaws[id] else continue
+      if ant.cell == before.ants[id].cell or before.book.cells[ant.cell] is not none { continue }
+
+      // Another ant got there first.
+      if world.book.cells[ant.cell] is some(other) and other != bead { continue }
+      alike = within_reach
+        .filter_map(offset => before.book.cells[try small_table.neighbor(ant.cell, offset)])
+        .count(other => world.book.kinds[other].size == world.book.kinds[bead].size)
+      arrivals.push(Arrival { alike, has_dropped: world.book.jaws[id] is none })
+    }
+  }
+
+  arrivals
+}
+
+test "the more of its own size lie round a cell, the more often an ant leaves a bead there" {
+  var world = World.new(small_table, 11)
+  world.notice(Senses { size: true })
+  run_for(edit world, 10, pace: 4.0)
+  arrivals = watch_arrivals(edit world, 30)
+  percents = [0, 1, 2].map(band => {
+    in_band = arrivals.filter(arrival => arrival.alike / 8 == band)
+    in_band.count(arrival => arrival.has_dropped) * 100 / in_band.size
+  })
+
+  expect percents[0] < 20 and 50 < percents[1] < 100 and percents[2] == 100
+}
+
+// A gap deep inside a heap is too rare to wait for, so this lays out a heap that's full of them.
+test "no ant walks past a gap in the middle of a heap of its bead's kind" {
+  var world = World.new(small_table, 12)
+  kind = world.book.kinds[0]
+  world.book = Ledger.new(world.book.kinds.map(_ => kind), world.book.cells.size, world.ants.size)
+  for id in 0..world.ants.size {
+    world.book.settle(id, 0)
+    world.book.lift(id, 0)
+  }
+
+  for k in 0..world.book.kinds.size - world.ants.size {
+    world.book.settle(world.ants.size + k, k + k / 12)
+  }
+
+  deep_inside = watch_arrivals(edit world, 15).filter(arrival => arrival.alike >= 26)
+  expect deep_inside.size >= 10 and deep_inside.all(arrival => arrival.has_dropped)
 }
 
 test "the ants stay on the table, and a carried bead goes with its ant" {
