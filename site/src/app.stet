@@ -3,6 +3,7 @@ import widgets/tooltips
 import ./ants
 import ./choices
 import ./following
+import ./hand
 import ./keys
 import ./ledger
 import ./play
@@ -14,6 +15,9 @@ import ./toolbar { Toolbar }
 claim never uses ledger.Ledger.lift except [choices.choose]
 claim never uses ledger.Ledger.put_down except [choices.choose]
 claim never uses choices.choose except [ants.Ant.step]
+
+// A pin only ever changes by a gesture.
+claim never uses ledger.Ledger.set_pinned except [hand.Hand.use]
 
 view Page() {
   <main class="dark" on.keydown={keys.press(event)}>

@@ -18,8 +18,25 @@ pub fn Hand.new() -> Hand { Hand {} }
 
 // `reach` is the radius of the spoon's swirl. The other tools are finer.
 pub fn Hand.use(edit self, tool: Tool, gesture: Gesture, edit world: World, reach: F32) {
-  claim world.book.kinds == old world.book.kinds
-  claim tool == :pin or identical(world.book, old world.book)
+  claim world.book.has_same_beads(old world.book)
+
+  // Only the Pin tool changes the ledger. A tap is about the nearest bead, and a drag is about the
+  // one that it took hold of, to the end.
+  spec held = match (tool, gesture) {
+    (:pin, :drag(from, _)) => old @dragged else (old world).bead_near(from, reach / 2.0)
+    (_, :drag(_, _)) => old @dragged
+    (_, :tap(_) | :release) => none
+  }
+
+  claim @dragged == held
+  claim if (tool, gesture) is (:pin, :tap(at))
+      and (old world).bead_near(at, reach / 2.0) is some(bead) {
+    world.book.has_toggled(old world.book, bead)
+  } else if (tool, gesture) is (:pin, :drag(_, to)) and held is some(bead) {
+    world.book.has_dragged(old world.book, bead, world.shape.cell_at(to))
+  } else {
+    identical(world.book, old world.book)
+  }
 
   match (tool, gesture) {
     (:stir, :tap(at) | :drag(_, at)) => world.dip_spoon(at, reach)

@@ -20,6 +20,27 @@ test "a tap pins a bead, and another tap nearby frees that same one" {
   expect world.pinned().is_empty()
 }
 
+test "a tap pins or frees just the bead under it, and leaves the other pins alone" {
+  var world = spilled_world(), hand = Hand()
+  for bead in [100, 300, 600] { hand.use(:pin, :tap(world.bodies[bead].at), edit world, 3.0) }
+  expect world.pinned() == [100, 300, 600]
+
+  hand.use(:pin, :tap(world.bodies[300].at), edit world, 3.0)
+  expect world.pinned() == [100, 600]
+
+  // This is off the table, and out of reach of any bead.
+  hand.use(:pin, :tap(vec2(-2.0, 10.0)), edit world, 3.0)
+  expect world.pinned() == [100, 600]
+}
+
+test "a fine tap on any bead finds that one, in spite of the head start of a pin beside it" {
+  var world = spilled_world()
+  for bead, body in world.bodies { expect world.bead_near(body.at, 1.5) == bead }
+
+  for k in 0..70 { world.toggle_pin(k * 10) }
+  for bead, body in world.bodies { expect world.bead_near(body.at, 1.5) == bead }
+}
+
 test "a dragged bead is pinned where it's left, and never takes another pin's cell" {
   var world = spilled_world(), hand = Hand()
   (first, second, taken) = (world.bodies[100].at, world.bodies[600].at, world.bodies[300].at)

@@ -136,6 +136,28 @@ pub fn Ledger.settle(edit self, bead: BeadId, cell: Cell) {
 
 // ## Pins
 
+// Says that a resting bead has gained or lost its pin, and that nothing else has changed.
+pub spec fn Ledger.has_toggled(self, before: Ledger, bead: BeadId) -> Bool {
+  @places == match before.places[bead] {
+    :lying(cell) => before.places.with_item_at(bead, :pinned(cell))
+    :pinned(cell) => before.places.with_item_at(bead, :lying(cell))
+    :loose | :carried(_) => before.places
+  }
+}
+
+// Says that a resting bead is now pinned in `to`, and that all else is as it was, but for a bead that
+// lay there and is now loose. If that one has a pin of its own, the first is pinned where it was.
+pub spec fn Ledger.has_dragged(self, before: Ledger, bead: BeadId, to: Cell) -> Bool {
+  @places == match before.places[bead] {
+    :lying(from) | :pinned(from) => match before.cells[to] {
+      none => before.places.with_item_at(bead, :pinned(to))
+      some(other) if before.places[other] is :pinned(_) => before.places.with_item_at(bead, :pinned(from))
+      some(other) => before.places.with_item_at(other, :loose).with_item_at(bead, :pinned(to))
+    }
+    :loose | :carried(_) => before.places
+  }
+}
+
 // Pins a bead that's lying in a cell, or takes its pin out.
 pub fn Ledger.set_pinned(edit self, bead: BeadId, is_pinned: Bool) {
   claim @cells == old @cells and @jaws == old @jaws

@@ -61,6 +61,8 @@ pub fn World.pinned(self) -> List<BeadId> {
 // The nearest bead that's resting on the table. Beads are small, so a pinned one has a head start,
 // or its pin would be hard to take out.
 pub fn World.bead_near(self, at: Vec2, reach: F32) -> BeadId? {
+  claim never panics
+
   var nearest: BeadId? = none, shortest = reach
   for bead, place in @book.places {
     if place is not :lying(_) | :pinned(_) { continue }
@@ -79,11 +81,15 @@ pub fn World.ant_near(self, at: Vec2) -> AntId? {
 // ## What the viewer does
 
 pub fn World.toggle_pin(edit self, bead: BeadId) {
+  claim @book.has_toggled(old @book, bead)
+
   @book.set_pinned(bead, @book.places[bead] is :lying(_))
   @feelers.scents = pins.scents(@book, @shape)
 }
 
 pub fn World.move_pin(edit self, bead: BeadId, to: Vec2) {
+  claim @book.has_dragged(old @book, bead, @shape.cell_at(to))
+
   if @book.places[bead] == :pinned(@shape.cell_at(to)) { return }
   @book.set_pinned(bead, true)
   @book.move_pin(bead, @shape.cell_at(to))
