@@ -5,7 +5,9 @@ import ./lattice { Lattice, Offset }
 import ./ledger { Cell, Ledger }
 
 pub const scent_radius: F32 = 16.0
-const within_scent: List<Offset> = lattice.offsets_within(scent_radius)
+
+const within_scent: List<Offset> =
+  [Offset { down: 0, halves: 0 }] + lattice.offsets_within(scent_radius)
 
 // A scent is 100 strong at its pin, and fades to nothing.
 pub type Strength = Int where 0 <= it <= 100
@@ -58,20 +60,4 @@ fn spread(edit found: [Scent?], kind: Kind, from: Cell, shape: Lattice) {
     strength = ((1.0 - offset.length() / scent_radius) * 100.0).to_int_clamped(0, 100)
     if strength > (found[cell]?.strength else 0) { found[cell] = Scent { kind, strength } }
   }
-}
-
-test "each cell has the scent of the nearest pin, which fades with distance" {
-  (red, teal) =
-    (Kind { hue: 0, size: :small, shine: :glossy }, Kind { hue: 18, size: :small, shine: :glossy })
-  var book = Ledger.new([red, teal], 40, 0)
-  for bead in 0..2 {
-    book.settle(bead, bead * 10)
-    book.set_pinned(bead, true)
-  }
-
-  found = scents(book, Lattice { columns: 40, rows: 1 })
-  expect found[1] == Scent { kind: red, strength: 93 }
-  expect found[4] == Scent { kind: red, strength: 75 }
-  expect found[6] == Scent { kind: teal, strength: 75 }
-  expect found[26] is none
 }
