@@ -67,6 +67,40 @@ test "a pinned bead stays put, and its kind gathers round it" {
   expect unscented.fit(world.book, world.book.kinds[bead], small_table.cell_at(corner)) > 600
 }
 
+test "a tap gives a bead its scent at once, a drag takes that along, and another tap ends it" {
+  var world = spilled_world(), hand = Hand()
+  (kind, at, corner) = (world.book.kinds[100], world.bodies[100].at, vec2(42.0, 28.0))
+  (here, there) = (small_table.cell_at(at), small_table.cell_at(corner))
+  expect world.feelers.lure_at(kind, here) == 0
+
+  hand.use(:pin, :tap(at), edit world, 3.0)
+  expect (world.feelers.lure_at(kind, here), world.feelers.lure_at(kind, there)) == (550, 0)
+
+  hand.use(:pin, :drag(at, corner), edit world, 3.0)
+  hand.use(:pin, :release, edit world, 3.0)
+  expect (world.feelers.lure_at(kind, here), world.feelers.lure_at(kind, there)) == (0, 550)
+
+  run_for(edit world, 2, pace: 0.0)
+  hand.use(:pin, :tap(corner), edit world, 3.0)
+  expect world.feelers.scents.all(scent => scent is none)
+}
+
+// Bead 400 lies against the rim. Ants turn back short of that, so its heap begins two rows in.
+test "a bead that's pinned by a tap starts a heap too" {
+  var world = spilled_world(), hand = Hand()
+  bead = each(100, 200, 300, 400)
+  at = world.bodies[bead].at
+  hand.use(:pin, :tap(at), edit world, 3.0)
+  run_for(edit world, 20, pace: 4.0)
+
+  heap = world.book.cells
+    .filter_map(held => held)
+    .filter(other => (world.bodies[other].at - at).length() < 5.0)
+  kinds = world.book.kinds
+  alike = heap.count(other => world.feelers.senses.likeness(kinds[bead], kinds[other]) > 50)
+  expect alike >= 20 and alike * 10 >= heap.size * 9
+}
+
 // These reach past the table's rim on every side.
 type Spot = Int where -3 <= it <= 14
 type Act = tap(Tool, Spot, Spot) | drag(Tool, Spot, Spot, Spot, Spot) | release(Tool) | wait

@@ -38,8 +38,10 @@ pub fn Lattice.keep_inside(self, at: Vec2, margin: F32) -> Vec2 {
   at.min(@size() - margin).max(vec2(margin, margin))
 }
 
+pub type Steps = Int where -1000 <= it <= 1000
+
 // The way from one cell to another, in rows down and in half cells to the right.
-pub data Offset { down: Int, halves: Int }
+pub data Offset { down: Steps, halves: Steps }
 
 pub fn Offset.length(self) -> F32 { vec2(F32(@halves) * 0.5, F32(@down) * row_height).length() }
 
@@ -59,6 +61,7 @@ pub fn offsets_within(radius: F32) -> List<Offset> {
 
 pub fn Lattice.neighbor(self, cell: Cell, offset: Offset) -> Cell? {
   claim if result is some(found) { found < @cell_count() }
+  claim never panics
 
   from_row = cell / @columns
   row = from_row + offset.down

@@ -145,13 +145,15 @@ pub spec fn Ledger.has_toggled(self, before: Ledger, bead: BeadId) -> Bool {
   }
 }
 
-// Says that a resting bead is now pinned in `to`, and that all else is as it was, but for a bead that
-// lay there and is now loose. If that one has a pin of its own, the first is pinned where it was.
+// Says that a resting bead is now pinned in `to`, and that all else is as it was, but for a bead
+// that lay there and is now loose. If that one has a pin of its own, the first is pinned where it
+// was.
 pub spec fn Ledger.has_dragged(self, before: Ledger, bead: BeadId, to: Cell) -> Bool {
   @places == match before.places[bead] {
     :lying(from) | :pinned(from) => match before.cells[to] {
       none => before.places.with_item_at(bead, :pinned(to))
-      some(other) if before.places[other] is :pinned(_) => before.places.with_item_at(bead, :pinned(from))
+      some(other) if before.places[other] is :pinned(_) =>
+        before.places.with_item_at(bead, :pinned(from))
       some(other) => before.places.with_item_at(other, :loose).with_item_at(bead, :pinned(to))
     }
     :loose | :carried(_) => before.places

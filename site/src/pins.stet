@@ -6,12 +6,19 @@ import ./ledger { Cell, Ledger }
 
 pub const scent_radius: F32 = 16.0
 
-const within_scent: List<Offset> =
-  [Offset { down: 0, halves: 0 }] + lattice.offsets_within(scent_radius)
-
 // A scent is 100 strong at its pin, and fades to nothing.
 pub type Strength = Int where 0 <= it <= 100
 pub data Scent { kind: Kind, strength: Strength }
+
+// How strong a scent is at some way from its pin.
+data Whiff { offset: Offset, strength: Strength }
+
+const whiffs: List<Whiff> = (
+  [Offset { down: 0, halves: 0 }] + lattice.offsets_within(scent_radius)
+).map(offset => Whiff {
+  offset,
+  strength: ((1.0 - offset.length() / scent_radius) * 100.0).to_int_clamped(0, 100),
+})
 
 // How much an ant that carries this kind wants to head here. Only a close match is drawn.
 pub fn Scent.lure_for(self, kind: Kind, senses: Senses) -> Int {
@@ -44,20 +51,104 @@ pub proof fn a_scent_favors_its_like(senses: Senses, scent: Scent, kind: Kind, o
   }
 }
 
+// ## Where the scents are
+
+// Says that every cell within range of `from` has a scent as strong as a pin there would give it.
+spec fn is_smelled(found: [Scent?], from: Cell, shape: Lattice) -> Bool {
+  every whiff in whiffs { is_smelled_at(found, from, whiff, shape) }
+}
+
+spec fn is_smelled_at(found: [Scent?], from: Cell, whiff: Whiff, shape: Lattice) -> Bool {
+  if shape.neighbor(from, whiff.offset) is some(cell) {
+    cell < found.size and (found[cell]?.strength else 0) >= whiff.strength
+  }
+}
+
+spec fn carries_to(cell: Cell, strength: Strength, from: Cell, shape: Lattice) -> Bool {
+  any whiff in whiffs {
+    shape.neighbor(from, whiff.offset) == cell and whiff.strength == strength
+  }
+}
+
+spec fn has_source(scent: Scent, cell: Cell, book: Ledger, shape: Lattice) -> Bool {
+  any bead, place in book.places {
+    place is :pinned(from)
+      and book.kinds[bead] == scent.kind
+      and carries_to(cell, scent.strength, from, shape)
+  }
+}
+
+// Says that every pin can be smelled, and that every scent comes from a bead that's pinned now.
+pub spec fn are_scents_of(found: [Scent?], book: Ledger, shape: Lattice) -> Bool {
+  (every place in book.places {
+    if place is :pinned(from) { is_smelled(found, from, shape) }
+  })
+    and every cell, held in found {
+      if held is some(scent) { has_source(scent, cell, book, shape) }
+    }
+}
+
+pub proof fn scents_last_while_pins_do(
+  found: [Scent?],
+  before: Ledger,
+  after: Ledger,
+  shape: Lattice,
+) {
+  require are_scents_of(found, before, shape) and after.keeps_beads_and_pins(before)
+  claim are_scents_of(found, after, shape)
+}
+
 // The scent in each cell, which is that of the nearest pin.
 pub fn scents(book: Ledger, shape: Lattice) -> List<Scent?> {
+  claim are_scents_of(result, book, shape)
+
   var found = List<Scent?>.filled(shape.cell_count(), none)
   for bead, place in book.places {
+    invariant found.size == shape.cell_count()
+    invariant every done in 0..bead {
+      if book.places[done] is :pinned(from) { is_smelled(found, from, shape) }
+    }
+
+    invariant every cell, held in found {
+      if held is some(scent) { has_source(scent, cell, book, shape) }
+    }
+
     if place is :pinned(cell) { spread(edit found, book.kinds[bead], cell, shape) }
   }
 
   found
 }
 
+// Says that a cell's scent is as it was, unless a stronger one has come from a pin in `from`.
+spec fn is_spread(
+  before: Scent?,
+  after: Scent?,
+  cell: Cell,
+  kind: Kind,
+  from: Cell,
+  shape: Lattice,
+) -> Bool {
+  after == before
+    or (after is some(scent)
+      and scent.kind == kind
+      and scent.strength > (before?.strength else 0)
+      and carries_to(cell, scent.strength, from, shape))
+}
+
 fn spread(edit found: [Scent?], kind: Kind, from: Cell, shape: Lattice) {
-  for offset in within_scent {
-    cell = shape.neighbor(from, offset) else continue
-    strength = ((1.0 - offset.length() / scent_radius) * 100.0).to_int_clamped(0, 100)
-    if strength > (found[cell]?.strength else 0) { found[cell] = Scent { kind, strength } }
+  require found.size == shape.cell_count()
+  claim is_smelled(found, from, shape)
+  claim every cell, held in found { is_spread((old found)[cell], held, cell, kind, from, shape) }
+
+  for done, whiff in whiffs {
+    invariant every earlier in whiffs[..done] { is_smelled_at(found, from, earlier, shape) }
+    invariant every cell, held in found {
+      is_spread((old found)[cell], held, cell, kind, from, shape)
+    }
+
+    cell = shape.neighbor(from, whiff.offset) else continue
+    if whiff.strength > (found[cell]?.strength else 0) {
+      found[cell] = Scent { kind, strength: whiff.strength }
+    }
   }
 }

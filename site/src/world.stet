@@ -29,6 +29,8 @@ pub type World {
   // Each bead has one body and each ant one pair of jaws, and all of them are on the same table.
   claim @bodies.size == @book.kinds.size and @ants.size == @book.jaws.size
   claim @book.cells.size == @shape.cell_count() and @feelers.shape == @shape
+  // The scents are never out of date.
+  claim pins.are_scents_of(@feelers.scents, @book, @shape)
   // These hold for a method that's added later, too.
   claim every method { @book.has_same_beads(old @book) and @shape == old @shape }
   claim every method except [toggle_pin, move_pin] { @book.keeps_beads_and_pins(old @book) }
@@ -157,6 +159,8 @@ fn World.move_ants(edit self, seconds: F32) {
       ant.step(id, edit @book, @feelers, edit @rng, seconds / F32(steps))
     }
   }
+
+  proof pins.scents_last_while_pins_do(@feelers.scents, old @book, @book, @shape)
 }
 
 fn World.move_beads(edit self, seconds: F32) {
