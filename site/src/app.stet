@@ -8,8 +8,14 @@ import ./keys
 import ./ledger
 import ./play
 import ./readout { Readout }
+import ./settings
 import ./tabletop { Tabletop }
 import ./toolbar { Toolbar }
+
+// New beads only come with a new session, and only the shelf and its shortcut ask for one.
+claim never uses ledger.Ledger.new except [play.Session.start]
+claim never uses play.Session.start except [play.run_frames]
+claim never uses settings.spill except [toolbar.Shelf, keys.run]
 
 // An ant only ever picks a bead up or puts it down by its own choice, as it walks.
 claim never uses ledger.Ledger.lift except [choices.choose]

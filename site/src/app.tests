@@ -1,7 +1,8 @@
 import test_tabs { becomes_true, css, open_tab, wait }
 import ./viewer {
-  brightness, canvas, colors_along, colors_in, drag, is_ant, is_blue, is_brass, is_green, is_jar,
-  is_red, is_ring, is_silver, is_slate, is_walnut, look, open_table, percent_sorted, tap,
+  has_one_pin, work_the_controls, brightness, canvas, colors_along, colors_in, drag, is_ant,
+  is_blue, is_brass, is_green, is_jar, is_red, is_ring, is_silver, is_slate, is_walnut, look,
+  open_table, percent_sorted, tap,
 }
 
 with test_tabs
@@ -112,6 +113,71 @@ test "another jar starts over, in its own colors" {
   look(tab)
   seen = colors_along(tab, (100.0, 150.0), (2.0, 0.0), 100)
   expect seen.any(is_red) and not seen.any(is_green)
+}
+
+// A new world has no pins, so the pin shows that these are still the beads that were spilled.
+test "nothing but a spill takes the beads away" {
+  set_time_limit(120s)
+  tab = open_table(width: 1000, height: 300)
+  tab.click("Pin")
+  wait(9s)
+  drag(tab, (500.0, 100.0), (400.0, 100.0))
+  wait(2s)
+  expect has_one_pin(tab)
+
+  work_the_controls(tab)
+  for label in ["Slow", "Hurry", "Pause", "Play", "Stir"] {
+    tab.click(label)
+    wait(200ms)
+  }
+
+  drag(tab, (380.0, 100.0), (420.0, 100.0))
+  wait(200ms)
+  tab.click("Follow")
+  tap(tab, 400.0, 100.0)
+  wait(1s)
+  tab.click("Let it go")
+  for key in ["k", "k", "h", "h"] {
+    tab.press(key)
+    wait(200ms)
+  }
+
+  wait(2s)
+  expect has_one_pin(tab)
+
+  tab.press("shift+n")
+  wait(2s)
+  expect not has_one_pin(tab)
+}
+
+// Through the ants' eyes nothing glitters, so a paused table looks just the same from frame to
+// frame.
+test "the controls leave every bead where it was, and in its own color" {
+  set_time_limit(120s)
+  tab = open_table()
+  tab.click("Pause")
+  tab.click("See as the ants do")
+  wait(20s)
+  look(tab)
+  before = colors_along(tab, (150.0, 150.0), (2.0, 0.0), 60)
+  expect before.any(is_red) and before.any(is_blue)
+
+  tab.set_gpu_drawing(false)
+  tab.resize(600, 400)
+  wait(200ms)
+  tab.resize(420, 484)
+  work_the_controls(tab)
+  wait(20s)
+  look(tab)
+  expect colors_along(tab, (150.0, 150.0), (2.0, 0.0), 60) == before
+}
+
+// This is for the tested claim in play.stet, and will reach a control that's added later.
+test "no run of clicks starts a world that wasn't asked for" {
+  set_time_limit(120s)
+  tab = open_tab("/")
+  tab.set_frame_rate(10)
+  tab.run_random_steps(80)
 }
 
 test "the wheel and the buttons zoom in, until the rim is out of sight" {

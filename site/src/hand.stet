@@ -19,6 +19,7 @@ pub fn Hand.new() -> Hand { Hand {} }
 // `reach` is the radius of the spoon's swirl. The other tools are finer.
 pub fn Hand.use(edit self, tool: Tool, gesture: Gesture, edit world: World, reach: F32) {
   claim world.book.has_same_beads(old world.book)
+  claim world.feelers.senses == old world.feelers.senses
 
   // Only the Pin tool changes the ledger. A tap is about the nearest bead, and a drag is about the
   // one that it took hold of, to the end.

@@ -50,6 +50,8 @@ pub fn press(event: KeyEvent) {
 }
 
 fn run(order: Order) {
+  claim if order != :spill { settings.spill never called }
+
   match order {
     :take_tool(tool) => settings.pick_up(tool)
     :notice(which) => settings.toggle(which)

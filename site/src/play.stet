@@ -17,6 +17,11 @@ const seconds_between_readings = 1.0
 
 pub var has_gpu: Bool? = none
 
+// No proof can say when a task restarts. So every page test checks, after each event, that the only
+// worlds are the first and those that the viewer asked for.
+var worlds_made = 0
+tested claim @worlds_made <= settings.spill_count + 1
+
 // A browser may take its GPU away, as after a long sleep, and then have none for a while.
 task find_gpu {
   loop {
@@ -33,6 +38,8 @@ task find_gpu {
 task run_frames {
   run while tabletop.screen is some(canvas)
   restart on settings.spill_count
+
+  claim Session.start.calls.size <= 1
 
   var last_frame = await Window.next_frame()
   var session = Session.start(canvas)
@@ -55,9 +62,12 @@ task run_frames {
 
 // All that starts over with each spill.
 type Session { world: World, eyes: Eyes, hand: Hand = Hand.new(), next_reading: F64 = 0.0 }
+  claim every method { @world.book.has_same_beads(old @world.book) }
+  claim every method except [obey_viewer] { @world.book.keeps_beads_and_pins(old @world.book) }
 
 fn Session.start(canvas: HTMLCanvasElement) -> Session {
   world = World.new(Lattice.for_window(tabletop.size_of(canvas)), Random.below(1 << 30))
+  @worlds_made += 1
   following.stop()
   readout.clear()
   tabletop.show_table(world.shape.size())
@@ -65,11 +75,17 @@ fn Session.start(canvas: HTMLCanvasElement) -> Session {
 }
 
 fn Session.obey_viewer(edit self, gestures: [Gesture]) {
+  claim @world.feelers.senses == old settings.senses
+  claim if old settings.tool != :pin or gestures.is_empty() {
+    identical(@world.book, old @world.book)
+  }
+
   @world.notice(settings.senses)
   @world.set_keenness(settings.keenness)
+  tool = settings.tool
   for gesture in gestures {
-    @hand.use(settings.tool, gesture, edit @world, tabletop.viewpoint.reach())
-    match (settings.tool, gesture) {
+    @hand.use(tool, gesture, edit @world, tabletop.viewpoint.reach())
+    match (tool, gesture) {
       (:follow, :tap(at)) => following.start(@world, at)
       (:follow, :drag(_, _)) => following.stop()
       else => {}

@@ -55,6 +55,39 @@ pub fn drag(tab: BrowserTab, from: (F64, F64), to: (F64, F64)) {
 
 pub fn tap(tab: BrowserTab, x: F64, y: F64) { drag(tab, (x, y), (x, y)) }
 
+pub fn has_one_pin(tab: BrowserTab) -> Bool {
+  tab.texts(css(".counts"))[0].ends_with(" · 1 pinned")
+}
+
+// Does all that shouldn't move a bead, with frames in between, and puts each setting back.
+pub fn work_the_controls(tab: BrowserTab) {
+  for keenness in ["10", "0", "3"] {
+    tab.type("From islands to rivers", keenness)
+    wait(200ms)
+  }
+
+  switches = ["Hue", "Size", "Shine", "See as the ants do"]
+  others = [
+    "Pin", "Follow", "Stir", "Zoom in", "Zoom out", "Help", "Back to the table", "Spill a jar",
+  ]
+  for label in switches[..] + switches + others {
+    tab.click(label)
+    wait(200ms)
+  }
+
+  // The first Escape closes the menu of jars.
+  for key in ["escape", "1", "2", "3", "e", "1", "2", "3", "e", "p", "f", "s", "+", "-", "escape"] {
+    tab.press(key)
+    wait(200ms)
+  }
+
+  tab.hide()
+  wait(1s)
+  tab.show()
+  tab.lose_gpu(missing_for: 1s)
+  wait(4s)
+}
+
 // ## Colors
 
 pub fn is_slate(c: TestColor) -> Bool { 15 < c.b < 70 and c.r < 60 and c.g < 60 }
