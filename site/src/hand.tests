@@ -114,6 +114,7 @@ test "whatever the viewer does, the beads stay the same, and only the viewer mov
   spilled = census(world.book)
   for _ in 0..12 { world.step(0.3) }
   for act in acts {
+    poured_before = world.jar.poured
     match act {
       :tap(tool, x, y) => hand.use(tool, :tap(place(x, y)), edit world, 3.0)
       :drag(tool, x, y, to_x, to_y) =>
@@ -126,6 +127,7 @@ test "whatever the viewer does, the beads stay the same, and only the viewer mov
     world.step(0.1)
     expect world.pinned().map(bead => (bead, world.book.places[bead])) == pinned_before
     expect census(world.book) == spilled
+    expect world.jar.poured >= poured_before
     expect world.bodies.all(body => body.at.is_finite())
   }
 }

@@ -164,3 +164,19 @@ test "stirring undoes the sorting, and loses no bead" {
   expect sorted_by(world, world.feelers.senses) < 30
   expect census(world.book) == spilled
 }
+
+test "a pinned bead isn't seen to budge, under the ants or the spoon" {
+  var world = World.new(small_table, 14)
+  run_for(edit world, 15, pace: 0.0)
+  for k in 0..20 { world.toggle_pin(k * 35) }
+  seen = world.pinned().map(bead => (bead, world.bodies[bead].at))
+  expect seen.size == 20
+
+  for (_, pin) in seen {
+    world.dip_spoon(pin + 0.5, 4.0)
+    for _ in 0..10 {
+      world.step(0.05, 6.0)
+      expect seen.all(((bead, at)) => (world.bodies[bead].at - at).length() < 0.001)
+    }
+  }
+}
