@@ -9,8 +9,10 @@ import ./ledger
 import ./play
 import ./readout { Readout }
 import ./settings
+import ./spoon
 import ./tabletop { Tabletop }
 import ./toolbar { Toolbar }
+import ./world
 
 // New beads only come with a new session, and only the shelf and its shortcut ask for one.
 claim never uses ledger.Ledger.new except [play.Session.start]
@@ -21,6 +23,10 @@ claim never uses settings.spill except [toolbar.Shelf, keys.run]
 claim never uses ledger.Ledger.lift except [choices.choose]
 claim never uses ledger.Ledger.put_down except [choices.choose]
 claim never uses choices.choose except [ants.Ant.step]
+
+// Once it's down, only the spoon or a dragged pin sets it rolling again.
+claim never uses ledger.Ledger.knock_loose except [spoon.Spoon.stir, ledger.Ledger.move_pin]
+claim never uses spoon.Spoon.stir except [world.World.move_spoon]
 
 // A pin only ever changes by a gesture.
 claim never uses ledger.Ledger.set_pinned except [hand.Hand.use]

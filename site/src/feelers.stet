@@ -112,6 +112,10 @@ pub proof fn a_better_match_never_hurts(worse: Visit, better: Visit) {
   claim urges.drop_chance(worse_fit) <= urges.drop_chance(better_fit)
   claim urges.lift_chance(worse_fit) >= urges.lift_chance(better_fit)
 
+  // Nor is the ant less drawn to go there.
+  claim worse.feelers.lure_at(worse.kind, worse.cell)
+    <= better.feelers.lure_at(better.kind, better.cell)
+
   sum_le(
     within_reach,
     offset => worse.feelers.likeness_at(

@@ -138,6 +138,8 @@ pub fn World.step(edit self, seconds: F32, pace: F32 = 1.0) {
 }
 
 fn World.move_spoon(edit self, seconds: F32) {
+  claim if old @spoon.depth == 0.0 { identical(self, old self) }
+
   if @spoon.depth == 0.0 { return }
   @spoon.step(seconds)
   @spoon.stir(edit @book, edit @bodies[..@jar.poured], seconds)
