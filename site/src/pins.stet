@@ -104,13 +104,9 @@ pub fn scents(book: Ledger, shape: Lattice) -> List<Scent?> {
 
   var found = List<Scent?>.filled(shape.cell_count(), none)
   for bead, place in book.places {
-    invariant found.size == shape.cell_count()
+    // The pins so far can still be smelled, since a scent only gives way to a stronger one.
     invariant every done in 0..bead {
       if book.places[done] is :pinned(from) { is_smelled(found, from, shape) }
-    }
-
-    invariant every cell, held in found {
-      if held is some(scent) { has_source(scent, cell, book, shape) }
     }
 
     if place is :pinned(cell) { spread(edit found, book.kinds[bead], cell, shape) }
@@ -142,9 +138,6 @@ fn spread(edit found: [Scent?], kind: Kind, from: Cell, shape: Lattice) {
 
   for done, whiff in whiffs {
     invariant every earlier in whiffs[..done] { is_smelled_at(found, from, earlier, shape) }
-    invariant every cell, held in found {
-      is_spread((old found)[cell], held, cell, kind, from, shape)
-    }
 
     cell = shape.neighbor(from, whiff.offset) else continue
     if whiff.strength > (found[cell]?.strength else 0) {

@@ -162,6 +162,7 @@ fn World.move_ants(edit self, seconds: F32) {
     }
   }
 
+  // No ant has moved a pin, so the scents needn't be renewed.
   proof pins.scents_last_while_pins_do(@feelers.scents, old @book, @book, @shape)
 }
 
