@@ -17,21 +17,31 @@ It's written in Stet, and needs a browser that has WebGPU.
 
 ## The rules
 
-These are proved:
+Each rule is proved, up to the point that's named under it.
 
-1. **The number of beads of every kind never changes after a spill.** No step of the world and no gesture adds a bead, removes one or changes its kind. Each bead is always in exactly one place: loose, in one cell, or in one ant's jaws.
+1. **The number of beads of every kind never changes after a spill.** No step of the world and no gesture adds a bead, removes one or changes its kind. Each bead is always in exactly one place: loose, in one cell, or in one ant's jaws. The page makes new beads only when its frame loop starts, and only the shelf of jars and its shortcut ask for a spill.
+   - That nothing else restarts the loop is only tested. Every page test counts the worlds against the spills, and some work each control and key to see that the beads stay.
 2. **An ant carries one bead at most,** and a cell holds one at most.
-3. **An ant never moves a pinned bead.** Nor does the spoon. No step of the world moves, pins or unpins one. The viewer can, with the Pin tool.
-4. **A better local match never makes an ant less likely to put its bead down.** Over a free cell, it puts the bead down exactly when its roll is under a chance that depends only on the match. That chance never falls as the match rises. With the same pins, the match never falls when the beads around become more like the one that's carried. In the same way, a better match never makes an ant more likely to pick a bead up.
-5. **Two beads seem the same to an ant** exactly when they agree in every trait that it notices.
+3. **An ant never moves a pinned bead.** Nor does the spoon. No step of the world moves, pins or unpins one. Only a gesture with the Pin tool does. A tap pins or frees one bead, and changes no other. A drag keeps hold of one bead and pins it under the pointer, knocking loose whatever lay there. If that has a pin of its own, both stay put.
+   - Turning the pointer's events into gestures is only tested, and so is finding the bead under it. A pin that's close by is found first, so that it's easy to take out.
+4. **A better local match never makes an ant less likely to put its bead down,** or more likely to pick one up.
+   - *The choice.* An ant that isn't pausing walks on, and chooses once in each cell that it enters. Over a free cell, it puts its bead down exactly when its next roll is under a chance that depends only on the match. That chance never falls as the match rises, and is certain from a 50% match upward. Only the spoon or a dragged pin sets a bead rolling again.
+   - *The match.* It never falls when each neighbor is at least as like the bead, and so is the pin whose scent is there, at the same strength. That holds between any two beads, cells or tables. A bare cell counts as neither like nor unlike. A pin's scent never counts against its own kind, or in favor of a bead that's unlike it.
+   - *Likeness.* A bead that's at least as near in every noticed trait, round the wheel of hues or along the grades of size and shine, is at least as alike. If it's nearer in one of them it's more alike, unless both are so far off that they clash.
+   - A step of the world is proved to have as many turns as its ants are due, but that each ant gets its own is only tested. So is that each roll takes an equal share of the random numbers. That those are fair rests on Stet.
+5. **Two beads seem the same to an ant** exactly when they agree in every trait that it notices. The ants notice just what the page's settings say.
+   - That the buttons and keys change those settings is only tested.
+6. **The scents are always those of the pins.** Each cell in range of a pin has a scent at least as strong as that pin gives it, and each scent comes from a bead that's pinned now. So a scent starts with its pin, moves with it and ends with it.
+   - How far a scent reaches and how it fades are only tested, against a ruler.
 
-The proofs are about the record of where each bead is, and not about the picture. These are only tested:
+The proofs are about the record of where each bead is, and not about the picture. They cover the calls that return, and don't rule out a panic, which would stop the frame loop until the next spill. These are only tested too:
 
-- That the ants do sort, by each trait, that a heap gathers round a pin, and that stirring undoes it.
-- Which cells are near which, and how beads roll and ants walk.
+- That the ants do sort, by each trait, that a heap gathers round a pin, and that stirring undoes it. Ants turn back short of the rim, so a pin that's right against it has its heap about two cells further in.
+- Which cells are near which, how beads roll, and which way ants turn.
+- That each bead out of the jar is sent to the GPU once, with its own look, and that a pinned one isn't seen to move.
 - That the table, beads, ants, jar, spoon, pins and the ring round a followed ant are drawn, and what the page says.
 
-That the rolls are fair rests on Stet's random numbers. The shapes of islands and rivers, and the look of each size and shine, were only checked by eye, on a GPU that's drawn in software.
+The shapes of islands and rivers, and the look of each size and shine, were only checked by eye, on a GPU that's drawn in software.
 
 ## The code
 
@@ -42,6 +52,6 @@ It's all in site/src.
 | The rules, in whole numbers | `beads`, `ledger`, `feelers`, `urges` and `choices` |
 | What moves | `world`, with `lattice`, `ants`, `bodies`, `spill`, `spoon`, `pins` and `hand` |
 | The picture | `scene`, with `camera`, `looks`, `jars`, `light` and each `draw_` file. There are no images, since a shader cuts each shape out of a quad |
-| The page | `app` and `play`, with `tabletop`, `toolbar`, `settings`, `readout`, `following` and `keys` |
+| The page | `app`, whose claims say which code may change the ledger, and `play`, with `tabletop`, `toolbar`, `settings`, `readout`, `following` and `keys` |
 
 The page uses Stet's look, icons, menus, dialog, tooltips and shortcuts, and extra/gestures. From extra/zoomable it takes the rules and the buttons, but not the frame, which enlarges markup and keeps every drag for itself. Here the canvas is drawn afresh at each scale, and a drag has to stir. There are no toasts, because a tool's hint stays until the tool has been tried, and a toast goes by itself.
