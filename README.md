@@ -29,8 +29,8 @@ Each rule is proved, up to the point that's named under it.
    - *The match.* It never falls when each neighbor is at least as like the bead, and so is the pin whose scent is there, at the same strength. That holds between any two beads, cells or tables. A bare cell counts as neither like nor unlike. A pin's scent never counts against its own kind, or in favor of a bead that's unlike it.
    - *Likeness.* A bead that's at least as near in every noticed trait, round the wheel of hues or along the grades of size and shine, is at least as alike. If it's nearer in one of them it's more alike, unless both are so far off that they clash.
    - A step of the world is proved to have as many turns as its ants are due, but that each ant gets its own is only tested. So is that each roll takes an equal share of the random numbers. That those are fair rests on Stet.
-5. **Two beads seem the same to an ant** exactly when they agree in every trait that it notices. The ants notice just what the page's settings say.
-   - That the buttons and keys change those settings is only tested.
+5. **Two beads seem the same to an ant** exactly when they agree in every trait that it notices. When the page passes its settings on, the ants notice just what those say, and no step of the world changes that.
+   - That the buttons and keys change those settings, and that each frame passes them on, is only tested.
 6. **The scents are always those of the pins.** Each cell in range of a pin has a scent at least as strong as that pin gives it, and each scent comes from a bead that's pinned now. So a scent starts with its pin, moves with it and ends with it.
    - How far a scent reaches and how it fades are only tested, against a ruler.
 

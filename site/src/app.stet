@@ -30,6 +30,7 @@ claim never uses spoon.Spoon.stir except [world.World.move_spoon]
 
 // A pin only ever changes by a gesture.
 claim never uses ledger.Ledger.set_pinned except [hand.Hand.use]
+claim never uses hand.Hand.use except [play.Session.obey_viewer]
 
 view Page() {
   <main class="dark" on.keydown={keys.press(event)}>

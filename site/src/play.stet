@@ -63,7 +63,10 @@ task run_frames {
 // All that starts over with each spill.
 type Session { world: World, eyes: Eyes, hand: Hand = Hand.new(), next_reading: F64 = 0.0 }
   claim every method { @world.book.has_same_beads(old @world.book) }
-  claim every method except [obey_viewer] { @world.book.keeps_beads_and_pins(old @world.book) }
+  claim every method except [obey_viewer] {
+    @world.book.keeps_beads_and_pins(old @world.book)
+      and @world.feelers.senses == old @world.feelers.senses
+  }
 
 fn Session.start(canvas: HTMLCanvasElement) -> Session {
   world = World.new(Lattice.for_window(tabletop.size_of(canvas)), Random.below(1 << 30))
