@@ -101,6 +101,26 @@ test "a bead that's pinned by a tap starts a heap too" {
   expect alike >= 20 and alike * 10 >= heap.size * 9
 }
 
+// Drags a bead to a place, and gives the ants 80 seconds. This is then the percentage of the cells
+// within two of the pin that hold a bead like it.
+fn percent_gathered(bead: BeadId, to: Vec2) -> Int {
+  var world = spilled_world(), hand = Hand()
+  hand.use(:pin, :drag(world.bodies[bead].at, to), edit world, 3.0)
+  hand.use(:pin, :release, edit world, 3.0)
+  run_for(edit world, 20, pace: 4.0)
+
+  (pin, kinds) = (small_table.cell_at(to), world.book.kinds)
+  around = lattice.offsets_within(2.1).filter_map(offset => small_table.neighbor(pin, offset))
+  alike = around
+    .filter_map(cell => world.book.cells[cell])
+    .count(other => world.feelers.senses.likeness(kinds[bead], kinds[other]) > 50)
+  alike * 100 / around.size
+}
+
+test "a bead that's pinned against the rim isn't left standing alone" {
+  expect percent_gathered(100, vec2(22.0, 0.0)) >= 75
+}
+
 // These reach past the table's rim on every side.
 type Spot = Int where -3 <= it <= 14
 type Act = tap(Tool, Spot, Spot) | drag(Tool, Spot, Spot, Spot, Spot) | release(Tool) | wait
