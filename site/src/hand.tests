@@ -121,6 +121,11 @@ test "a bead that's pinned against the rim isn't left standing alone" {
   expect percent_gathered(100, vec2(22.0, 0.0)) >= 75
 }
 
+test "wherever a bead is pinned, by a side, in a corner or in the open, its like fill in round it" {
+  share: Vec2 = vec2(each(0.0, 0.5, 1.0), each(0.0, 0.5, 1.0))
+  expect percent_gathered(each(200, 300), small_table.size() * share) >= 75
+}
+
 // These reach past the table's rim on every side.
 type Spot = Int where -3 <= it <= 14
 type Act = tap(Tool, Spot, Spot) | drag(Tool, Spot, Spot, Spot, Spot) | release(Tool) | wait
