@@ -36,7 +36,7 @@ Each rule is proved, up to the point that's named under it.
 
 The proofs are about the record of where each bead is, and not about the picture. They cover the calls that return, and don't rule out a panic, which would stop the frame loop until the next spill. These are only tested too:
 
-- That the ants do sort, by each trait, that a heap gathers round a pin, and that stirring undoes it. Ants turn back short of the rim, so a pin that's right against it has its heap about two cells further in.
+- That the ants do sort, by each trait, that a heap gathers round a pin, even one against the rim, and that stirring undoes it.
 - Which cells are near which, how beads roll, and which way ants turn.
 - That each bead out of the jar is sent to the GPU once, with its own look, and that a pinned one isn't seen to move.
 - That the table, beads, ants, jar, spoon, pins and the ring round a followed ant are drawn, and what the page says.

@@ -131,9 +131,11 @@ fn Ant.feel_along(self, way: Vec2, book: Ledger, kind: Kind, feelers: Feelers) -
   var found = 0
   for reach in 1..=3 {
     tip = @at + way * (F32(reach) * 2.0)
-    if not feelers.shape.has(tip) { continue }
     cell = feelers.shape.cell_at(tip)
-    found += max(feelers.likeness_at(book, kind, cell), 0) + feelers.lure_at(kind, cell)
+    if feelers.shape.has(tip) { found += max(feelers.likeness_at(book, kind, cell), 0) }
+
+    // A scent carries over the rim, or ants would always veer away from a pin that's beside it.
+    found += feelers.lure_at(kind, cell)
   }
 
   found

@@ -85,7 +85,7 @@ test "a tap gives a bead its scent at once, a drag takes that along, and another
   expect world.feelers.scents.all(scent => scent is none)
 }
 
-// Bead 400 lies against the rim. Ants turn back short of that, so its heap begins two rows in.
+// Bead 400 lies against the rim.
 test "a bead that's pinned by a tap starts a heap too" {
   var world = spilled_world(), hand = Hand()
   bead = each(100, 200, 300, 400)
