@@ -54,6 +54,25 @@ test "a dragged bead is pinned where it's left, and never takes another pin's ce
   expect world.book.places[300] is :loose
 }
 
+// A key can change the tool while the pointer is down.
+test "the spoon is lifted when a drag goes on with another tool" {
+  var world = spilled_world(), hand = Hand()
+  (from, to) = (vec2(10.0, 10.0), vec2(30.0, 20.0))
+  hand.use(:stir, :drag(from, from), edit world, 3.0)
+  hand.use(each(Tool.pin, Tool.follow), :drag(from, to), edit world, 3.0)
+  run_for(edit world, 10, pace: 0.0)
+  expect world.spoon.depth == 0.0 and not world.book.places.any(place => place is :loose)
+}
+
+test "a bead that was left behind for another tool doesn't leap back to the pointer" {
+  var world = spilled_world(), hand = Hand()
+  (left, far) = (world.bodies[100].at, world.bodies[600].at)
+  hand.use(:pin, :drag(left, left), edit world, 3.0)
+  hand.use(each(Tool.stir, Tool.follow), :drag(left, far), edit world, 3.0)
+  hand.use(:pin, :drag(far, far), edit world, 3.0)
+  expect world.book.places[100] == :pinned(small_table.cell_at(left))
+}
+
 test "a pinned bead stays put, and its kind gathers round it" {
   var world = spilled_world(), hand = Hand()
   (bead, corner) = (each(100, 200, 300), vec2(36.0, 22.0))
