@@ -21,12 +21,14 @@ pub fn Hand.use(edit self, tool: Tool, gesture: Gesture, edit world: World, reac
   claim world.book.has_same_beads(old world.book)
   claim world.feelers.senses == old world.feelers.senses
 
+  // The spoon is held down just while the viewer drags it.
+  claim world.spoon.is_held == ((tool, gesture) is (:stir, :drag(_, _)))
+
   // Only the Pin tool changes the ledger. A tap is about the nearest bead, and a drag is about the
-  // one that it took hold of, to the end.
+  // one that it took hold of, until it ends or the tool changes.
   spec held = match (tool, gesture) {
     (:pin, :drag(from, _)) => old @dragged else (old world).bead_near(from, reach / 2.0)
-    (_, :drag(_, _)) => old @dragged
-    (_, :tap(_) | :release) => none
+    else => none
   }
 
   claim @dragged == held

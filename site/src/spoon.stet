@@ -14,9 +14,9 @@ pub type Spoon {
   pub readonly at: Vec2 = Vec2.zero(),
   pub readonly radius: F32 = 1.0,
   pub readonly depth: F32 = 0.0,
+  pub readonly is_held: Bool = false,
   from: Vec2 = Vec2.zero(),
   goal: Vec2 = Vec2.zero(),
-  is_held: Bool = false,
 }
 
 pub fn Spoon.raised() -> Spoon { Spoon {} }

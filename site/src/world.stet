@@ -34,6 +34,7 @@ pub type World {
   // These hold for a method that's added later, too.
   claim every method { @book.has_same_beads(old @book) and @shape == old @shape }
   claim every method except [toggle_pin, move_pin] { @book.keeps_beads_and_pins(old @book) }
+  claim every method except [dip_spoon, let_go] { @spoon.is_held == old @spoon.is_held }
   claim every method except [notice] { @feelers.senses == old @feelers.senses }
 
 pub fn World.new(shape: Lattice, seed: Int) -> World {
