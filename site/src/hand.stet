@@ -51,8 +51,7 @@ pub fn Hand.use(edit self, tool: Tool, gesture: Gesture, edit world: World, reac
     (:follow, _) | (_, :release) => {}
   }
 
-  if gesture is :tap(_) | :release {
-    @dragged = none
-    world.let_go()
-  }
+  // A key can change the tool in the middle of a drag.
+  if (tool, gesture) is not (:pin, :drag(_, _)) { @dragged = none }
+  if (tool, gesture) is not (:stir, :drag(_, _)) { world.let_go() }
 }
