@@ -93,6 +93,31 @@ test "the sorting survives the loss of the GPU" {
   expect colors_along(tab, (320.0, 0.0), (0.0, 2.0), 10).any(is_walnut)
 }
 
+test "a drag that ends while the GPU is lost lets go of its bead" {
+  set_time_limit(120s)
+  tab = open_table(width: 1000, height: 300)
+  tab.click("Pin")
+  tab.click("Pause")
+  wait(9s)
+  tab.point_at(canvas, 400.0, 100.0)
+  tab.pointer_down()
+  tab.point_at(canvas, 420.0, 100.0)
+  wait(200ms)
+
+  tab.lose_gpu(missing_for: 1s)
+  wait(500ms)
+  tab.pointer_up()
+
+  // The viewer can't see what this would pin.
+  tap(tab, 500.0, 100.0)
+  wait(4s)
+  expect has_one_pin(tab)
+
+  drag(tab, (600.0, 100.0), (620.0, 100.0))
+  wait(2s)
+  expect tab.texts(css(".counts"))[0].ends_with(" · 2 pinned")
+}
+
 test "another jar starts over, in its own colors" {
   set_time_limit(120s)
   tab = open_table()
