@@ -32,6 +32,9 @@ claim never uses spoon.Spoon.stir except [world.World.move_spoon]
 claim never uses ledger.Ledger.set_pinned except [hand.Hand.use]
 claim never uses hand.Hand.use except [play.Session.obey_viewer]
 
+// Nothing can take a gesture on its way to the world.
+claim never uses tabletop.take_gestures except [play.run_frames]
+
 view Page() {
   <main class="dark" on.keydown={keys.press(event)}>
     <header class="top">

@@ -12,7 +12,7 @@ pub table Tool | label: Str | hint: Str {
 // Places and lengths are the table's. A drag is any number of `drag`s, and then a `release`.
 pub type Gesture = tap(at: Vec2) | drag(from: Vec2, to: Vec2) | release
 
-pub type Hand { dragged: BeadId? = none }
+pub type Hand { pub readonly dragged: BeadId? = none }
 
 pub fn Hand.new() -> Hand { Hand {} }
 

@@ -41,6 +41,11 @@ task run_frames {
 
   claim Session.start.calls.size <= 1
 
+  // Every gesture reaches the session before the frame is over.
+  claim before Window.next_frame() {
+    after tabletop.take_gestures() returned taken { Session.obey_viewer(gestures: taken) called }
+  }
+
   var last_frame = await Window.next_frame()
   var session = Session.start(canvas)
   loop {
@@ -81,6 +86,11 @@ fn Session.obey_viewer(edit self, gestures: [Gesture]) {
   claim @world.feelers.senses == old settings.senses
   claim if old settings.tool != :pin or gestures.is_empty() {
     identical(@world.book, old @world.book)
+  }
+
+  // Once the viewer lets go, nothing is held.
+  claim if gestures.last() is some(:tap(_) | :release) {
+    @hand.dragged is none and not @world.spoon.is_held
   }
 
   @world.notice(settings.senses)
