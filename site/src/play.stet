@@ -54,11 +54,10 @@ task run_frames {
     // A hidden tab gets no frames, so the gap is limited.
     seconds = F32((now - last_frame).clamp(0.0, longest_frame_ms) / 1000.0)
     last_frame = now
-    gestures = tabletop.take_gestures()
+    session.obey_viewer(tabletop.take_gestures())
 
     // The world keeps nothing on the GPU, so it just waits if that's lost.
     if @has_gpu == true {
-      session.obey_viewer(gestures)
       session.step(seconds)
       session.draw(canvas)
     }
@@ -96,7 +95,9 @@ fn Session.obey_viewer(edit self, gestures: [Gesture]) {
   @world.notice(settings.senses)
   @world.set_keenness(settings.keenness)
   tool = settings.tool
-  for gesture in gestures {
+  for made in gestures {
+    // Nothing is done to a table that can't be seen, but a drag still has to end.
+    gesture = if play.has_gpu == true { made } else { Gesture.release }
     @hand.use(tool, gesture, edit @world, tabletop.viewpoint.reach())
     match (tool, gesture) {
       (:follow, :tap(at)) => following.start(@world, at)
