@@ -2,7 +2,7 @@ import test_tabs { becomes_true, css, open_tab, wait }
 import ./viewer {
   has_one_pin, work_the_controls, brightness, canvas, colors_along, colors_in, drag, is_ant,
   is_blue, is_brass, is_green, is_jar, is_red, is_ring, is_silver, is_slate, is_walnut, look,
-  open_table, percent_sorted, tap,
+  open_table, percent_sorted, press_times, tap,
 }
 
 with test_tabs
@@ -334,6 +334,33 @@ test "the keys work the controls, and the help lists them" {
   expect tab.is_visible("Nobody is in charge") and tab.is_visible("Notice shine")
   tab.click("Back to the table")
   expect not tab.is_visible("Nobody is in charge")
+}
+
+test "beads are pinned, dragged and freed with the keys alone" {
+  set_time_limit(120s)
+  tab = open_table(width: 1000, height: 300)
+  tab.press("k")
+  tab.press("p")
+  wait(9s)
+  tab.press_in(canvas, "space")
+  wait(1s)
+  expect has_one_pin(tab)
+
+  press_times(tab, "left", 4)
+  tab.key_down("space")
+  press_times(tab, "left", 4)
+  tab.key_up("space")
+  wait(1s)
+  expect tab.texts(css(".counts"))[0].ends_with(" · 2 pinned")
+
+  // The second pin is where the drag ended, and the first is where it was.
+  tab.press("space")
+  wait(1s)
+  expect has_one_pin(tab)
+  press_times(tab, "right", 8)
+  tab.press("space")
+  wait(1s)
+  expect tab.texts(css(".counts"))[0].ends_with(" carried")
 }
 
 test "every control fits in the window, from a small phone upward" {

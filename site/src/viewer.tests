@@ -55,6 +55,10 @@ pub fn drag(tab: BrowserTab, from: (F64, F64), to: (F64, F64)) {
 
 pub fn tap(tab: BrowserTab, x: F64, y: F64) { drag(tab, (x, y), (x, y)) }
 
+pub fn press_times(tab: BrowserTab, key: Str, times: Int) {
+  for _ in 0..times { tab.press(key) }
+}
+
 pub fn has_one_pin(tab: BrowserTab) -> Bool {
   tab.texts(css(".counts"))[0].ends_with(" · 1 pinned")
 }
