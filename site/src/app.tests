@@ -1,4 +1,5 @@
 import test_tabs { becomes_true, css, open_tab, wait }
+import ./hand { Tool }
 import ./viewer {
   has_one_pin, work_the_controls, brightness, canvas, colors_along, colors_in, drag, is_ant,
   is_blue, is_brass, is_green, is_jar, is_red, is_ring, is_silver, is_slate, is_walnut, look,
@@ -361,6 +362,27 @@ test "beads are pinned, dragged and freed with the keys alone" {
   tab.press("space")
   wait(1s)
   expect tab.texts(css(".counts"))[0].ends_with(" carried")
+}
+
+// A tool's hint goes once one of its gestures has been passed to the world.
+test "every tool can be used from the keyboard, by a tap or by a drag" {
+  set_time_limit(120s)
+  tab = open_table()
+  for tool in Tool.all {
+    for is_drag in [false, true] {
+      tab.reload()
+      tab.press_in(tool.label, "enter")
+      tab.press_in(canvas, "up")
+      wait(200ms)
+      expect tab.is_visible(tool.hint)
+
+      tab.key_down("space")
+      if is_drag { tab.press("down") } else { tab.key_up("space") }
+      wait(200ms)
+      expect not tab.is_visible(tool.hint)
+      if is_drag { tab.key_up("space") }
+    }
+  }
 }
 
 test "every control fits in the window, from a small phone upward" {
