@@ -8,6 +8,7 @@ A jar of glass beads is tipped onto a slate table, and ants tidy it. Each ant te
 - Slide from **islands to rivers**, which sets how keenly an ant turns toward beads like its own.
 - **Follow** one ant, and see what it makes of each place that it passes.
 - Zoom in, hurry or pause the ants, or spill another jar. `?` lists the keys.
+- Without a pointer, Tab to the table. The arrows move a sight, and Space is the button, which is held down to drag.
 
 It's written in Stet, and needs a browser that has WebGPU.
 
@@ -23,7 +24,7 @@ Each rule is proved, up to the point that's named under it.
    - That nothing else restarts the loop is only tested. Every page test counts the worlds against the spills, and some work each control and key to see that the beads stay.
 2. **An ant carries one bead at most,** and a cell holds one at most.
 3. **An ant never moves a pinned bead.** Nor does the spoon. No step of the world moves, pins or unpins one. Only a gesture with the Pin tool does. A tap pins or frees one bead, and changes no other. A drag keeps hold of one bead and pins it under the pointer, knocking loose whatever lay there. If that has a pin of its own, both stay put.
-   - Turning the pointer's events into gestures is only tested, and so is finding the bead under it. A pin that's close by is found first, so that it's easy to take out.
+   - Turning the events of the pointer and the keys into gestures is only tested, and so is finding the bead that's meant. A pin that's close by is found first, so that it's easy to take out.
 4. **A better local match never makes an ant less likely to put its bead down,** or more likely to pick one up.
    - *The choice.* An ant that isn't pausing walks on, and chooses once in each cell that it enters. Over a free cell, it puts its bead down exactly when its next roll is under a chance that depends only on the match. That chance never falls as the match rises, and is certain from a 50% match upward. Only the spoon or a dragged pin sets a bead rolling again.
    - *The match.* It never falls when each neighbor is at least as like the bead, and so is the pin whose scent is there, at the same strength. That holds between any two beads, cells or tables. A bare cell counts as neither like nor unlike. A pin's scent never counts against its own kind, or in favor of a bead that's unlike it.

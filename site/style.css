@@ -16,6 +16,8 @@ main { position: fixed; inset: 0; display: grid; grid-template: 3rem minmax(0, 1
 
 .tabletop { position: relative; }
 .tabletop canvas { position: absolute; inset: 0; width: 100%; height: 100%; touch-action: none; cursor: crosshair; outline-offset: -2px; }
+.sight { display: none; position: absolute; width: 1.5rem; height: 1.5rem; translate: -50% -50%; border: 2px solid #fff; border-radius: 50%; box-shadow: 0 0 0 2px #000, inset 0 0 0 2px #000; pointer-events: none; }
+canvas:focus-visible + .sight { display: block; }
 .caption { position: absolute; inset: auto 1rem 1.75rem; width: fit-content; margin: 0 auto; padding: 0.45rem 1rem; border-radius: 1.1rem; background: #0d0f12e0; text-align: center; pointer-events: none; }
 
 /* The card's size is fixed, since what it says changes at each of the ant's steps. */

@@ -364,6 +364,33 @@ test "beads are pinned, dragged and freed with the keys alone" {
   expect tab.texts(css(".counts"))[0].ends_with(" carried")
 }
 
+test "Space holds the spoon under the sight, until the table loses the focus" {
+  set_time_limit(120s)
+  tab = open_table()
+  tab.press("k")
+  wait(8s)
+  expect not tab.is_visible(css(".sight"))
+
+  tab.press_in(canvas, "up")
+  tab.key_down("space")
+  press_times(tab, "left", 3)
+  wait(1s)
+  sight = tab.bounding_box(css(".sight"))
+  table_top = tab.bounding_box(canvas).y
+  expect (sight.x + sight.width / 2.0).is_near(162.0, 1.0)
+  expect (sight.y + sight.height / 2.0 - table_top).is_near(134.0, 1.0)
+
+  // The handle runs down and to the right of the sight.
+  look(tab)
+  expect colors_along(tab, (202.0, 164.0), (2.0, 1.5), 8).all(is_silver)
+
+  tab.set_gpu_drawing(false)
+  tab.press("?")
+  wait(1s)
+  look(tab)
+  expect not colors_along(tab, (202.0, 164.0), (2.0, 1.5), 8).any(is_silver)
+}
+
 // A tool's hint goes once one of its gestures has been passed to the world.
 test "every tool can be used from the keyboard, by a tap or by a drag" {
   set_time_limit(120s)

@@ -10,8 +10,18 @@ pub const most_zoom = 10.0
 const close_view: F32 = 18.0
 const margin: F32 = rim_width + 0.6
 
-// `window` is in the page's pixels. At a scale of 1, the whole table just fits inside it.
-pub data Camera { window: Vec2, table_size: Vec2, lens: Zoom = Zoom.new() }
+// An arrow key moves the sight by this many pixels, which is under a third of a cell at the most
+// zoom.
+const sight_step: F32 = 16.0
+
+// `window` is in the page's pixels. At a scale of 1, the whole table just fits inside it. `sight`
+// is where the keyboard points, as a share of the window.
+pub data Camera {
+  window: Vec2,
+  table_size: Vec2,
+  lens: Zoom = Zoom.new(),
+  sight: Vec2 = vec2(0.5, 0.5),
+}
 
 fn Camera.picture_size(self) -> Vec2 { @table_size + margin * 2.0 }
 
@@ -64,6 +74,19 @@ pub fn Camera.glide_to(edit self, place: Vec2, share: F32, closes_in: Bool) {
     @lens.y + (goal.y - @lens.y) * F64(share),
   )
   @keep_on_table()
+}
+
+// The place on the table that's under the sight.
+pub fn Camera.sighted(self) -> Vec2 { @seen().top_left + @seen().size * @sight }
+
+// Moves the sight by an arrow key, or zooms on it. The view keeps it as near the middle as it can.
+pub fn Camera.steer(edit self, key: Motion) {
+  way = vec2(F32(-key.dx), F32(-key.dy)).normalize_or_zero()
+  step = way * sight_step / @window * @seen().size
+  place = (@sighted() + step).max(Vec2.zero()).min(@table_size)
+  @zoom_by(key.scale)
+  @glide_to(place, 1.0, closes_in: false)
+  @sight = (place - @seen().top_left) / @seen().size
 }
 
 // The lens keeps to its limits whenever it follows a motion, even one that goes nowhere.

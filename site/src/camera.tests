@@ -15,3 +15,34 @@ test "zooming keeps the same place under the pointer" {
   closer.zoom_by(0.0)
   expect closer.seen() == whole.seen()
 }
+
+// A key's motion is the picture's, so the sight goes the other way.
+fn arrow(way: Vec2) -> Motion {
+  Motion { x: 400.0, y: 300.0, dx: F64(-way.x), dy: F64(-way.y) }
+}
+
+type Across = Int where 0 <= it <= 100
+type Down = Int where 0 <= it <= 50
+
+test "the keys bring the sight to any place on the table, and it stays in the window" (
+  x: Across,
+  y: Down,
+) {
+  var camera = copy whole
+  goal = vec2(F32(x), F32(y))
+  for scale in [1.0, most_zoom] {
+    before = camera.sighted()
+    camera.steer(Motion { x: 400.0, y: 300.0, scale })
+    expect (camera.sighted() - before).length() < 0.01
+
+    for _ in 0..60 {
+      gap = goal - camera.sighted()
+      camera.steer(
+        arrow(if gap.x.abs() > gap.y.abs() { vec2(gap.x, 0.0) } else { vec2(0.0, gap.y) })
+      )
+      expect 0.0 < camera.sight.x < 1.0 and 0.0 < camera.sight.y < 1.0
+    }
+  }
+
+  expect (camera.sighted() - goal).length() < 0.4
+}

@@ -77,6 +77,10 @@ pub view Help() {
         "surroundings, and to put it down among similar ones. The mosaic comes from that alone."
       </p>
       <p>"Scroll or pinch to zoom. To look around, drag with two fingers or the right button."</p>
+      <p class="wide-only">
+        "With a keyboard, Tab to the table. The arrows move a sight, and Space uses the tool there. "
+        "Hold it down to drag."
+      </p>
       <shortcuts.Sheet commands={commands} class="wide-only"/>
       <footer>
         <button class="primary" on.click={@shows_help = false}>"Back to the table"</button>

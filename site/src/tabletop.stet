@@ -1,4 +1,4 @@
-// The canvas, and what the pointer does on it.
+// The canvas, and what the pointer and the keyboard do on it.
 import browser
 import shading { Vec2, vec2 }
 import extra/gestures { Motion }
@@ -15,6 +15,10 @@ var pointers = gestures.Pointers.new()
 // One finger or the main button uses the tool, and anything else moves the view. That includes the
 // finger that's left after a pinch.
 var uses_tool = true
+
+// Space is the keyboard's button. A press is a tap, unless an arrow makes a drag of it.
+type Button = up | pressed | dragging
+var space = Button.up
 
 // These wait for the next frame, so that none is lost however quick it was.
 var waiting: List<Gesture> = []
@@ -77,12 +81,35 @@ fn cancel(event: PointerEvent) {
   @waiting.push(:release)
 }
 
-// The arrows move the view only while the table has the focus, since the slider uses them too.
+// The arrows move the sight only while the table has the focus, since the slider uses them too.
 fn press_key(event: KeyEvent) {
+  if event.key == " " { return press_space() }
   window = @viewpoint.window.to_f64()
   motion = gestures.key(event, window.x, window.y) else return
   event.stop_propagation()
-  pan_and_zoom(motion)
+  from = @viewpoint.sighted()
+  @viewpoint.steer(motion)
+  if @space != :up and motion.scale == 1.0 {
+    @space = :dragging
+    @waiting.push(:drag(from, @viewpoint.sighted()))
+  }
+}
+
+fn press_space() {
+  if @space != :up { return }
+  @space = :pressed
+  if settings.tool == :stir { @waiting.push(:drag(@viewpoint.sighted(), @viewpoint.sighted())) }
+}
+
+fn lift_space() {
+  if @space == :pressed { @waiting.push(:tap(@viewpoint.sighted())) }
+  cancel_space()
+}
+
+// The table doesn't hear of a key that's let go after the focus has left.
+fn cancel_space() {
+  if @space != :up { @waiting.push(:release) }
+  @space = :up
 }
 
 pub view Tabletop(children: view()) {
@@ -92,6 +119,8 @@ pub view Tabletop(children: view()) {
       aria-label="Ants sorting glass beads on a table"
       tabindex="0"
       on.keydown={press_key(event)}
+      on.keyup={if event.key == " " { lift_space() }}
+      on.blur={cancel_space()}
       on.mount={@screen = element}
       on.pointerdown={press(event)}
       on.pointermove={move(event)}
@@ -100,6 +129,11 @@ pub view Tabletop(children: view()) {
       on.contextmenu={event.prevent_default()}
       on.wheel.prevent={pan_and_zoom(gestures.wheel(event, always_zooms: true))}
     ></canvas>
+    <div
+      class="sight"
+      style.left="{F64(@viewpoint.sight.x) * 100.0}%"
+      style.top="{F64(@viewpoint.sight.y) * 100.0}%"
+    ></div>
     <buttons.Buttons
       can_zoom_in={@viewpoint.lens.scale < camera.most_zoom}
       can_zoom_out={@viewpoint.lens.scale > 1.0}
