@@ -337,6 +337,14 @@ test "the keys work the controls, and the help lists them" {
   expect not tab.is_visible("Nobody is in charge")
 }
 
+test "the ants stay paused if the key is held down" {
+  tab = open_tab("/")
+  tab.key_down("k")
+  tab.key_repeat("k")
+  tab.key_up("k")
+  expect tab.attribute("Pause", "aria-pressed") == "true"
+}
+
 test "beads are pinned, dragged and freed with the keys alone" {
   set_time_limit(120s)
   tab = open_table(width: 1000, height: 300)
