@@ -46,7 +46,8 @@ var listener = shortcuts.Listener()
 var shows_help = false
 
 pub fn press(event: KeyEvent) {
-  if @listener.press(event, commands + [shifted_plus]) is some(order) { run(order) }
+  order = @listener.press(event, commands + [shifted_plus]) else return
+  if not event.repeat or order is :zoom(_) { run(order) }
 }
 
 fn run(order: Order) {
