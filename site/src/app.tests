@@ -322,6 +322,18 @@ test "the view closes in on a followed ant, and slows down until it's let go" {
   expect tab.count(css(".thought")) == 0 and tab.attribute("Play", "aria-pressed") == "true"
 }
 
+test "on a phone, the card isn't in front of the ant that it's about" {
+  set_time_limit(120s)
+  tab = open_table(width: 375, height: 553)
+  tab.click("Follow")
+  tap(tab, 180.0, 150.0)
+  wait(200ms)
+
+  // The view keeps the ant in its middle.
+  table_box = tab.bounding_box(canvas)
+  expect tab.bounding_box(css(".thought")).y > table_box.y + table_box.height / 2.0
+}
+
 test "the keys work the controls, and the help lists them" {
   tab = open_tab("/")
   for key in ["p", "1", "3", "e", "k"] { tab.press(key) }
