@@ -334,6 +334,25 @@ test "on a phone, the card isn't in front of the ant that it's about" {
   expect tab.bounding_box(css(".thought")).y > table_box.y + table_box.height / 2.0
 }
 
+// The view stops at the rim, so a followed ant may be anywhere in the picture.
+test "in any window, the card covers none of the picture, and holds still as its words change" {
+  set_time_limit(120s)
+  tab = open_table()
+  tab.click("Follow")
+  tap(tab, 210.0, 120.0)
+  for (width, height) in [(360, 640), (640, 360), (800, 360), (1160, 700)] {
+    tab.resize(width, height)
+    tab.click("Hurry")
+    expect becomes_true(30s, () => tab.count(css(".gauge")) == 0)
+    (card, button) = (tab.bounding_box(css(".thought")), tab.bounding_box("Let it go"))
+    expect not card.overlaps(tab.bounding_box(canvas))
+
+    expect becomes_true(30s, () => tab.count(css(".gauge")) == 2)
+    expect (tab.bounding_box(css(".thought")), tab.bounding_box("Let it go")) == (card, button)
+    expect not tab.overflows_horizontally(css(".thought"))
+  }
+}
+
 test "the keys work the controls, and the help lists them" {
   tab = open_tab("/")
   for key in ["p", "1", "3", "e", "k"] { tab.press(key) }
