@@ -4,7 +4,7 @@
 :root { --font-heading: "Iowan Old Style", Palatino, Georgia, serif; --font-size: 15px; }
 html, body { height: 100%; overflow: hidden; background: #0d0f12; }
 
-main { position: fixed; inset: 0; display: grid; grid-template: 3rem minmax(0, 1fr) auto / minmax(0, 1fr); background: #0d0f12; }
+main { position: fixed; inset: 0; display: grid; grid-template: 3rem minmax(0, 1fr) / minmax(0, 1fr); background: #0d0f12; }
 
 .top { display: flex; align-items: center; gap: 1.25rem; padding: 0 1.25rem; white-space: nowrap; }
 .top h1 { margin: 0 auto 0 0; font-size: 1.35rem; font-weight: 500; color: #f3e3c6; }
@@ -17,15 +17,17 @@ main { position: fixed; inset: 0; display: grid; grid-template: 3rem minmax(0, 1
 .tabletop { position: relative; }
 .tabletop canvas { position: absolute; inset: 0; width: 100%; height: 100%; touch-action: none; cursor: crosshair; outline-offset: -2px; }
 .sight { display: none; position: absolute; width: 1.5rem; height: 1.5rem; translate: -50% -50%; border: 2px solid #fff; border-radius: 50%; box-shadow: 0 0 0 2px #000, inset 0 0 0 2px #000; pointer-events: none; }
-canvas:focus-visible + .sight { display: block; }
+main:not(:has(.thought)) canvas:focus-visible + .sight { display: block; }
 .caption { position: absolute; inset: auto 1rem 1.75rem; width: fit-content; margin: 0 auto; padding: 0.45rem 1rem; border-radius: 1.1rem; background: #0d0f12e0; text-align: center; pointer-events: none; }
 
-/* The card's size is fixed, since what it says changes at each of the ant's steps. */
-.thought { display: flex; flex-direction: column; gap: 0.2rem; width: min(21rem, 100% - 2rem); height: 8.5rem; bottom: 3.25rem; padding-block: 0.75rem; }
-.thought p { margin: 0; }
-.thought button { margin: auto auto 0; pointer-events: auto; }
-.gauge { display: grid; grid-template-columns: 8rem 1fr 2.5rem; align-items: center; gap: 0.5rem; text-align: right; font-variant-numeric: tabular-nums; }
+/* The card is under the picture, so that it can't hide the ant. Its size is fixed, since what it says
+   changes at each of the ant's steps. */
+.thought { display: grid; grid-template: repeat(3, 1.5rem) / minmax(0, 1fr) auto; align-items: center; column-gap: 0.75rem; width: min(46rem, 100% - 1rem); margin: 0.4rem auto; white-space: nowrap; }
+.thought p { grid-column: 1 / -1; margin: 0; text-align: center; }
+.thought button { grid-area: 2 / -2 / -1 / -1; }
+.gauge { display: grid; grid-template-columns: 8rem minmax(0, 1fr) 2.5rem; align-items: center; gap: 0.5rem; text-align: right; font-variant-numeric: tabular-nums; }
 .gauge progress { width: 100%; }
+@media (min-width: 38rem) { .thought { grid-template: repeat(2, 1.5rem) / repeat(2, minmax(0, 1fr)) auto; } }
 
 .toolbar { min-height: 3.75rem; display: flex; flex-wrap: wrap; place-content: center; align-items: center; gap: 0.5rem 1.75rem; padding: 0 0.5rem; }
 .toolbar .row { --gap: 0.5rem; flex-wrap: nowrap; }

@@ -43,6 +43,7 @@ view Page() {
       <keys.Help/>
     </header>
     <Tabletop><Caption/></Tabletop>
+    if following.ant is not none { <following.Card/> }
     <Toolbar/>
     <tooltips.Tooltips/>
   </main>
@@ -51,8 +52,6 @@ view Page() {
 view Caption() {
   if play.has_gpu == false {
     <p class="caption">"This page needs WebGPU."</p>
-  } else if following.ant is not none {
-    <following.Card/>
   } else if tabletop.hint is some(hint) {
     <p class="caption">{hint}</p>
   }

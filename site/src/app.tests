@@ -309,12 +309,12 @@ test "the view closes in on a followed ant, and slows down until it's let go" {
   expect becomes_true(30s, () => tab.has_text(css(".thought"), "Carrying a "))
   expect tab.texts(css(".gauge .muted")) == ["Match here", "Urge to put down"]
 
-  // The view is 18 cells high, so the ring's radius is 25 pixels.
+  // The card leaves 215 pixels for a view that's 18 cells high, so the ring's radius is 18.
   tab.click("Pause")
   wait(2s)
   look(tab)
-  expect colors_along(tab, (178.0, 150.0), (1.0, 0.0), 15).any(is_ring)
-  expect colors_along(tab, (228.0, 150.0), (1.0, 0.0), 15).any(is_ring)
+  expect colors_along(tab, (185.0, 107.0), (1.0, 0.0), 15).any(is_ring)
+  expect colors_along(tab, (221.0, 107.0), (1.0, 0.0), 15).any(is_ring)
 
   tab.set_gpu_drawing(false)
   tab.click("Slow")
@@ -351,6 +351,20 @@ test "in any window, the card covers none of the picture, and holds still as its
     expect (tab.bounding_box(css(".thought")), tab.bounding_box("Let it go")) == (card, button)
     expect not tab.overflows_horizontally(css(".thought"))
   }
+}
+
+test "a spill while an ant is followed has as many beads as any other" {
+  set_time_limit(120s)
+  tab = open_table()
+  tab.click("Follow")
+  tap(tab, 210.0, 120.0)
+  wait(200ms)
+  expect tab.count(css(".thought")) == 1
+
+  tab.press("shift+n")
+  wait(500ms)
+  tab.resize(1000, 300)
+  expect tab.texts(css(".counts"))[0].starts_with("1,653 beads · 482 ants")
 }
 
 test "the keys work the controls, and the help lists them" {

@@ -57,7 +57,7 @@ pub fn keep_up(world: World, eyes: Eyes, seconds: F32) {
 }
 
 pub view Card() {
-  <section class="caption thought" aria-label="The ant that you're following">
+  <section class="thought" aria-label="The ant that you're following">
     match @thought {
       :searching => <p>"Looking for a bead that's out of place"</p>
       :inspecting(verdict) => <Weighing

@@ -46,6 +46,8 @@ task run_frames {
     after tabletop.take_gestures() returned taken { Session.obey_viewer(gestures: taken) called }
   }
 
+  // The card has to go before the canvas is measured for a new table.
+  following.stop()
   var last_frame = await Window.next_frame()
   var session = Session.start(canvas)
   loop {
@@ -75,7 +77,6 @@ type Session { world: World, eyes: Eyes, hand: Hand = Hand.new(), next_reading: 
 fn Session.start(canvas: HTMLCanvasElement) -> Session {
   world = World.new(Lattice.for_window(tabletop.size_of(canvas)), Random.below(1 << 30))
   @worlds_made += 1
-  following.stop()
   readout.clear()
   tabletop.show_table(world.shape.size())
   Session { world, eyes: Eyes { glass: settings.jar.colors() } }

@@ -98,7 +98,9 @@ fn press_key(event: KeyEvent) {
 fn press_space() {
   if @space != :up { return }
   @space = :pressed
-  if settings.tool == :stir { @waiting.push(:drag(@viewpoint.sighted(), @viewpoint.sighted())) }
+  if settings.tool == :stir {
+    @waiting.push(:drag(@viewpoint.sighted(), @viewpoint.sighted()))
+  }
 }
 
 fn lift_space() {
