@@ -87,15 +87,19 @@ spec fn Visit.company(self, offset: Offset) -> Int {
 
 spec fn Visit.scent(self) -> Scent? { @feelers.scents.get(@cell) else none }
 
-// Says that each neighbor is at least as like the bead as in the other visit, and so is the pin, if
-// there's a scent of one. Nothing that's out of reach comes into it.
+spec fn Visit.likeness_to(self, scent: Scent) -> Int { @feelers.senses.likeness(@kind, scent.kind) }
+
+// Says that each neighbor is at least as like the bead as in the other visit, and that the scent is
+// no worse. That of its own kind is better than none, and better for being stronger. That of an
+// unlike bead is worse than none. Nothing that's out of reach comes into it.
 spec fn Visit.matches_as_well_as(self, other: Visit) -> Bool {
   has_as_good_a_scent = match (@scent(), other.scent()) {
     (none, none) => true
-    (some(here), some(there)) => here.strength == there.strength
-      and @feelers.senses.likeness(@kind, here.kind)
-        >= other.feelers.senses.likeness(other.kind, there.kind)
-    else => false
+    (some(here), none) => @likeness_to(here) == beads.same
+    (none, some(there)) => other.likeness_to(there) <= 0
+    (some(here), some(there)) if @likeness_to(here) == beads.same => here.strength >= there.strength
+    (some(here), some(there)) =>
+      here.strength == there.strength and @likeness_to(here) >= other.likeness_to(there)
   }
 
   has_as_good_a_scent and every offset in within_reach { @company(offset) >= other.company(offset) }
@@ -130,4 +134,21 @@ pub proof fn a_better_match_never_hurts(worse: Visit, better: Visit) {
     ),
   )
   urges.a_better_fit_never_hurts(worse_fit, better_fit)
+}
+
+// No scent is so foul that an ant walks past a gap in the middle of a heap of its bead's own kind.
+pub proof fn a_perfect_match_is_certain(visit: Visit) {
+  require visit.book.cells.size == visit.feelers.shape.cell_count()
+  require every offset in within_reach { visit.company(offset) == beads.same }
+  claim urges.drop_chance(visit.feelers.fit(visit.book, visit.kind, visit.cell)) == urges.certain
+
+  sum_le(
+    within_reach,
+    _ => beads.same,
+    offset => visit.feelers.likeness_at(
+      visit.book,
+      visit.kind,
+      visit.feelers.shape.neighbor(visit.cell, offset),
+    ),
+  )
 }
