@@ -29,13 +29,13 @@ Each rule is proved, up to the point that's named under it.
    - *The choice.* An ant that isn't pausing walks on, and chooses once in each cell that it enters. Over a free cell, it puts its bead down exactly when its next roll is under a chance that depends only on the match. That chance never falls as the match rises, and is certain from a 50% match upward. Only the spoon or a dragged pin sets a bead rolling again.
    - *The match.* It's made of the neighbors and of the nearest pin's scent, and never falls when each neighbor is at least as like the bead and the scent is no worse. That holds between any two beads, cells or tables. A bare cell counts as neither like nor unlike. Of two scents of the same strength, that of the more alike pin is the better. That of the bead's own kind is better than none, and better for being stronger, and that of an unlike bead is worse than none. Other scents aren't compared (see the first question above). Whatever the scent, an ant always puts its bead down in a gap that has only its own kind all round.
    - *Likeness.* A bead that's at least as near in every noticed trait, round the wheel of hues or along the grades of size and shine, is at least as alike. If it's nearer in one of them it's more alike, unless both are so far off that they clash.
-   - A step of the world is proved to have as many turns as its ants are due, but that each ant gets its own is only tested. So is that each roll takes an equal share of the random numbers. That those are fair rests on Stet.
+   - A step of the world gives each ant's jaws the turns that they're due. That the ant which walks in a turn is the one whose jaws they are is only tested. So is that each roll takes an equal share of the random numbers. That those are fair rests on Stet.
 5. **Two beads seem the same to an ant** exactly when they agree in every trait that it notices. When the page passes its settings on, the ants notice just what those say, and no step of the world changes that.
    - That the buttons and keys change those settings, and that each frame passes them on, is only tested.
 6. **The scents are always those of the pins.** Each cell in range of a pin has a scent at least as strong as that pin gives it, and each scent comes from a bead that's pinned now. So a scent starts with its pin, moves with it and ends with it.
    - How far a scent reaches and how it fades are only tested, against a ruler.
 
-The proofs are about the record of where each bead is, and not about the picture. They cover the calls that return, and don't rule out a panic, which would stop the frame loop until the next spill. These are only tested too:
+The proofs are about the record of where each bead is, and not about the picture. No step of the world can panic, and nor can what a tool does to it. A panic in the rest of a frame, which is the view, the readout and the drawing, isn't ruled out, and would stop the frame loop until the next spill. These are only tested too:
 
 - That the ants do sort, by each trait, that a heap gathers round a pin, even one against the rim, and that stirring undoes it.
 - Which cells are near which, how beads roll, and which way ants turn.

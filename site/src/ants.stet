@@ -53,6 +53,7 @@ pub fn Ant.step(
   edit rng: Rng,
   seconds: F32,
 ) {
+  require id < book.jaws.size and book.cells.size == feelers.shape.cell_count()
   claim book.keeps_beads_and_pins(old book)
 
   // Unless it's pausing, it walks on, whatever it carries and whatever lies there.
@@ -128,8 +129,12 @@ fn Ant.lean(self, book: Ledger, kind: Kind, feelers: Feelers) -> F32 {
 }
 
 fn Ant.feel_along(self, way: Vec2, book: Ledger, kind: Kind, feelers: Feelers) -> Int {
+  claim result.abs() <= 3000
+
   var found = 0
   for reach in 1..=3 {
+    invariant found.abs() <= (reach - 1) * 1000
+
     tip = @at + way * (F32(reach) * 2.0)
     cell = feelers.shape.cell_at(tip)
     if feelers.shape.has(tip) { found += max(feelers.likeness_at(book, kind, cell), 0) }

@@ -19,6 +19,7 @@ pub fn Body.roll(
   edit rng: Rng,
   seconds: F32,
 ) {
+  require bead < book.places.size and book.cells.size == shape.cell_count()
   claim book.keeps_beads_and_pins(old book)
 
   @velocity *= exp(-friction * seconds)

@@ -28,6 +28,7 @@ pub spec fn is_choice(
 }
 
 pub fn choose(edit book: Ledger, ant: AntId, cell: Cell, feelers: Feelers, roll: Roll) {
+  require ant < book.jaws.size and cell < book.cells.size == feelers.shape.cell_count()
   claim book.keeps_beads_and_pins(old book)
   claim is_choice(old book, book, ant, cell, feelers, roll)
 

@@ -18,6 +18,8 @@ pub fn Hand.new() -> Hand { Hand {} }
 
 // `reach` is the radius of the spoon's swirl. The other tools are finer.
 pub fn Hand.use(edit self, tool: Tool, gesture: Gesture, edit world: World, reach: F32) {
+  proved require if @dragged is some(bead) { bead < world.book.places.size }
+  claim never panics
   claim world.book.has_same_beads(old world.book)
   claim world.feelers.senses == old world.feelers.senses
 

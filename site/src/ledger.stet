@@ -78,6 +78,7 @@ pub fn Ledger.movable_at(self, cell: Cell) -> BeadId? {
 
 // An ant picks up the bead in a cell, unless that's pinned or its jaws are full.
 pub fn Ledger.lift(edit self, ant: AntId, cell: Cell) {
+  require ant < @jaws.size and cell < @cells.size
   claim if old @jaws[ant] is none and old @movable_at(cell) is some(bead) {
     @places == (old @places).with_item_at(bead, :carried(ant))
   } else {
@@ -93,6 +94,7 @@ pub fn Ledger.lift(edit self, ant: AntId, cell: Cell) {
 
 // An ant puts its bead down in a cell, unless that's taken.
 pub fn Ledger.put_down(edit self, ant: AntId, cell: Cell) {
+  require ant < @jaws.size and cell < @cells.size
   claim if old @cells[cell] is none and old @jaws[ant] is some(bead) {
     @places == (old @places).with_item_at(bead, :lying(cell))
   } else {
@@ -110,6 +112,7 @@ pub fn Ledger.put_down(edit self, ant: AntId, cell: Cell) {
 
 // Sets a bead rolling, from a cell or from an ant's jaws. A pinned one stays where it is.
 pub fn Ledger.knock_loose(edit self, bead: BeadId) {
+  require bead < @places.size
   claim old @places[bead] is :pinned(_) or @places == (old @places).with_item_at(bead, :loose)
 
   match @places[bead] {
@@ -123,6 +126,7 @@ pub fn Ledger.knock_loose(edit self, bead: BeadId) {
 
 // A loose bead comes to rest in a cell, unless that's taken.
 pub fn Ledger.settle(edit self, bead: BeadId, cell: Cell) {
+  require bead < @places.size and cell < @cells.size
   claim if old @places[bead] is :loose and old @cells[cell] is none {
     @places == (old @places).with_item_at(bead, :lying(cell))
   } else {

@@ -68,6 +68,7 @@ task run_frames {
 
 // All that starts over with each spill.
 type Session { world: World, eyes: Eyes, hand: Hand = Hand.new(), next_reading: F64 = 0.0 }
+  claim if @hand.dragged is some(bead) { bead < @world.book.places.size }
   claim every method { @world.book.has_same_beads(old @world.book) }
   claim every method except [obey_viewer] {
     @world.book.keeps_beads_and_pins(old @world.book)

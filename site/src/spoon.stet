@@ -37,6 +37,7 @@ fn Spoon.touches(self, place: Vec2) -> Bool { distance_to_line(place, @from, @at
 
 // Knocks loose all that it has touched, including what the ants there were carrying.
 pub fn Spoon.stir(self, edit book: Ledger, edit poured: [Body], seconds: F32) {
+  require poured.size <= book.places.size
   claim book.keeps_beads_and_pins(old book)
 
   sweep = (@at - @from) / max(seconds, 0.001)

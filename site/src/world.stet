@@ -29,6 +29,7 @@ pub type World {
   // Each bead has one body and each ant one pair of jaws, and all of them are on the same table.
   claim @bodies.size == @book.kinds.size and @ants.size == @book.jaws.size
   claim @book.cells.size == @shape.cell_count() and @feelers.shape == @shape
+  claim @jar.poured <= @bodies.size
   // The scents are never out of date.
   claim pins.are_scents_of(@feelers.scents, @book, @shape)
   // These hold for a method that's added later, too.
@@ -130,6 +131,7 @@ pub fn World.let_go(edit self) {
 // The ants live `pace` times as fast as everything else.
 pub fn World.step(edit self, seconds: F32, pace: F32 = 1.0) {
   claim World.move_ants(seconds: seconds * pace) called
+  claim never panics
 
   @time += F64(seconds)
   @jar.step(edit @bodies, edit @rng, seconds)
@@ -150,15 +152,22 @@ fn World.move_spoon(edit self, seconds: F32) {
 fn steps_in(seconds: F32) -> Size { (seconds / ants.longest_step).ceil().to_int_clamped(0, 1000) }
 
 fn World.move_ants(edit self, seconds: F32) {
-  // There's a turn for each ant in each step, and all have the same feelers and the same time.
+  // Each ant has one turn in each step, and all have the same feelers and the same time.
   claim Ant.step.calls.size == steps_in(seconds) * @ants.size
+  claim every ant in 0..@ants.size { Ant.step(id: ant).calls.size == steps_in(seconds) }
   claim before Ant.step(_, _, _, felt, _, time) {
     felt == old @feelers and identical(time, seconds / F32(steps_in(seconds)))
   }
 
   steps = steps_in(seconds)
-  for _ in 0..steps {
+  for done in 0..steps {
+    invariant every other in 0..@ants.size { Ant.step(id: other).calls.size == done }
+
     for id, edit ant in @ants {
+      invariant every other in 0..@book.jaws.size {
+        Ant.step(id: other).calls.size == done + Int(other < id)
+      }
+
       ant.step(id, edit @book, @feelers, edit @rng, seconds / F32(steps))
     }
   }
