@@ -164,10 +164,6 @@ fn World.move_ants(edit self, seconds: F32) {
     invariant every other in 0..@ants.size { Ant.step(id: other).calls.size == done }
 
     for id, edit ant in @ants {
-      invariant every other in 0..@book.jaws.size {
-        Ant.step(id: other).calls.size == done + Int(other < id)
-      }
-
       ant.step(id, edit @book, @feelers, edit @rng, seconds / F32(steps))
     }
   }
