@@ -16,6 +16,15 @@ It's written in Stet, and needs a browser that has WebGPU.
     stet prove    # proves the claims
     stet test     # runs the tests, some of them in Chromium
 
+## Questions for the owner
+
+The spec leaves these open.
+
+1. **Is a pin's scent part of the "local match"?** Here it is, and it drives off any bead that isn't a close match. Among nine beads of its own size, an ant puts its bead down 64% of the time. A tenth neighbor that's one size off makes that 67%, or 27% if it's pinned. Only the nearest pin is smelled, so a new pin can also mask a better one. If the match means the neighbors alone, that breaks rule 4, and a scent should only steer the ants.
+2. **Should a mosaic be kept?** A reload loses it and its pins, and so does a spill, which doesn't ask first. The page could save the table, and ask before a spill.
+3. **How readily should the Pin tool take a bead?** It favors pins, so with the whole table in view, a tap on any bead within two cells of a pin frees that pin. A drag from bare table takes the first bead that it comes near, even a pinned one. A tap on a bead that's carried or rolling pins the nearest resting one. It could take only the bead that's right under the pointer, which is harder with a finger.
+4. **Should a followed ant's card say when there's no room?** It shows the urge to put the bead down even over a cell that's taken, as the cell nearly always is when it reads 100%.
+
 ## The rules
 
 Each rule is proved, up to the point that's named under it.
@@ -23,8 +32,8 @@ Each rule is proved, up to the point that's named under it.
 1. **The number of beads of every kind never changes after a spill.** No step of the world and no gesture adds a bead, removes one or changes its kind. Each bead is always in exactly one place: loose, in one cell, or in one ant's jaws. The page makes new beads only when its frame loop starts, and only the shelf of jars and its shortcut ask for a spill.
    - That nothing else restarts the loop is only tested. Every page test counts the worlds against the spills, and some work each control and key to see that the beads stay.
 2. **An ant carries one bead at most,** and a cell holds one at most.
-3. **An ant never moves a pinned bead.** Nor does the spoon. No step of the world moves, pins or unpins one. Only a gesture with the Pin tool does. A tap pins or frees one bead, and changes no other. A drag keeps hold of one bead and pins it under the pointer, knocking loose whatever lay there. If that has a pin of its own, both stay put.
-   - Turning the events of the pointer and the keys into gestures is only tested, and so is finding the bead that's meant. A pin that's close by is found first, so that it's easy to take out.
+3. **An ant never moves a pinned bead.** Nor does the spoon. No step of the world moves, pins or unpins one. Only a gesture with the Pin tool does. A tap pins or frees one bead, and changes no other. A drag keeps hold of one bead and pins it under the pointer, knocking loose whatever lay there. If that has a pin of its own, both stay put. A bead, or the spoon, is let go when its drag ends or goes on with another tool, even if the GPU is lost just then.
+   - Turning the events of the pointer and the keys into gestures is only tested, and so is finding the bead that's meant. A pin that's close by is found first, so that it's easy to take out. So that nothing is done unseen, a gesture counts only as letting go while the GPU is lost, which is only tested.
 4. **A better local match never makes an ant less likely to put its bead down,** or more likely to pick one up.
    - *The choice.* An ant that isn't pausing walks on, and chooses once in each cell that it enters. Over a free cell, it puts its bead down exactly when its next roll is under a chance that depends only on the match. That chance never falls as the match rises, and is certain from a 50% match upward. Only the spoon or a dragged pin sets a bead rolling again.
    - *The match.* It's made of the neighbors and of the nearest pin's scent, and never falls when each neighbor is at least as like the bead and the scent is no worse. That holds between any two beads, cells or tables. A bare cell counts as neither like nor unlike. Of two scents of the same strength, that of the more alike pin is the better. That of the bead's own kind is better than none, and better for being stronger, and that of an unlike bead is worse than none. Other scents aren't compared (see the first question above). Whatever the scent, an ant always puts its bead down in a gap that has only its own kind all round.
@@ -40,6 +49,7 @@ The proofs are about the record of where each bead is, and not about the picture
 - That the ants do sort, by each trait, that a heap gathers round a pin, even one against the rim, and that stirring undoes it.
 - Which cells are near which, how beads roll, and which way ants turn.
 - That each bead out of the jar is sent to the GPU once, with its own look, and that a pinned one isn't seen to move.
+- That each tool works from the keyboard, that a held key acts once unless it zooms, and that a followed ant's card covers none of the picture.
 - That the table, beads, ants, jar, spoon, pins and the ring round a followed ant are drawn, and what the page says.
 
 The shapes of islands and rivers, and the look of each size and shine, were only checked by eye, on a GPU that's drawn in software.
