@@ -36,7 +36,7 @@ Each rule is proved, up to the point that's named under it.
    - Turning the events of the pointer and the keys into gestures is only tested, and so is finding the bead that's meant. A pin that's close by is found first, so that it's easy to take out. So that nothing is done unseen, a gesture counts only as letting go while the GPU is lost, which is only tested.
 4. **A better local match never makes an ant less likely to put its bead down,** or more likely to pick one up.
    - *The choice.* An ant that isn't pausing walks on, and chooses once in each cell that it enters. Over a free cell, it puts its bead down exactly when its next roll is under a chance that depends only on the match. That chance never falls as the match rises, and is certain from a 50% match upward. Only the spoon or a dragged pin sets a bead rolling again.
-   - *The match.* It's made of the neighbors and of the nearest pin's scent, and never falls when each neighbor is at least as like the bead and the scent is no worse. That holds between any two beads, cells or tables. A bare cell counts as neither like nor unlike. Of two scents of the same strength, that of the more alike pin is the better. That of the bead's own kind is better than none, and better for being stronger, and that of an unlike bead is worse than none. Other scents aren't compared (see the first question above). Whatever the scent, an ant always puts its bead down in a gap that has only its own kind all round.
+   - *The match.* It's made of the neighbors and of the nearest pin's scent, and never falls when each neighbor is at least as like the bead and the scent is no worse. That holds between any two beads, cells or tables. A bare cell counts as neither like nor unlike. Of two scents of the same strength, that of the more alike pin is the better. That of the bead's own kind is better than none, and better for being stronger, and that of an unlike bead is worse than none. Other scents aren't compared (see the first question above). Whatever the scent, an ant always puts its bead down in a gap if every cell that it can feel holds the bead's own kind.
    - *Likeness.* A bead that's at least as near in every noticed trait, round the wheel of hues or along the grades of size and shine, is at least as alike. If it's nearer in one of them it's more alike, unless both are so far off that they clash.
    - A step of the world gives each ant's jaws the turns that they're due. That the ant which walks in a turn is the one whose jaws they are is only tested. So is that each roll takes an equal share of the random numbers. That those are fair rests on Stet.
 5. **Two beads seem the same to an ant** exactly when they agree in every trait that it notices. When the page passes its settings on, the ants notice just what those say, and no step of the world changes that.

@@ -129,6 +129,7 @@ fn Ant.lean(self, book: Ledger, kind: Kind, feelers: Feelers) -> F32 {
 }
 
 fn Ant.feel_along(self, way: Vec2, book: Ledger, kind: Kind, feelers: Feelers) -> Int {
+  // This loose bound is only to show that `lean` can't overflow.
   claim result.abs() <= 3000
 
   var found = 0
