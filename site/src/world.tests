@@ -1,7 +1,9 @@
 import shading { vec2 }
+import ./beads { Kind }
 import ./lattice
-import ./ledger { census }
+import ./ledger { Cell, census }
 import ./tidiness
+import ./urges
 
 pub const small_table = Lattice { columns: 44, rows: 34 }
 
@@ -179,4 +181,63 @@ test "a pinned bead isn't seen to budge, under the ants or the spoon" {
       expect seen.all(((bead, at)) => (world.bodies[bead].at - at).length() < 0.001)
     }
   }
+}
+
+// ## Pins and the match
+
+const patch = Lattice { columns: 15, rows: 15 }
+const patch_middle = 112
+const red = Kind { hue: 0, size: :small, shine: :glossy }
+
+data Laid { kind: Kind, cell: Cell, is_pinned: Bool = false }
+
+// A world with no ants, and just these beads. One whose cell is taken stays in the jar.
+fn laid_out(senses: Senses, laid: [Laid]) -> World {
+  var world = World {
+    ..World.new(patch, 0),
+    book: Ledger.new(laid.map(one => one.kind), patch.cell_count(), 0),
+    bodies: List.filled(laid.size, Body {}),
+    ants: [],
+  }
+
+  world.notice(senses)
+  for bead, one in laid {
+    world.book.settle(bead, one.cell)
+    if one.is_pinned { world.toggle_pin(bead) }
+  }
+
+  world
+}
+
+// The chance that a red bead is put down in the middle.
+fn chance_among(senses: Senses, laid: [Laid]) -> Int {
+  world = laid_out(senses, laid)
+  urges.drop_chance(world.feelers.fit(world.book, red, patch_middle))
+}
+
+// They're in the rows above and below the middle, and two cells to its left.
+const nine_reds: List<Laid> =
+  [96, 97, 98, 99, 110, 126, 127, 128, 129].map(cell => Laid { kind: red, cell })
+
+test "a neighbor that's one size off is no less welcome for being pinned" {
+  by_size = Senses { size: true }
+  medium = Laid { kind: Kind { ..red, size: :medium }, cell: patch_middle + 1 }
+  expect chance_among(by_size, nine_reds) == 642
+  expect chance_among(by_size, nine_reds + [medium]) == 667
+  expect chance_among(by_size, nine_reds + [Laid { ..medium, is_pinned: true }]) >= 667
+}
+
+test "a nearer pin of a close shade doesn't mask one of the bead's own hue" {
+  by_hue = Senses { hue: true }
+  own = Laid { kind: red, cell: patch_middle + 2, is_pinned: true }
+  close = Laid { kind: Kind { ..red, hue: 3 }, cell: patch_middle - 1, is_pinned: true }
+  expect chance_among(by_hue, [own]) == 1000
+  expect chance_among(by_hue, [own, close]) == 1000
+}
+
+test "a neighbor of the opposite hue is no more welcome for being pinned" {
+  by_hue = Senses { hue: true }
+  opposite = Laid { kind: Kind { ..red, hue: 18 }, cell: patch_middle + 1 }
+  expect chance_among(by_hue, nine_reds + [opposite]) == 616
+  expect chance_among(by_hue, nine_reds + [Laid { ..opposite, is_pinned: true }]) <= 616
 }
