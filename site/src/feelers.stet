@@ -21,6 +21,11 @@ pub data Feelers {
   scents: List<Scent?> = [],
 }
 
+// Says that the scents are those of the pins on this table.
+pub spec fn Feelers.smells_pins_of(self, book: Ledger) -> Bool {
+  pins.are_scents_of(@scents, book, @shape)
+}
+
 // How like `kind` the bead in a cell is. A bare cell, or one beyond the rim, counts for nothing.
 pub fn Feelers.likeness_at(self, book: Ledger, kind: Kind, place: Cell?) -> Int {
   cell = place else return 0
@@ -151,4 +156,48 @@ pub proof fn a_perfect_match_is_certain(visit: Visit) {
       visit.feelers.shape.neighbor(visit.cell, offset),
     ),
   )
+}
+
+// ## What a pin may do to the match
+
+// A bead on the table, as it seems to the ant. It's welcome if its likeness is above zero.
+spec data Met { likeness: Int, is_pinned: Bool }
+
+spec fn Visit.met_in(self, cell: Cell) -> Met? {
+  bead = try @book.cells[cell]
+  Met {
+    likeness: @feelers.senses.likeness(@kind, @book.kinds[bead]),
+    is_pinned: @book.places[bead] is :pinned(_),
+  }
+}
+
+// Says that a cell is no worse for the visitor than it was. A welcome bead may have come or been
+// pinned, an unwelcome one may have gone or been freed, and any may have given way to a more alike.
+spec fn is_no_worse(before: Met?, after: Met?) -> Bool {
+  match (before, after) {
+    (none, none) => true
+    (none, some(new)) => new.likeness > 0
+    (some(former), none) => former.likeness <= 0
+    (some(former), some(new)) => new.likeness >= former.likeness
+      and (if new.is_pinned and not former.is_pinned { new.likeness > 0 })
+      and (if former.is_pinned and not new.is_pinned { former.likeness <= 0 })
+  }
+}
+
+// This is about the beads and pins themselves, however many there are and wherever they lie.
+pub proof fn a_better_table_never_hurts(worse: Visit, better: Visit) {
+  require worse.kind == better.kind and worse.cell == better.cell
+  require worse.feelers.senses == better.feelers.senses
+  require worse.feelers.shape == better.feelers.shape
+  require worse.book.cells.size == better.book.cells.size == worse.feelers.shape.cell_count()
+  require worse.feelers.smells_pins_of(worse.book) and better.feelers.smells_pins_of(better.book)
+  require every cell in 0..worse.book.cells.size {
+    is_no_worse(worse.met_in(cell), better.met_in(cell))
+  }
+
+  spec worse_fit = worse.feelers.fit(worse.book, worse.kind, worse.cell)
+  spec better_fit = better.feelers.fit(better.book, better.kind, better.cell)
+  claim worse_fit <= better_fit
+  claim urges.drop_chance(worse_fit) <= urges.drop_chance(better_fit)
+  claim urges.lift_chance(worse_fit) >= urges.lift_chance(better_fit)
 }

@@ -31,7 +31,7 @@ pub type World {
   claim @book.cells.size == @shape.cell_count() and @feelers.shape == @shape
   claim @jar.poured <= @bodies.size
   // The scents are never out of date.
-  claim pins.are_scents_of(@feelers.scents, @book, @shape)
+  claim @feelers.smells_pins_of(@book)
   // These hold for a method that's added later, too.
   claim every method { @book.has_same_beads(old @book) and @shape == old @shape }
   claim every method except [toggle_pin, move_pin] { @book.keeps_beads_and_pins(old @book) }

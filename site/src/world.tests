@@ -241,3 +241,35 @@ test "a neighbor of the opposite hue is no more welcome for being pinned" {
   expect chance_among(by_hue, nine_reds + [opposite]) == 616
   expect chance_among(by_hue, nine_reds + [Laid { ..opposite, is_pinned: true }]) <= 616
 }
+
+// The cells are in the five rows through the middle, so that most pins are close enough to count.
+data Drawn { hue: beads.Hue, size: beads.BeadSize, cell: Nearby, is_pinned: Bool }
+type Nearby = Int where 75 <= it < 150
+
+fn Drawn.laid(self) -> Laid {
+  Laid { kind: Kind { ..red, hue: @hue, size: @size }, cell: @cell, is_pinned: @is_pinned }
+}
+
+test "whatever else is on the table, a pin counts the same way as its bead" (
+  senses: Senses,
+  others: List<Drawn>,
+  one: Drawn,
+  swapped: Drawn,
+) {
+  rest = others.filter(other => other.cell != one.cell).map(other => other.laid())
+  lying = Laid { ..one.laid(), is_pinned: false }
+  pinned = Laid { ..lying, is_pinned: true }
+  rival = Laid { ..pinned, kind: swapped.laid().kind }
+  fits = [rest, rest + [lying], rest + [pinned], rest + [rival]].map(laid => {
+    world = laid_out(senses, laid)
+    world.feelers.fit(world.book, red, patch_middle)
+  })
+
+  likeness = senses.likeness(red, pinned.kind)
+  expect if likeness > 0 { fits[0] <= fits[1] <= fits[2] } else { fits[0] >= fits[1] >= fits[2] }
+  expect if senses.likeness(red, rival.kind) >= likeness {
+    fits[3] >= fits[2]
+  } else {
+    fits[3] <= fits[2]
+  }
+}
