@@ -20,10 +20,9 @@ It's written in Stet, and needs a browser that has WebGPU.
 
 The spec leaves these open.
 
-1. **Is a pin's scent part of the "local match"?** Here it is, and it drives off any bead that isn't a close match. Among nine beads of its own size, an ant puts its bead down 64% of the time. A tenth neighbor that's one size off makes that 67%, or 27% if it's pinned. Only the nearest pin is smelled, so a new pin can also mask a better one. If the match means the neighbors alone, that breaks rule 4, and a scent should only steer the ants.
-2. **Should a mosaic be kept?** A reload loses it and its pins, and so does a spill, which doesn't ask first. The page could save the table, and ask before a spill.
-3. **How readily should the Pin tool take a bead?** It favors pins, so with the whole table in view, a tap on any bead within two cells of a pin frees that pin. A drag from bare table takes the first bead that it comes near, even a pinned one. A tap on a bead that's carried or rolling pins the nearest resting one. It could take only the bead that's right under the pointer, which is harder with a finger.
-4. **Should a followed ant's card say when there's no room?** It shows the urge to put the bead down even over a cell that's taken, as the cell nearly always is when it reads 100%.
+1. **Should a mosaic be kept?** A reload loses it and its pins, and so does a spill, which doesn't ask first. The page could save the table, and ask before a spill.
+2. **How readily should the Pin tool take a bead?** It favors pins, so with the whole table in view, a tap on any bead within two cells of a pin frees that pin. A drag from bare table takes the first bead that it comes near, even a pinned one. A tap on a bead that's carried or rolling pins the nearest resting one. It could take only the bead that's right under the pointer, which is harder with a finger.
+3. **Should a followed ant's card say when there's no room?** It shows the urge to put the bead down even over a cell that's taken, as the cell nearly always is when it reads 100%.
 
 ## The rules
 
@@ -36,12 +35,14 @@ Each rule is proved, up to the point that's named under it.
    - Turning the events of the pointer and the keys into gestures is only tested, and so is finding the bead that's meant. A pin that's close by is found first, so that it's easy to take out. So that nothing is done unseen, a gesture counts only as letting go while the GPU is lost, which is only tested.
 4. **A better local match never makes an ant less likely to put its bead down,** or more likely to pick one up.
    - *The choice.* An ant that isn't pausing walks on, and chooses once in each cell that it enters. Over a free cell, it puts its bead down exactly when its next roll is under a chance that depends only on the match. That chance never falls as the match rises, and is certain from a 50% match upward. Only the spoon or a dragged pin sets a bead rolling again.
-   - *The match.* It's made of the neighbors and of the nearest pin's scent, and never falls when each neighbor is at least as like the bead and the scent is no worse. That holds between any two beads, cells or tables. A bare cell counts as neither like nor unlike. Of two scents of the same strength, that of the more alike pin is the better. That of the bead's own kind is better than none, and better for being stronger, and that of an unlike bead is worse than none. Other scents aren't compared (see the first question above). Whatever the scent, an ant always puts its bead down in a gap if every cell that it can feel holds the bead's own kind.
+   - *The match.* It's made of the neighbors and of the pins that are close by. A bead is *welcome* if its likeness to the ant's is above zero. Whatever else lies on the table, and whatever other pins there are, bringing a welcome bead to a bare cell or pinning it never lowers the match, and doing either with any other bead never raises it. Nor does it fall when a bead, pinned or not, is swapped for a more alike one. So a welcome bead never makes an ant less likely to put its own down, or more likely to pick one up.
+   - *Two places.* Between any two beads, cells or tables, the match is no lower if each neighbor is at least as like the bead, no welcome scent is lost or weaker, and no unwelcome one is new or stronger. A bare cell counts as neither like nor unlike. Whatever the pins, an ant always puts its bead down in a gap if every cell that it can feel holds the bead's own kind.
+   - *How much a pin counts* is only tested. It counts from about five cells off. A close match adds to the match, a looser one that's still welcome counts just as it would unpinned, and an unwelcome one takes from it. Of several pins, the one that adds most and the one that takes most count. The ants steer by the nearest pin alone, which isn't part of the match.
    - *Likeness.* A bead that's at least as near in every noticed trait, round the wheel of hues or along the grades of size and shine, is at least as alike. If it's nearer in one of them it's more alike, unless both are so far off that they clash.
    - A step of the world gives each ant's jaws the turns that they're due. That the ant which walks in a turn is the one whose jaws they are is only tested. So is that each roll takes an equal share of the random numbers. That those are fair rests on Stet.
 5. **Two beads seem the same to an ant** exactly when they agree in every trait that it notices. When the page passes its settings on, the ants notice just what those say, and no step of the world changes that.
    - That the buttons and keys change those settings, and that each frame passes them on, is only tested.
-6. **The scents are always those of the pins.** Each cell in range of a pin has a scent at least as strong as that pin gives it, and each scent comes from a bead that's pinned now. So a scent starts with its pin, moves with it and ends with it.
+6. **The scents are always those of the pins.** Each cell in range of a pin has a scent at least as strong as that pin gives it, every pin that's close to a cell is weighed in its match, and each scent comes from a bead that's pinned now. So a scent starts with its pin, moves with it and ends with it.
    - How far a scent reaches and how it fades are only tested, against a ruler.
 
 The proofs are about the record of where each bead is, and not about the picture. No step of the world can panic, and nor can what a tool does to it. A panic in the rest of a frame, which is the view, the readout and the drawing, isn't ruled out, and would stop the frame loop until the next spill. These are only tested too:

@@ -13,17 +13,25 @@ const within_reach: List<Offset> = lattice.offsets_within(2.7)
 pub type Keenness = Int where 0 <= it <= 10
 pub const usual_keenness: Keenness = 3
 
-// `scents` has an item for each cell, or is empty until the first pin.
+// An ant steers by `scents`, and weighs `close_scents` in the match. Each has an item for each
+// cell, or is empty until the first pin.
 pub data Feelers {
   shape: Lattice,
   senses: Senses = Senses { hue: true },
   keenness: Keenness = usual_keenness,
   scents: List<Scent?> = [],
+  close_scents: List<List<Scent>> = [],
 }
 
 // Says that the scents are those of the pins on this table.
 pub spec fn Feelers.smells_pins_of(self, book: Ledger) -> Bool {
   pins.are_scents_of(@scents, book, @shape)
+    and pins.are_close_scents_of(@close_scents, book, @shape)
+}
+
+pub fn Feelers.renew_scents(edit self, book: Ledger) {
+  @scents = pins.scents(book, @shape)
+  @close_scents = pins.close_scents(book, @shape)
 }
 
 // How like `kind` the bead in a cell is. A bare cell, or one beyond the rim, counts for nothing.
@@ -37,9 +45,12 @@ pub fn Feelers.lure_at(self, kind: Kind, cell: Cell) -> Int {
   if @scents.get(cell) is some(some(scent)) { scent.lure_for(kind, @senses) } else { 0 }
 }
 
-// What the scent of a pin adds to a bead's fit in a cell, or takes from it.
+// What pins add to a bead's fit in a cell, or take from it. Only the strongest pull each way
+// counts, so that no crowd of pins can outweigh a heap.
 fn Feelers.pull_at(self, kind: Kind, cell: Cell) -> Int {
-  if @scents.get(cell) is some(some(scent)) { scent.pull_on(kind, @senses) } else { 0 }
+  close = @close_scents.get(cell) else return 0
+  (toward, away) = pins.strongest_pulls(close, kind, @senses)
+  toward + away
 }
 
 // How well a bead would match what's around a cell, on the scale that urges.stet uses.
@@ -90,24 +101,73 @@ spec fn Visit.company(self, offset: Offset) -> Int {
   }
 }
 
-spec fn Visit.scent(self) -> Scent? { @feelers.scents.get(@cell) else none }
+spec fn Visit.close_scents(self) -> [Scent] {
+  if @cell < @feelers.close_scents.size { @feelers.close_scents[@cell] } else { [] }
+}
 
 spec fn Visit.likeness_to(self, scent: Scent) -> Int { @feelers.senses.likeness(@kind, scent.kind) }
 
-// Says that each neighbor is at least as like the bead as in the other visit, and that the scent is
-// no worse. That of its own kind is better than none, and better for being stronger. That of an
-// unlike bead is worse than none. Nothing that's out of reach comes into it.
+// Says that a scent here is at least as strong and as alike as `there` is in the other visit.
+spec fn Visit.has_as_fair(self, there: Scent, other: Visit) -> Bool {
+  any here in @close_scents() {
+    here.strength >= there.strength and @likeness_to(here) >= other.likeness_to(there)
+  }
+}
+
+// Says that a scent here is at least as strong and as unlike as `there` is in the other visit.
+spec fn Visit.has_as_foul(self, there: Scent, other: Visit) -> Bool {
+  any here in @close_scents() {
+    here.strength >= there.strength and @likeness_to(here) <= other.likeness_to(there)
+  }
+}
+
+// Says that no welcome scent of the other visit is lost, and that no unwelcome one is gained. A
+// bead is welcome if its likeness is above zero.
+spec fn Visit.has_pins_as_good_as(self, other: Visit) -> Bool {
+  (every there in other.close_scents() {
+    if other.likeness_to(there) > 0 { @has_as_fair(there, other) }
+  })
+    and every here in @close_scents() {
+      if @likeness_to(here) <= 0 { other.has_as_foul(here, self) }
+    }
+}
+
+// Says that each neighbor is at least as like the bead as in the other visit, and that the pins are
+// no worse. Nothing that's out of reach comes into it.
 spec fn Visit.matches_as_well_as(self, other: Visit) -> Bool {
-  has_as_good_a_scent = match (@scent(), other.scent()) {
-    (none, none) => true
-    (some(here), none) => @likeness_to(here) == beads.same
-    (none, some(there)) => other.likeness_to(there) <= 0
-    (some(here), some(there)) if @likeness_to(here) == beads.same => here.strength >= there.strength
-    (some(here), some(there)) =>
-      here.strength == there.strength and @likeness_to(here) >= other.likeness_to(there)
+  @has_pins_as_good_as(other)
+    and every offset in within_reach { @company(offset) >= other.company(offset) }
+}
+
+proof fn better_pins_pull_no_less(worse: Visit, better: Visit) {
+  require better.has_pins_as_good_as(worse)
+  claim worse.feelers.pull_at(worse.kind, worse.cell)
+    <= better.feelers.pull_at(better.kind, better.cell)
+
+  spec worse_pulls = pins.strongest_pulls(worse.close_scents(), worse.kind, worse.feelers.senses)
+  spec better_pulls =
+    pins.strongest_pulls(better.close_scents(), better.kind, better.feelers.senses)
+  prove every here in better.close_scents() {
+    every there in worse.close_scents() {
+      (if better.likeness_to(here) >= worse.likeness_to(there) > 0
+          and here.strength >= there.strength {
+        here.pull_on(better.kind, better.feelers.senses)
+          >= there.pull_on(worse.kind, worse.feelers.senses)
+      })
+        and (if 0 >= better.likeness_to(here) >= worse.likeness_to(there)
+            and here.strength <= there.strength {
+              here.pull_on(better.kind, better.feelers.senses)
+                >= there.pull_on(worse.kind, worse.feelers.senses)
+            })
+    }
+  } by {
+    pins.a_scent_pulls_one_way(
+      here, better.kind, better.feelers.senses, there, worse.kind, worse.feelers.senses,
+    )
   }
 
-  has_as_good_a_scent and every offset in within_reach { @company(offset) >= other.company(offset) }
+  prove worse_pulls.0 <= better_pulls.0
+  prove worse_pulls.1 <= better_pulls.1
 }
 
 // The two visits may differ in everything: the bead, the cell, the table and what the ants notice.
@@ -118,12 +178,9 @@ pub proof fn a_better_match_never_hurts(worse: Visit, better: Visit) {
 
   spec worse_fit = worse.feelers.fit(worse.book, worse.kind, worse.cell)
   spec better_fit = better.feelers.fit(better.book, better.kind, better.cell)
+  claim worse_fit <= better_fit
   claim urges.drop_chance(worse_fit) <= urges.drop_chance(better_fit)
   claim urges.lift_chance(worse_fit) >= urges.lift_chance(better_fit)
-
-  // Nor is the ant less drawn to go there.
-  claim worse.feelers.lure_at(worse.kind, worse.cell)
-    <= better.feelers.lure_at(better.kind, better.cell)
 
   sum_le(
     within_reach,
@@ -138,6 +195,7 @@ pub proof fn a_better_match_never_hurts(worse: Visit, better: Visit) {
       better.feelers.shape.neighbor(better.cell, offset),
     ),
   )
+  better_pins_pull_no_less(worse, better)
   urges.a_better_fit_never_hurts(worse_fit, better_fit)
 }
 
@@ -160,7 +218,7 @@ pub proof fn a_perfect_match_is_certain(visit: Visit) {
 
 // ## What a pin may do to the match
 
-// A bead on the table, as it seems to the ant. It's welcome if its likeness is above zero.
+// A bead on the table, as it seems to the ant.
 spec data Met { likeness: Int, is_pinned: Bool }
 
 spec fn Visit.met_in(self, cell: Cell) -> Met? {
@@ -184,6 +242,24 @@ spec fn is_no_worse(before: Met?, after: Met?) -> Bool {
   }
 }
 
+// Says that a pin in `from` gives the visited cell this scent.
+spec fn Visit.smells(self, scent: Scent, from: Cell) -> Bool {
+  @book.cells[from] is some(bead)
+    and @book.places[bead] is :pinned(_)
+    and pins.is_close_scent_of(scent, @cell, @book.kinds[bead], from, @feelers.shape)
+}
+
+proof fn a_close_scent_has_a_pin(visit: Visit, scent: Scent) {
+  require visit.feelers.smells_pins_of(visit.book) and visit.close_scents().has(scent)
+  claim any from in 0..visit.book.cells.size { visit.smells(scent, from) }
+}
+
+proof fn a_close_pin_is_smelled(visit: Visit, scent: Scent, from: Cell) {
+  require visit.feelers.smells_pins_of(visit.book)
+  require from < visit.book.cells.size and visit.smells(scent, from)
+  claim visit.close_scents().has(scent)
+}
+
 // This is about the beads and pins themselves, however many there are and wherever they lie.
 pub proof fn a_better_table_never_hurts(worse: Visit, better: Visit) {
   require worse.kind == better.kind and worse.cell == better.cell
@@ -200,4 +276,60 @@ pub proof fn a_better_table_never_hurts(worse: Visit, better: Visit) {
   claim worse_fit <= better_fit
   claim urges.drop_chance(worse_fit) <= urges.drop_chance(better_fit)
   claim urges.lift_chance(worse_fit) >= urges.lift_chance(better_fit)
+
+  // A welcome pin of the worse table has one in the same cell of the better.
+  prove every there in worse.close_scents() {
+    if worse.likeness_to(there) > 0 { better.has_as_fair(there, worse) }
+  } by {
+    a_close_scent_has_a_pin(worse, there)
+    prove every from in 0..worse.book.cells.size {
+      if worse.smells(there, from) { better.has_as_fair(there, worse) }
+    } by {
+      prove is_no_worse(worse.met_in(from), better.met_in(from))
+      if better.book.cells[from] is some(bead) {
+        a_close_pin_is_smelled(better, Scent { ..there, kind: better.book.kinds[bead] }, from)
+      }
+    }
+  }
+
+  // An unwelcome pin of the better table has one in the same cell of the worse.
+  prove every here in better.close_scents() {
+    if better.likeness_to(here) <= 0 { worse.has_as_foul(here, better) }
+  } by {
+    a_close_scent_has_a_pin(better, here)
+    prove every from in 0..worse.book.cells.size {
+      if better.smells(here, from) { worse.has_as_foul(here, better) }
+    } by {
+      prove is_no_worse(worse.met_in(from), better.met_in(from))
+      if worse.book.cells[from] is some(bead) {
+        a_close_pin_is_smelled(worse, Scent { ..here, kind: worse.book.kinds[bead] }, from)
+      }
+    }
+  }
+
+  prove better.has_pins_as_good_as(worse)
+  a_better_match_never_hurts(worse, better)
+}
+
+// ## How a scent steers
+
+spec fn Visit.scent(self) -> Scent? { @feelers.scents.get(@cell) else none }
+
+// That of the bead's own kind is better than none, and better for being stronger. That of an unlike
+// bead is worse than none.
+spec fn Visit.has_as_good_a_scent_as(self, other: Visit) -> Bool {
+  match (@scent(), other.scent()) {
+    (none, none) => true
+    (some(here), none) => @likeness_to(here) == beads.same
+    (none, some(there)) => other.likeness_to(there) <= 0
+    (some(here), some(there)) if @likeness_to(here) == beads.same => here.strength >= there.strength
+    (some(here), some(there)) =>
+      here.strength == there.strength and @likeness_to(here) >= other.likeness_to(there)
+  }
+}
+
+pub proof fn a_better_scent_draws_no_less(worse: Visit, better: Visit) {
+  require better.has_as_good_a_scent_as(worse)
+  claim worse.feelers.lure_at(worse.kind, worse.cell)
+    <= better.feelers.lure_at(better.kind, better.cell)
 }

@@ -30,9 +30,27 @@ test "a trait that isn't noticed makes no difference" {
 
 test "close to a pin, its scent helps a bead of its kind most, and drives a stranger away" {
   fits = [(0, 93), (1, 93), (4, 93), (5, 93), (18, 93), (0, 75), (0, 65)].map(((hue, strength)) => {
-    scents = List<Scent?>.filled(81, Scent { kind: red, strength })
-    Feelers { shape, scents }.fit(table_of(red, []), Kind { ..red, hue }, middle)
+    close_scents = List<List<Scent>>.filled(81, [Scent { kind: red, strength }])
+    Feelers { shape, close_scents }.fit(table_of(red, []), Kind { ..red, hue }, middle)
   })
 
   expect fits == [572, 458, 114, 0, -155, 164, 0]
+}
+
+test "a pin that's a loose match neither helps a bead nor counts against it" {
+  close_scents = List<List<Scent>>.filled(81, [Scent { kind: red, strength: 93 }])
+  fits = [5, 6, 9, 10].map(
+    hue => Feelers { shape, close_scents }.fit(table_of(red, []), Kind { ..red, hue }, middle)
+  )
+  expect fits == [0, 0, 0, -155]
+}
+
+test "of several pins, the one that helps most and the one that hinders most both count" {
+  close = [(red, 75), (teal, 93), (red, 93), (teal, 75)].map(((kind, strength)) => Scent {
+    kind,
+    strength,
+  })
+
+  feelers = Feelers { shape, close_scents: List<List<Scent>>.filled(81, close) }
+  expect feelers.fit(table_of(red, []), red, middle) == 572 - 155
 }

@@ -1,6 +1,6 @@
 // A pinned bead gives off a scent, which draws beads like it and drives the rest away. That makes
 // it the start of a heap.
-import ./beads { Kind, Senses }
+import ./beads { Kind, Likeness, Senses }
 import ./lattice { Lattice, Offset }
 import ./ledger { Cell, Ledger }
 
@@ -20,15 +20,43 @@ const whiffs: List<Whiff> = (
   strength: ((1.0 - offset.length() / scent_radius) * 100.0).to_int_clamped(0, 100),
 })
 
+// A scent counts in the match only where it's stronger than this, or ants would strew their beads
+// about as soon as they caught it.
+const faint = 65
+const close_whiffs: List<Whiff> = whiffs.filter(whiff => whiff.strength > faint)
+
 // How much an ant that carries this kind wants to head here. Only a close match is drawn.
 pub fn Scent.lure_for(self, kind: Kind, senses: Senses) -> Int {
-  max(senses.likeness(kind, @kind) - 45, -15) * @strength / 10
+  @lure(senses.likeness(kind, @kind))
 }
 
-// What the scent adds to a bead's fit. That counts only close to the pin, or ants would strew their
-// beads about as soon as they caught the scent.
+fn Scent.lure(self, likeness: Likeness) -> Int { max(likeness - 45, -15) * @strength / 10 }
+
+// What the scent adds to a bead's fit. It may steer a loose match away, but it never counts against
+// a bead that the pinned one would welcome as a neighbor.
 pub fn Scent.pull_on(self, kind: Kind, senses: Senses) -> Int {
-  @lure_for(kind, senses) * max(@strength - 65, 0) / 25
+  claim if senses.likeness(kind, @kind) > 0 { result >= 0 } else { result <= 0 }
+
+  likeness = senses.likeness(kind, @kind)
+  pull = @lure(likeness) * max(@strength - faint, 0) / 25
+  if likeness > 0 { max(pull, 0) } else { pull }
+}
+
+// The most that any of these scents adds to a bead's fit, and the most that any takes from it.
+pub fn strongest_pulls(close: [Scent], kind: Kind, senses: Senses) -> (Int, Int) {
+  claim result.1 <= 0 <= result.0
+  claim every scent in close { result.1 <= scent.pull_on(kind, senses) <= result.0 }
+  claim result.0 == 0 or any scent in close { scent.pull_on(kind, senses) == result.0 }
+  claim result.1 == 0 or any scent in close { scent.pull_on(kind, senses) == result.1 }
+
+  var toward = 0, away = 0
+  for scent in close {
+    pull = scent.pull_on(kind, senses)
+    toward = max(toward, pull)
+    away = min(away, pull)
+  }
+
+  (toward, away)
 }
 
 // The more like the pinned bead one is, the more it's drawn. At the extremes, the pin's own kind is
@@ -48,6 +76,29 @@ pub proof fn a_scent_favors_its_like(senses: Senses, scent: Scent, kind: Kind, o
 
   claim if likeness <= 0 {
     scent.lure_for(kind, senses) <= 0 and scent.pull_on(kind, senses) <= 0
+  }
+}
+
+// A welcome scent only ever adds to a fit, and an unwelcome one only ever takes from it. Each does
+// so more for being stronger.
+pub proof fn a_scent_pulls_one_way(
+  scent: Scent,
+  kind: Kind,
+  senses: Senses,
+  other: Scent,
+  other_kind: Kind,
+  other_senses: Senses,
+) {
+  spec likeness = senses.likeness(kind, scent.kind)
+  spec other_likeness = other_senses.likeness(other_kind, other.kind)
+  spec pull = scent.pull_on(kind, senses)
+  spec other_pull = other.pull_on(other_kind, other_senses)
+  claim if likeness >= other_likeness > 0 and scent.strength >= other.strength {
+    pull >= other_pull
+  }
+
+  claim if 0 >= likeness >= other_likeness and scent.strength <= other.strength {
+    pull >= other_pull
   }
 }
 
@@ -90,15 +141,17 @@ pub spec fn are_scents_of(found: [Scent?], book: Ledger, shape: Lattice) -> Bool
 
 pub proof fn scents_last_while_pins_do(
   found: [Scent?],
+  close: [List<Scent>],
   before: Ledger,
   after: Ledger,
   shape: Lattice,
 ) {
   require are_scents_of(found, before, shape) and after.keeps_beads_and_pins(before)
-  claim are_scents_of(found, after, shape)
+  require are_close_scents_of(close, before, shape)
+  claim are_scents_of(found, after, shape) and are_close_scents_of(close, after, shape)
 }
 
-// The scent in each cell, which is that of the nearest pin.
+// The scent that steers the ants in each cell, which is that of the nearest pin.
 pub fn scents(book: Ledger, shape: Lattice) -> List<Scent?> {
   claim are_scents_of(result, book, shape)
 
@@ -143,5 +196,97 @@ fn spread(edit found: [Scent?], kind: Kind, from: Cell, shape: Lattice) {
     if whiff.strength > (found[cell]?.strength else 0) {
       found[cell] = Scent { kind, strength: whiff.strength }
     }
+  }
+}
+
+// ## Which pins are close to a cell
+
+spec fn is_listed_at(
+  found: [List<Scent>],
+  kind: Kind,
+  from: Cell,
+  whiff: Whiff,
+  shape: Lattice,
+) -> Bool {
+  if shape.neighbor(from, whiff.offset) is some(cell) {
+    cell < found.size and found[cell].has(Scent { kind, strength: whiff.strength })
+  }
+}
+
+spec fn is_listed(found: [List<Scent>], kind: Kind, from: Cell, shape: Lattice) -> Bool {
+  every whiff in whiffs {
+    if whiff.strength > faint { is_listed_at(found, kind, from, whiff, shape) }
+  }
+}
+
+// Says that each cell lists every pin that's close to it, and only beads that are pinned now.
+pub spec fn are_close_scents_of(found: [List<Scent>], book: Ledger, shape: Lattice) -> Bool {
+  (every bead, place in book.places {
+    if place is :pinned(from) { is_listed(found, book.kinds[bead], from, shape) }
+  })
+    and every cell, close in found {
+      every scent in close {
+        scent.strength > faint and has_source(scent, cell, book, shape)
+      }
+    }
+}
+
+// The scents that count in each cell's match. All are kept, so that no pin can mask another.
+pub fn close_scents(book: Ledger, shape: Lattice) -> List<List<Scent>> {
+  claim are_close_scents_of(result, book, shape)
+
+  var found = List.filled(shape.cell_count(), List<Scent>())
+  for bead, place in book.places {
+    invariant every done in 0..bead {
+      if book.places[done] is :pinned(from) { is_listed(found, book.kinds[done], from, shape) }
+    }
+
+    if place is :pinned(cell) { list_round(edit found, book.kinds[bead], cell, shape) }
+  }
+
+  found
+}
+
+pub spec fn is_close_scent_of(
+  scent: Scent,
+  cell: Cell,
+  kind: Kind,
+  from: Cell,
+  shape: Lattice,
+) -> Bool {
+  scent.kind == kind and scent.strength > faint and carries_to(cell, scent.strength, from, shape)
+}
+
+fn list_round(edit found: [List<Scent>], kind: Kind, from: Cell, shape: Lattice) {
+  require found.size == shape.cell_count()
+  claim is_listed(found, kind, from, shape)
+  claim every cell, close in old found {
+    every scent in close { found[cell].has(scent) }
+  }
+
+  claim every cell, close in found {
+    every scent in close {
+      (old found)[cell].has(scent) or is_close_scent_of(scent, cell, kind, from, shape)
+    }
+  }
+
+  for done, whiff in close_whiffs {
+    invariant every earlier in close_whiffs[..done] {
+      is_listed_at(found, kind, from, earlier, shape)
+    }
+
+    invariant every cell, close in found {
+      every scent in close {
+        (old found)[cell].has(scent) or is_close_scent_of(scent, cell, kind, from, shape)
+      }
+    }
+
+    prove whiffs.has(whiff)
+    cell = shape.neighbor(from, whiff.offset) else continue
+    found[cell].push(Scent { kind, strength: whiff.strength })
+  }
+
+  prove every whiff in whiffs {
+    if whiff.strength > faint { close_whiffs.has(whiff) }
   }
 }

@@ -36,4 +36,14 @@ test "the scents agree with a ruler, wherever the pins are" (spots: Spots) {
     expect -0.01 < 100.0 * (1.0 - nearest / 16.0) - F32(found?.strength else 0) < 1.01
     if found is some(scent) { expect distances[scent.kind.hue] < nearest + 0.17 }
   }
+
+  for cell, close in close_scents(book, shape) {
+    in_range = List<Int>
+      .filled_by(spots.size, bead => bead)
+      .filter(
+        bead => book.places[bead] is :pinned(pin)
+          and (shape.center(pin) - shape.center(cell)).length() < 5.44
+      )
+    expect close.map(scent => Int(scent.kind.hue)) == in_range
+  }
 }

@@ -88,7 +88,7 @@ pub fn World.toggle_pin(edit self, bead: BeadId) {
   claim @book.has_toggled(old @book, bead)
 
   @book.set_pinned(bead, @book.places[bead] is :lying(_))
-  @feelers.scents = pins.scents(@book, @shape)
+  @feelers.renew_scents(@book)
 }
 
 pub fn World.move_pin(edit self, bead: BeadId, to: Vec2) {
@@ -97,7 +97,7 @@ pub fn World.move_pin(edit self, bead: BeadId, to: Vec2) {
   if @book.places[bead] == :pinned(@shape.cell_at(to)) { return }
   @book.set_pinned(bead, true)
   @book.move_pin(bead, @shape.cell_at(to))
-  @feelers.scents = pins.scents(@book, @shape)
+  @feelers.renew_scents(@book)
 }
 
 pub fn World.notice(edit self, senses: Senses) {
@@ -169,7 +169,13 @@ fn World.move_ants(edit self, seconds: F32) {
   }
 
   // No ant has moved a pin, so the scents needn't be renewed.
-  proof pins.scents_last_while_pins_do(@feelers.scents, old @book, @book, @shape)
+  proof pins.scents_last_while_pins_do(
+    @feelers.scents,
+    @feelers.close_scents,
+    old @book,
+    @book,
+    @shape,
+  )
 }
 
 fn World.move_beads(edit self, seconds: F32) {
