@@ -10,6 +10,12 @@ fn spilled_world() -> World {
   world
 }
 
+// A whole drag with the Pin tool, from the first of these places to the last.
+fn drag_along(edit hand: Hand, edit world: World, path: [Vec2]) {
+  for k in 1..path.size { hand.use(:pin, :drag(path[k - 1], path[k]), edit world, 3.0) }
+  hand.use(:pin, :release, edit world, 3.0)
+}
+
 test "a tap pins a bead, and another tap nearby frees that same one" {
   var world = spilled_world(), hand = Hand()
   at = world.bodies[100].at
@@ -52,6 +58,23 @@ test "a dragged bead is pinned where it's left, and never takes another pin's ce
   expect world.book.places[100] == :pinned(small_table.cell_at(taken))
   expect world.book.places[600] == :pinned(small_table.cell_at(second))
   expect world.book.places[300] is :loose
+}
+
+test "a drag from bare table passes over a pin and through a heap, and takes nothing" {
+  var world = spilled_world(), hand = Hand()
+  hand.use(:pin, :tap(world.bodies[100].at), edit world, 3.0)
+  run_for(edit world, 20, pace: 4.0)
+  (pin, before) = (world.bodies[100].at, copy world.book)
+  bare = List
+      .filled_by(small_table.cell_count(), cell => small_table.center(cell))
+      .first_where(at => world.bead_near(at, 1.5) is none)
+    else panic("the heaps leave room")
+
+  drag_along(edit hand, edit world, [bare, pin, pin + 1.0, pin + 2.0])
+  expect world.book.places == before.places
+
+  drag_along(edit hand, edit world, [pin, pin + 1.0, bare])
+  expect world.pinned() == [100] and world.book.places[100] == :pinned(small_table.cell_at(bare))
 }
 
 // A key can change the tool while the pointer is down.
