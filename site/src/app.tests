@@ -1,9 +1,9 @@
-import test_tabs { becomes_true, css, open_tab, wait }
+import test_tabs { BrowserTab, becomes_true, css, open_tab, wait }
 import ./hand { Tool }
 import ./viewer {
-  has_one_pin, work_the_controls, brightness, canvas, colors_along, colors_in, drag, is_ant,
-  is_blue, is_brass, is_green, is_jar, is_red, is_ring, is_silver, is_slate, is_walnut, look,
-  open_table, percent_sorted, press_times, tap,
+  has_no_pin, has_one_pin, work_the_controls, brightness, canvas, colors_along, colors_in, drag,
+  is_ant, is_blue, is_brass, is_green, is_jar, is_red, is_ring, is_silver, is_slate, is_walnut,
+  look, open_table, percent_sorted, press_times, tap,
 }
 
 with test_tabs
@@ -116,6 +116,99 @@ test "a drag that ends while the GPU is lost lets go of its bead" {
 
   drag(tab, (600.0, 100.0), (620.0, 100.0))
   wait(2s)
+  expect tab.texts(css(".counts"))[0].ends_with(" · 2 pinned")
+}
+
+type Device = mouse | keyboard
+type Interruption = nothing | same_tool_again | other_device | lost_gpu | spill
+
+fn begin_drag(tab: BrowserTab, device: Device) {
+  tab.focus(canvas)
+  tab.point_at(canvas, 500.0, 80.0)
+  if device == :mouse { tab.pointer_down() } else { tab.key_down("space") }
+  drag_to_and_fro(tab, device)
+}
+
+fn drag_to_and_fro(tab: BrowserTab, device: Device) {
+  for (x, arrow) in [(484.0, "left"), (500.0, "right")] {
+    if device == :mouse { tab.point_at(canvas, x, 80.0) } else { tab.press(arrow) }
+    wait(200ms)
+  }
+}
+
+fn end_drag(tab: BrowserTab, device: Device) {
+  if device == :mouse { tab.pointer_up() } else { tab.key_up("space") }
+}
+
+// The drag begins before any bead has landed. Once they have, it would pin one if it chose again.
+test "a drag that began with no bead in reach never takes one, whatever interrupts it" {
+  set_time_limit(120s)
+  device = each(Device.mouse, Device.keyboard)
+  tab = open_table(width: 1000, height: 300)
+  tab.press("p")
+  tab.press("k")
+  begin_drag(tab, device)
+  wait(9s)
+  for interruption in Interruption.all {
+    match interruption {
+      :nothing => {}
+      :same_tool_again => tab.press("p")
+      :other_device => if device == :mouse { tab.press("space") } else { tap(tab, 500.0, 80.0) }
+      :lost_gpu => {
+        tab.lose_gpu(missing_for: 1s)
+        wait(200ms)
+        drag_to_and_fro(tab, device)
+        wait(4s)
+      }
+      :spill => {
+        tab.press("shift+n")
+        wait(9s)
+      }
+    }
+
+    drag_to_and_fro(tab, device)
+    wait(1s)
+    expect (interruption, has_no_pin(tab)) == (interruption, true)
+  }
+
+  end_drag(tab, device)
+  begin_drag(tab, device)
+  wait(1s)
+  expect has_one_pin(tab)
+}
+
+test "a drag chooses a bead where a key changes its tool to Pin, even if it hasn't moved since" {
+  set_time_limit(120s)
+  device = each(Device.mouse, Device.keyboard)
+  tab = open_table(width: 1000, height: 300)
+  tab.press("p")
+  tab.press("k")
+  begin_drag(tab, device)
+  wait(9s)
+  tab.press("f")
+  tab.press("p")
+  drag_to_and_fro(tab, device)
+  wait(1s)
+  expect has_one_pin(tab)
+}
+
+test "a drag doesn't take a pin that it left before its tool was Pin" {
+  set_time_limit(120s)
+  tab = open_table(width: 1000, height: 300)
+  tab.press("p")
+  tab.press("k")
+  wait(9s)
+  tab.press_in(canvas, "space")
+  wait(1s)
+  expect has_one_pin(tab)
+
+  tab.press("f")
+  tab.key_down("space")
+  press_times(tab, "left", 4)
+  tab.press("p")
+  tab.press("left")
+  tab.key_up("space")
+  wait(1s)
   expect tab.texts(css(".counts"))[0].ends_with(" · 2 pinned")
 }
 

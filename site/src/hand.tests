@@ -174,6 +174,27 @@ type Act = tap(Tool, Spot, Spot) | drag(Tool, Spot, Spot, Spot, Spot) | release(
 
 fn place(x: Spot, y: Spot) -> Vec2 { vec2(F32(x), F32(y)) }
 
+test "wherever a drag goes, it pins and moves no bead but the one in reach at its start" (
+  pins: List<(Spot, Spot)>,
+  start: (Spot, Spot),
+  onward: List<(Spot, Spot)>,
+) {
+  var world = World.new(Lattice { columns: 10, rows: 10 }, 9), hand = Hand()
+  run_for(edit world, 15, pace: 0.0)
+  for (x, y) in pins { hand.use(:pin, :tap(place(x, y)), edit world, 3.0) }
+  path = ([start, start] + onward).map(((x, y)) => place(x, y))
+  (chosen, before) = (world.bead_near(path[0], 1.5), copy world.book)
+
+  drag_along(edit hand, edit world, path)
+  for bead, now in world.book.places {
+    if bead == chosen {
+      expect now is :pinned(_)
+    } else if chosen is none or now is :pinned(_) or before.places[bead] is :pinned(_) {
+      expect now == before.places[bead]
+    }
+  }
+}
+
 test "whatever the viewer does, the beads stay the same, and only the viewer moves a pin" (
   acts: List<Act>,
 ) {

@@ -63,6 +63,8 @@ pub fn has_one_pin(tab: BrowserTab) -> Bool {
   tab.texts(css(".counts"))[0].ends_with(" · 1 pinned")
 }
 
+pub fn has_no_pin(tab: BrowserTab) -> Bool { tab.texts(css(".counts"))[0].ends_with(" carried") }
+
 // Does all that shouldn't move a bead, with frames in between, and puts each setting back.
 pub fn work_the_controls(tab: BrowserTab) {
   for keenness in ["10", "0", "3"] {
