@@ -3,7 +3,7 @@
 A jar of glass beads is tipped onto a slate table, and ants tidy it. Each ant tends to pick up a bead that differs from what lies nearby, and to put it down among similar ones. Nobody plans the result, but within a minute the mess has become islands and gradients. A full window has about 7,000 beads and 2,000 ants, and a phone has fewer.
 
 - **Stir** the heaps with a spoon, and watch them mend.
-- **Pin** a bead, or drag it somewhere new. Its scent makes it the start of a heap.
+- **Pin** a bead, or drag it somewhere new. Its scent makes it the start of a heap. A tap near a pin frees that pin, so zoom in to pin a bead that's right beside one.
 - Choose whether the ants notice **hue, size or shine**, in any mix, and see the table as they do.
 - Slide from **islands to rivers**, which sets how keenly an ant turns toward beads like its own.
 - **Follow** one ant, and see what it makes of each place that it passes.
@@ -21,8 +21,7 @@ It's written in Stet, and needs a browser that has WebGPU.
 The spec leaves these open.
 
 1. **Should a mosaic be kept?** A reload loses it and its pins, and so does a spill, which doesn't ask first. The page could save the table, and ask before a spill.
-2. **How readily should the Pin tool take a bead?** It favors pins, so with the whole table in view, a tap on any bead within two cells of a pin frees that pin. A drag from bare table takes the first bead that it comes near, even a pinned one. A tap on a bead that's carried or rolling pins the nearest resting one. It could take only the bead that's right under the pointer, which is harder with a finger.
-3. **Should a followed ant's card say when there's no room?** It shows the urge to put the bead down even over a cell that's taken, as the cell nearly always is when it reads 100%.
+2. **Should a followed ant's card say when there's no room?** It shows the urge to put the bead down even over a cell that's taken, as the cell nearly always is when it reads 100%.
 
 ## The rules
 
@@ -31,8 +30,9 @@ Each rule is proved, up to the point that's named under it.
 1. **The number of beads of every kind never changes after a spill.** No step of the world and no gesture adds a bead, removes one or changes its kind. Each bead is always in exactly one place: loose, in one cell, or in one ant's jaws. The page makes new beads only when its frame loop starts, and only the shelf of jars and its shortcut ask for a spill.
    - That nothing else restarts the loop is only tested. Every page test counts the worlds against the spills, and some work each control and key to see that the beads stay.
 2. **An ant carries one bead at most,** and a cell holds one at most.
-3. **An ant never moves a pinned bead.** Nor does the spoon. No step of the world moves, pins or unpins one. Only a gesture with the Pin tool does. A tap pins or frees one bead, and changes no other. A drag keeps hold of one bead and pins it under the pointer, knocking loose whatever lay there. If that has a pin of its own, both stay put. A bead, or the spoon, is let go when its drag ends or goes on with another tool, even if the GPU is lost just then.
-   - Turning the events of the pointer and the keys into gestures is only tested, and so is finding the bead that's meant. A pin that's close by is found first, so that it's easy to take out. So that nothing is done unseen, a gesture counts only as letting go while the GPU is lost, which is only tested.
+3. **An ant never moves a pinned bead.** Nor does the spoon. No step of the world moves, pins or unpins one. Only a gesture with the Pin tool does. A tap pins or frees one bead, and changes no other. A drag chooses its bead at a grab, and moves no other pin. It pins that bead under the pointer, knocking loose whatever lay there. If that has a pin of its own, both stay put. If no bead was in reach of the grab, the drag pins and moves nothing, wherever it goes. A bead, or the spoon, is let go when its drag ends or goes on with another tool, even if the GPU is lost just then.
+   - Turning the events of the pointer and the keys into gestures is only tested. That includes that a drag grabs just once, where it begins or where its tool is changed to Pin, and that the pointer and Space can't use the tool at the same time. A drag that has lost its bead, as to a spill or a lost GPU, takes no other.
+   - Finding the bead that's meant is only tested. A pin that's close by is found first, so that it's easy to take out. So that nothing is done unseen, a gesture counts only as letting go while the GPU is lost, which is only tested.
 4. **A better local match never makes an ant less likely to put its bead down,** or more likely to pick one up.
    - *The choice.* An ant that isn't pausing walks on, and chooses once in each cell that it enters. Over a free cell, it puts its bead down exactly when its next roll is under a chance that depends only on the match. That chance never falls as the match rises, and is certain from a 50% match upward. Only the spoon or a dragged pin sets a bead rolling again.
    - *The match.* It's made of the neighbors and of the pins that are close by. A bead is *welcome* if its likeness to the ant's is above zero. Whatever else lies on the table, and whatever other pins there are, bringing a welcome bead to a bare cell or pinning it never lowers the match, and doing either with any other bead never raises it. Nor does it fall when a bead, pinned or not, is swapped for a more alike one. So a welcome bead never makes an ant less likely to put its own down, or more likely to pick one up.

@@ -9,8 +9,9 @@ pub table Tool | label: Str | hint: Str {
   follow       | "Follow"   | "Tap an ant to follow it, or drag to look around."
 }
 
-// Places and lengths are the table's. A drag is any number of `drag`s, and then a `release`.
-pub type Gesture = tap(at: Vec2) | drag(from: Vec2, to: Vec2) | release
+// Places and lengths are the table's. A drag is any number of `drag`s, and then a `release`. With
+// the Pin tool it starts with a `grab`, which is its one chance to choose a bead.
+pub type Gesture = tap(at: Vec2) | grab(at: Vec2) | drag(to: Vec2) | release
 
 pub type Hand { pub readonly dragged: BeadId? = none }
 
@@ -24,12 +25,13 @@ pub fn Hand.use(edit self, tool: Tool, gesture: Gesture, edit world: World, reac
   claim world.feelers.senses == old world.feelers.senses
 
   // The spoon is held down just while the viewer drags it.
-  claim world.spoon.is_held == ((tool, gesture) is (:stir, :drag(_, _)))
+  claim world.spoon.is_held == ((tool, gesture) is (:stir, :drag(_)))
 
   // Only the Pin tool changes the ledger. A tap is about the nearest bead, and a drag is about the
-  // one that it took hold of, until it ends or the tool changes.
+  // one that it grabbed, if any, until it ends or the tool changes.
   spec held = match (tool, gesture) {
-    (:pin, :drag(from, _)) => old @dragged else (old world).bead_near(from, reach / 2.0)
+    (:pin, :grab(at)) => (old world).bead_near(at, reach / 2.0)
+    (:pin, :drag(_)) => old @dragged
     else => none
   }
 
@@ -37,23 +39,21 @@ pub fn Hand.use(edit self, tool: Tool, gesture: Gesture, edit world: World, reac
   claim if (tool, gesture) is (:pin, :tap(at))
       and (old world).bead_near(at, reach / 2.0) is some(bead) {
     world.book.has_toggled(old world.book, bead)
-  } else if (tool, gesture) is (:pin, :drag(_, to)) and held is some(bead) {
+  } else if (tool, gesture) is (:pin, :drag(to)) and held is some(bead) {
     world.book.has_dragged(old world.book, bead, world.shape.cell_at(to))
   } else {
     identical(world.book, old world.book)
   }
 
   match (tool, gesture) {
-    (:stir, :tap(at) | :drag(_, at)) => world.dip_spoon(at, reach)
+    (:stir, :tap(at) | :drag(at)) => world.dip_spoon(at, reach)
     (:pin, :tap(at)) => if world.bead_near(at, reach / 2.0) is some(bead) { world.toggle_pin(bead) }
-    (:pin, :drag(from, to)) => {
-      if @dragged is none { @dragged = world.bead_near(from, reach / 2.0) }
-      if @dragged is some(bead) { world.move_pin(bead, to) }
-    }
-    (:follow, _) | (_, :release) => {}
+    (:pin, :grab(at)) => @dragged = world.bead_near(at, reach / 2.0)
+    (:pin, :drag(to)) => if @dragged is some(bead) { world.move_pin(bead, to) }
+    (:follow, _) | (_, :grab(_) | :release) => {}
   }
 
   // A key can change the tool in the middle of a drag.
-  if (tool, gesture) is not (:pin, :drag(_, _)) { @dragged = none }
-  if (tool, gesture) is not (:stir, :drag(_, _)) { world.let_go() }
+  if (tool, gesture) is not (:pin, :grab(_) | :drag(_)) { @dragged = none }
+  if (tool, gesture) is not (:stir, :drag(_)) { world.let_go() }
 }

@@ -12,7 +12,8 @@ fn spilled_world() -> World {
 
 // A whole drag with the Pin tool, from the first of these places to the last.
 fn drag_along(edit hand: Hand, edit world: World, path: [Vec2]) {
-  for k in 1..path.size { hand.use(:pin, :drag(path[k - 1], path[k]), edit world, 3.0) }
+  hand.use(:pin, :grab(path[0]), edit world, 3.0)
+  for to in path[1..] { hand.use(:pin, :drag(to), edit world, 3.0) }
   hand.use(:pin, :release, edit world, 3.0)
 }
 
@@ -50,10 +51,7 @@ test "a fine tap on any bead finds that one, in spite of the head start of a pin
 test "a dragged bead is pinned where it's left, and never takes another pin's cell" {
   var world = spilled_world(), hand = Hand()
   (first, second, taken) = (world.bodies[100].at, world.bodies[600].at, world.bodies[300].at)
-  for from in [first, second] {
-    hand.use(:pin, :drag(from, taken), edit world, 3.0)
-    hand.use(:pin, :release, edit world, 3.0)
-  }
+  for from in [first, second] { drag_along(edit hand, edit world, [from, taken]) }
 
   expect world.book.places[100] == :pinned(small_table.cell_at(taken))
   expect world.book.places[600] == :pinned(small_table.cell_at(second))
@@ -81,8 +79,8 @@ test "a drag from bare table passes over a pin and through a heap, and takes not
 test "the spoon is lifted when a drag goes on with another tool" {
   var world = spilled_world(), hand = Hand()
   (from, to) = (vec2(10.0, 10.0), vec2(30.0, 20.0))
-  hand.use(:stir, :drag(from, from), edit world, 3.0)
-  hand.use(each(Tool.pin, Tool.follow), :drag(from, to), edit world, 3.0)
+  hand.use(:stir, :drag(from), edit world, 3.0)
+  hand.use(each(Tool.pin, Tool.follow), :drag(to), edit world, 3.0)
   run_for(edit world, 10, pace: 0.0)
   expect world.spoon.depth == 0.0 and not world.book.places.any(place => place is :loose)
 }
@@ -90,17 +88,17 @@ test "the spoon is lifted when a drag goes on with another tool" {
 test "a bead that was left behind for another tool doesn't leap back to the pointer" {
   var world = spilled_world(), hand = Hand()
   (left, far) = (world.bodies[100].at, world.bodies[600].at)
-  hand.use(:pin, :drag(left, left), edit world, 3.0)
-  hand.use(each(Tool.stir, Tool.follow), :drag(left, far), edit world, 3.0)
-  hand.use(:pin, :drag(far, far), edit world, 3.0)
+  hand.use(:pin, :grab(left), edit world, 3.0)
+  hand.use(:pin, :drag(left), edit world, 3.0)
+  hand.use(each(Tool.stir, Tool.follow), :drag(far), edit world, 3.0)
+  hand.use(:pin, :drag(far), edit world, 3.0)
   expect world.book.places[100] == :pinned(small_table.cell_at(left))
 }
 
 test "a pinned bead stays put, and its kind gathers round it" {
   var world = spilled_world(), hand = Hand()
   (bead, corner) = (each(100, 200, 300), vec2(36.0, 22.0))
-  hand.use(:pin, :drag(world.bodies[bead].at, corner), edit world, 3.0)
-  hand.use(:pin, :release, edit world, 3.0)
+  drag_along(edit hand, edit world, [world.bodies[bead].at, corner])
   hand.use(:stir, :tap(corner), edit world, 6.0)
   run_for(edit world, 20, pace: 4.0)  // The heap takes about a minute to fill in.
 
@@ -118,8 +116,7 @@ test "a tap gives a bead its scent at once, a drag takes that along, and another
   hand.use(:pin, :tap(at), edit world, 3.0)
   expect (world.feelers.lure_at(kind, here), world.feelers.lure_at(kind, there)) == (550, 0)
 
-  hand.use(:pin, :drag(at, corner), edit world, 3.0)
-  hand.use(:pin, :release, edit world, 3.0)
+  drag_along(edit hand, edit world, [at, corner])
   expect (world.feelers.lure_at(kind, here), world.feelers.lure_at(kind, there)) == (0, 550)
 
   run_for(edit world, 2, pace: 0.0)
@@ -147,8 +144,7 @@ test "a bead that's pinned by a tap starts a heap too" {
 // within two of the pin that hold a bead like it.
 fn percent_gathered(bead: BeadId, to: Vec2) -> Int {
   var world = spilled_world(), hand = Hand()
-  hand.use(:pin, :drag(world.bodies[bead].at, to), edit world, 3.0)
-  hand.use(:pin, :release, edit world, 3.0)
+  drag_along(edit hand, edit world, [world.bodies[bead].at, to])
   run_for(edit world, 20, pace: 4.0)
 
   (pin, kinds) = (small_table.cell_at(to), world.book.kinds)
@@ -170,7 +166,13 @@ test "wherever a bead is pinned, by a side, in a corner or in the open, its like
 
 // These reach past the table's rim on every side.
 type Spot = Int where -3 <= it <= 14
-type Act = tap(Tool, Spot, Spot) | drag(Tool, Spot, Spot, Spot, Spot) | release(Tool) | wait
+
+type Act =
+  | tap(Tool, Spot, Spot)
+  | grab(Tool, Spot, Spot)
+  | drag(Tool, Spot, Spot)
+  | release(Tool)
+  | wait
 
 fn place(x: Spot, y: Spot) -> Vec2 { vec2(F32(x), F32(y)) }
 
@@ -205,8 +207,8 @@ test "whatever the viewer does, the beads stay the same, and only the viewer mov
     poured_before = world.jar.poured
     match act {
       :tap(tool, x, y) => hand.use(tool, :tap(place(x, y)), edit world, 3.0)
-      :drag(tool, x, y, to_x, to_y) =>
-        hand.use(tool, :drag(place(x, y), place(to_x, to_y)), edit world, 3.0)
+      :grab(tool, x, y) => hand.use(tool, :grab(place(x, y)), edit world, 3.0)
+      :drag(tool, x, y) => hand.use(tool, :drag(place(x, y)), edit world, 3.0)
       :release(tool) => hand.use(tool, :release, edit world, 3.0)
       :wait => world.step(0.1, 6.0)
     }

@@ -103,7 +103,7 @@ fn Session.obey_viewer(edit self, gestures: [Gesture]) {
     @hand.use(tool, gesture, edit @world, tabletop.viewpoint.reach())
     match (tool, gesture) {
       (:follow, :tap(at)) => following.start(@world, at)
-      (:follow, :drag(_, _)) => following.stop()
+      (:follow, :drag(_)) => following.stop()
       else => {}
     }
   }

@@ -13,12 +13,22 @@ pub var viewpoint = Camera { window: vec2(1.0, 1.0), table_size: vec2(1.0, 1.0) 
 var pointers = gestures.Pointers.new()
 
 // One finger or the main button uses the tool, and anything else moves the view. That includes the
-// finger that's left after a pinch.
+// finger that's left after a pinch. There's one hand, so while Space or a pointer is down, the
+// other can't use the tool.
 var uses_tool = true
 
 // Space is the keyboard's button. A press is a tap, unless an arrow makes a drag of it.
 type Button = up | pressed | dragging
 var space = Button.up
+
+// A drag chooses its bead once, and only again if its tool is changed and changed back.
+var has_grabbed = false
+
+task forget_grab {
+  restart on settings.tool
+
+  @has_grabbed = false
+}
 
 // These wait for the next frame, so that none is lost however quick it was.
 var waiting: List<Gesture> = []
@@ -51,15 +61,24 @@ pub fn glide_to(place: Vec2, share: F32, closes_in: Bool = false) {
   @viewpoint.glide_to(place, share, closes_in)
 }
 
+fn drag(from: Vec2, to: Vec2) {
+  if settings.tool == :pin and not @has_grabbed {
+    @waiting.push(:grab(from))
+    @has_grabbed = true
+  }
+
+  @waiting.push(:drag(to))
+}
+
 fn press(event: PointerEvent) {
   @pointers.press(event)
-  @uses_tool = event.button == 0 and @pointers.count() == 1
-  if not @uses_tool {
-    @waiting.push(:release)
-  } else if settings.tool == :stir and not event.touch {
-    // A finger may be the first of a pinch, but a mouse can start stirring at once.
-    at = @viewpoint.place_at(event.x, event.y)
-    @waiting.push(:drag(at, at))
+  @uses_tool = event.button == 0 and @pointers.count() == 1 and @space == :up
+  if not @uses_tool { return @waiting.push(:release) }
+  @has_grabbed = false
+
+  // A finger may be the first of a pinch, but a mouse can start stirring at once.
+  if settings.tool == :stir and not event.touch {
+    @waiting.push(:drag(@viewpoint.place_at(event.x, event.y)))
   }
 }
 
@@ -67,7 +86,7 @@ fn move(event: PointerEvent) {
   motion = @pointers.move(event) else return
   if not @uses_tool { return pan_and_zoom(motion) }
   from = @viewpoint.place_at(motion.x - motion.dx, motion.y - motion.dy)
-  @waiting.push(:drag(from, @viewpoint.place_at(motion.x, motion.y)))
+  drag(from, @viewpoint.place_at(motion.x, motion.y))
   if settings.tool == :follow { pan_and_zoom(motion) }
 }
 
@@ -91,16 +110,15 @@ fn press_key(event: KeyEvent) {
   @viewpoint.steer(motion)
   if @space != :up and motion.scale == 1.0 {
     @space = :dragging
-    @waiting.push(:drag(from, @viewpoint.sighted()))
+    drag(from, @viewpoint.sighted())
   }
 }
 
 fn press_space() {
-  if @space != :up { return }
+  if @space != :up or @pointers.count() > 0 { return }
   @space = :pressed
-  if settings.tool == :stir {
-    @waiting.push(:drag(@viewpoint.sighted(), @viewpoint.sighted()))
-  }
+  @has_grabbed = false
+  if settings.tool == :stir { @waiting.push(:drag(@viewpoint.sighted())) }
 }
 
 fn lift_space() {
