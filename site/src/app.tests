@@ -415,6 +415,26 @@ test "the view closes in on a followed ant, and slows down until it's let go" {
   expect tab.count(css(".thought")) == 0 and tab.attribute("Play", "aria-pressed") == "true"
 }
 
+test "over a taken cell the card says that there's no room, and the picture keeps its size" {
+  set_time_limit(120s)
+  (width, height) = each((1280, 800), (360, 640))
+  tab = open_table()
+  tab.click("Follow")
+  wait(9s)
+  tap(tab, 210.0, 120.0)
+  tab.resize(width, height)
+  card = css(".thought")
+  expect becomes_true(30s, () => tab.has_text(card, "No room here"))
+  expect tab.has_text(card, "Carrying a ") and not tab.has_text(card, "Urge to put down")
+  expect tab.texts(css(".gauge .muted")) == ["Match here"] and tab.count(css("progress")) == 1
+  expect not tab.overflows_horizontally(card)
+  boxes = (tab.bounding_box(canvas), tab.bounding_box(card), tab.bounding_box("Let it go"))
+
+  expect becomes_true(30s, () => tab.has_text(card, "Urge to put down"))
+  expect not tab.has_text(card, "No room here") and tab.count(css("progress")) == 2
+  expect (tab.bounding_box(canvas), tab.bounding_box(card), tab.bounding_box("Let it go")) == boxes
+}
+
 test "on a phone, the card isn't in front of the ant that it's about" {
   set_time_limit(120s)
   tab = open_table(width: 375, height: 553)
