@@ -1,7 +1,8 @@
 // What an ant is weighing up, for a viewer who follows it.
 import ./beads { Kind }
-import ./ledger { AntId }
-import ./urges
+import ./choices
+import ./ledger { AntId, Ledger }
+import ./urges { Roll }
 import ./world { World }
 
 // `fit` and `chance` are percentages. The chance is that of putting the bead down if it's being
@@ -20,5 +21,29 @@ pub fn thought_of(world: World, ant: AntId) -> Thought {
     :inspecting(Verdict { kind, fit: percent, chance: urges.lift_chance(fit) / 10 })
   } else {
     :carrying(Verdict { kind, fit: percent, chance: urges.drop_chance(fit) / 10 })
+  }
+}
+
+spec fn Thought.urge(self) -> Int? {
+  match self {
+    :searching => none
+    :inspecting(verdict) | :carrying(verdict) => verdict.chance
+  }
+}
+
+// An ant that chose here would act on just the share of its rolls that its urge says, rounded down
+// to a percent. It has an urge exactly when it could act.
+pub proof fn an_urge_is_the_real_chance(world: World, ant: AntId, roll: Roll, after: Ledger) {
+  require ant < world.ants.size and world.ants[ant].cell < world.book.cells.size
+  require choices.is_choice(world.book, after, ant, world.ants[ant].cell, world.feelers, roll)
+
+  spec has_acted = after.places != world.book.places
+  claim match thought_of(world, ant).urge() {
+    none => not has_acted
+    some(percent) => if roll == 0 or roll / 10 < percent {
+      has_acted
+    } else {
+      roll / 10 == percent or not has_acted
+    }
   }
 }
