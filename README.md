@@ -6,8 +6,9 @@ A jar of glass beads is tipped onto a slate table, and ants tidy it. Each ant te
 - **Pin** a bead, or drag it somewhere new. Its scent makes it the start of a heap. A tap near a pin frees that pin, so zoom in to pin a bead that's right beside one.
 - Choose whether the ants notice **hue, size or shine**, in any mix, and see the table as they do.
 - Slide from **islands to rivers**, which sets how keenly an ant turns toward beads like its own.
-- **Follow** one ant, and see what it makes of each place that it passes.
+- **Follow** one ant, and see what it makes of each place that it passes. While it carries a bead over a taken cell, its card says "No room here" in place of its urge.
 - Zoom in, hurry or pause the ants, or spill another jar. `?` lists the keys.
+- A reload or a spill starts afresh, without asking. Neither the mosaic nor its pins are kept.
 - Without a pointer, Tab to the table. The arrows move a sight, and Space is the button, which is held down to drag.
 
 It's written in Stet, and needs a browser that has WebGPU.
@@ -15,13 +16,6 @@ It's written in Stet, and needs a browser that has WebGPU.
     stet run      # serves it at http://127.0.0.1:8080
     stet prove    # proves the claims
     stet test     # runs the tests, some of them in Chromium
-
-## Questions for the owner
-
-The spec leaves these open.
-
-1. **Should a mosaic be kept?** A reload loses it and its pins, and so does a spill, which doesn't ask first. The page could save the table, and ask before a spill.
-2. **Should a followed ant's card say when there's no room?** It shows the urge to put the bead down even over a cell that's taken, as the cell nearly always is when it reads 100%.
 
 ## The rules
 
@@ -44,6 +38,8 @@ Each rule is proved, up to the point that's named under it.
    - That the buttons and keys change those settings, and that each frame passes them on, is only tested.
 6. **The scents are always those of the pins.** Each cell in range of a pin has a scent at least as strong as that pin gives it, every pin that's close to a cell is weighed in its match, and each scent comes from a bead that's pinned now. So a scent starts with its pin, moves with it and ends with it.
    - How far a scent reaches and how it fades are only tested, against a ruler.
+7. **An urge on a followed ant's card is the chance that it really has** of picking the bead up or putting it down in that cell, rounded down to a percent. It has an urge exactly when it could do either.
+   - That the card shows what was worked out, and keeps its height, is only tested.
 
 The proofs are about the record of where each bead is, and not about the picture. No step of the world can panic, and nor can what a tool does to it. A panic in the rest of a frame, which is the view, the readout and the drawing, isn't ruled out, and would stop the frame loop until the next spill. These are only tested too:
 

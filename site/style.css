@@ -27,6 +27,7 @@ main:not(:has(.thought)) canvas:focus-visible + .sight { display: block; }
 .thought button { grid-area: 2 / -2 / -1 / -1; }
 .gauge { display: grid; grid-template-columns: 8rem minmax(0, 1fr) 2.5rem; align-items: center; gap: 0.5rem; text-align: right; font-variant-numeric: tabular-nums; }
 .gauge progress { width: 100%; }
+.no-room { text-align: center; }
 @media (min-width: 38rem) { .thought { grid-template: repeat(2, 1.5rem) / repeat(2, minmax(0, 1fr)) auto; } }
 
 .toolbar { min-height: 3.75rem; display: flex; flex-wrap: wrap; place-content: center; align-items: center; gap: 0.5rem 1.75rem; padding: 0 0.5rem; }

@@ -399,7 +399,8 @@ test "the view closes in on a followed ant, and slows down until it's let go" {
   tap(tab, 210.0, 120.0)
   wait(3s)
   expect tab.attribute("Slow", "aria-pressed") == "true"
-  expect becomes_true(30s, () => tab.has_text(css(".thought"), "Carrying a "))
+  expect becomes_true(30s, () => tab.has_text(css(".thought"), "Urge to put down"))
+  expect tab.has_text(css(".thought"), "Carrying a ")
   expect tab.texts(css(".gauge .muted")) == ["Match here", "Urge to put down"]
 
   // The card leaves 215 pixels for a view that's 18 cells high, so the ring's radius is 18.

@@ -77,7 +77,11 @@ view Weighing(doing: Str, urge: Str, verdict: Verdict) {
     " {doing} a {verdict.kind.size.name} {verdict.kind.shine.name} bead"
   </p>
   <Gauge label="Match here" percent={verdict.fit}/>
-  <Gauge label={urge} percent={verdict.chance}/>
+  if verdict.chance is some(chance) {
+    <Gauge label={urge} percent={chance}/>
+  } else {
+    <div class="no-room">"No room here"</div>
+  }
 }
 
 view Gauge(label: Str, percent: Int) {

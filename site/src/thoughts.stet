@@ -6,8 +6,8 @@ import ./urges { Roll }
 import ./world { World }
 
 // `fit` and `chance` are percentages. The chance is that of putting the bead down if it's being
-// carried, and otherwise that of picking it up.
-pub data Verdict { kind: Kind, fit: Int, chance: Int }
+// carried, and otherwise that of picking it up. There's none if there's no room to put it down.
+pub data Verdict { kind: Kind, fit: Int, chance: Int? }
 
 pub type Thought = searching | inspecting(Verdict) | carrying(Verdict)
 
@@ -19,8 +19,10 @@ pub fn thought_of(world: World, ant: AntId) -> Thought {
   percent = (fit / 10).clamp(0, 100)
   if world.book.jaws[ant] is none {
     :inspecting(Verdict { kind, fit: percent, chance: urges.lift_chance(fit) / 10 })
-  } else {
+  } else if world.book.cells[cell] is none {
     :carrying(Verdict { kind, fit: percent, chance: urges.drop_chance(fit) / 10 })
+  } else {
+    :carrying(Verdict { kind, fit: percent, chance: none })
   }
 }
 
