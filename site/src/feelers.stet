@@ -144,9 +144,6 @@ proof fn better_pins_pull_no_less(worse: Visit, better: Visit) {
   claim worse.feelers.pull_at(worse.kind, worse.cell)
     <= better.feelers.pull_at(better.kind, better.cell)
 
-  spec worse_pulls = pins.strongest_pulls(worse.close_scents(), worse.kind, worse.feelers.senses)
-  spec better_pulls =
-    pins.strongest_pulls(better.close_scents(), better.kind, better.feelers.senses)
   prove every here in better.close_scents() {
     every there in worse.close_scents() {
       (if better.likeness_to(here) >= worse.likeness_to(there) > 0
@@ -165,9 +162,6 @@ proof fn better_pins_pull_no_less(worse: Visit, better: Visit) {
       here, better.kind, better.feelers.senses, there, worse.kind, worse.feelers.senses,
     )
   }
-
-  prove worse_pulls.0 <= better_pulls.0
-  prove worse_pulls.1 <= better_pulls.1
 }
 
 // The two visits may differ in everything: the bead, the cell, the table and what the ants notice.
@@ -249,11 +243,6 @@ spec fn Visit.smells(self, scent: Scent, from: Cell) -> Bool {
     and pins.is_close_scent_of(scent, @cell, @book.kinds[bead], from, @feelers.shape)
 }
 
-proof fn a_close_scent_has_a_pin(visit: Visit, scent: Scent) {
-  require visit.feelers.smells_pins_of(visit.book) and visit.close_scents().has(scent)
-  claim any from in 0..visit.book.cells.size { visit.smells(scent, from) }
-}
-
 proof fn a_close_pin_is_smelled(visit: Visit, scent: Scent, from: Cell) {
   require visit.feelers.smells_pins_of(visit.book)
   require from < visit.book.cells.size and visit.smells(scent, from)
@@ -281,11 +270,9 @@ pub proof fn a_better_table_never_hurts(worse: Visit, better: Visit) {
   prove every there in worse.close_scents() {
     if worse.likeness_to(there) > 0 { better.has_as_fair(there, worse) }
   } by {
-    a_close_scent_has_a_pin(worse, there)
     prove every from in 0..worse.book.cells.size {
       if worse.smells(there, from) { better.has_as_fair(there, worse) }
     } by {
-      prove is_no_worse(worse.met_in(from), better.met_in(from))
       if better.book.cells[from] is some(bead) {
         a_close_pin_is_smelled(better, Scent { ..there, kind: better.book.kinds[bead] }, from)
       }
@@ -296,18 +283,15 @@ pub proof fn a_better_table_never_hurts(worse: Visit, better: Visit) {
   prove every here in better.close_scents() {
     if better.likeness_to(here) <= 0 { worse.has_as_foul(here, better) }
   } by {
-    a_close_scent_has_a_pin(better, here)
     prove every from in 0..worse.book.cells.size {
       if better.smells(here, from) { worse.has_as_foul(here, better) }
     } by {
-      prove is_no_worse(worse.met_in(from), better.met_in(from))
       if worse.book.cells[from] is some(bead) {
         a_close_pin_is_smelled(worse, Scent { ..here, kind: worse.book.kinds[bead] }, from)
       }
     }
   }
 
-  prove better.has_pins_as_good_as(worse)
   a_better_match_never_hurts(worse, better)
 }
 

@@ -275,12 +275,6 @@ fn list_round(edit found: [List<Scent>], kind: Kind, from: Cell, shape: Lattice)
       is_listed_at(found, kind, from, earlier, shape)
     }
 
-    invariant every cell, close in found {
-      every scent in close {
-        (old found)[cell].has(scent) or is_close_scent_of(scent, cell, kind, from, shape)
-      }
-    }
-
     prove whiffs.has(whiff)
     cell = shape.neighbor(from, whiff.offset) else continue
     found[cell].push(Scent { kind, strength: whiff.strength })
