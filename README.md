@@ -30,13 +30,13 @@ Each rule is proved, up to the point that's named under it.
 4. **A better local match never makes an ant less likely to put its bead down,** or more likely to pick one up.
    - *The choice.* An ant that isn't pausing walks on, and chooses once in each cell that it enters. Over a free cell, it puts its bead down exactly when its next roll is under a chance that depends only on the match. That chance never falls as the match rises, and is certain from a 50% match upward. Only the spoon or a dragged pin sets a bead rolling again.
    - *The match.* It's made of the neighbors and of the pins that are close by. A bead is *welcome* if its likeness to the ant's is above zero. Whatever else lies on the table, and whatever other pins there are, bringing a welcome bead to a bare cell or pinning it never lowers the match, and doing either with any other bead never raises it. Nor does it fall when a bead, pinned or not, is swapped for a more alike one. So a welcome bead never makes an ant less likely to put its own down, or more likely to pick one up.
-   - *Two places.* Between any two beads, cells or tables, the match is no lower if each neighbor is at least as like the bead, no welcome scent is lost or weaker, and no unwelcome one is new or stronger. A bare cell counts as neither like nor unlike. Whatever the pins, an ant always puts its bead down in a gap if every cell that it can feel holds the bead's own kind.
-   - *How much a pin counts* is only tested. It counts from about five cells off. A close match adds to the match, a looser one that's still welcome counts just as it would unpinned, and an unwelcome one takes from it. Of several pins, the one that adds most and the one that takes most count. The ants steer by the nearest pin alone, which isn't part of the match.
+   - *Two places.* Between any two beads, cells or tables, the match is no lower if each neighbor is at least as like the bead, no welcome scent is lost, weaker or less alike, and no unwelcome one is new, stronger or less alike. A bare cell counts as neither like nor unlike. Whatever the pins, an ant always puts its bead down in a gap if every cell that it can feel holds the bead's own kind.
+   - *That a pin counts for more, and by how much,* is only tested. It counts from as far as about five cells off. A close match adds to the match, a looser one that's still welcome counts just as it would unpinned, and an unwelcome one takes from it. Of several pins, the one that adds most and the one that takes most count. The ants steer by the nearest pin alone, which isn't part of the match.
    - *Likeness.* A bead that's at least as near in every noticed trait, round the wheel of hues or along the grades of size and shine, is at least as alike. If it's nearer in one of them it's more alike, unless both are so far off that they clash.
    - A step of the world gives each ant's jaws the turns that they're due. That the ant which walks in a turn is the one whose jaws they are is only tested. So is that each roll takes an equal share of the random numbers. That those are fair rests on Stet.
 5. **Two beads seem the same to an ant** exactly when they agree in every trait that it notices. When the page passes its settings on, the ants notice just what those say, and no step of the world changes that.
    - That the buttons and keys change those settings, and that each frame passes them on, is only tested.
-6. **The scents are always those of the pins.** Each cell in range of a pin has a scent at least as strong as that pin gives it, every pin that's close to a cell is weighed in its match, and each scent comes from a bead that's pinned now. So a scent starts with its pin, moves with it and ends with it.
+6. **The scents are always those of the pins.** Each cell in range of a pin has a scent at least as strong as that pin gives it, a cell that's close to several has the scents of them all, and each scent comes from a bead that's pinned now. So a scent starts with its pin, moves with it and ends with it.
    - How far a scent reaches and how it fades are only tested, against a ruler.
 7. **An urge on a followed ant's card is the chance that it really has** of picking the bead up or putting it down in that cell, rounded down to a percent. It has an urge exactly when it could do either.
    - That the card shows what was worked out, and keeps its height, is only tested.

@@ -42,10 +42,7 @@ pub proof fn an_urge_is_the_real_chance(world: World, ant: AntId, roll: Roll, af
   spec has_acted = after.places != world.book.places
   claim match thought_of(world, ant).urge() {
     none => not has_acted
-    some(percent) => if roll == 0 or roll / 10 < percent {
-      has_acted
-    } else {
-      roll / 10 == percent or not has_acted
-    }
+    some(percent) => (if roll < max(percent * 10, 1) { has_acted })
+      and (if roll >= percent * 10 + 9 { not has_acted })
   }
 }
