@@ -4,11 +4,12 @@ A jar of glass beads is tipped onto a slate table, and ants tidy it. Each ant te
 
 - **Stir** the heaps with a spoon, and watch them mend.
 - **Pin** a bead, or drag it somewhere new. Its scent makes it the start of a heap. A tap near a pin frees that pin, so zoom in to pin a bead that's right beside one.
+- Draw a **Wall**, and the ants fill each pen with a mosaic of its own. A tap takes the nearest wall down, and a button takes them all down.
 - Choose whether the ants notice **hue, size or shine**, in any mix, and see the table as they do.
 - Slide from **islands to rivers**, which sets how keenly an ant turns toward beads like its own.
 - **Follow** one ant, and see what it makes of each place that it passes. While it carries a bead over a taken cell, its card says "No room here" in place of its urge.
 - Zoom in, hurry or pause the ants, or spill another jar. `?` lists the keys.
-- A reload or a spill starts afresh, without asking. Neither the mosaic nor its pins are kept.
+- A reload or a spill starts afresh, without asking. Neither the mosaic nor its pins are kept. A spill keeps the walls, and a reload doesn't.
 - Without a pointer, Tab to the table. The arrows move a sight, and Space is the button, which is held down to drag.
 
 It's written in Stet, and needs a browser that has WebGPU.
@@ -16,6 +17,18 @@ It's written in Stet, and needs a browser that has WebGPU.
     stet run      # serves it at http://127.0.0.1:8080
     stet prove    # proves the claims
     stet test     # runs the tests, some of them in Chromium
+
+## Walls
+
+Cells without a wall are *open*, and open cells that join side to side make a *pen*.
+
+- One drag lays one wall, a cell wide, and nothing off the table. Walls may cover a fifth of the cells. A drag that would pass that lays no more, and the Wall tool says so until a wall comes down.
+- A wall skips a pinned bead's cell, which stays open as a gate. Once the pin has gone, another wall can close it.
+- A tap takes down the nearest wall in the Pin tool's reach, or the newest on a tie. Cells that another wall shares stay walled.
+- A new wall moves an ant or a bead to the nearest open cell of its pen, or of any pen if none is left. A bead that finds that cell taken rolls on from there, and stays loose for as long as its pen is full.
+- No ant or bead crosses a wall, except a dragged pin, a bead that hasn't rested since it left the jar, or what a new wall moves aside. While the pointer is on a wall, a dragged pin waits in its last cell.
+- To an ant, walls and other pens are bare table, and only the pins of its own pen have a scent. That scent carries over a wall as it does over the rim, so a heap still gathers round a pin that's beside one.
+- While walls stand, a spill keeps them and the table's size. Each pen gets its share of the ants, which start anywhere in it.
 
 ## The rules
 
