@@ -30,8 +30,9 @@ main:not(:has(.thought)) canvas:focus-visible + .sight { display: block; }
 .no-room { text-align: center; }
 @media (min-width: 38rem) { .thought { grid-template: repeat(2, 1.5rem) / repeat(2, minmax(0, 1fr)) auto; } }
 
-.toolbar { min-height: 3.75rem; display: flex; flex-wrap: wrap; place-content: center; align-items: center; gap: 0.5rem 1.75rem; padding: 0 0.5rem; }
+.toolbar { min-height: 3.75rem; display: flex; flex-wrap: wrap; place-content: center; align-items: center; gap: 0.5rem 1.25rem; padding: 0 0.5rem; }
 .toolbar .row { --gap: 0.5rem; flex-wrap: nowrap; }
+.toolbar .zoomable-buttons { position: static; }
 .landscape input { width: 6rem; }
 .toolbar .segmented button[aria-pressed="true"] { background: #3d3120; color: #ffd995; }
 
@@ -42,10 +43,15 @@ main:not(:has(.thought)) canvas:focus-visible + .sight { display: block; }
 .swatches { display: inline-flex; gap: 1px; }
 .swatch { display: inline-block; width: 0.7rem; height: 0.7rem; border-radius: 50%; background-image: radial-gradient(circle at 35% 30%, #fffc, #fff0 40%); }
 
+/* Without their icons, the tools leave room for the whole toolbar in one row. */
+@media (72rem < width < 79rem) {
+  .toolbar { column-gap: 0.75rem; }
+  .toolbar [aria-label="Tool"] svg { display: none; }
+}
+
 @media (max-width: 72rem) {
   .toolbar { min-height: 6.5rem; max-width: 44rem; margin-inline: auto; column-gap: 0.75rem; }
-  .toolbar > .segmented { order: -1; }
-  .caption { bottom: 3.25rem; }
+  .toolbar > .segmented, .toolbar .zoomable-buttons { order: -1; }
 }
 
 @media (max-width: 52rem) {
@@ -54,8 +60,8 @@ main:not(:has(.thought)) canvas:focus-visible + .sight { display: block; }
 
 @media (max-width: 34rem) {
   .toolbar { min-height: 8.5rem; }
-  .landscape { order: 1; }
-  .landscape input { width: 10rem; }
+  .landscape, .toolbar > .paces { order: 1; }
+  .landscape input { width: 5rem; }
   .top { gap: 0.5rem; padding: 0 0.75rem; }
   .top h1 { font-size: 1.1rem; }
   .sorted svg { display: none; }

@@ -593,6 +593,17 @@ test "every control fits in the window, from a small phone upward" {
   }
 }
 
+test "no zoom button covers any of the picture" {
+  set_time_limit(120s)
+  tab = open_tab("/")
+  for (width, height) in [(360, 640), (560, 640), (800, 360), (1160, 700), (1280, 800)] {
+    tab.resize(width, height)
+    for label in ["Zoom in", "Zoom out", "Show all"] {
+      expect not tab.bounding_box(label).overlaps(tab.bounding_box(canvas))
+    }
+  }
+}
+
 test "a pinch zooms without stirring, even if one finger lingers" {
   set_time_limit(120s)
   tab = open_table()

@@ -154,11 +154,14 @@ pub view Tabletop(children: view()) {
       style.left="{F64(@viewpoint.sight.x) * 100.0}%"
       style.top="{F64(@viewpoint.sight.y) * 100.0}%"
     ></div>
-    <buttons.Buttons
-      can_zoom_in={@viewpoint.lens.scale < camera.most_zoom}
-      can_zoom_out={@viewpoint.lens.scale > 1.0}
-      on.zoom={zoom_by(value)}
-    />
     children()
   </div>
+}
+
+pub view ZoomButtons() {
+  <buttons.Buttons
+    can_zoom_in={@viewpoint.lens.scale < camera.most_zoom}
+    can_zoom_out={@viewpoint.lens.scale > 1.0}
+    on.zoom={zoom_by(value)}
+  />
 }

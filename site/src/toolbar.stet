@@ -5,10 +5,12 @@ import ./hand { Tool }
 import ./jars { Jar }
 import ./settings { Pace, Trait }
 import ./swatch { Swatch }
+import ./tabletop { ZoomButtons }
 
 pub view Toolbar() {
   <footer class="toolbar">
     <Tools/>
+    <ZoomButtons/>
     <Noticing/>
     <Landscape/>
     <Paces/>
@@ -80,7 +82,7 @@ table pace_icon(pace: Pace) -> icons.Drawing {
 }
 
 view Paces() {
-  <div class="segmented" role="group" aria-label="The ants' pace">
+  <div class="segmented paces" role="group" aria-label="The ants' pace">
     for pace in Pace.all {
       <button
         class="icon"
