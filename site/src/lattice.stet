@@ -68,3 +68,30 @@ pub fn Lattice.neighbor(self, cell: Cell, offset: Offset) -> Cell? {
   halves = (cell - from_row * @columns) * 2 + from_row % 2 + offset.halves
   if 0 <= row < @rows and 0 <= halves < @columns * 2 { row * @columns + halves / 2 } else { none }
 }
+
+// The ways to the six cells that join one side to side.
+pub const sides: List<Offset> = offsets_within(1.1)
+
+// Four times the square of the distance between two cells' centers, which is a whole number.
+pub fn Lattice.gap(self, a: Cell, b: Cell) -> Int {
+  require a < @cell_count() and b < @cell_count()
+  claim never panics
+
+  (row_a, row_b) = (a / @columns, b / @columns)
+  down = row_b - row_a
+  halves = (b % @columns - a % @columns) * 2 + row_b % 2 - row_a % 2
+  halves * halves + 3 * down * down
+}
+
+// Says that two cells join side to side, or are the same.
+pub fn Lattice.touches(self, a: Cell, b: Cell) -> Bool {
+  require a < @cell_count() and b < @cell_count()
+
+  @gap(a, b) <= 4
+}
+
+pub fn Lattice.beside(self, cell: Cell) -> List<Cell> {
+  claim every other in result { other < @cell_count() }
+
+  sides.filter_map(side => @neighbor(cell, side))
+}

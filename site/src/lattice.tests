@@ -23,3 +23,14 @@ test "a table takes the shape of its window" {
 
 expect 1400 < Lattice.for_window(Vec2.zero()).cell_count() <= 1500
 expect small.cell_at(vec2(-9.0, -9.0)) == 0 and small.cell_at(vec2(99.0, 99.0)) == 41
+
+test "the gap between cells agrees with a ruler, and the cells beside one are those that touch it" {
+  cell = each(0..42)
+  others = List<Cell>.filled_by(42, other => other).filter(other => other != cell)
+  for other in others {
+    ruled = (small.center(other) - small.center(cell)).length_squared() * 4.0
+    expect F32(small.gap(cell, other)).is_near(ruled, 0.01)
+  }
+
+  expect small.beside(cell) == others.filter(other => small.touches(cell, other))
+}
