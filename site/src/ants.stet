@@ -138,10 +138,12 @@ fn Ant.feel_along(self, way: Vec2, book: Ledger, kind: Kind, feelers: Feelers) -
 
     tip = @at + way * (F32(reach) * 2.0)
     cell = feelers.shape.cell_at(tip)
-    if feelers.shape.has(tip) { found += max(feelers.likeness_at(book, kind, cell), 0) }
+    if feelers.shape.has(tip) {
+      found += max(feelers.likeness_at(book, kind, cell, @cell), 0)
+    }
 
     // A scent carries over the rim, or ants would always veer away from a pin that's beside it.
-    found += feelers.lure_at(kind, cell)
+    found += feelers.lure_at(kind, cell, @cell)
   }
 
   found

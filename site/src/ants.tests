@@ -1,3 +1,5 @@
+import ./pens { pens_with, row_of }
+
 const shape = Lattice { columns: 20, rows: 20 }
 const red = Kind { hue: 0, size: :small, shine: :glossy }
 
@@ -13,6 +15,19 @@ fn lean_with(carried: Kind, keenness: feelers.Keenness) -> F32 {
 test "an ant turns toward beads like its own, and more sharply if it's keen" {
   expect 0.0 < lean_with(red, 0) < lean_with(red, 3) < lean_with(red, 10)
   expect lean_with(Kind { ..red, hue: 18 }, 10) == 0.0
+}
+
+test "an ant doesn't turn toward beads in another pen" {
+  var book = Ledger.new(List.filled(160, red), 400, 0)
+  for bead in 0..160 { book.settle(bead, 240 + bead) }
+  ant = Ant { at: shape.center(205), heading: vec2(1.0, 0.0), cell: 205 }
+  wall = row_of(shape, 11)
+  leans = [wall[..0], wall[1..], wall[..]].map(walled => ant.lean(book, red, Feelers {
+    shape,
+    pens: pens_with(shape, walled),
+  }))
+
+  expect leans[0] > 0.0 and leans[1] == leans[0] and leans[2] == 0.0
 }
 
 test "each roll takes an equal share of luck" {

@@ -2,6 +2,7 @@
 import ./beads { Kind, Senses }
 import ./lattice { Lattice, Offset }
 import ./ledger { Cell, Ledger }
+import ./pens { Pens }
 import ./pins { Scent }
 import ./urges
 
@@ -13,36 +14,41 @@ const within_reach: List<Offset> = lattice.offsets_within(2.7)
 pub type Keenness = Int where 0 <= it <= 10
 pub const usual_keenness: Keenness = 3
 
-// An ant steers by `scents`, and weighs `close_scents` in the match. Each has an item for each
-// cell, or is empty until the first pin.
+// An ant steers by `scents`, which has a list for each pen, and weighs `close_scents` in the match.
+// Each list has an item for each cell, or is empty until the first pin.
 pub data Feelers {
   shape: Lattice,
+  pens: Pens = Pens.open(),
   senses: Senses = Senses { hue: true },
   keenness: Keenness = usual_keenness,
-  scents: List<Scent?> = [],
+  scents: List<List<Scent?>> = [],
   close_scents: List<List<Scent>> = [],
 }
 
 // Says that the scents are those of the pins on this table.
 pub spec fn Feelers.smells_pins_of(self, book: Ledger) -> Bool {
-  pins.are_scents_of(@scents, book, @shape)
-    and pins.are_close_scents_of(@close_scents, book, @shape)
+  pins.are_scents_of(@scents, book, @shape, @pens)
+    and pins.are_close_scents_of(@close_scents, book, @shape, @pens)
 }
 
 pub fn Feelers.renew_scents(edit self, book: Ledger) {
-  @scents = pins.scents(book, @shape)
-  @close_scents = pins.close_scents(book, @shape)
+  @scents = pins.scents(book, @shape, @pens)
+  @close_scents = pins.close_scents(book, @shape, @pens)
 }
 
-// How like `kind` the bead in a cell is. A bare cell, or one beyond the rim, counts for nothing.
-pub fn Feelers.likeness_at(self, book: Ledger, kind: Kind, place: Cell?) -> Int {
+// How like `kind` the bead in a cell is, to an ant in `from`. A bare cell counts for nothing, and
+// so does one that's beyond the rim or outside the ant's pen.
+pub fn Feelers.likeness_at(self, book: Ledger, kind: Kind, place: Cell?, from: Cell) -> Int {
   cell = place else return 0
   bead = book.cells[cell] else return 0
-  @senses.likeness(kind, book.kinds[bead])
+  if @pens.are_together(from, cell) { @senses.likeness(kind, book.kinds[bead]) } else { 0 }
 }
 
-pub fn Feelers.lure_at(self, kind: Kind, cell: Cell) -> Int {
-  if @scents.get(cell) is some(some(scent)) { scent.lure_for(kind, @senses) } else { 0 }
+// How much a cell's scent draws an ant in `from`.
+pub fn Feelers.lure_at(self, kind: Kind, cell: Cell, from: Cell) -> Int {
+  pen = @pens.at(from) else return 0
+  layer = @scents.get(pen) else return 0
+  if layer.get(cell) is some(some(scent)) { scent.lure_for(kind, @senses) } else { 0 }
 }
 
 // What pins add to a bead's fit in a cell, or take from it. Only the strongest pull each way
@@ -58,7 +64,8 @@ pub fn Feelers.fit(self, book: Ledger, kind: Kind, cell: Cell) -> Int {
   require book.cells.size == @shape.cell_count()
   claim never panics
 
-  company = within_reach.sum(offset => @likeness_at(book, kind, @shape.neighbor(cell, offset)))
+  company =
+    within_reach.sum(offset => @likeness_at(book, kind, @shape.neighbor(cell, offset), cell))
   company / 3 + @pull_at(kind, cell)
 }
 
@@ -75,15 +82,15 @@ pub proof fn better_company_fits_better(
 ) {
   require worse.cells.size == better.cells.size == feelers.shape.cell_count()
   require every other in 0..worse.cells.size {
-    feelers.likeness_at(worse, kind, other) <= feelers.likeness_at(better, kind, other)
+    feelers.likeness_at(worse, kind, other, cell) <= feelers.likeness_at(better, kind, other, cell)
   }
 
   claim feelers.fit(worse, kind, cell) <= feelers.fit(better, kind, cell)
 
   sum_le(
     within_reach,
-    offset => feelers.likeness_at(worse, kind, feelers.shape.neighbor(cell, offset)),
-    offset => feelers.likeness_at(better, kind, feelers.shape.neighbor(cell, offset)),
+    offset => feelers.likeness_at(worse, kind, feelers.shape.neighbor(cell, offset), cell),
+    offset => feelers.likeness_at(better, kind, feelers.shape.neighbor(cell, offset), cell),
   )
 }
 
@@ -94,6 +101,7 @@ pub spec data Visit { feelers: Feelers, book: Ledger, kind: Kind, cell: Cell }
 // can't change the meaning too.
 spec fn Visit.company(self, offset: Offset) -> Int {
   if @feelers.shape.neighbor(@cell, offset) is some(near)
+      and @feelers.pens.at(near) == @feelers.pens.at(@cell)
       and @book.cells.get(near) is some(some(bead)) {
     @feelers.senses.likeness(@kind, @book.kinds[bead])
   } else {
@@ -182,11 +190,13 @@ pub proof fn a_better_match_never_hurts(worse: Visit, better: Visit) {
       worse.book,
       worse.kind,
       worse.feelers.shape.neighbor(worse.cell, offset),
+      worse.cell,
     ),
     offset => better.feelers.likeness_at(
       better.book,
       better.kind,
       better.feelers.shape.neighbor(better.cell, offset),
+      better.cell,
     ),
   )
   better_pins_pull_no_less(worse, better)
@@ -206,16 +216,18 @@ pub proof fn a_perfect_match_is_certain(visit: Visit) {
       visit.book,
       visit.kind,
       visit.feelers.shape.neighbor(visit.cell, offset),
+      visit.cell,
     ),
   )
 }
 
 // ## What a pin may do to the match
 
-// A bead on the table, as it seems to the ant.
+// A bead in the ant's pen, as it seems to the ant.
 spec data Met { likeness: Int, is_pinned: Bool }
 
 spec fn Visit.met_in(self, cell: Cell) -> Met? {
+  if @feelers.pens.at(cell) != @feelers.pens.at(@cell) { return none }
   bead = try @book.cells[cell]
   Met {
     likeness: @feelers.senses.likeness(@kind, @book.kinds[bead]),
@@ -240,7 +252,7 @@ spec fn is_no_worse(before: Met?, after: Met?) -> Bool {
 spec fn Visit.smells(self, scent: Scent, from: Cell) -> Bool {
   @book.cells[from] is some(bead)
     and @book.places[bead] is :pinned(_)
-    and pins.is_close_scent_of(scent, @cell, @book.kinds[bead], from, @feelers.shape)
+    and pins.is_close_scent_of(scent, @cell, @book.kinds[bead], from, @feelers.shape, @feelers.pens)
 }
 
 proof fn a_close_pin_is_smelled(visit: Visit, scent: Scent, from: Cell) {
@@ -295,14 +307,32 @@ pub proof fn a_better_table_never_hurts(worse: Visit, better: Visit) {
   a_better_match_never_hurts(worse, better)
 }
 
+// The two tables may differ in every bead and pin outside the visited pen, and in the walls there.
+pub proof fn other_pens_change_no_match(one: Visit, other: Visit) {
+  require one.kind == other.kind and one.cell == other.cell
+  require one.feelers.senses == other.feelers.senses and one.feelers.shape == other.feelers.shape
+  require one.book.cells.size == other.book.cells.size == one.feelers.shape.cell_count()
+  require one.feelers.smells_pins_of(one.book) and other.feelers.smells_pins_of(other.book)
+  require every cell in 0..one.book.cells.size { one.met_in(cell) == other.met_in(cell) }
+  claim one.feelers.fit(one.book, one.kind, one.cell)
+    == other.feelers.fit(other.book, other.kind, other.cell)
+
+  a_better_table_never_hurts(one, other)
+  a_better_table_never_hurts(other, one)
+}
+
 // ## How a scent steers
 
-spec fn Visit.scent(self) -> Scent? { @feelers.scents.get(@cell) else none }
+// The scent in the visited cell, to an ant that's feeling it from `from`.
+spec fn Visit.scent(self, from: Cell) -> Scent? {
+  layer = try @feelers.scents.get(try @feelers.pens.at(from))
+  layer.get(@cell) else none
+}
 
 // That of the bead's own kind is better than none, and better for being stronger. That of an unlike
 // bead is worse than none.
-spec fn Visit.has_as_good_a_scent_as(self, other: Visit) -> Bool {
-  match (@scent(), other.scent()) {
+spec fn Visit.has_as_good_a_scent_as(self, from: Cell, other: Visit, other_from: Cell) -> Bool {
+  match (@scent(from), other.scent(other_from)) {
     (none, none) => true
     (some(here), none) => @likeness_to(here) == beads.same
     (none, some(there)) => other.likeness_to(there) <= 0
@@ -312,8 +342,13 @@ spec fn Visit.has_as_good_a_scent_as(self, other: Visit) -> Bool {
   }
 }
 
-pub proof fn a_better_scent_draws_no_less(worse: Visit, better: Visit) {
-  require better.has_as_good_a_scent_as(worse)
-  claim worse.feelers.lure_at(worse.kind, worse.cell)
-    <= better.feelers.lure_at(better.kind, better.cell)
+pub proof fn a_better_scent_draws_no_less(
+  worse: Visit,
+  worse_from: Cell,
+  better: Visit,
+  better_from: Cell,
+) {
+  require better.has_as_good_a_scent_as(better_from, worse, worse_from)
+  claim worse.feelers.lure_at(worse.kind, worse.cell, worse_from)
+    <= better.feelers.lure_at(better.kind, better.cell, better_from)
 }

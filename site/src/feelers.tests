@@ -1,3 +1,5 @@
+import ./pens { pens_with, row_of }
+
 const shape = Lattice { columns: 9, rows: 9 }
 const middle = 40
 const red = Kind { hue: 0, size: :small, shine: :glossy }
@@ -53,4 +55,48 @@ test "of several pins, the one that helps most and the one that hinders most bot
 
   feelers = Feelers { shape, close_scents: List<List<Scent>>.filled(81, close) }
   expect feelers.fit(table_of(red, []), red, middle) == 572 - 155
+}
+
+// ## Walls
+
+const wide = Lattice { columns: 15, rows: 9 }
+const carried_over = 52
+const row_between = row_of(wide, 4)
+
+// The four nearest cells in the same row, and the five nearest two rows below.
+const nine_cells: List<Cell> = [50, 51, 53, 54, 80, 81, 82, 83, 84]
+
+fn chance_among_nine(walled: [Cell], pinned: [Size]) -> Int {
+  var book = Ledger.new(List.filled(9, red), wide.cell_count(), 0)
+  for bead, cell in nine_cells { book.settle(bead, cell) }
+  for bead in pinned { book.set_pinned(bead, true) }
+  var feelers = Feelers { shape: wide, pens: pens_with(wide, walled) }
+  feelers.renew_scents(book)
+  urges.drop_chance(feelers.fit(book, red, carried_over))
+}
+
+test "beads and pins in another pen count as bare, but a wall that closes no pen hides nothing" {
+  expect chance_among_nine([], []) == 642
+  expect chance_among_nine(row_between, []) == 215
+  expect chance_among_nine(row_between, [each(4..9)]) == 215
+  expect chance_among_nine(row_between[3..], []) == 642
+  expect chance_among_nine(row_between[3..], [6]) == chance_among_nine([], [6]) == 1000
+}
+
+test "an ant follows the pin in its own pen, however near one in another is" {
+  var book = Ledger.new([red, teal], wide.cell_count(), 0)
+  for bead, cell in [Cell(45), 82] {
+    book.settle(bead, cell)
+    book.set_pinned(bead, true)
+  }
+
+  var walled = Feelers { shape: wide, pens: pens_with(wide, row_between) }
+  walled.renew_scents(book)
+  book.set_pinned(1, false)
+  var alone = Feelers { shape: wide }
+  alone.renew_scents(book)
+
+  (kind, cell) = (each(red, teal), each(0..135))
+  expect walled.lure_at(kind, cell, carried_over) == alone.lure_at(kind, cell, carried_over)
+  expect walled.lure_at(teal, 82, 83) == 550
 }

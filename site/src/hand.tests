@@ -111,17 +111,19 @@ test "a tap gives a bead its scent at once, a drag takes that along, and another
   var world = spilled_world(), hand = Hand()
   (kind, at, corner) = (world.book.kinds[100], world.bodies[100].at, vec2(42.0, 28.0))
   (here, there) = (small_table.cell_at(at), small_table.cell_at(corner))
-  expect world.feelers.lure_at(kind, here) == 0
+  expect world.feelers.lure_at(kind, here, here) == 0
 
   hand.use(:pin, :tap(at), edit world, 3.0)
-  expect (world.feelers.lure_at(kind, here), world.feelers.lure_at(kind, there)) == (550, 0)
+  expect (world.feelers.lure_at(kind, here, here), world.feelers.lure_at(kind, there, there))
+    == (550, 0)
 
   drag_along(edit hand, edit world, [at, corner])
-  expect (world.feelers.lure_at(kind, here), world.feelers.lure_at(kind, there)) == (0, 550)
+  expect (world.feelers.lure_at(kind, here, here), world.feelers.lure_at(kind, there, there))
+    == (0, 550)
 
   run_for(edit world, 2, pace: 0.0)
   hand.use(:pin, :tap(corner), edit world, 3.0)
-  expect world.feelers.scents.all(scent => scent is none)
+  expect world.feelers.scents.all(layer => layer.all(scent => scent is none))
 }
 
 // Bead 400 lies against the rim.

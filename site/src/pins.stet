@@ -3,6 +3,7 @@
 import ./beads { Kind, Likeness, Senses }
 import ./lattice { Lattice, Offset }
 import ./ledger { Cell, Ledger }
+import ./pens { Pen, Pens }
 
 pub const scent_radius: F32 = 16.0
 
@@ -121,48 +122,74 @@ spec fn carries_to(cell: Cell, strength: Strength, from: Cell, shape: Lattice) -
   }
 }
 
-spec fn has_source(scent: Scent, cell: Cell, book: Ledger, shape: Lattice) -> Bool {
+spec fn has_source(
+  scent: Scent,
+  cell: Cell,
+  pen: Pen?,
+  book: Ledger,
+  shape: Lattice,
+  pens: Pens,
+) -> Bool {
   any bead, place in book.places {
     place is :pinned(from)
+      and pens.at(from) == pen
       and book.kinds[bead] == scent.kind
       and carries_to(cell, scent.strength, from, shape)
   }
 }
 
-// Says that every pin can be smelled, and that every scent comes from a bead that's pinned now.
-pub spec fn are_scents_of(found: [Scent?], book: Ledger, shape: Lattice) -> Bool {
+spec fn is_smelled_in_its_pen(
+  found: [List<Scent?>],
+  from: Cell,
+  shape: Lattice,
+  pens: Pens,
+) -> Bool {
+  if pens.at(from) is some(pen) { pen < found.size and is_smelled(found[pen], from, shape) }
+}
+
+// Says that every pin can be smelled from its own pen, and that every scent that a pen's ants
+// follow comes from a bead that's pinned in that pen now.
+pub spec fn are_scents_of(found: [List<Scent?>], book: Ledger, shape: Lattice, pens: Pens) -> Bool {
   (every place in book.places {
-    if place is :pinned(from) { is_smelled(found, from, shape) }
+    if place is :pinned(from) { is_smelled_in_its_pen(found, from, shape, pens) }
   })
-    and every cell, held in found {
-      if held is some(scent) { has_source(scent, cell, book, shape) }
+    and every pen, layer in found {
+      every cell, held in layer {
+        if held is some(scent) { has_source(scent, cell, pen, book, shape, pens) }
+      }
     }
 }
 
 pub proof fn scents_last_while_pins_do(
-  found: [Scent?],
+  found: [List<Scent?>],
   close: [List<Scent>],
   before: Ledger,
   after: Ledger,
   shape: Lattice,
+  pens: Pens,
 ) {
-  require are_scents_of(found, before, shape) and after.keeps_beads_and_pins(before)
-  require are_close_scents_of(close, before, shape)
-  claim are_scents_of(found, after, shape) and are_close_scents_of(close, after, shape)
+  require are_scents_of(found, before, shape, pens) and after.keeps_beads_and_pins(before)
+  require are_close_scents_of(close, before, shape, pens)
+  claim are_scents_of(found, after, shape, pens) and are_close_scents_of(close, after, shape, pens)
 }
 
-// The scent that steers the ants in each cell, which is that of the nearest pin.
-pub fn scents(book: Ledger, shape: Lattice) -> List<Scent?> {
-  claim are_scents_of(result, book, shape)
+// For each pen, the scent that steers its ants toward each cell, which is that of the pen's nearest
+// pin. It lies over the whole table, as if the rest were bare, or ants would always veer away from
+// a pin that's beside a wall. A pen without pins has an empty list.
+pub fn scents(book: Ledger, shape: Lattice, pens: Pens) -> List<List<Scent?>> {
+  claim are_scents_of(result, book, shape, pens)
 
-  var found = List<Scent?>.filled(shape.cell_count(), none)
+  var found = List.filled(pens.count, List<Scent?>())
   for bead, place in book.places {
     // The pins so far can still be smelled, since a scent only gives way to a stronger one.
     invariant every done in 0..bead {
-      if book.places[done] is :pinned(from) { is_smelled(found, from, shape) }
+      if book.places[done] is :pinned(from) { is_smelled_in_its_pen(found, from, shape, pens) }
     }
 
-    if place is :pinned(cell) { spread(edit found, book.kinds[bead], cell, shape) }
+    :pinned(cell) = place else continue
+    pen = pens.at(cell) else continue
+    if found[pen].is_empty() { found[pen] = List<Scent?>.filled(shape.cell_count(), none) }
+    spread(edit found[pen], book.kinds[bead], cell, shape)
   }
 
   found
@@ -207,41 +234,56 @@ spec fn is_listed_at(
   from: Cell,
   whiff: Whiff,
   shape: Lattice,
+  pens: Pens,
 ) -> Bool {
-  if shape.neighbor(from, whiff.offset) is some(cell) {
+  if shape.neighbor(from, whiff.offset) is some(cell) and pens.are_together(from, cell) {
     cell < found.size and found[cell].has(Scent { kind, strength: whiff.strength })
   }
 }
 
-spec fn is_listed(found: [List<Scent>], kind: Kind, from: Cell, shape: Lattice) -> Bool {
+spec fn is_listed(
+  found: [List<Scent>],
+  kind: Kind,
+  from: Cell,
+  shape: Lattice,
+  pens: Pens,
+) -> Bool {
   every whiff in whiffs {
-    if whiff.strength > faint { is_listed_at(found, kind, from, whiff, shape) }
+    if whiff.strength > faint { is_listed_at(found, kind, from, whiff, shape, pens) }
   }
 }
 
-// Says that each cell lists every pin that's close to it, and only beads that are pinned now.
-pub spec fn are_close_scents_of(found: [List<Scent>], book: Ledger, shape: Lattice) -> Bool {
+// Says that each cell lists every pin of its pen that's close to it, and only beads that are pinned
+// in that pen now.
+pub spec fn are_close_scents_of(
+  found: [List<Scent>],
+  book: Ledger,
+  shape: Lattice,
+  pens: Pens,
+) -> Bool {
   (every bead, place in book.places {
-    if place is :pinned(from) { is_listed(found, book.kinds[bead], from, shape) }
+    if place is :pinned(from) { is_listed(found, book.kinds[bead], from, shape, pens) }
   })
     and every cell, close in found {
       every scent in close {
-        scent.strength > faint and has_source(scent, cell, book, shape)
+        scent.strength > faint and has_source(scent, cell, pens.at(cell), book, shape, pens)
       }
     }
 }
 
 // The scents that count in each cell's match. All are kept, so that no pin can mask another.
-pub fn close_scents(book: Ledger, shape: Lattice) -> List<List<Scent>> {
-  claim are_close_scents_of(result, book, shape)
+pub fn close_scents(book: Ledger, shape: Lattice, pens: Pens) -> List<List<Scent>> {
+  claim are_close_scents_of(result, book, shape, pens)
 
   var found = List.filled(shape.cell_count(), List<Scent>())
   for bead, place in book.places {
     invariant every done in 0..bead {
-      if book.places[done] is :pinned(from) { is_listed(found, book.kinds[done], from, shape) }
+      if book.places[done] is :pinned(from) {
+        is_listed(found, book.kinds[done], from, shape, pens)
+      }
     }
 
-    if place is :pinned(cell) { list_round(edit found, book.kinds[bead], cell, shape) }
+    if place is :pinned(cell) { list_round(edit found, book.kinds[bead], cell, shape, pens) }
   }
 
   found
@@ -253,31 +295,35 @@ pub spec fn is_close_scent_of(
   kind: Kind,
   from: Cell,
   shape: Lattice,
+  pens: Pens,
 ) -> Bool {
-  scent.kind == kind and scent.strength > faint and carries_to(cell, scent.strength, from, shape)
+  scent.kind == kind
+    and scent.strength > faint
+    and pens.are_together(from, cell)
+    and carries_to(cell, scent.strength, from, shape)
 }
 
-fn list_round(edit found: [List<Scent>], kind: Kind, from: Cell, shape: Lattice) {
+fn list_round(edit found: [List<Scent>], kind: Kind, from: Cell, shape: Lattice, pens: Pens) {
   require found.size == shape.cell_count()
-  claim is_listed(found, kind, from, shape)
+  claim is_listed(found, kind, from, shape, pens)
   claim every cell, close in old found {
     every scent in close { found[cell].has(scent) }
   }
 
   claim every cell, close in found {
     every scent in close {
-      (old found)[cell].has(scent) or is_close_scent_of(scent, cell, kind, from, shape)
+      (old found)[cell].has(scent) or is_close_scent_of(scent, cell, kind, from, shape, pens)
     }
   }
 
   for done, whiff in close_whiffs {
     invariant every earlier in close_whiffs[..done] {
-      is_listed_at(found, kind, from, earlier, shape)
+      is_listed_at(found, kind, from, earlier, shape, pens)
     }
 
     prove whiffs.has(whiff)
     cell = shape.neighbor(from, whiff.offset) else continue
-    found[cell].push(Scent { kind, strength: whiff.strength })
+    if pens.are_together(from, cell) { found[cell].push(Scent { kind, strength: whiff.strength }) }
   }
 
   prove every whiff in whiffs {

@@ -175,6 +175,7 @@ fn World.move_ants(edit self, seconds: F32) {
     old @book,
     @book,
     @shape,
+    @feelers.pens,
   )
 }
 
