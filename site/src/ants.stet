@@ -1,11 +1,12 @@
 // How an ant walks.
 import random { Rng }
-import shading { Vec2, vec2 }
+import shading { Vec2, direction, vec2 }
 import ./beads { Kind }
 import ./choices
 import ./feelers { Feelers }
 import ./lattice { Lattice }
 import ./ledger { AntId, Cell, Ledger }
+import ./pens { Pens }
 import ./urges { Roll }
 
 const cells_a_second: F32 = 7.0
@@ -45,6 +46,32 @@ pub fn Ant.at_rim(shape: Lattice, edit rng: Rng) -> Ant {
   }
 }
 
+// Among walls the ants start anywhere, and each pen gets its share of them by its number of cells.
+pub fn in_pens(count: Size, shape: Lattice, pens: Pens, edit rng: Rng) -> List<Ant> {
+  by_pen = pens.cells(shape)
+  open = by_pen.sum(cells => cells.size)
+  var colony = List<Ant>(), served = 0
+  for cells in by_pen {
+    served += cells.size
+    while colony.size * open < count * served {
+      colony.push(Ant.in_cell(cells[rng.below(cells.size)], shape, edit rng))
+    }
+  }
+
+  colony
+}
+
+fn Ant.in_cell(cell: Cell, shape: Lattice, edit rng: Rng) -> Ant {
+  (bearing, patience) = rng.float32_pair()
+  Ant {
+    at: shape.center(cell),
+    heading: direction(bearing * 6.28),
+    cell,
+    pause: patience * 5.0,
+    stride: patience,
+  }
+}
+
 pub fn Ant.step(
   edit self,
   id: AntId,
@@ -56,11 +83,11 @@ pub fn Ant.step(
   require id < book.jaws.size and book.cells.size == feelers.shape.cell_count()
   claim book.keeps_beads_and_pins(old book)
 
-  // Unless it's pausing, it walks on, whatever it carries and whatever lies there.
+  // Unless it's pausing, it walks on, whatever it carries and whatever bead lies there.
   claim if old @pause > 0.0 {
     identical(self, Ant { ..old self, pause: old @pause - seconds })
   } else {
-    identical(@at, (old self).walked(feelers.shape, seconds).at)
+    identical(@at, (old self).walked(feelers.shape, feelers.pens, seconds).at)
       and @cell == feelers.shape.cell_at(@at)
   }
 
@@ -76,7 +103,10 @@ pub fn Ant.step(
     return
   }
 
-  @walk(feelers.shape, cells_a_second * seconds)
+  if @walk(feelers.shape, feelers.pens, cells_a_second * seconds) is some(obstacle) {
+    @turn_from(obstacle, edit rng)
+  }
+
   cell = feelers.shape.cell_at(@at)
   if cell == @cell { return }
   @cell = cell
@@ -101,24 +131,51 @@ spec fn next_roll(rng: Rng) -> Roll {
   roll_of(luck)
 }
 
-spec fn Ant.walked(self, shape: Lattice, seconds: F32) -> Ant {
+spec fn Ant.walked(self, shape: Lattice, pens: Pens, seconds: F32) -> Ant {
   var ant = self
-  ant.walk(shape, cells_a_second * seconds)
+  _ = ant.walk(shape, pens, cells_a_second * seconds)
   ant
 }
 
 pub fn Ant.middle(self) -> Vec2 { @at - @heading * 0.72 }
 
-fn Ant.walk(edit self, shape: Lattice, distance: F32) {
+// If it bumps into something it stays where it is, and this is where that stands.
+fn Ant.walk(edit self, shape: Lattice, pens: Pens, distance: F32) -> Vec2? {
   // It feels the rim coming, and turns toward the middle. Turning away from the nearest side would
   // trap it in a corner, where each side sends it to the other.
   if not shape.has(@at + @heading * 2.5) {
     @curve = F32(0.9).copysign(@heading.cross(shape.size() / 2.0 - @at))
   }
 
+  if pens.has_walls() { @shy_from_walls(shape, pens) }
   @heading = (@heading + @heading.perpendicular() * (@curve * distance)).normalize() else @heading
-  @at = shape.keep_inside(@at + @heading * distance, 0.3)
+  ahead = @at + @heading * distance
+  next = shape.keep_inside(ahead, 0.3)
+  if pens.has_walls() {
+    // A wall can keep it from turning away from the rim, so it bumps into that too.
+    if next != ahead { return next + (ahead - next).normalize_or_zero() }
+    to = shape.cell_at(next)
+    if not pens.can_step(shape, shape.cell_at(@at), to) { return shape.center(to) }
+  }
+
+  @at = next
   @stride = shading.fract(@stride + distance * 0.8)
+  none
+}
+
+// With a wall at both feelers it goes on, since there may be a gate between them.
+fn Ant.shy_from_walls(edit self, shape: Lattice, pens: Pens) {
+  is_right_open = pens.is_open(shape.cell_at(@at + @heading.rotate(right_feeler) * 1.2))
+  is_left_open = pens.is_open(shape.cell_at(@at + @heading.rotate(left_feeler) * 1.2))
+  if is_right_open != is_left_open {
+    @curve = if is_right_open { 0.9 } else { -0.9 }
+  }
+}
+
+// It takes any way that leads off, since a fixed rule would trap it in a corner of some shape.
+fn Ant.turn_from(edit self, obstacle: Vec2, edit rng: Rng) {
+  away = (@at - obstacle).normalize() else @heading
+  @heading = away.rotate(direction((F32(rng.float()) - 0.5) * 2.6))
 }
 
 // An ant with a bead turns toward whichever feeler finds more beads like it, or their scent.

@@ -48,3 +48,21 @@ pub fn Pens.at(self, cell: Cell) -> Pen? {
 pub fn Pens.is_open(self, cell: Cell) -> Bool { @at(cell) is not none }
 
 pub fn Pens.are_together(self, a: Cell, b: Cell) -> Bool { @at(a) == @at(b) }
+
+// Says that something may go straight from one cell to the other. Among walls that's only to a cell
+// beside it, so that nothing can slip past one.
+pub fn Pens.can_step(self, shape: Lattice, from: Cell, to: Cell) -> Bool {
+  require from < shape.cell_count() and to < shape.cell_count()
+
+  not @has_walls() or (@are_together(from, to) and shape.touches(from, to))
+}
+
+// The cells of each pen.
+pub fn Pens.cells(self, shape: Lattice) -> List<List<Cell>> {
+  var found = List.filled(@count, List<Cell>())
+  for cell in 0..shape.cell_count() {
+    if @at(cell) is some(pen) { found[pen].push(cell) }
+  }
+
+  found
+}

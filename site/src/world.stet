@@ -7,9 +7,11 @@ import ./bodies { Body }
 import ./feelers { Feelers, Keenness }
 import ./lattice { Lattice }
 import ./ledger { AntId, BeadId, Ledger }
+import ./pens { Pens }
 import ./pins
 import ./spill { Spill }
 import ./spoon { Spoon }
+import ./walls { Walls }
 
 // Beads fill a little under half of the table, which leaves room between the islands.
 const beads_per_hundred_cells = 48
@@ -17,6 +19,7 @@ const ants_per_hundred_cells = 14
 
 pub type World {
   pub readonly shape: Lattice,
+  pub readonly walls: Walls,
   pub readonly book: Ledger,
   pub readonly bodies: List<Body>,
   pub readonly ants: List<Ant>,
@@ -38,16 +41,29 @@ pub type World {
   claim every method except [dip_spoon, let_go] { @spoon.is_held == old @spoon.is_held }
   claim every method except [notice] { @feelers.senses == old @feelers.senses }
 
-pub fn World.new(shape: Lattice, seed: Int) -> World {
+pub fn World.new(shape: Lattice, seed: Int) -> World { World.within(Walls.new(shape), seed) }
+
+// A spill on a table where these walls stand.
+pub fn World.within(take walls: Walls, seed: Int) -> World {
   var rng = random.new(seed)
+  shape = walls.shape
+  pens = Pens.of(shape, walls.is_walled)
   bead_count = shape.cell_count() * beads_per_hundred_cells / 100
   ant_count = shape.cell_count() * ants_per_hundred_cells / 100
+  kinds = spill.mixed_beads(bead_count, edit rng)
+  colony = if pens.has_walls() {
+    ants.in_pens(ant_count, shape, pens, edit rng)
+  } else {
+    List.filled_by(ant_count, _ => Ant.at_rim(shape, edit rng))
+  }
+
   World {
     shape,
-    book: Ledger.new(spill.mixed_beads(bead_count, edit rng), shape.cell_count(), ant_count),
+    walls,
+    book: Ledger.new(kinds, shape.cell_count(), colony.size),
     bodies: List.filled(bead_count, Body {}),
-    ants: List.filled_by(ant_count, _ => Ant.at_rim(shape, edit rng)),
-    feelers: Feelers { shape },
+    ants: colony,
+    feelers: Feelers { shape, pens },
     jar: Spill.new(shape.size()),
     rng,
   }
@@ -184,9 +200,13 @@ fn World.move_beads(edit self, seconds: F32) {
   for bead in 0..@jar.poured {
     edit body = @bodies[bead]
     match @book.places[bead] {
-      :loose => body.roll(bead, edit @book, @shape, edit @rng, seconds)
-      :lying(cell) | :pinned(cell) => body.ease_toward(@shape.center(cell), easing)
-      :carried(ant) => body.at = @ants[ant].at
+      :loose => body.roll(bead, edit @book, @shape, @feelers.pens, edit @rng, seconds)
+      :lying(cell) | :pinned(cell) => {
+        if @book.places[bead] is :lying(_) { body.catch_up(cell, @shape, @feelers.pens) }
+        body.ease_toward(@shape.center(cell), easing)
+        body.cell = cell
+      }
+      :carried(ant) => (body.at, body.cell) = (@ants[ant].at, @ants[ant].cell)
     }
   }
 }

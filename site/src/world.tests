@@ -2,8 +2,10 @@ import shading { vec2 }
 import ./beads { Kind }
 import ./lattice
 import ./ledger { Cell, census }
+import ./pens { column_of, row_of }
 import ./tidiness
 import ./urges
+import ./walls { walls_of }
 
 pub const small_table = Lattice { columns: 44, rows: 34 }
 
@@ -272,4 +274,124 @@ test "whatever else is on the table, a pin counts the same way as its bead" (
   } else {
     fits[3] <= fits[2]
   }
+}
+
+// ## Walls
+
+// The numbers of ants and of beads in each pen, by where they're seen.
+pub fn count_by_pen(world: World) -> List<(Int, Int)> {
+  var counts = List.filled(world.feelers.pens.count, (0, 0))
+  for ant in world.ants { counts[pen_under(world, ant.at)].0 += 1 }
+  for body in world.bodies { counts[pen_under(world, body.at)].1 += 1 }
+  counts
+}
+
+fn pen_under(world: World, at: Vec2) -> Size {
+  world.feelers.pens.at(world.shape.cell_at(at)) else panic("something is on a wall")
+}
+
+// The spoon lashes to and fro between two places.
+pub fn stir_hard(edit world: World, from: Vec2, to: Vec2) {
+  for k in 0..30 {
+    world.dip_spoon(if k % 2 == 0 { from } else { to }, 6.0)
+    world.step(0.1, 6.0)
+  }
+
+  world.let_go()
+}
+
+// The cells that are just inside a circle.
+pub fn ring_of(shape: Lattice, radius: F32) -> List<Cell> {
+  inside = List.filled_by(
+    shape.cell_count(),
+    cell => (shape.center(cell) - shape.size() / 2.0).length() < radius,
+  )
+  List<Cell>
+    .filled_by(shape.cell_count(), cell => cell)
+    .filter(cell => inside[cell] and shape.beside(cell).any(other => not inside[other]))
+}
+
+// This has a corridor one cell wide, a strip along the rim and a pen of one cell.
+fn awkward_walls() -> Walls {
+  walls_of(small_table, [
+    row_of(small_table, 1), row_of(small_table, 20), row_of(small_table, 22),
+    column_of(small_table, 30), small_table.beside(450),
+  ])
+}
+
+test "a spill gives each pen its share of the ants, and leaves no bead on a wall" {
+  var world = World.within(awkward_walls(), each(1, 2))
+  run_for(edit world, 20, pace: 0.0)
+  expect world.ants.size == 209 and world.book.places.all(place => place is :lying(_))
+
+  counts = count_by_pen(world)
+  open = small_table.cell_count() - world.walls.covered
+  expect counts.size == 9 and counts.count(((_, beads)) => beads > 0) >= 6
+  for pen, cells in world.feelers.pens.cells(small_table) {
+    expect (counts[pen].0 * open - 209 * cells.size).abs() < open
+  }
+}
+
+test "ants and beads stay in their pens, however hard they're hurried and stirred" {
+  var world = World.within(awkward_walls(), 3)
+  run_for(edit world, 20, pace: 0.0)
+  before = count_by_pen(world)
+  for y in [F32(1.0), 9.0, 18.5] {
+    stir_hard(edit world, vec2(0.0, y), vec2(44.0, y))
+    stir_hard(edit world, vec2(y * 2.0, 0.0), vec2(30.0, 29.0))
+    expect count_by_pen(world) == before
+  }
+
+  run_for(edit world, 15, pace: 6.0)
+  expect count_by_pen(world) == before
+}
+
+test "nothing gets through a wall that closes no pen" {
+  var world = World.within(walls_of(small_table, [row_of(small_table, 17)[1..]]), 4)
+  run_for(edit world, 20, pace: 0.0)
+  wall_y = small_table.center(17 * 44).y
+  for k in 0..200 {
+    before = world.ants.map(ant => ant.at) + world.bodies.map(body => body.at)
+    world.dip_spoon(vec2(30.0, if k % 2 == 0 { 5.0 } else { 25.0 }), 6.0)
+    world.step(0.1)
+    for id, at in world.ants.map(ant => ant.at) + world.bodies.map(body => body.at) {
+      if at.x > 12.0 { expect (at.y < wall_y) == (before[id].y < wall_y) }
+    }
+  }
+}
+
+test "no ant sticks at a wall, even in a corridor or against the rim" {
+  var world = World.within(awkward_walls(), 5), visited = List.filled(209, Set<Cell>())
+  run_for(edit world, 10)
+  for _ in 0..200 {
+    world.step(0.05, 3.0)
+    for id, ant in world.ants { visited[id].add(ant.cell) }
+  }
+
+  for cells in visited { expect cells.size >= 6 or cells.has(450) }
+}
+
+pub const full_table = Lattice { columns: 155, rows: 96 }
+
+test "the ants sort both sides of a ring, and don't pile up against it" {
+  set_time_limit(120s)
+  ring = ring_of(full_table, 20.0)
+  var world = World.within(walls_of(full_table, [ring]), 6)
+  inside = world.feelers.pens.cells(full_table)[1].size
+  open = full_table.cell_count() - ring.size
+  expect (world.ants.count(ant => pen_under(world, ant.at) == 1) * open - 2083 * inside).abs()
+    < open
+
+  run_for(edit world, 20, pace: 6.0)
+  expect world.walls.standing == [ring] and ring.all(cell => world.book.cells[cell] is none)
+  for cells in world.feelers.pens.cells(full_table) {
+    fits = cells.filter_map(
+      cell => world.feelers.fit(world.book, world.book.kinds[try world.book.cells[cell]], cell)
+    )
+    expect fits.size > 200 and fits.count(fit => fit >= 300) * 100 >= fits.size * 70
+  }
+
+  touching =
+    Set.of(ring.flat_map(cell => full_table.beside(cell)).filter(cell => not ring.has(cell)))
+  expect world.ants.count(ant => touching.has(ant.cell)) * open <= 3 * 2083 * touching.size
 }
