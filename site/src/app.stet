@@ -8,6 +8,7 @@ import ./keys
 import ./ledger
 import ./play
 import ./readout { Readout }
+import ./refuges
 import ./settings
 import ./spoon
 import ./tabletop { Tabletop }
@@ -24,9 +25,10 @@ claim never uses ledger.Ledger.lift except [choices.choose]
 claim never uses ledger.Ledger.put_down except [choices.choose]
 claim never uses choices.choose except [ants.Ant.step]
 
-// Once it's down, only the spoon or a dragged pin sets it rolling again.
-claim never uses ledger.Ledger.knock_loose except [spoon.Spoon.stir, ledger.Ledger.move_pin]
+// Once it's down, only the spoon, a dragged pin or a new wall sets it rolling again.
+claim never uses ledger.Ledger.knock_loose except [spoon.Spoon.stir, ledger.Ledger.move_pin, refuges.Upheaval.move_beads]
 claim never uses spoon.Spoon.stir except [world.World.move_spoon]
+claim never uses refuges.Upheaval.move_beads except [world.World.build]
 
 // A pin only ever changes by a gesture.
 claim never uses ledger.Ledger.set_pinned except [hand.Hand.use]

@@ -40,7 +40,7 @@ pub fn Hand.use(edit self, tool: Tool, gesture: Gesture, edit world: World, reac
       and (old world).bead_near(at, reach / 2.0) is some(bead) {
     world.book.has_toggled(old world.book, bead)
   } else if (tool, gesture) is (:pin, :drag(to)) and held is some(bead) {
-    world.book.has_dragged(old world.book, bead, world.shape.cell_at(to))
+    world.has_dragged(old world, bead, to)
   } else {
     identical(world.book, old world.book)
   }

@@ -74,6 +74,12 @@ pub fn Ledger.movable_at(self, cell: Cell) -> BeadId? {
   if @places[bead] is :lying(_) { bead } else { none }
 }
 
+pub fn Ledger.has_pin_at(self, cell: Cell) -> Bool {
+  require cell < @cells.size
+
+  @cells[cell] is some(bead) and @places[bead] is :pinned(_)
+}
+
 // ## What ants do
 
 // An ant picks up the bead in a cell, unless that's pinned or its jaws are full.

@@ -6,9 +6,10 @@ import ./beads { Senses }
 import ./bodies { Body }
 import ./feelers { Feelers, Keenness }
 import ./lattice { Lattice }
-import ./ledger { AntId, BeadId, Ledger }
+import ./ledger { AntId, BeadId, Cell, Ledger }
 import ./pens { Pens }
 import ./pins
+import ./refuges { Upheaval }
 import ./spill { Spill }
 import ./spoon { Spoon }
 import ./walls { Walls }
@@ -107,12 +108,68 @@ pub fn World.toggle_pin(edit self, bead: BeadId) {
   @feelers.renew_scents(@book)
 }
 
+// While `to` is on a wall, the bead is pinned where it is.
 pub fn World.move_pin(edit self, bead: BeadId, to: Vec2) {
-  claim @book.has_dragged(old @book, bead, @shape.cell_at(to))
+  claim @has_dragged(old self, bead, to)
 
-  if @book.places[bead] == :pinned(@shape.cell_at(to)) { return }
+  (:lying(from) | :pinned(from)) = @book.places[bead] else return
+  cell = if @walls.is_walled[@shape.cell_at(to)] { from } else { @shape.cell_at(to) }
+  if @book.places[bead] == :pinned(cell) { return }
   @book.set_pinned(bead, true)
-  @book.move_pin(bead, @shape.cell_at(to))
+  @book.move_pin(bead, cell)
+  if @book.places[bead] == :pinned(cell) { @bodies[bead].cell = cell }
+  @feelers.renew_scents(@book)
+}
+
+// Says that a bead has been dragged to the cell under `to`, or to its own if that one is walled.
+pub spec fn World.has_dragged(self, before: World, bead: BeadId, to: Vec2) -> Bool {
+  under = before.shape.cell_at(to)
+  if before.walls.is_walled[under] and before.book.places[bead] is :lying(own) | :pinned(own) {
+    @book.has_dragged(before.book, bead, own)
+  } else {
+    @book.has_dragged(before.book, bead, under)
+  }
+}
+
+// Adds these cells to the wall of a drag that began when `older` walls stood, and leaves a gate at
+// each pin. Returns false if the wall ran out on the way.
+pub fn World.build(edit self, line: [Cell], older: Size) -> Bool {
+  covered = @walls.covered
+  var is_laid = true
+  for cell in line {
+    if @book.has_pin_at(cell) { continue }
+    is_laid = @walls.lay(cell, older)
+    if not is_laid { break }
+  }
+
+  if @walls.covered == covered { return is_laid }
+  upheaval = Upheaval {
+    shape: @shape,
+    before: @feelers.pens,
+    after: Pens.of(@shape, @walls.is_walled),
+  }
+
+  upheaval.move_ants(edit @ants)
+  upheaval.move_beads(edit @book, edit @bodies, @ants)
+  @feelers.pens = upheaval.after
+  @feelers.renew_scents(@book)
+  is_laid
+}
+
+pub fn World.take_down(edit self, wall: Size) {
+  require wall < @walls.standing.size
+  claim identical(@book, old @book)
+
+  @walls.take_down(wall)
+  @feelers.pens = Pens.of(@shape, @walls.is_walled)
+  @feelers.renew_scents(@book)
+}
+
+pub fn World.take_down_all(edit self) {
+  claim identical(@book, old @book)
+
+  @walls = Walls.new(@shape)
+  @feelers.pens = Pens.open()
   @feelers.renew_scents(@book)
 }
 
