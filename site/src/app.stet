@@ -26,7 +26,12 @@ claim never uses ledger.Ledger.put_down except [choices.choose]
 claim never uses choices.choose except [ants.Ant.step]
 
 // Once it's down, only the spoon, a dragged pin or a new wall sets it rolling again.
-claim never uses ledger.Ledger.knock_loose except [spoon.Spoon.stir, ledger.Ledger.move_pin, refuges.Upheaval.move_beads]
+claim never uses ledger.Ledger.knock_loose except [
+  spoon.Spoon.stir,
+  ledger.Ledger.move_pin,
+  refuges.Upheaval.move_beads,
+]
+
 claim never uses spoon.Spoon.stir except [world.World.move_spoon]
 claim never uses refuges.Upheaval.move_beads except [world.World.build]
 

@@ -2,7 +2,8 @@ import shading { vec2 }
 import ./feelers
 import ./lattice { Lattice }
 import ./ledger { census }
-import ./world { run_for, small_table }
+import ./pens { row_of }
+import ./world { count_by_pen, full_table, run_for, small_table, stir_hard }
 
 fn spilled_world() -> World {
   var world = World.new(small_table, 8)
@@ -80,7 +81,7 @@ test "the spoon is lifted when a drag goes on with another tool" {
   var world = spilled_world(), hand = Hand()
   (from, to) = (vec2(10.0, 10.0), vec2(30.0, 20.0))
   hand.use(:stir, :drag(from), edit world, 3.0)
-  hand.use(each(Tool.pin, Tool.follow), :drag(to), edit world, 3.0)
+  hand.use(each(Tool.pin, Tool.wall, Tool.follow), :drag(to), edit world, 3.0)
   run_for(edit world, 10, pace: 0.0)
   expect world.spoon.depth == 0.0 and not world.book.places.any(place => place is :loose)
 }
@@ -90,7 +91,7 @@ test "a bead that was left behind for another tool doesn't leap back to the poin
   (left, far) = (world.bodies[100].at, world.bodies[600].at)
   hand.use(:pin, :grab(left), edit world, 3.0)
   hand.use(:pin, :drag(left), edit world, 3.0)
-  hand.use(each(Tool.stir, Tool.follow), :drag(far), edit world, 3.0)
+  hand.use(each(Tool.stir, Tool.wall, Tool.follow), :drag(far), edit world, 3.0)
   hand.use(:pin, :drag(far), edit world, 3.0)
   expect world.book.places[100] == :pinned(small_table.cell_at(left))
 }
@@ -174,6 +175,7 @@ type Act =
   | grab(Tool, Spot, Spot)
   | drag(Tool, Spot, Spot)
   | release(Tool)
+  | take_down_all(Tool)
   | wait
 
 fn place(x: Spot, y: Spot) -> Vec2 { vec2(F32(x), F32(y)) }
@@ -212,6 +214,7 @@ test "whatever the viewer does, the beads stay the same, and only the viewer mov
       :grab(tool, x, y) => hand.use(tool, :grab(place(x, y)), edit world, 3.0)
       :drag(tool, x, y) => hand.use(tool, :drag(place(x, y)), edit world, 3.0)
       :release(tool) => hand.use(tool, :release, edit world, 3.0)
+      :take_down_all(tool) => hand.use(tool, :take_down_all, edit world, 3.0)
       :wait => world.step(0.1, 6.0)
     }
 
@@ -221,5 +224,146 @@ test "whatever the viewer does, the beads stay the same, and only the viewer mov
     expect census(world.book) == spilled
     expect world.jar.poured >= poured_before
     expect world.bodies.all(body => body.at.is_finite())
+    expect_walls_clear(world)
   }
+}
+
+// ## Walls
+
+pub fn build_along(edit world: World, path: [Vec2]) {
+  var hand = Hand()
+  hand.use(:wall, :grab(path[0]), edit world, 3.0)
+  for to in path[1..] { hand.use(:wall, :drag(to), edit world, 3.0) }
+  hand.use(:wall, :release, edit world, 3.0)
+}
+
+fn tap_wall(edit world: World, at: Vec2) {
+  var hand = Hand()
+  hand.use(:wall, :tap(at), edit world, 3.0)
+}
+
+fn expect_walls_clear(world: World) {
+  is_walled = world.walls.is_walled
+  expect not world.ants.any(ant => is_walled[world.shape.cell_at(ant.at)])
+  for cell, held in world.book.cells { expect held is none or not is_walled[cell] }
+}
+
+test "one slanting stroke makes two pens, which keep their ants and beads" {
+  var world = World.new(small_table, each(1, 2, 3))
+  run_for(edit world, 15)
+  build_along(edit world, [vec2(12.0, -3.0), vec2(31.0, 33.0)])
+  finished = count_by_pen(world)
+  expect finished.size == 2
+
+  run_for(edit world, 20, pace: 6.0)
+  stir_hard(edit world, vec2(12.0, -3.0), vec2(31.0, 33.0))
+  stir_hard(edit world, vec2(2.0, 20.0), vec2(42.0, 10.0))
+  expect count_by_pen(world) == finished
+
+  run_for(edit world, 5, pace: 6.0)
+  expect count_by_pen(world) == finished
+}
+
+test "a wall through a heap and a carrying ant moves them aside, and leaves a gate at a pin" {
+  var world = spilled_world(), hand = Hand()
+  run_for(edit world, 20, pace: 4.0)
+  ant = world.book.jaws.find_where(held => held is not none) else panic("some ant has a bead")
+  row = row_of(small_table, world.ants[ant].cell / 44)
+  heap = row.filter(cell => world.book.cells[cell] is not none and cell != world.ants[ant].cell)
+  expect heap.size >= 5
+
+  gate = heap[2]
+  pin = small_table.center(gate)
+  hand.use(:pin, :tap(pin), edit world, 3.0)
+  before = copy world.book
+  build_along(edit world, [vec2(-2.0, pin.y), vec2(46.0, pin.y)])
+  expect world.walls.standing == [row.filter(cell => cell != gate)]
+  expect world.book.has_pin_at(gate) and world.book.cells[gate] == before.cells[gate]
+  expect world.feelers.pens.count == 1
+  expect world.book.jaws == before.jaws and census(world.book) == census(before)
+  expect_walls_clear(world)
+  expect not world.bodies.any(body => world.walls.is_walled[small_table.cell_at(body.at)])
+
+  hand.use(:pin, :tap(pin), edit world, 3.0)
+  expect world.pinned().is_empty() and world.feelers.pens.count == 1
+
+  build_along(edit world, [pin - vec2(2.0, 0.0), pin + vec2(2.0, 0.0)])
+  expect world.feelers.pens.count == 2
+}
+
+test "a dragged pin waits at a wall, is lifted over it, and can't be smelled from behind it" {
+  var world = spilled_world(), hand = Hand()
+  build_along(edit world, [vec2(22.5, -2.0), vec2(22.5, 32.0)])
+  (left, wall, right) = (16 * 44 + 21, 16 * 44 + 22, 16 * 44 + 24)
+  expect world.walls.is_walled[wall] and world.feelers.pens.count == 2
+
+  hand.use(:pin, :grab(vec2(15.0, 14.0)), edit world, 6.0)
+  bead = hand.dragged else panic("no bead is near")
+  for (over, pinned) in [(left, left), (wall, left), (right, right)] {
+    hand.use(:pin, :drag(small_table.center(over)), edit world, 3.0)
+    run_for(edit world, 1, pace: 0.0)
+    expect world.book.places[bead] == :pinned(pinned)
+  }
+
+  kind = world.book.kinds[bead]
+  expect world.feelers.lure_at(kind, left, left) == 0 == world.feelers.lure_at(kind, right, left)
+  expect world.feelers.close_scents[left].is_empty()
+
+  tap_wall(edit world, small_table.center(wall))
+  expect world.feelers.lure_at(kind, left, left) == 445
+  expect world.feelers.close_scents[left].size == 1
+}
+
+test "a tap where two walls cross takes down the later, and leaves no gap in the other" {
+  var world = spilled_world(), hand = Hand()
+  build_along(edit world, [vec2(-2.0, 12.0), vec2(46.0, 17.0)])
+  first = copy world.walls
+  build_along(edit world, [vec2(20.0, -2.0), vec2(24.0, 32.0)])
+  expect world.feelers.pens.count == 4
+
+  shared =
+    world.walls.standing[1].first_where(cell => first.is_walled[cell]) else panic("they cross")
+  tap_wall(edit world, small_table.center(shared))
+  expect world.walls == first and world.feelers.pens.count == 2
+
+  tap_wall(edit world, vec2(10.0, 25.0))
+  expect world.walls == first
+
+  hand.use(:wall, :take_down_all, edit world, 3.0)
+  expect world.walls.standing.is_empty() and world.feelers.pens.count == 1
+}
+
+test "a long scribble stops at a fifth of the table, and loses nothing" {
+  set_time_limit(120s)
+  var world = World.new(full_table, 1)
+  run_for(edit world, 10)
+  before = census(world.book)
+  scribble = List.filled_by(40, k => vec2(if k % 2 == 0 { 5.0 } else { 150.0 }, F32(k) * 2.0))
+  build_along(edit world, scribble)
+  expect world.walls.is_walled.count(is_walled => is_walled) == 2976 and world.walls.has_run_out
+  expect census(world.book) == before and before.size == 7142 and world.ants.size == 2083
+  expect_walls_clear(world)
+
+  tap_wall(edit world, scribble[0])
+  build_along(edit world, scribble[..2])
+  expect world.walls.standing.size == 1 and not world.walls.has_run_out
+}
+
+test "a drag is one wall even if it leaves the table, and none if it lays nothing" {
+  var world = spilled_world()
+  build_along(edit world, [vec2(-2.0, -2.0), vec2(50.0, -2.0)])
+  expect world.walls.standing.is_empty()
+
+  build_along(edit world, [vec2(5.0, 5.0), vec2(5.0, -2.0), vec2(30.0, -2.0), vec2(30.0, 5.0)])
+  expect world.walls.standing.size == 1
+}
+
+test "a wall that was left for another tool doesn't leap back to the pointer" {
+  var world = spilled_world(), hand = Hand()
+  hand.use(:wall, :grab(vec2(5.0, 5.0)), edit world, 3.0)
+  hand.use(:wall, :drag(vec2(9.0, 5.0)), edit world, 3.0)
+  built = copy world.walls
+  hand.use(each(Tool.stir, Tool.pin, Tool.follow), :drag(vec2(30.0, 20.0)), edit world, 3.0)
+  hand.use(:wall, :drag(vec2(31.0, 20.0)), edit world, 3.0)
+  expect built.covered == 5 and world.walls == built
 }

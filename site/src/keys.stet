@@ -21,6 +21,7 @@ type Order =
 const commands: List<Command<Order>> = [
   Command { id: :take_tool(:stir), label: "Stir", keys: "s" },
   Command { id: :take_tool(:pin), label: "Pin", keys: "p" },
+  Command { id: :take_tool(:wall), label: "Wall", keys: "w" },
   Command { id: :take_tool(:follow), label: "Follow an ant", keys: "f" },
   Command { id: :notice(:hue), label: "Notice hue", keys: "1" },
   Command { id: :notice(:size), label: "Notice size", keys: "2" },
@@ -76,6 +77,10 @@ pub view Help() {
       <p>
         "An ant knows only what lies nearby. It tends to pick up a bead that differs from its "
         "surroundings, and to put it down among similar ones. The mosaic comes from that alone."
+      </p>
+      <p>
+        "With the Wall tool, drag to part the table into pens, and tap a wall to take it down. A "
+        "wall leaves a gate at a pin. Walls stay when you spill another jar."
       </p>
       <p>"Scroll or pinch to zoom. To look around, drag with two fingers or the right button."</p>
       <p class="wide-only">

@@ -85,13 +85,15 @@ fn Session.start(canvas: HTMLCanvasElement) -> Session {
 
 fn Session.obey_viewer(edit self, gestures: [Gesture]) {
   claim @world.feelers.senses == old settings.senses
-  claim if old settings.tool != :pin or gestures.is_empty() {
+  claim if old settings.tool is not :pin | :wall or gestures.is_empty() {
     identical(@world.book, old @world.book)
   }
 
+  claim if old settings.tool != :pin { @world.book.keeps_beads_and_pins(old @world.book) }
+
   // Once the viewer lets go, nothing is held.
   claim if gestures.last() is some(:tap(_) | :release) {
-    @hand.dragged is none and not @world.spoon.is_held
+    @hand.dragged is none and @hand.trowel is none and not @world.spoon.is_held
   }
 
   @world.notice(settings.senses)

@@ -21,7 +21,8 @@ var uses_tool = true
 type Button = up | pressed | dragging
 var space = Button.up
 
-// A drag chooses its bead once, and only again if its tool is changed and changed back.
+// A drag chooses its bead or begins its wall once, and only again if its tool is changed and
+// changed back.
 var has_grabbed = false
 
 task forget_grab {
@@ -62,7 +63,7 @@ pub fn glide_to(place: Vec2, share: F32, closes_in: Bool = false) {
 }
 
 fn drag(from: Vec2, to: Vec2) {
-  if settings.tool == :pin and not @has_grabbed {
+  if settings.tool is :pin | :wall and not @has_grabbed {
     @waiting.push(:grab(from))
     @has_grabbed = true
   }

@@ -21,6 +21,7 @@ pub view Toolbar() {
 table tool_icon(tool: Tool) -> icons.Drawing {
   :stir   => icons.tornado
   :pin    => icons.pin
+  :wall   => icons.brick_wall
   :follow => icons.search
 }
 
