@@ -6,7 +6,7 @@ import ./pins { scent_radius }
 
 const brass: Rgb = rgb(0.95, 0.62, 0.2)
 
-pub data Pin { at: Vec2, color: Rgb }
+pub data Pin { at: Vec2, color: Rgb, pen: u32 }
 
 pub fn Pin.scent_quad(self) -> Quad { Quad.square(@at, scent_radius) }
 

@@ -10,7 +10,8 @@ import ./draw_pins { Pin }
 import ./draw_ring
 import ./draw_spoon
 import ./draw_table
-import ./ledger { AntId }
+import ./draw_walls
+import ./ledger { AntId, Cell }
 import ./looks { Eyes }
 import ./world { World }
 
@@ -32,9 +33,10 @@ pub fn draw(canvas: HTMLCanvasElement, world: World, eyes: Eyes, seen: Camera2d,
   frame.render_to_screen(draw_table.floor_color, (edit pass) => {
     pass.camera = seen
     scene.add_table(edit pass, world.shape.size(), glow)
-    scene.add_scents(edit pass, pins, world.shape.size())
+    scene.add_scents(edit pass, pins, world)
     scene.add_beads(edit pass, resting)
     scene.add_ants(edit pass, world)
+    scene.add_walls(edit pass, world)
     scene.add_beads(edit pass, raised)
     scene.add_pins(edit pass, pins)
     scene.add_ring(edit pass, world, followed)
@@ -65,8 +67,19 @@ fn beads_by_layer(world: World, eyes: Eyes) -> (gpu.Buffer<Bead>, gpu.Buffer<Bea
 }
 
 fn pins_of(world: World, eyes: Eyes) -> gpu.Buffer<Pin> {
-  gpu.Buffer.of(world.pinned()
-    .map(id => Pin { at: world.bodies[id].at, color: eyes.see(world.book.kinds[id]).color }))
+  var pins = List<Pin>()
+  for id, place in world.book.places {
+    :pinned(cell) = place else continue
+    color = eyes.see(world.book.kinds[id]).color
+    pins.push(Pin { at: world.bodies[id].at, color, pen: pen_mark(world, cell) })
+  }
+
+  gpu.Buffer.of(pins)
+}
+
+// A number for a cell's pen, which is 0 for a wall.
+fn pen_mark(world: World, cell: Cell) -> u32 {
+  if world.feelers.pens.at(cell) is some(pen) { u32(pen + 1) } else { 0 }
 }
 
 // The glow is so soft that one pixel for each cell is enough, however close the viewer comes.
@@ -89,12 +102,39 @@ fn Scene.add_table(self, edit pass: RenderPass, size: Vec2, glow: Texture) {
   })
 }
 
-fn Scene.add_scents(self, edit pass: RenderPass, pins: gpu.Buffer<Pin>, size: Vec2) {
+// A scent is drawn only in its pin's pen.
+fn Scene.add_scents(self, edit pass: RenderPass, pins: gpu.Buffer<Pin>, world: World) {
+  shape = world.shape
+  is_parted = world.feelers.pens.count > 1 and pins.size > 0
+  marks = gpu.Buffer.of(
+    List.filled_by(if is_parted { shape.cell_count() } else { 1 }, cell => pen_mark(world, cell))
+  )
   pass.draw_quads(
     pins,
     :add,
     pin => pin.scent_quad(),
-    (pixel, pin) => pin.scent_at(pixel.position_2d(), size, @time),
+    (pixel, pin) => {
+      at = pixel.position_2d()
+      if is_parted and marks.items().get(shape.cell_at(at)) != pin.pen { return none }
+      pin.scent_at(at, shape.size(), @time)
+    },
+  )
+}
+
+fn Scene.add_walls(self, edit pass: RenderPass, world: World) {
+  if world.walls.standing.is_empty() { return }
+  strips = gpu.Buffer.of(draw_walls.strips_of(world.walls))
+  pass.draw_quads(
+    strips,
+    :premultiplied,
+    strip => strip.quad(@pixel_size),
+    (pixel, strip) => strip.base_at(pixel.position_2d(), @pixel_size),
+  )
+  pass.draw_quads(
+    strips,
+    :max,
+    strip => strip.quad(@pixel_size),
+    (pixel, strip) => strip.color_at(pixel.position_2d(), @pixel_size),
   )
 }
 
