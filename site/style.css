@@ -8,7 +8,11 @@ main { position: fixed; inset: 0; display: grid; grid-template: 3rem minmax(0, 1
 
 .top { display: flex; align-items: center; gap: 1.25rem; padding: 0 1.25rem; white-space: nowrap; }
 .top h1 { margin: 0 auto 0 0; font-size: 1.35rem; font-weight: 500; color: #f3e3c6; }
-.counts { margin: 0; font-variant-numeric: tabular-nums; }
+/* This button is in the header, whose height is fixed, so that it can appear in the middle of a drag
+   without moving the table or covering it. */
+.take-down { flex: none; margin-right: auto; }
+.top:has(.take-down) h1 { margin: 0; }
+.counts { margin: 0; overflow: hidden; text-overflow: ellipsis; font-variant-numeric: tabular-nums; }
 .sorted { display: flex; align-items: center; gap: 0.6rem; font-variant-numeric: tabular-nums; }
 .sorted span { min-width: 5.6em; text-align: right; }
 .sorted svg { width: 7.5rem; height: 1.5rem; overflow: visible; border-bottom: 1px solid var(--border); }
@@ -56,6 +60,10 @@ main:not(:has(.thought)) canvas:focus-visible + .sight { display: block; }
 
 @media (max-width: 52rem) {
   .counts { display: none; }
+}
+
+@media (max-width: 42rem) {
+  .top:has(.take-down) h1 { position: absolute; clip-path: inset(50%); }
 }
 
 @media (max-width: 34rem) {

@@ -46,6 +46,9 @@ view Page() {
   <main class="dark" on.keydown={keys.press(event)}>
     <header class="top">
       <h1>"The Bead Sorters"</h1>
+      if settings.tool == :wall and play.kept_walls is not none {
+        <button class="take-down" on.click={tabletop.take_down_walls()}>"Take down all walls"</button>
+      }
       <Readout/>
       <keys.Help/>
     </header>
@@ -59,6 +62,8 @@ view Page() {
 view Caption() {
   if play.has_gpu == false {
     <p class="caption">"This page needs WebGPU."</p>
+  } else if settings.tool == :wall and play.kept_walls is some(walls) and walls.has_run_out {
+    <p class="caption" role="alert">"No more wall. Take some down."</p>
   } else if tabletop.hint is some(hint) {
     <p class="caption">{hint}</p>
   }

@@ -492,6 +492,7 @@ test "the keys work the controls, and the help lists them" {
 
   tab.press("?")
   expect tab.is_visible("Nobody is in charge") and tab.is_visible("Notice shine")
+  expect tab.has_text(css(".help dl"), "Wall") and tab.has_text(css(".help"), "With the Wall tool")
   tab.click("Back to the table")
   expect not tab.is_visible("Nobody is in charge")
 }

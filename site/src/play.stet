@@ -10,12 +10,16 @@ import ./readout
 import ./scene
 import ./settings
 import ./tabletop
+import ./walls { Walls }
 import ./world { World }
 
 const longest_frame_ms = 100.0
 const seconds_between_readings = 1.0
 
 pub var has_gpu: Bool? = none
+
+// The walls that stand, if any do. They outlast the world at a spill.
+pub var kept_walls: Walls? = none
 
 // No proof can say when a task restarts. So every page test checks, after each event, that the only
 // worlds are the first and those that the viewer asked for.
@@ -76,7 +80,13 @@ type Session { world: World, eyes: Eyes, hand: Hand = Hand.new(), next_reading: 
   }
 
 fn Session.start(canvas: HTMLCanvasElement) -> Session {
-  world = World.new(Lattice.for_window(tabletop.size_of(canvas)), Random.below(1 << 30))
+  seed = Random.below(1 << 30)
+  world = if @kept_walls is some(kept) {
+    World.within(kept, seed)
+  } else {
+    World.new(Lattice.for_window(tabletop.size_of(canvas)), seed)
+  }
+
   @worlds_made += 1
   readout.clear()
   tabletop.show_table(world.shape.size())
@@ -98,7 +108,7 @@ fn Session.obey_viewer(edit self, gestures: [Gesture]) {
 
   @world.notice(settings.senses)
   @world.set_keenness(settings.keenness)
-  tool = settings.tool
+  (tool, pen_count) = (settings.tool, @world.feelers.pens.count)
   for made in gestures {
     // Nothing is done to a table that can't be seen, but a drag still has to end.
     gesture = if play.has_gpu == true { made } else { Gesture.release }
@@ -109,6 +119,13 @@ fn Session.obey_viewer(edit self, gestures: [Gesture]) {
       else => {}
     }
   }
+
+  if not gestures.is_empty() { keep_walls(@world.walls) }
+  if @world.feelers.pens.count != pen_count { readout.revise(@world) }
+}
+
+fn keep_walls(built: Walls) {
+  @kept_walls = if built.standing.is_empty() { none } else { built }
 }
 
 fn Session.step(edit self, seconds: F32) {

@@ -1,6 +1,8 @@
 // The page's tests of walls.
-import test_tabs { BrowserTab, css, wait }
-import ./viewer { brightness, canvas, colors_in, drag, is_wall, look, open_table, press_times, tap }
+import test_tabs { BrowserTab, css, open_blank_tab, wait }
+import ./viewer {
+  brightness, canvas, colors_in, drag, is_wall, look, open_table, percent_sorted, press_times, tap,
+}
 
 with test_tabs
 
@@ -78,4 +80,133 @@ test "a pin's scent is drawn only in its own pen" {
   tap(tab, 210.0, 50.0)
   look(tab)
   expect colors_in(tab, (185.0, 160.0), 12) != left
+}
+
+const take_down = "Take down all walls"
+const no_more = "No more wall. Take some down."
+
+fn open_with_wall(width: Int = 420, height: Int = 484) -> BrowserTab {
+  tab = open_table(width: width, height: height)
+  tab.press("k")
+  tab.press("w")
+  wait(300ms)
+  expect not tab.is_visible(take_down)
+
+  drag(tab, (1.0, 100.0), (F64(width - 1), 100.0))
+  wait(200ms)
+  tab
+}
+
+test "a button takes all the walls down, and shows only while there are some for the Wall tool" {
+  set_time_limit(120s)
+  tab = open_with_wall()
+  drag(tab, (300.0, 1.0), (300.0, 299.0))
+  wait(15s)
+  expect tab.is_visible(take_down) and shows_wall(tab, 100.0, under_the_sight)
+
+  tab.click("Stir")
+  expect not tab.is_visible(take_down)
+
+  tab.click("Wall")
+  tab.press_in(take_down, "enter")
+  expect not shows_wall(tab, 100.0, under_the_sight) and not tab.is_visible(take_down)
+
+  // The keys still work, though the button that had the focus is gone.
+  tab.press("p")
+  expect tab.attribute("Pin", "aria-pressed") == "true"
+}
+
+test "the page says when the wall has run out, until some is taken down" {
+  set_time_limit(120s)
+  tab = open_with_wall()
+  expect not tab.is_visible(no_more)
+
+  tab.point_at(canvas, 30.0, 120.0)
+  tab.pointer_down()
+  for k in 1..16 {
+    tab.point_at(canvas, if k % 2 == 0 { 30.0 } else { 390.0 }, 120.0 + F64(k) * 10.0)
+  }
+
+  tab.pointer_up()
+  wait(200ms)
+  expect tab.is_visible(no_more)
+
+  tap(tab, 30.0, 120.0)
+  wait(200ms)
+  expect not tab.is_visible(no_more) and tab.is_visible(take_down)
+}
+
+test "a spill keeps the walls and the table while walls stand, and a reload keeps neither" {
+  set_time_limit(120s)
+  tab = open_with_wall()
+  tab.resize(360, 484)
+  tab.press("shift+n")
+  wait(500ms)
+  tab.resize(1000, 300)
+  expect tab.texts(css(".counts"))[0].starts_with("1,653 beads · 482 ants")
+
+  tab.resize(420, 484)
+  wait(15s)
+  expect shows_wall(tab, 100.0, under_the_sight)
+
+  if each(true, false) { tab.reload() } else { tab.click(take_down) }
+  tab.resize(1000, 300)
+  tab.press("w")
+  tab.press("shift+n")
+  wait(500ms)
+  expect not tab.is_visible(take_down) and tab.texts(css(".counts"))[0].starts_with("1,928 beads")
+}
+
+// With no trait noticed, a bead is well placed if it has nine neighbors, and a narrow pen has few.
+test "the readout follows at once when a wall between two pens comes down" {
+  set_time_limit(120s)
+  tab = open_table()
+  for key in ["k", "1", "w"] { tab.press(key) }
+  wait(9s)
+  for k in 0..8 {
+    drag(tab, (1.0, 100.0 + F64(k) * 11.0), (419.0, 100.0 + F64(k) * 11.0))
+  }
+
+  wait(15s)
+  tab.set_frame_rate(60)
+  for y in [122.0, 155.0] {
+    walled = percent_sorted(tab)
+    tap(tab, 210.0, y)
+    wait(50ms)
+    expect percent_sorted(tab) > walled
+  }
+}
+
+const controls = [
+  "Stir", "Pin", "Wall", "Follow", "Zoom in", "Zoom out", "Show all", "Hue", "Size", "Shine",
+  "See as the ants do", "From islands to rivers", "Pause", "Slow", "Play", "Hurry", "Spill a jar",
+  "Help", take_down,
+]
+
+test "with walls standing, no control covers the picture or another, or is off the screen" {
+  set_time_limit(120s)
+  tab = open_blank_tab()
+  if each(true, false) { tab.add_touch_screen() }
+  tab.add_gpu()
+  tab.resize(360, 640)
+  tab.visit("/")
+  tab.set_frame_rate(10)
+  tab.set_gpu_drawing(false)
+  tab.press("w")
+  picture = tab.bounding_box(canvas)
+  drag(tab, (100.0, 100.0), (200.0, 200.0))
+  wait(200ms)
+  expect tab.bounding_box(canvas) == picture
+
+  for (width, height) in [
+    (360, 640), (560, 640), (680, 640), (840, 360), (1160, 700), (1280, 800),
+  ] {
+    tab.resize(width, height)
+    boxes = controls.map(label => tab.bounding_box(label)) + [tab.bounding_box(canvas)]
+    for k, box in boxes {
+      expect box.x >= 0.0 and box.x + box.width <= F64(width)
+      expect box.y >= 0.0 and box.y + box.height <= F64(height)
+      expect not boxes[..k].any(other => other.overlaps(box))
+    }
+  }
 }

@@ -43,6 +43,8 @@ pub fn take_gestures() -> List<Gesture> {
   replace(edit @waiting, [])
 }
 
+pub fn take_down_walls() { @waiting.push(:take_down_all) }
+
 pub fn size_of(canvas: HTMLCanvasElement) -> Vec2 {
   vec2(F32(max(canvas.client_width, 1)), F32(max(canvas.client_height, 1)))
 }
