@@ -10,11 +10,6 @@ const brass: Rgb = rgb(0.62, 0.38, 0.1)
 const half_width: F32 = 0.34
 const post_radius: F32 = 0.5
 
-// The line is evened out over this many cells each way, but never strays farther than `most_stray`
-// from a cell's center, so it keeps its corners and lies on its own cells.
-const evening_cells = 5
-const most_stray: F32 = 0.4
-
 // A piece of a wall, with round ends. A post is one that has no length.
 pub data Strip { from: Vec2, to: Vec2, radius: F32 = half_width }
 
@@ -34,8 +29,9 @@ pub fn strips_of(walls: Walls) -> List<Strip> {
 
 // A run is a part of a wall that has no gap in it.
 fn add_run(edit strips: List<Strip>, run: [Cell], walls: Walls) {
+  // The first pass takes out the cells' steps, and the second rounds the corners that it leaves.
   centers = run.map(cell => walls.shape.center(cell))
-  line = List.filled_by(run.size, k => evened(centers, k))
+  line = evened(evened(centers, 5, 0.35), 2, 0.15)
   for k in 1..run.size { strips.push(Strip { from: line[k - 1], to: line[k] }) }
 
   last = run.size - 1
@@ -43,12 +39,16 @@ fn add_run(edit strips: List<Strip>, run: [Cell], walls: Walls) {
   strips.push(ending(run[last], run[max(last - 2, 0)..], walls))
 }
 
-fn evened(centers: [Vec2], k: Size) -> Vec2 {
-  reach = min(evening_cells, min(k, centers.size - 1 - k))
-  var sum = Vec2.zero()
-  for step in -reach..=reach { sum += centers[k + step] * F32(reach + 1 - step.abs()) }
-  stray = sum / F32((reach + 1) * (reach + 1)) - centers[k]
-  centers[k] + stray * (most_stray / max(stray.length(), most_stray))
+// Averages each point with `span` others each way. None strays farther than `most_stray`, so a wall
+// keeps its shape and lies on its own cells.
+fn evened(points: [Vec2], span: Size, most_stray: F32) -> List<Vec2> {
+  List.filled_by(points.size, k => {
+    reach = min(span, min(k, points.size - 1 - k))
+    var sum = Vec2.zero()
+    for step in -reach..=reach { sum += points[k + step] * F32(reach + 1 - step.abs()) }
+    stray = sum / F32((reach + 1) * (reach + 1)) - points[k]
+    points[k] + stray * (most_stray / max(stray.length(), most_stray))
+  })
 }
 
 // An end that seals against the rim or a wall is seen to. `own` is the run's cells at that end.
@@ -80,7 +80,7 @@ fn Strip.outside(self, at: Vec2) -> F32 { distance_to_line(at, @from, @to) - @ra
 
 // Its dark edge and its shadow. The color is premultiplied.
 pub fn Strip.base_at(self, at: Vec2, pixel_size: F32) -> Rgba {
-  black.with_alpha(coverage(@outside(at - shadow_way * 0.1) - 0.1, pixel_size))
+  black.with_alpha(coverage(@outside(at - shadow_way * 0.06) - 0.07, pixel_size))
 }
 
 // Where pieces overlap the brighter shows, so no joint is seen.
