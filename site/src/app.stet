@@ -47,7 +47,9 @@ view Page() {
     <header class="top">
       <h1>"The Bead Sorters"</h1>
       if settings.tool == :wall and play.kept_walls is not none {
-        <button class="take-down" on.click={tabletop.take_down_walls()}>"Take down all walls"</button>
+        <button class="take-down" on.click={tabletop.take_down_walls()}>
+          "Take down all walls"
+        </button>
       }
       <Readout/>
       <keys.Help/>

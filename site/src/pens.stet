@@ -47,7 +47,7 @@ pub fn Pens.at(self, cell: Cell) -> Pen? {
 
 pub fn Pens.is_open(self, cell: Cell) -> Bool { @at(cell) is not none }
 
-pub fn Pens.are_together(self, a: Cell, b: Cell) -> Bool { @at(a) == @at(b) }
+pub fn Pens.are_together(self, a: Cell, b: Cell) -> Bool { not @has_walls() or @at(a) == @at(b) }
 
 // Says that something may go straight from one cell to the other. Among walls that's only to a cell
 // beside it, so that nothing can slip past one.

@@ -26,7 +26,9 @@ pub fn take_reading(world: World) {
 }
 
 // Takes the latest reading again, for a change that can't wait for the next.
-pub fn revise(world: World) { if @percents.pop() is not none { take_reading(world) } }
+pub fn revise(world: World) {
+  if @percents.pop() is not none { take_reading(world) }
+}
 
 pub view Readout() {
   if @counts is some(counts) {

@@ -114,7 +114,9 @@ pub fn is_brass(c: TestColor) -> Bool {
   c.r > 170 and c.r > c.g + 10 and c.g > c.b + 40 and c.b > 70
 }
 
-pub fn is_wall(c: TestColor) -> Bool { c.r > 170 and c.r > c.g + 15 and c.g > c.b + 30 and c.b > 60 }
+pub fn is_wall(c: TestColor) -> Bool {
+  c.r > 170 and c.r > c.g + 15 and c.g > c.b + 30 and c.b > 60
+}
 
 pub fn is_ring(c: TestColor) -> Bool { c.r > 235 and c.g > 230 and 210 < c.b < 245 }
 
