@@ -30,6 +30,10 @@ pub data Ant {
   stride: F32 = 0.0,
 }
 
+pub spec fn Ant.is_in_the_open(self, shape: Lattice, pens: Pens) -> Bool {
+  @cell < shape.cell_count() and pens.is_open(@cell)
+}
+
 // The ants wait along the rim, and set off one by one as the beads arrive.
 pub fn Ant.at_rim(shape: Lattice, edit rng: Rng) -> Ant {
   (x, y) = rng.normal32_pair()
@@ -48,6 +52,8 @@ pub fn Ant.at_rim(shape: Lattice, edit rng: Rng) -> Ant {
 
 // Among walls the ants start anywhere, and each pen gets its share of them by its number of cells.
 pub fn in_pens(count: Size, shape: Lattice, pens: Pens, edit rng: Rng) -> List<Ant> {
+  claim every ant in result { ant.is_in_the_open(shape, pens) }
+
   by_pen = pens.cells(shape)
   open = by_pen.sum(cells => cells.size)
   var colony = List<Ant>(), served = 0
@@ -81,14 +87,23 @@ pub fn Ant.step(
   seconds: F32,
 ) {
   require id < book.jaws.size and book.cells.size == feelers.shape.cell_count()
+  require @cell < feelers.shape.cell_count()
   claim book.keeps_beads_and_pins(old book)
 
-  // Unless it's pausing, it walks on, whatever it carries and whatever bead lies there.
+  // Unless it's pausing, it walks on, whatever it carries and whatever bead lies there. Only among
+  // walls can something stop it.
   claim if old @pause > 0.0 {
     identical(self, Ant { ..old self, pause: old @pause - seconds })
   } else {
     identical(@at, (old self).walked(feelers.shape, feelers.pens, seconds).at)
-      and @cell == feelers.shape.cell_at(@at)
+      and (@cell == feelers.shape.cell_at(@at)
+        or (feelers.pens.has_walls() and identical(@at, old @at) and @cell == old @cell))
+  }
+
+  // Among walls it only ever steps to a cell of its pen that's beside its own.
+  claim if (old self).is_in_the_open(feelers.shape, feelers.pens) {
+    @is_in_the_open(feelers.shape, feelers.pens)
+      and feelers.pens.can_step(feelers.shape, old @cell, @cell)
   }
 
   // It makes one choice in each cell that it enters, by a roll that no bead has any say in.
@@ -104,7 +119,7 @@ pub fn Ant.step(
   }
 
   if @walk(feelers.shape, feelers.pens, cells_a_second * seconds) is some(obstacle) {
-    @turn_from(obstacle, edit rng)
+    return @turn_from(obstacle, edit rng)
   }
 
   cell = feelers.shape.cell_at(@at)
@@ -141,6 +156,9 @@ pub fn Ant.middle(self) -> Vec2 { @at - @heading * 0.72 }
 
 // If it bumps into something it stays where it is, and this is where that stands.
 fn Ant.walk(edit self, shape: Lattice, pens: Pens, distance: F32) -> Vec2? {
+  require @cell < shape.cell_count()
+  claim never panics
+
   // It feels the rim coming, and turns toward the middle. Turning away from the nearest side would
   // trap it in a corner, where each side sends it to the other.
   if not shape.has(@at + @heading * 2.5) {
@@ -155,7 +173,7 @@ fn Ant.walk(edit self, shape: Lattice, pens: Pens, distance: F32) -> Vec2? {
     // A wall can keep it from turning away from the rim, so it bumps into that too.
     if next != ahead { return next + (ahead - next).normalize_or_zero() }
     to = shape.cell_at(next)
-    if not pens.can_step(shape, shape.cell_at(@at), to) { return shape.center(to) }
+    if not pens.can_step(shape, @cell, to) { return shape.center(to) }
   }
 
   @at = next
@@ -186,6 +204,9 @@ fn Ant.lean(self, book: Ledger, kind: Kind, feelers: Feelers) -> F32 {
 }
 
 fn Ant.feel_along(self, way: Vec2, book: Ledger, kind: Kind, feelers: Feelers) -> Int {
+  require book.cells.size == feelers.shape.cell_count()
+  claim never panics
+
   // This loose bound is only to show that `lean` can't overflow.
   claim result.abs() <= 3000
 

@@ -39,6 +39,11 @@ claim never uses refuges.Upheaval.move_beads except [world.World.build]
 claim never uses ledger.Ledger.set_pinned except [hand.Hand.use]
 claim never uses hand.Hand.use except [play.Session.obey_viewer]
 
+// A wall only ever changes by a gesture too.
+claim never uses world.World.build except [hand.Hand.use]
+claim never uses world.World.take_down except [hand.Hand.use]
+claim never uses world.World.take_down_all except [hand.Hand.use]
+
 // Nothing can take a gesture on its way to the world.
 claim never uses tabletop.take_gestures except [play.run_frames]
 

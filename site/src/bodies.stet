@@ -1,8 +1,9 @@
 // How beads move. The ledger says which place a bead has, and its body says where it's seen.
 import random { Rng }
 import shading { Vec2, direction, exp, vec2 }
+import ./ants { Ant }
 import ./lattice { Lattice }
-import ./ledger { BeadId, Cell, Ledger }
+import ./ledger { BeadId, Cell, Ledger, Place }
 import ./pens { Pens }
 
 // The distance that a bead rolls is its speed divided by this.
@@ -16,6 +17,21 @@ const longest_hop: F32 = 0.4
 // until the bead first comes to rest, and for that long it passes over walls.
 pub data Body { at: Vec2 = Vec2.zero(), velocity: Vec2 = Vec2.zero(), cell: Cell? = none }
 
+// Says that a bead which has rested is over an open cell, in the pen of its place in the ledger.
+pub spec fn Body.is_penned(self, place: Place, colony: [Ant], shape: Lattice, pens: Pens) -> Bool {
+  cell = @cell else return place is :loose
+  cell < shape.cell_count() and pens.is_open(cell) and match place {
+    :loose => true
+    :lying(held_in) | :pinned(held_in) => pens.at(held_in) == pens.at(cell)
+    :carried(ant) => ant < colony.size and pens.at(colony[ant].cell) == pens.at(cell)
+  }
+}
+
+// Says that it's in the pen that it was in, unless it was still on its way from the jar.
+pub spec fn Body.keeps_pen(self, before: Body, pens: Pens) -> Bool {
+  if before.cell is some(from) { @cell is some(to) and pens.at(to) == pens.at(from) }
+}
+
 // Moves a loose bead, which settles in the first free cell that it crosses once it's slow enough.
 pub fn Body.roll(
   edit self,
@@ -27,7 +43,11 @@ pub fn Body.roll(
   seconds: F32,
 ) {
   require bead < book.places.size and book.cells.size == shape.cell_count()
+  proved require book.places[bead] is :loose and @is_penned(:loose, [], shape, pens)
   claim book.keeps_beads_and_pins(old book)
+  claim @keeps_pen(old self, pens) and @is_penned(:loose, [], shape, pens)
+  claim book.places == old book.places
+    or (@cell is some(cell) and book.places == (old book.places).with_item_at(bead, :lying(cell)))
 
   @velocity *= exp(-friction * seconds)
   cell = if @cell is some(from) and pens.has_walls() {
@@ -58,6 +78,9 @@ fn Body.roll_on(edit self, shape: Lattice, seconds: F32) -> Cell {
 
 // Goes a cell at a time, so that it meets each wall however fast it is.
 fn Body.roll_in_pen(edit self, from: Cell, shape: Lattice, pens: Pens, seconds: F32) -> Cell {
+  require from < shape.cell_count()
+  claim result < shape.cell_count() and pens.are_together(from, result) and @cell == old @cell
+
   // It may have been knocked loose while it was still seen on its way there.
   if shape.cell_at(@at) != from { @at = shape.center(from) }
 
@@ -94,5 +117,25 @@ pub fn Body.ease_toward(edit self, goal: Vec2, share: F32) { @at = @at.mix(goal,
 pub fn Body.catch_up(edit self, cell: Cell, shape: Lattice, pens: Pens) {
   if pens.has_walls() and not pens.can_step(shape, shape.cell_at(@at), cell) {
     @at = shape.center(cell)
+  }
+}
+
+// A body's cell may be a step behind its place. That's harmless until the pens are drawn afresh.
+pub fn note_cells(edit all: [Body], book: Ledger, colony: [Ant]) {
+  require all.size == book.places.size and colony.size == book.jaws.size
+  claim every bead, body in all {
+    body.cell == match book.places[bead] {
+      :lying(cell) | :pinned(cell) => some(cell)
+      :carried(ant) => some(colony[ant].cell)
+      :loose => (old all)[bead].cell
+    }
+  }
+
+  for bead, edit body in all {
+    match book.places[bead] {
+      :lying(cell) | :pinned(cell) => body.cell = cell
+      :carried(ant) => body.cell = colony[ant].cell
+      :loose => {}
+    }
   }
 }

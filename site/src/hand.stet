@@ -51,6 +51,21 @@ pub fn Hand.use(edit self, tool: Tool, gesture: Gesture, edit world: World, reac
     identical(world.book, old world.book)
   }
 
+  // A wall only goes up in a drag with the Wall tool, and only comes down at its tap or the button.
+  claim if gesture is :take_down_all {
+    world.walls.standing.is_empty()
+  } else if (tool, gesture) is (:wall, :tap(at))
+      and (old world).walls.near(at, reach / 2.0) is some(wall) {
+    world.walls.standing
+      == (old world.walls.standing)[..wall] + (old world.walls.standing)[wall + 1..]
+  } else if (tool, gesture) is (:wall, :drag(_)) and old @trowel is not none {
+    every cell, was_walled in old world.walls.is_walled {
+      world.walls.is_walled[cell] or not was_walled
+    }
+  } else {
+    world.walls == old world.walls
+  }
+
   match (tool, gesture) {
     (:stir, :tap(at) | :drag(at)) => world.dip_spoon(at, reach)
     (:pin, :tap(at)) => if world.bead_near(at, reach / 2.0) is some(bead) { world.toggle_pin(bead) }

@@ -172,6 +172,7 @@ pub spec fn Ledger.has_dragged(self, before: Ledger, bead: BeadId, to: Cell) -> 
 
 // Pins a bead that's lying in a cell, or takes its pin out.
 pub fn Ledger.set_pinned(edit self, bead: BeadId, is_pinned: Bool) {
+  require bead < @places.size
   claim @cells == old @cells and @jaws == old @jaws
   claim every other, place in old @places { other == bead or @places[other] == place }
   claim if old @places[bead] is :lying(_) | :pinned(_) {
@@ -191,6 +192,7 @@ pub fn Ledger.set_pinned(edit self, bead: BeadId, is_pinned: Bool) {
 // Pins a resting bead in another cell, and knocks loose whatever lay there. If that has a pin of
 // its own, nothing changes.
 pub fn Ledger.move_pin(edit self, bead: BeadId, to: Cell) {
+  require bead < @places.size and to < @cells.size
   claim every other, place in old @places {
     if other != bead and place is :pinned(_) { @places[other] == place }
   }

@@ -178,9 +178,13 @@ pub proof fn scents_last_while_pins_do(
 // a pin that's beside a wall. A pen without pins has an empty list.
 pub fn scents(book: Ledger, shape: Lattice, pens: Pens) -> List<List<Scent?>> {
   claim are_scents_of(result, book, shape, pens)
+  claim never panics
 
   var found = List.filled(pens.count, List<Scent?>())
   for bead, place in book.places {
+    invariant found.size == pens.count
+    invariant every layer in found { layer.is_empty() or layer.size == shape.cell_count() }
+
     // The pins so far can still be smelled, since a scent only gives way to a stronger one.
     invariant every done in 0..bead {
       if book.places[done] is :pinned(from) { is_smelled_in_its_pen(found, from, shape, pens) }

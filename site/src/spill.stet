@@ -42,18 +42,18 @@ fn Spill.is_wide(self) -> Bool { @table_size.x >= @table_size.y }
 pub fn Spill.neck(self) -> F32 { min(@table_size.x, @table_size.y) * 0.11 }
 
 pub fn Spill.step(edit self, edit all: [Body], edit rng: Rng, seconds: F32) {
+  claim every bead, body in all { body.cell == (old all)[bead].cell }
+
   @seconds = min(@seconds + seconds, pouring_seconds * 2.0)
   due = (saturate(@progress()) * F32(all.size)).to_int_clamped(0, all.size)
-  for bead in @poured..due { all[bead] = @tumble_out(edit rng) }
+  for bead in @poured..due { @tumble_out(edit all[bead], edit rng) }
   @poured = due
 }
 
-fn Spill.tumble_out(self, edit rng: Rng) -> Body {
+fn Spill.tumble_out(self, edit body: Body, edit rng: Rng) {
   (side, vigor) = rng.float32_pair()
   sideways = side * 2.0 - 1.0
   distance = @neck() * (0.3 + 4.2 * vigor.sqrt())
-  Body {
-    at: @mouth() + direction(@aim()).perpendicular() * (sideways * @neck() * 0.45),
-    velocity: direction(@aim() + sideways * 1.45) * (distance * bodies.friction),
-  }
+  body.at = @mouth() + direction(@aim()).perpendicular() * (sideways * @neck() * 0.45)
+  body.velocity = direction(@aim() + sideways * 1.45) * (distance * bodies.friction)
 }

@@ -39,6 +39,8 @@ fn Spoon.touches(self, place: Vec2) -> Bool { distance_to_line(place, @from, @at
 pub fn Spoon.stir(self, edit book: Ledger, edit poured: [Body], seconds: F32) {
   require poured.size <= book.places.size
   claim book.keeps_beads_and_pins(old book)
+  claim every bead, place in book.places { place is :loose or place == (old book).places[bead] }
+  claim every bead, body in poured { body.cell == (old poured)[bead].cell }
 
   sweep = (@at - @from) / max(seconds, 0.001)
   for bead, edit body in poured {
@@ -55,6 +57,10 @@ pub fn Spoon.stir(self, edit book: Ledger, edit poured: [Body], seconds: F32) {
 }
 
 pub fn Spoon.scare(self, edit colony: [Ant]) {
+  claim every id, ant in colony {
+    ant.cell == (old colony)[id].cell and identical(ant.at, (old colony)[id].at)
+  }
+
   for edit ant in colony {
     if @touches(ant.at) { ant.heading = (ant.at - @at).normalize() else ant.heading }
   }

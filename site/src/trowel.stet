@@ -22,6 +22,8 @@ pub fn Trowel.new(at: Vec2, older: Size) -> Trowel { Trowel { older, at } }
 
 // Returns the cells that the line gains on the way.
 pub fn Trowel.move(edit self, to: Vec2, shape: Lattice) -> List<Cell> {
+  claim every cell in result { cell < shape.cell_count() }
+
   looks = ((to - @at).length() * looks_per_cell).ceil().to_int_clamped(1, 1_000_000)
   var line = List<Cell>()
   for look in 0..=looks {

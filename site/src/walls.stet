@@ -16,6 +16,22 @@ pub type Walls {
   pub readonly covered: Size = 0,
   pub readonly has_run_out: Bool = false,
 }
+  claim @is_walled.size == @shape.cell_count()
+  claim @covered == @is_walled.count(is_walled => is_walled) <= @shape.cell_count() / 5
+  claim are_cells_of(@is_walled, @standing)
+  claim every method { @shape == old @shape }
+
+// Says that a cell is walled exactly when some wall has it.
+spec fn are_cells_of(is_walled: [Bool], standing: [Wall]) -> Bool {
+  (every wall in standing {
+    every cell in wall { cell < is_walled.size and is_walled[cell] }
+  })
+    and every cell in 0..is_walled.size {
+      if is_walled[cell] {
+        any wall in standing { wall.has(cell) }
+      }
+    }
+}
 
 pub fn Walls.new(shape: Lattice) -> Walls {
   Walls { shape, is_walled: List.filled(shape.cell_count(), false) }
@@ -25,6 +41,12 @@ pub fn Walls.new(shape: Lattice) -> Walls {
 // would cover too much of the table.
 pub fn Walls.lay(edit self, cell: Cell, older: Size) -> Bool {
   require cell < @shape.cell_count()
+  claim result == (old @is_walled[cell] or (old @covered + 1) * 5 <= @shape.cell_count())
+  claim if result {
+    @is_walled == (old @is_walled).with_item_at(cell, true)
+  } else {
+    identical(self, Walls { ..old self, has_run_out: true })
+  }
 
   if not @is_walled[cell] {
     if @covered == @shape.cell_count() / 5 {
@@ -43,6 +65,8 @@ pub fn Walls.lay(edit self, cell: Cell, older: Size) -> Bool {
 
 // The nearest wall that's in reach, or the newest on a tie.
 pub fn Walls.near(self, at: Vec2, reach: F32) -> Size? {
+  claim if result is some(number) { number < @standing.size }
+
   under: Cell? = if @shape.has(at) { @shape.cell_at(at) } else { none }
   var nearest: Size? = none, shortest = reach
   for number, wall in @standing {
@@ -58,6 +82,10 @@ pub fn Walls.near(self, at: Vec2, reach: F32) -> Size? {
 
 pub fn Walls.take_down(edit self, number: Size) {
   require number < @standing.size
+  claim @standing == (old @standing)[..number] + (old @standing)[number + 1..]
+  claim every cell, is_walled in @is_walled {
+    if is_walled { (old @is_walled)[cell] }
+  }
 
   _ = @standing.remove(number)
   @is_walled = cells_of(@standing, @shape)
@@ -66,6 +94,12 @@ pub fn Walls.take_down(edit self, number: Size) {
 }
 
 fn cells_of(standing: [Wall], shape: Lattice) -> List<Bool> {
+  require every wall in standing {
+    every cell in wall { cell < shape.cell_count() }
+  }
+
+  claim result.size == shape.cell_count() and are_cells_of(result, standing)
+
   var is_walled = List.filled(shape.cell_count(), false)
   for wall in standing {
     for cell in wall { is_walled[cell] = true }

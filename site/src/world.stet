@@ -36,16 +36,39 @@ pub type World {
   claim @jar.poured <= @bodies.size
   // The scents are never out of date.
   claim @feelers.smells_pins_of(@book)
+  // Nor are the pens.
+  claim @walls.shape == @shape and @feelers.pens == Pens.of(@shape, @walls.is_walled)
+  claim every cell, is_walled in @walls.is_walled { @feelers.pens.is_open(cell) != is_walled }
+  // No bead rests on a wall, no ant stands on one, and a bead's body is in the pen of its place.
+  claim every cell, held in @book.cells { held is none or not @walls.is_walled[cell] }
+  claim every ant in @ants { ant.is_in_the_open(@shape, @feelers.pens) }
+  claim every bead, body in @bodies {
+    body.is_penned(@book.places[bead], @ants, @shape, @feelers.pens)
+  }
   // These hold for a method that's added later, too.
   claim every method { @book.has_same_beads(old @book) and @shape == old @shape }
   claim every method except [toggle_pin, move_pin] { @book.keeps_beads_and_pins(old @book) }
   claim every method except [dip_spoon, let_go] { @spoon.is_held == old @spoon.is_held }
   claim every method except [notice] { @feelers.senses == old @feelers.senses }
+  claim every method except [build, take_down, take_down_all] {
+    @walls == old @walls and @feelers.pens == old @feelers.pens and @keeps_ants_penned(old self)
+  }
+  claim every method except [build, take_down, take_down_all, move_pin] {
+    every bead, body in @bodies { body.keeps_pen(old @bodies[bead], @feelers.pens) }
+  }
+
+spec fn World.keeps_ants_penned(self, before: World) -> Bool {
+  every id, ant in @ants {
+    @feelers.pens.at(ant.cell) == @feelers.pens.at(before.ants[id].cell)
+  }
+}
 
 pub fn World.new(shape: Lattice, seed: Int) -> World { World.within(Walls.new(shape), seed) }
 
 // A spill on a table where these walls stand.
 pub fn World.within(take walls: Walls, seed: Int) -> World {
+  claim result.walls == old walls
+
   var rng = random.new(seed)
   shape = walls.shape
   pens = Pens.of(shape, walls.is_walled)
@@ -102,6 +125,7 @@ pub fn World.ant_near(self, at: Vec2) -> AntId? {
 // ## What the viewer does
 
 pub fn World.toggle_pin(edit self, bead: BeadId) {
+  require bead < @book.places.size
   claim @book.has_toggled(old @book, bead)
 
   @book.set_pinned(bead, @book.places[bead] is :lying(_))
@@ -110,7 +134,9 @@ pub fn World.toggle_pin(edit self, bead: BeadId) {
 
 // While `to` is on a wall, the bead is pinned where it is.
 pub fn World.move_pin(edit self, bead: BeadId, to: Vec2) {
+  require bead < @book.places.size
   claim @has_dragged(old self, bead, to)
+  claim every other, body in @bodies { other == bead or body.cell == old @bodies[other].cell }
 
   (:lying(from) | :pinned(from)) = @book.places[bead] else return
   cell = if @walls.is_walled[@shape.cell_at(to)] { from } else { @shape.cell_at(to) }
@@ -134,9 +160,34 @@ pub spec fn World.has_dragged(self, before: World, bead: BeadId, to: Vec2) -> Bo
 // Adds these cells to the wall of a drag that began when `older` walls stood, and leaves a gate at
 // each pin. Returns false if the wall ran out on the way.
 pub fn World.build(edit self, line: [Cell], older: Size) -> Bool {
+  require every cell in line { cell < @shape.cell_count() }
+  claim @book.jaws == old @book.jaws
+  claim every cell, is_walled in @walls.is_walled {
+    if old @walls.is_walled[cell] { is_walled } else if is_walled { line.has(cell) }
+  }
+
+  claim if result {
+    every cell in line { @walls.is_walled[cell] or @book.has_pin_at(cell) }
+  } else {
+    @walls.covered == @shape.cell_count() / 5 and @walls.has_run_out
+  }
+
+  claim every id, ant in @ants {
+    @upheaval_since(old self).allows(old @ants[id].cell, ant.cell)
+  }
+
+  claim every bead, body in @bodies {
+    identical(body, old @bodies[bead])
+      or @upheaval_since(old self).moves_fairly(old @book.places[bead], old @bodies[bead], body)
+  }
+
   covered = @walls.covered
   var is_laid = true
   for cell in line {
+    invariant every place in @book.places {
+      if place is :pinned(gate) { not @walls.is_walled[gate] }
+    }
+
     if @book.has_pin_at(cell) { continue }
     is_laid = @walls.lay(cell, older)
     if not is_laid { break }
@@ -156,10 +207,15 @@ pub fn World.build(edit self, line: [Cell], older: Size) -> Bool {
   is_laid
 }
 
+spec fn World.upheaval_since(self, before: World) -> Upheaval {
+  Upheaval { shape: @shape, before: before.feelers.pens, after: @feelers.pens }
+}
+
 pub fn World.take_down(edit self, wall: Size) {
   require wall < @walls.standing.size
   claim identical(@book, old @book)
 
+  bodies.note_cells(edit @bodies, @book, @ants)
   @walls.take_down(wall)
   @feelers.pens = Pens.of(@shape, @walls.is_walled)
   @feelers.renew_scents(@book)
@@ -169,7 +225,7 @@ pub fn World.take_down_all(edit self) {
   claim identical(@book, old @book)
 
   @walls = Walls.new(@shape)
-  @feelers.pens = Pens.open()
+  @feelers.pens = Pens.of(@shape, @walls.is_walled)
   @feelers.renew_scents(@book)
 }
 
@@ -234,6 +290,7 @@ fn World.move_ants(edit self, seconds: F32) {
 
   steps = steps_in(seconds)
   for done in 0..steps {
+    invariant Ant.step.calls.size == done * @ants.size
     invariant every other in 0..@ants.size { Ant.step(id: other).calls.size == done }
 
     for id, edit ant in @ants {
