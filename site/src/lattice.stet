@@ -95,3 +95,18 @@ pub fn Lattice.beside(self, cell: Cell) -> List<Cell> {
 
   sides.filter_map(side => @neighbor(cell, side))
 }
+
+// Says that `to` is one of the six cells beside `from`.
+pub spec fn Lattice.leads(self, from: Cell, to: Cell) -> Bool {
+  any side in sides { @neighbor(from, side) == to }
+}
+
+pub proof fn a_way_leads_back(shape: Lattice, from: Cell, side: Offset, to: Cell) {
+  require from < shape.cell_count() and sides.has(side) and shape.neighbor(from, side) == to
+  claim shape.leads(to, from)
+
+  spec back = Offset { down: -side.down, halves: -side.halves }
+  prove sides.has(back) and (side.down + side.halves) % 2 == 0
+  prove to / shape.columns == from / shape.columns + side.down
+  prove shape.neighbor(to, back) == from
+}

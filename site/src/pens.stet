@@ -15,9 +15,47 @@ pub type Pens { labels: List<Pen?> = [], pub readonly count: Size = 1 }
 // The one pen of a table without walls.
 pub fn Pens.open() -> Pens { Pens {} }
 
+// Says that only a wall or the rim lies between the cells that are `inside` and the rest.
+pub spec fn is_walled_off(inside: [Bool], shape: Lattice, is_walled: [Bool]) -> Bool {
+  inside.size == is_walled.size and every cell in 0..inside.size {
+    every side in lattice.sides {
+      if shape.neighbor(cell, side) is some(next) and not is_walled[cell] and not is_walled[next] {
+        inside[cell] == inside[next]
+      }
+    }
+  }
+}
+
+// Says that each open cell beside this one has the same label.
+spec fn is_spread_from(cell: Cell, labels: [Pen?], shape: Lattice, is_walled: [Bool]) -> Bool {
+  every side in lattice.sides {
+    if shape.neighbor(cell, side) is some(next) { is_walled[next] or labels[next] == labels[cell] }
+  }
+}
+
 pub fn Pens.of(shape: Lattice, is_walled: [Bool]) -> Pens {
   require is_walled.size == shape.cell_count()
   claim every cell in 0..is_walled.size { result.is_open(cell) != is_walled[cell] }
+
+  // Open cells that join are in one pen, and no pen has cells on both sides of a closed wall.
+  claim every cell in 0..is_walled.size {
+    every side in lattice.sides {
+      if shape.neighbor(cell, side) is some(next) and not is_walled[cell] and not is_walled[next] {
+        result.at(cell) == result.at(next)
+      }
+    }
+  }
+
+  claim every inside: List<Bool> {
+    if is_walled.has(true) and is_walled_off(inside, shape, is_walled) {
+      every a in 0..is_walled.size {
+        every b in 0..is_walled.size {
+          if result.is_open(a) and result.at(a) == result.at(b) { inside[a] == inside[b] }
+        }
+      }
+    }
+  }
+
   claim never panics
   claim terminates
 
@@ -25,6 +63,20 @@ pub fn Pens.of(shape: Lattice, is_walled: [Bool]) -> Pens {
   var labels = List<Pen?>.filled(is_walled.size, none), count: Size = 0
   for cell in 0..is_walled.size {
     invariant count <= cell and labels.size == is_walled.size
+    invariant every other, label in labels {
+      label is none or is_spread_from(other, labels, shape, is_walled)
+    }
+
+    invariant every inside: List<Bool> {
+      if is_walled_off(inside, shape, is_walled) {
+        every a, label in labels {
+          every b, other in labels {
+            if label is not none and label == other { inside[a] == inside[b] }
+          }
+        }
+      }
+    }
+
     invariant every done in 0..cell { is_walled[done] or labels[done] is not none }
     invariant every other, label in labels {
       if label is some(pen) { pen < count and not is_walled[other] }
@@ -41,6 +93,24 @@ pub fn Pens.of(shape: Lattice, is_walled: [Bool]) -> Pens {
 fn flood(edit labels: [Pen?], start: Cell, pen: Pen, shape: Lattice, is_walled: [Bool]) {
   require labels.size == is_walled.size == shape.cell_count()
   require start < labels.size and labels[start] is none and not is_walled[start]
+  proved require every cell, label in labels {
+    label != pen
+      and (label is none
+        or (not is_walled[cell] and is_spread_from(cell, labels, shape, is_walled)))
+  }
+
+  claim every cell, label in labels {
+    label is none or is_spread_from(cell, labels, shape, is_walled)
+  }
+
+  claim every inside: List<Bool> {
+    if is_walled_off(inside, shape, is_walled) {
+      every cell, label in labels {
+        if label == pen { inside[cell] == inside[start] }
+      }
+    }
+  }
+
   claim labels[start] == pen
   claim every cell, label in labels {
     label == (old labels)[cell]
@@ -50,13 +120,58 @@ fn flood(edit labels: [Pen?], start: Cell, pen: Pen, shape: Lattice, is_walled: 
   labels[start] = pen
   var edge: List<Cell> = [start]
   while edge.pop() is some(cell) {
+    invariant every other in edge { other < labels.size and labels[other] == pen }
+    invariant every other, label in labels {
+      label == (old labels)[other]
+        or ((old labels)[other] is none and label == pen and not is_walled[other])
+    }
+
+    invariant every inside: List<Bool> {
+      if is_walled_off(inside, shape, is_walled) {
+        every other, label in labels {
+          if label == pen { inside[other] == inside[start] }
+        }
+      }
+    }
+
+    invariant every other, label in labels {
+      label != pen or edge.has(other) or is_spread_from(other, labels, shape, is_walled)
+    }
+
     decreases labels.count(label => label is none) + edge.size
 
     spec left = labels.count(label => label is none) + edge.size
-    for side in lattice.sides {
+    for done, side in lattice.sides {
+      invariant every other in edge { other < labels.size and labels[other] == pen }
+      invariant every other, label in labels {
+        label == (old labels)[other]
+          or ((old labels)[other] is none and label == pen and not is_walled[other])
+      }
+
+      invariant every inside: List<Bool> {
+        if is_walled_off(inside, shape, is_walled) {
+          every other, label in labels {
+            if label == pen { inside[other] == inside[start] }
+          }
+        }
+      }
+
+      invariant labels[cell] == pen
+      invariant every other, label in labels {
+        label != pen
+          or other == cell
+          or edge.has(other)
+          or is_spread_from(other, labels, shape, is_walled)
+      }
+
+      invariant every earlier in lattice.sides[..done] {
+        if shape.neighbor(cell, earlier) is some(next) { is_walled[next] or labels[next] == pen }
+      }
+
       invariant labels.count(label => label is none) + edge.size == left
 
       next = shape.neighbor(cell, side) else continue
+      proof lattice.a_way_leads_back(shape, cell, side, next)
       if is_walled[next] or labels[next] is not none { continue }
       labels[next] = pen
       edge.push(next)
