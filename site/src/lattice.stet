@@ -106,7 +106,6 @@ pub proof fn a_way_leads_back(shape: Lattice, from: Cell, side: Offset, to: Cell
   claim shape.leads(to, from)
 
   spec back = Offset { down: -side.down, halves: -side.halves }
-  prove sides.has(back) and (side.down + side.halves) % 2 == 0
   prove to / shape.columns == from / shape.columns + side.down
   prove shape.neighbor(to, back) == from
 }

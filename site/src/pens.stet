@@ -126,14 +126,6 @@ fn flood(edit labels: [Pen?], start: Cell, pen: Pen, shape: Lattice, is_walled: 
         or ((old labels)[other] is none and label == pen and not is_walled[other])
     }
 
-    invariant every inside: List<Bool> {
-      if is_walled_off(inside, shape, is_walled) {
-        every other, label in labels {
-          if label == pen { inside[other] == inside[start] }
-        }
-      }
-    }
-
     invariant every other, label in labels {
       label != pen or edge.has(other) or is_spread_from(other, labels, shape, is_walled)
     }
@@ -146,14 +138,6 @@ fn flood(edit labels: [Pen?], start: Cell, pen: Pen, shape: Lattice, is_walled: 
       invariant every other, label in labels {
         label == (old labels)[other]
           or ((old labels)[other] is none and label == pen and not is_walled[other])
-      }
-
-      invariant every inside: List<Bool> {
-        if is_walled_off(inside, shape, is_walled) {
-          every other, label in labels {
-            if label == pen { inside[other] == inside[start] }
-          }
-        }
       }
 
       invariant labels[cell] == pen

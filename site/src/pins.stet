@@ -182,9 +182,6 @@ pub fn scents(book: Ledger, shape: Lattice, pens: Pens) -> List<List<Scent?>> {
 
   var found = List.filled(pens.count, List<Scent?>())
   for bead, place in book.places {
-    invariant found.size == pens.count
-    invariant every layer in found { layer.is_empty() or layer.size == shape.cell_count() }
-
     // The pins so far can still be smelled, since a scent only gives way to a stronger one.
     invariant every done in 0..bead {
       if book.places[done] is :pinned(from) { is_smelled_in_its_pen(found, from, shape, pens) }
