@@ -34,7 +34,15 @@ fn add_run(edit strips: List<Strip>, run: [Cell], walls: Walls) {
   line = evened(evened(centers, 5, 0.35), 2, 0.15)
   for k in 1..run.size { strips.push(Strip { from: line[k - 1], to: line[k] }) }
 
+  // Where it only grazes the rim, it seals there too.
   last = run.size - 1
+  for k in 1..last {
+    to = rim_beside(run[k], walls.shape) else continue
+    if [run[k - 1], run[k + 1]].any(cell => rim_beside(cell, walls.shape) is none) {
+      strips.push(Strip { from: line[k], to })
+    }
+  }
+
   strips.push(ending(run[0], run[..min(3, run.size)], walls))
   strips.push(ending(run[last], run[max(last - 2, 0)..], walls))
 }

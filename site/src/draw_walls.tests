@@ -30,3 +30,8 @@ test "a wall that ends beside another is seen to meet it" {
   expect is_covered(strips, shape.center(280).mix(shape.center(310), 0.5))
   expect posts_in(strips).is_empty()
 }
+
+test "a wall that grazes the rim is seen to meet it" {
+  strips = strips_of(walls_of(shape, [[98, 69, 39, 10, 40, 71, 101]]))
+  expect is_covered(strips, vec2(10.5, 0.0))
+}
