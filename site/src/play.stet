@@ -110,6 +110,8 @@ fn Session.obey_viewer(edit self, gestures: [Gesture]) {
   @world.set_keenness(settings.keenness)
   (tool, pen_count) = (settings.tool, @world.feelers.pens.count)
   for made in gestures {
+    invariant if @hand.dragged is some(bead) { bead < @world.book.places.size }
+
     // Nothing is done to a table that can't be seen, but a drag still has to end.
     gesture = if play.has_gpu == true { made } else { Gesture.release }
     @hand.use(tool, gesture, edit @world, tabletop.viewpoint.reach())

@@ -69,3 +69,13 @@ test "a drag lays nothing while it's off the table" {
   line = line_along([vec2(3.5, 3.0), vec2(3.5, -2.0), vec2(15.5, -2.0), vec2(15.5, 3.0)])
   expect line.filter(cell => cell < 24) == [3, 15]
 }
+
+test "a drag that comes back to its start closes a ring" {
+  (radius, moves) = (F32(each(3..9)), each(7, 40, 500))
+  start = F32(each(0..12)) * 0.53
+  ring = List.filled_by(
+    moves + 1,
+    k => shape.size() / 2.0 + shading.direction(start + F32(k) * 6.2832 / F32(moves)) * radius,
+  )
+  expect pens_with(shape, line_along(ring)).count == 2
+}
