@@ -90,6 +90,8 @@ pub fn Pens.of(shape: Lattice, is_walled: [Bool]) -> Pens {
   Pens { labels, count }
 }
 
+// Gives a new pen's label to all that can be reached from `start`. `edge` is the cells that have
+// it, and whose neighbors are still to be looked at.
 fn flood(edit labels: [Pen?], start: Cell, pen: Pen, shape: Lattice, is_walled: [Bool]) {
   require labels.size == is_walled.size == shape.cell_count()
   require start < labels.size and labels[start] is none and not is_walled[start]

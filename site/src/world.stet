@@ -50,6 +50,7 @@ pub type World {
   claim every method except [toggle_pin, move_pin] { @book.keeps_beads_and_pins(old @book) }
   claim every method except [dip_spoon, let_go] { @spoon.is_held == old @spoon.is_held }
   claim every method except [notice] { @feelers.senses == old @feelers.senses }
+  // While the walls stay as they are, nothing leaves its pen but a dragged pin.
   claim every method except [build, take_down, take_down_all] {
     @walls == old @walls and @feelers.pens == old @feelers.pens and @keeps_ants_penned(old self)
   }
