@@ -5,6 +5,7 @@ A jar of glass beads is tipped onto a slate table, and ants tidy it. Each ant te
 - **Stir** the heaps with a spoon, and watch them mend.
 - **Pin** a bead, or drag it somewhere new. Its scent makes it the start of a heap. A tap near a pin frees that pin, so zoom in to pin a bead that's right beside one.
 - Draw a **Wall**, and the ants fill each pen with a mosaic of its own. A tap takes the nearest wall down, and a button takes them all down.
+- **Shake the table**, from the menu of jars or with `x`, and watch the same beads be sorted again round the same pins.
 - Choose whether the ants notice **hue, size or shine**, in any mix, and see the table as they do.
 - Slide from **islands to rivers**, which sets how keenly an ant turns toward beads like its own.
 - **Follow** one ant, and see what it makes of each place that it passes. While it carries a bead over a taken cell, its card says "No room here" in place of its urge.
@@ -30,6 +31,15 @@ Cells without a wall are *open*, and open cells that join side to side make a *p
 - To an ant, walls and other pens are bare table, and only the pins of its own pen have a scent. That scent carries over a wall as it does over the rim, so a heap still gathers round a pin that's beside one.
 - While walls stand, a spill keeps them and the table's size. Each pen gets its share of the ants, which start anywhere in it.
 
+## Shaking
+
+A shake tosses every unpinned bead that has left the jar, and each comes down in a cell that's drawn at random. It isn't a spill, so all else carries on, including a drag.
+
+- **Among walls, each pen is shaken by itself.** The ticket has beads land all over the table, but no bead may cross a wall, and that rule comes first. So a bead lands anywhere in its own pen, and flies round walls and through gates to get there. One that hasn't rested since it left the jar has no pen yet, and lands in any.
+- A bead is in the air for a second or so, out of reach of the ants and the spoon. If its cell has been taken by then, it rolls on to a free one. If a new wall is in its way, it bounces off and rolls.
+- While beads are in the air, the pinned ones are drawn over them.
+- A shake that's asked for while the GPU is lost does nothing, then or later.
+
 ## The rules
 
 Each rule is proved, up to the point that's named under it.
@@ -41,7 +51,7 @@ Each rule is proved, up to the point that's named under it.
    - Turning the events of the pointer and the keys into gestures is only tested. That includes that a drag grabs just once, where it begins or where its tool is changed to Pin or Wall, and that the pointer and Space can't use the tool at the same time. A drag that has lost its bead, as to a spill or a lost GPU, takes no other.
    - Finding the bead that's meant is only tested. A pin that's close by is found first, so that it's easy to take out. So that nothing is done unseen, a gesture counts only as letting go while the GPU is lost, which is only tested.
 4. **A better local match never makes an ant less likely to put its bead down,** or more likely to pick one up.
-   - *The choice.* An ant that isn't pausing walks on, unless it's among walls and bumps into one or the rim, and chooses once in each cell that it enters. Over a free cell, it puts its bead down exactly when its next roll is under a chance that depends only on the match. That chance never falls as the match rises, and is certain from a 50% match upward. Only the spoon, a dragged pin or a new wall sets a bead rolling again.
+   - *The choice.* An ant that isn't pausing walks on, unless it's among walls and bumps into one or the rim, and chooses once in each cell that it enters. Over a free cell, it puts its bead down exactly when its next roll is under a chance that depends only on the match. That chance never falls as the match rises, and is certain from a 50% match upward. Only the spoon, a dragged pin, a new wall or a shake sets a bead rolling again.
    - *The match.* It's made of the neighbors and of the pins that are close by, and all that follows is about those in the ant's own pen. A bead is *welcome* if its likeness to the ant's is above zero. Whatever else lies on the table, and whatever other pins there are, bringing a welcome bead to a bare cell or pinning it never lowers the match, and doing either with any other bead never raises it. Nor does it fall when a bead, pinned or not, is swapped for a more alike one. So a welcome bead never makes an ant less likely to put its own down, or more likely to pick one up.
    - *Two places.* Between any two beads, cells or tables, the match is no lower if each neighbor is at least as like the bead, no welcome scent is lost, weaker or less alike, and no unwelcome one is new, stronger or less alike. A bare cell counts as neither like nor unlike. Whatever the pins, an ant always puts its bead down in a gap if all 30 cells in its reach are in its pen and hold the bead's own kind.
    - *That a pin counts for more, and by how much,* is only tested. It counts from as far as about five cells off. A close match adds to the match, a looser one that's still welcome counts just as it would unpinned, and an unwelcome one takes from it. Of several pins, the one that adds most and the one that takes most count. The ants steer by their pen's nearest pin alone, which isn't part of the match.
