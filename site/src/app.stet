@@ -10,6 +10,7 @@ import ./play
 import ./readout { Readout }
 import ./refuges
 import ./settings
+import ./shake
 import ./spoon
 import ./tabletop { Tabletop }
 import ./toolbar { Toolbar }
@@ -25,15 +26,17 @@ claim never uses ledger.Ledger.lift except [choices.choose]
 claim never uses ledger.Ledger.put_down except [choices.choose]
 claim never uses choices.choose except [ants.Ant.step]
 
-// Once it's down, only the spoon, a dragged pin or a new wall sets it rolling again.
+// Once it's down, only the spoon, a dragged pin, a new wall or a shake sets it rolling again.
 claim never uses ledger.Ledger.knock_loose except [
   spoon.Spoon.stir,
   ledger.Ledger.move_pin,
   refuges.Upheaval.move_beads,
+  shake.toss_all,
 ]
 
 claim never uses spoon.Spoon.stir except [world.World.move_spoon]
 claim never uses refuges.Upheaval.move_beads except [world.World.build]
+claim never uses shake.toss_all except [world.World.shake]
 
 // A pin only ever changes by a gesture.
 claim never uses ledger.Ledger.set_pinned except [hand.Hand.use]

@@ -2,6 +2,7 @@
 import random { Rng }
 import shading { Vec2, direction, exp, vec2 }
 import ./ants { Ant }
+import ./flights { Flight }
 import ./lattice { Lattice }
 import ./ledger { BeadId, Cell, Ledger, Place }
 import ./pens { Pens }
@@ -13,9 +14,18 @@ const resting_speed: F32 = 3.0
 // A bead that rolls no farther than this can't get past the cells beside its own.
 const longest_hop: F32 = 0.4
 
+// A bead's middle comes no nearer to the rim than this.
+const rim_margin: F32 = 0.5
+
 // `cell` is the one that it's in or over, which it may not be seen to have reached yet. It's none
-// until the bead first comes to rest, and for that long it passes over walls.
-pub data Body { at: Vec2 = Vec2.zero(), velocity: Vec2 = Vec2.zero(), cell: Cell? = none }
+// until the bead first comes to rest, and for that long it passes over walls. It has a `flight`
+// from a shake until it comes down.
+pub data Body {
+  at: Vec2 = Vec2.zero(),
+  velocity: Vec2 = Vec2.zero(),
+  cell: Cell? = none,
+  flight: Flight? = none,
+}
 
 // Says that a bead which has rested is over an open cell, in the pen of its place in the ledger.
 pub spec fn Body.is_penned(self, place: Place, colony: [Ant], shape: Lattice, pens: Pens) -> Bool {
@@ -50,13 +60,7 @@ pub fn Body.roll(
     or (@cell is some(cell) and book.places == (old book.places).with_item_at(bead, :lying(cell)))
 
   @velocity *= exp(-friction * seconds)
-  cell = if @cell is some(from) and pens.has_walls() {
-    @roll_in_pen(from, shape, pens, seconds)
-  } else {
-    @roll_on(shape, seconds)
-  }
-
-  if @cell is not none { @cell = cell }
+  cell = @travel(shape, pens, seconds)
   if @velocity.length() > resting_speed { return }
 
   if book.cells[cell] is none and pens.is_open(cell) {
@@ -69,7 +73,47 @@ pub fn Body.roll(
   }
 }
 
+// Moves a tossed bead along its route. Once that's over, or a new wall has turned it back, it's
+// left to roll.
+pub fn Body.fly(edit self, shape: Lattice, pens: Pens, seconds: F32) {
+  proved require @is_penned(:loose, [], shape, pens)
+  claim @keeps_pen(old self, pens) and @is_penned(:loose, [], shape, pens)
+
+  var flight = @flight.take() else return
+  flight.flown += seconds
+  var left = seconds
+  while left > 0.0 and flight.turns.last() is some(turn) {
+    needed = (turn - @at).length() / flight.speed
+    spent = min(needed, left)
+    @velocity = (turn - @at).normalize_or_zero() * flight.speed
+    aimed = @at + @velocity * spent
+    _ = @travel(shape, pens, spent)
+    has_bounced = (@at - aimed).length() > 0.01
+    if has_bounced { return }
+    if needed <= left { _ = flight.turns.pop() }
+    left -= spent
+  }
+
+  if flight.is_over() { @velocity = Vec2.zero() } else { @flight = flight }
+}
+
+// Where a bead that's flying to this cell heads.
+pub fn spot_in(cell: Cell, shape: Lattice) -> Vec2 {
+  shape.keep_inside(shape.center(cell), rim_margin)
+}
+
 // Returns the cell that it ends over.
+fn Body.travel(edit self, shape: Lattice, pens: Pens, seconds: F32) -> Cell {
+  cell = if @cell is some(from) and pens.has_walls() {
+    @roll_in_pen(from, shape, pens, seconds)
+  } else {
+    @roll_on(shape, seconds)
+  }
+
+  if @cell is not none { @cell = cell }
+  cell
+}
+
 fn Body.roll_on(edit self, shape: Lattice, seconds: F32) -> Cell {
   @at += @velocity * seconds
   @bounce_off_rim(shape)
@@ -102,7 +146,7 @@ fn Body.roll_in_pen(edit self, from: Cell, shape: Lattice, pens: Pens, seconds: 
 }
 
 fn Body.bounce_off_rim(edit self, shape: Lattice) {
-  inside = shape.keep_inside(@at, 0.5)
+  inside = shape.keep_inside(@at, rim_margin)
   @velocity *= vec2(
     if inside.x == @at.x { 1.0 } else { -0.8 },
     if inside.y == @at.y { 1.0 } else { -0.8 },

@@ -10,6 +10,7 @@ import ./ledger { AntId, BeadId, Cell, Ledger }
 import ./pens { Pens }
 import ./pins
 import ./refuges { Upheaval }
+import ./shake
 import ./spill { Spill }
 import ./spoon { Spoon }
 import ./walls { Walls }
@@ -230,6 +231,10 @@ pub fn World.take_down_all(edit self) {
   @feelers.renew_scents(@book)
 }
 
+pub fn World.shake(edit self) {
+  shake.toss_all(edit @book, edit @bodies[..@jar.poured], @shape, @feelers.pens, edit @rng)
+}
+
 pub fn World.notice(edit self, senses: Senses) {
   claim identical(@book, old @book)
   claim @feelers.senses == senses
@@ -315,6 +320,7 @@ fn World.move_beads(edit self, seconds: F32) {
   for bead in 0..@jar.poured {
     edit body = @bodies[bead]
     match @book.places[bead] {
+      :loose if body.flight is not none => body.fly(@shape, @feelers.pens, seconds)
       :loose => body.roll(bead, edit @book, @shape, @feelers.pens, edit @rng, seconds)
       :lying(cell) | :pinned(cell) => {
         if @book.places[bead] is :lying(_) { body.catch_up(cell, @shape, @feelers.pens) }
