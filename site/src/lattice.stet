@@ -3,7 +3,7 @@
 import shading { Vec2, vec2 }
 import ./ledger { Cell }
 
-const row_height: F32 = 0.8660254
+pub const row_height: F32 = 0.8660254
 
 pub type Side = Int where 1 <= it <= 1000
 pub data Lattice { columns: Side, rows: Side }

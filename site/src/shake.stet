@@ -1,11 +1,12 @@
 // A shake of the table, which tosses the beads and chooses where each will come down.
 import random { Rng }
-import shading
-import ./bodies { Body }
+import shading { Vec2, mix }
+import ./bodies { Body, spot_in }
 import ./flights { Flight }
 import ./lattice { Lattice }
 import ./ledger { Cell, Ledger }
 import ./pens { Pens }
+import ./routes { Routes }
 
 // The beads don't all land at once.
 const shortest_flight: F32 = 0.9
@@ -18,21 +19,23 @@ pub fn toss_all(edit book: Ledger, edit poured: [Body], shape: Lattice, pens: Pe
   for bead in 0..book.places.size { book.knock_loose(bead) }
 
   by_pen = pens.cells(shape)
+  routes = Routes.new(shape, pens, by_pen.filter_map(cells => rng.choice(cells)))
   var free = by_pen.map(cells => cells.filter(cell => not book.has_pin_at(cell)))
   for bead, edit body in poured {
     if book.places[bead] is :pinned(_) { continue }
-    pen = pens.at(body.cell else continue) else continue
+    from = body.cell else continue
+    pen = pens.at(from) else continue
 
     // A pen may have more beads than cells.
     goal = draw(edit free[pen], edit rng) else rng.choice(by_pen[pen]) else continue
-    toss(edit body, goal, shape, edit rng)
+    toss(edit body, routes.between(from, goal), shape, edit rng)
   }
 
   // A bead that's on its way from the jar has no pen yet, so it may have any cell that's left.
   var left = free.flat_map(cells => cells)
   for edit body in poured {
     if body.cell is none and draw(edit left, edit rng) is some(goal) {
-      toss(edit body, goal, shape, edit rng)
+      toss(edit body, [spot_in(goal, shape)], shape, edit rng)
     }
   }
 }
@@ -42,9 +45,9 @@ fn draw(edit cells: List<Cell>, edit rng: Rng) -> Cell? {
   if cells.is_empty() { none } else { cells.swap_remove(rng.below(cells.size)) }
 }
 
-fn toss(edit body: Body, goal: Cell, shape: Lattice, edit rng: Rng) {
+fn toss(edit body: Body, route: [Vec2], shape: Lattice, edit rng: Rng) {
   // It may still be seen on its way to its cell, or be too near the rim to fly straight.
-  body.at = bodies.spot_in(body.cell else shape.cell_at(body.at), shape)
-  seconds = shading.mix(shortest_flight, longest_flight, F32(rng.float()))
-  body.flight = Flight.new(body.at, [bodies.spot_in(goal, shape)], seconds)
+  body.at = spot_in(body.cell else shape.cell_at(body.at), shape)
+  seconds = mix(shortest_flight, longest_flight, F32(rng.float()))
+  body.flight = Flight.new(body.at, route, seconds)
 }

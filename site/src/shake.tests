@@ -1,7 +1,9 @@
 import shading { Vec2, vec2 }
 import ./ledger { census }
+import ./pens { column_of, row_of }
 import ./tidiness
-import ./world { World, full_table, run_for, small_table }
+import ./walls { Walls, walls_of }
+import ./world { World, awkward_walls, count_by_pen, full_table, ring_of, run_for, small_table }
 
 fn percent_sorted(world: World) -> Int { tidiness.percent_sorted(world.book, world.feelers) }
 
@@ -161,4 +163,112 @@ test "a second shake gives a new jumble, even before the first has settled" {
       .filled_by(718, bead => once.book.places[bead] == twice.book.places[bead])
       .count(is_same => is_same)
     < 5
+}
+
+// ## Walls
+
+test "among walls, each pen keeps its beads and is jumbled by itself" {
+  var world = World.within(awkward_walls(), each(1, 2, 3))
+  run_for(edit world, 20, pace: 0.0)
+  before = copy world
+  world.shake()
+  for _ in 0..32 {
+    world.step(0.05, 0.0)
+    expect count_by_pen(world) == count_by_pen(before)
+  }
+
+  expect count_lying(world) == 718
+  expect List
+      .filled_by(718, bead => world.book.places[bead] == before.book.places[bead])
+      .count(is_same => is_same)
+    < 20
+}
+
+test "beads fly through a gate to land all over the table, and never over its wall" {
+  set_time_limit(120s)
+  gate = 48 * 155 + 20
+  wall = row_of(full_table, 48).filter(cell => cell != gate)
+  var world = World.within(walls_of(full_table, [wall]), 4)
+  run_for(edit world, 20, pace: 0.0)
+  (before, opening) = (copy world, full_table.center(gate))
+  world.shake()
+
+  // The steps are so short that no bead goes as far as two cells in one.
+  for _ in 0..400 {
+    seen = world.bodies.map(body => body.at)
+    world.step(0.004, 0.0)
+    for bead, body in world.bodies {
+      if (body.at.y < opening.y) != (seen[bead].y < opening.y) {
+        expect (body.at - opening).length() < 2.5
+      }
+    }
+  }
+
+  expect count_lying(world) == 7142
+  expect_evenly_spread(world)
+  expect_half_crossed(before, world, at => at.y < opening.y)
+}
+
+// The walls cover nearly a fifth of the table, and leave one corridor that winds to and fro.
+fn maze() -> Walls {
+  walls_of(full_table, List.filled_by(19, k => row_of(full_table, k * 5 + 2)[k % 2..154 + k % 2]))
+}
+
+test "even in a maze, the beads land evenly and in time" {
+  set_time_limit(120s)
+  var world = World.within(maze(), 5)
+  run_for(edit world, 20, pace: 0.0)
+  before = copy world
+  world.shake()
+  run_for(edit world, 2, pace: 0.0)
+  expect world.feelers.pens.count == 1 and count_lying(world) == 7142
+  expect_half_crossed(before, world, at => at.y < full_table.size().y / 2.0)
+}
+
+test "a pen with more beads than cells is filled again, and keeps the rest" {
+  var world = settled_table(2)
+
+  // Each ring sweeps some of the beads inward.
+  for k in 0..6 {
+    if k > 1 { world.take_down(0) }
+    expect world.build(ring_of(small_table, 7.0 - F32(k) * 0.8), world.walls.standing.size)
+    run_for(edit world, 2, pace: 0.0)
+  }
+
+  world.take_down(0)
+  (counts, room) = (count_by_pen(world), world.feelers.pens.cells(small_table)[1].size)
+  world.shake()
+  expect world.bodies.all(body => body.flight is not none)
+
+  run_for(edit world, 5, pace: 0.0)
+  expect count_by_pen(world) == counts and counts[1].1 > room
+  expect count_lying(world) == 718 - (counts[1].1 - room)
+}
+
+test "beads in the air bounce off a new wall" {
+  var world = settled_table(6)
+  world.shake()
+  for _ in 0..each(0, 5, 15) { world.step(0.05, 0.0) }
+  expect world.build(column_of(small_table, 20), 0)
+  counts = count_by_pen(world)
+  for _ in 0..100 {
+    world.step(0.05, 0.0)
+    expect count_by_pen(world) == counts
+  }
+
+  expect count_lying(world) >= 711
+}
+
+test "beads that haven't rested since the jar are tossed into any pen" {
+  var world = World.within(walls_of(small_table, [column_of(small_table, 34)]), 7)
+  for _ in 0..15 { world.step(0.05, 0.0) }
+  fresh = List<Size>
+    .filled_by(world.jar.poured, bead => bead)
+    .filter(bead => world.bodies[bead].cell is none)
+  expect fresh.size > 70 and fresh.all(bead => world.bodies[bead].at.x < 30.0)
+
+  world.shake()
+  run_for(edit world, 20, pace: 0.0)
+  beyond = fresh.count(bead => world.bodies[bead].at.x > 35.0)
+  expect count_lying(world) == 718 and fresh.size / 10 < beyond < fresh.size / 3
 }

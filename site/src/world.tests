@@ -312,7 +312,7 @@ pub fn ring_of(shape: Lattice, radius: F32) -> List<Cell> {
 }
 
 // This has a corridor one cell wide, a strip along the rim and a pen of one cell.
-fn awkward_walls() -> Walls {
+pub fn awkward_walls() -> Walls {
   walls_of(small_table, [
     row_of(small_table, 1), row_of(small_table, 20), row_of(small_table, 22),
     column_of(small_table, 30), small_table.beside(450),
