@@ -38,6 +38,11 @@ claim never uses spoon.Spoon.stir except [world.World.move_spoon]
 claim never uses refuges.Upheaval.move_beads except [world.World.build]
 claim never uses shake.toss_all except [world.World.shake]
 
+// Only the shelf and its shortcut ask for a shake.
+claim never uses world.World.shake except [play.Session.shake]
+claim never uses play.Session.shake except [play.run_frames]
+claim never uses play.ask_for_shake except [toolbar.Shelf, keys.run]
+
 // A pin only ever changes by a gesture.
 claim never uses ledger.Ledger.set_pinned except [hand.Hand.use]
 claim never uses hand.Hand.use except [play.Session.obey_viewer]

@@ -256,7 +256,7 @@ test "nothing but a spill takes the beads away" {
   tap(tab, 400.0, 100.0)
   wait(1s)
   tab.click("Let it go")
-  for key in ["k", "k", "h", "h"] {
+  for key in ["k", "k", "h", "h", "x"] {
     tab.press(key)
     wait(200ms)
   }
@@ -493,6 +493,7 @@ test "the keys work the controls, and the help lists them" {
   tab.press("?")
   expect tab.is_visible("Nobody is in charge") and tab.is_visible("Notice shine")
   expect tab.has_text(css(".help dl"), "Wall") and tab.has_text(css(".help"), "With the Wall tool")
+  expect tab.has_text(css(".help dl"), "Shake the table")
   tab.click("Back to the table")
   expect not tab.is_visible("Nobody is in charge")
 }

@@ -4,6 +4,7 @@ import widgets/dialog
 import widgets/shortcuts { Command }
 import ./following
 import ./hand { Tool }
+import ./play
 import ./settings { Trait }
 import ./tabletop
 
@@ -14,6 +15,7 @@ type Order =
   | pause
   | hurry
   | spill
+  | shake
   | zoom(F64)
   | look_at_all
   | help
@@ -30,6 +32,7 @@ const commands: List<Command<Order>> = [
   Command { id: :pause, label: "Pause the ants", keys: "k" },
   Command { id: :hurry, label: "Hurry the ants", keys: "h" },
   Command { id: :spill, label: "Spill the jar again", keys: "shift+n" },
+  Command { id: :shake, label: "Shake the table", keys: "x" },
   Command { id: :zoom(1.5), label: "Zoom in", keys: "plus" },
   Command { id: :zoom(1.0 / 1.5), label: "Zoom out", keys: "-" },
   Command { id: :look_at_all, label: "Show the whole table", keys: "escape" },
@@ -53,6 +56,7 @@ pub fn press(event: KeyEvent) {
 
 fn run(order: Order) {
   claim if order != :spill { settings.spill never called }
+  claim if order != :shake { play.ask_for_shake never called }
 
   match order {
     :take_tool(tool) => settings.pick_up(tool)
@@ -61,6 +65,7 @@ fn run(order: Order) {
     :pause => settings.set_pace(if settings.pace == :paused { :steady } else { :paused })
     :hurry => settings.set_pace(if settings.pace == :hurried { :steady } else { :hurried })
     :spill => settings.spill(settings.jar)
+    :shake => play.ask_for_shake()
     :zoom(scale) => tabletop.zoom_by(scale)
     :look_at_all => following.stop_and_zoom_out()
     :help => @shows_help = true
@@ -81,6 +86,10 @@ pub view Help() {
       <p>
         "With the Wall tool, drag to part the table into pens, and tap a wall to take it down. A "
         "wall leaves a gate at a pin. Walls stay when you spill another jar."
+      </p>
+      <p>
+        "To see the same beads sorted again, choose “Shake the table” in the menu of jars. Pins stay "
+        "where they are, and each pen keeps its own beads."
       </p>
       <p>"Scroll or pinch to zoom. To look around, drag with two fingers or the right button."</p>
       <p class="wide-only">

@@ -21,6 +21,11 @@ pub var has_gpu: Bool? = none
 // The walls that stand, if any do. They outlast the world at a spill.
 pub var kept_walls: Walls? = none
 
+// A shake waits for the next frame. It isn't a gesture, since that would end a drag.
+var is_shake_due = false
+
+pub fn ask_for_shake() { @is_shake_due = @has_gpu == true }
+
 // No proof can say when a task restarts. So every page test checks, after each event, that the only
 // worlds are the first and those that the viewer asked for.
 var worlds_made = 0
@@ -61,9 +66,11 @@ task run_frames {
     seconds = F32((now - last_frame).clamp(0.0, longest_frame_ms) / 1000.0)
     last_frame = now
     session.obey_viewer(tabletop.take_gestures())
+    is_shaken = replace(edit @is_shake_due, false)
 
     // The world keeps nothing on the GPU, so it just waits if that's lost.
     if @has_gpu == true {
+      if is_shaken { session.shake() }
       session.step(seconds)
       session.draw(canvas)
     }
@@ -129,6 +136,8 @@ fn Session.obey_viewer(edit self, gestures: [Gesture]) {
 fn keep_walls(built: Walls) {
   @kept_walls = if built.standing.is_empty() { none } else { built }
 }
+
+fn Session.shake(edit self) { @world.shake() }
 
 fn Session.step(edit self, seconds: F32) {
   @world.step(seconds, settings.pace.times)

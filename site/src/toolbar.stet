@@ -3,6 +3,7 @@ import icons { Icon }
 import widgets/menus
 import ./hand { Tool }
 import ./jars { Jar }
+import ./play
 import ./settings { Pace, Trait }
 import ./swatch { Swatch }
 import ./tabletop { ZoomButtons }
@@ -111,5 +112,9 @@ view Shelf() {
         {jar.label}
       </menus.MenuItem>
     }
+    <hr/>
+    <menus.MenuItem aria-keyshortcuts="x" on.click={play.ask_for_shake()}>
+      "Shake the table"
+    </menus.MenuItem>
   </menus.Menu>
 }
