@@ -45,24 +45,34 @@ pub fn draw(canvas: HTMLCanvasElement, world: World, eyes: Eyes, seen: Camera2d,
   })
 }
 
-// The beads that lie on the table, and then those that are above them.
+// The beads that lie on the table, and then those that are above them. While a shake's beads
+// are in the air, the pinned ones come last, so that they're still seen.
 fn beads_by_layer(world: World, eyes: Eyes) -> (gpu.Buffer<Bead>, gpu.Buffer<Bead>) {
-  var resting = List<Bead>(), raised = List<Bead>()
+  var resting = List<Bead>(), raised = List<Bead>(), on_top = List<Bead>()
+  is_shaken = world.bodies.any(body => body.flight is not none)
   for id in 0..world.jar.poured {
     look = eyes.see(world.book.kinds[id])
     is_resting = world.book.places[id] is :lying(_) | :pinned(_)
+    tossed = world.bodies[id].flight?.height() else 0.0
     bead = Bead {
       at: world.bodies[id].at,
-      radius: look.radius,
+      radius: look.radius * (1.0 + tossed * 0.4),
       color: look.color,
       shine: look.shine,
-      height: if is_resting { 0.0 } else { 0.3 },
+      height: if is_resting { 0.0 } else { 0.3 + tossed * 1.5 },
       quirk: shading.random(id),
     }
 
-    if is_resting { resting.push(bead) } else { raised.push(bead) }
+    if is_shaken and world.book.places[id] is :pinned(_) {
+      on_top.push(bead)
+    } else if is_resting {
+      resting.push(bead)
+    } else {
+      raised.push(bead)
+    }
   }
 
+  raised.append(on_top)
   (gpu.Buffer.of(resting), gpu.Buffer.of(raised))
 }
 

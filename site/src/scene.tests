@@ -33,3 +33,25 @@ test "each bead that has left the jar is drawn once, whether lying, pinned, carr
   expect_each_drawn_once(world, 718)
   expect pins_of(world, eyes).items().map(pin => pin.at) == [world.bodies[pinned].at]
 }
+
+test "tossed beads are drawn once each, high in the air, and never over a pinned one" {
+  var world = World.new(small_table, 13)
+  run_for(edit world, 15, pace: 0.0)
+  world.toggle_pin(100)
+  world.shake()
+  world.step(0.5, 0.0)
+  (resting, raised) = beads_by_layer(world, eyes)
+  drawn = raised.items()
+  expect resting.size == 0 and drawn.size == 718
+  expect drawn[717].at == world.bodies[100].at and drawn[717].height == 0.0
+  for k, bead in drawn[..717] {
+    id = if k < 100 { k } else { k + 1 }
+    look = eyes.see(world.book.kinds[id])
+    expect bead.at == world.bodies[id].at and (bead.color, bead.shine) == (look.color, look.shine)
+    expect bead.height > 1.0 and bead.radius > look.radius
+  }
+
+  run_for(edit world, 2, pace: 0.0)
+  expect beads_by_layer(world, eyes).0.size == 718
+  expect_each_drawn_once(world, 718)
+}
