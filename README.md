@@ -37,7 +37,7 @@ A shake tosses every unpinned bead that has left the jar, and each comes down in
 
 - **Among walls, each pen is shaken by itself.** The ticket has beads land all over the table, but no bead may cross a wall, and that rule comes first. So a bead lands anywhere in its own pen, and flies round walls and through gates to get there. One that hasn't rested since it left the jar has no pen yet, and lands in any.
 - A bead is in the air for a second or so, out of reach of the ants and the spoon. If its cell has been taken by then, it rolls on to a free one. If a new wall is in its way, it bounces off and rolls.
-- While beads are in the air, the pinned ones are drawn over them.
+- While beads are in the air, the pinned ones are drawn over them, and "% sorted" counts the tossed ones as out of place.
 - A shake that's asked for while the GPU is lost does nothing, then or later.
 
 ## The rules

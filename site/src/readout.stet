@@ -22,7 +22,7 @@ pub fn take_reading(world: World) {
   }
 
   if @percents.size == most_readings { _ = @percents.remove(0) }
-  @percents.push(tidiness.percent_sorted(world.book, world.feelers))
+  @percents.push(tidiness.percent_sorted(world.book, world.feelers, tossed: world.count_tossed()))
 }
 
 // Takes the latest reading again, for a change that can't wait for the next.

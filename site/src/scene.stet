@@ -49,7 +49,7 @@ pub fn draw(canvas: HTMLCanvasElement, world: World, eyes: Eyes, seen: Camera2d,
 // are in the air, the pinned ones come last, so that they're still seen.
 fn beads_by_layer(world: World, eyes: Eyes) -> (gpu.Buffer<Bead>, gpu.Buffer<Bead>) {
   var resting = List<Bead>(), raised = List<Bead>(), on_top = List<Bead>()
-  is_shaken = world.bodies.any(body => body.flight is not none)
+  is_shaken = world.count_tossed() > 0
   for id in 0..world.jar.poured {
     look = eyes.see(world.book.kinds[id])
     is_resting = world.book.places[id] is :lying(_) | :pinned(_)

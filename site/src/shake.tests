@@ -100,7 +100,7 @@ test "the jar pours on through a shake, and all its beads reach the table" {
 
   var unshaken = copy world
   world.shake()
-  expect world.bodies.count(body => body.flight is not none) == world.jar.poured
+  expect world.count_tossed() == world.jar.poured
   for _ in 0..61 {
     world.step(0.05, 0.0)
     unshaken.step(0.05, 0.0)
@@ -238,7 +238,7 @@ test "a pen with more beads than cells is filled again, and keeps the rest" {
   world.take_down(0)
   (counts, room) = (count_by_pen(world), world.feelers.pens.cells(small_table)[1].size)
   world.shake()
-  expect world.bodies.all(body => body.flight is not none)
+  expect world.count_tossed() == 718
 
   run_for(edit world, 5, pace: 0.0)
   expect count_by_pen(world) == counts and counts[1].1 > room

@@ -6,7 +6,8 @@ import ./ledger { Ledger }
 const good_fit = 300
 
 // The percentage of the beads on the table, leaving out those on the move, that are well placed.
-pub fn percent_sorted(book: Ledger, feelers: Feelers) -> Int {
+// Those that a shake has `tossed` count as ill placed, or the pins alone would make the figure.
+pub fn percent_sorted(book: Ledger, feelers: Feelers, tossed: Size = 0) -> Int {
   var lying = 0, sorted = 0
   for cell, held in book.cells {
     bead = held else continue
@@ -14,5 +15,5 @@ pub fn percent_sorted(book: Ledger, feelers: Feelers) -> Int {
     if feelers.fit(book, book.kinds[bead], cell) >= good_fit { sorted += 1 }
   }
 
-  if lying == 0 { 0 } else { sorted * 100 / lying }
+  if lying == 0 { 0 } else { sorted * 100 / (lying + tossed) }
 }

@@ -152,3 +152,20 @@ test "a pin's drag goes on through a shake" {
   wait(2s)
   expect has_no_pin(tab)
 }
+
+// A pinned bead fits its own scent, and for a moment it's the only one on the table.
+test "a table with a pin doesn't read as sorted while its beads are in the air" {
+  set_time_limit(120s)
+  tab = open_table(width: 1000, height: 300)
+  tab.press("p")
+  tab.press("k")
+  wait(9s)
+  tap(tab, 500.0, 100.0)
+  for _ in 0..5 {
+    tab.press("x")
+    wait(500ms)
+    expect percent_sorted(tab) < 5
+  }
+
+  expect has_one_pin(tab)
+}

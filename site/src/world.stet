@@ -104,6 +104,9 @@ pub fn World.pinned(self) -> List<BeadId> {
   found
 }
 
+// The number of beads that are in the air after a shake.
+pub fn World.count_tossed(self) -> Size { @bodies.count(body => body.flight is not none) }
+
 // The nearest bead that's resting on the table. Beads are small, so a pinned one has a head start,
 // or its pin would be hard to take out.
 pub fn World.bead_near(self, at: Vec2, reach: F32) -> BeadId? {
