@@ -42,6 +42,8 @@ pub spec fn Body.keeps_pen(self, before: Body, pens: Pens) -> Bool {
   if before.cell is some(from) { @cell is some(to) and pens.at(to) == pens.at(from) }
 }
 
+pub spec fn Body.is_taking_off(self) -> Bool { @flight is some(flight) and flight.flown == 0.0 }
+
 // Moves a loose bead, which settles in the first free cell that it crosses once it's slow enough.
 pub fn Body.roll(
   edit self,

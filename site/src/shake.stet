@@ -15,6 +15,17 @@ const longest_flight: F32 = 1.5
 // Each bead is aimed at a cell of its own, so that none has to roll about in search of one.
 pub fn toss_all(edit book: Ledger, edit poured: [Body], shape: Lattice, pens: Pens, edit rng: Rng) {
   require poured.size <= book.places.size and book.cells.size == shape.cell_count()
+  proved require every bead, body in poured { body.cell is not none or book.places[bead] is :loose }
+  claim book.keeps_beads_and_pins(old book)
+  claim every place in book.places { place is :loose | :pinned(_) }
+  claim every bead, body in poured { body.cell == (old poured)[bead].cell }
+  claim every bead, body in poured {
+    if book.places[bead] is :pinned(_) {
+      identical(body, (old poured)[bead])
+    } else {
+      body.is_taking_off()
+    }
+  }
 
   for bead in 0..book.places.size { book.knock_loose(bead) }
 
@@ -24,19 +35,19 @@ pub fn toss_all(edit book: Ledger, edit poured: [Body], shape: Lattice, pens: Pe
   for bead, edit body in poured {
     if book.places[bead] is :pinned(_) { continue }
     from = body.cell else continue
-    pen = pens.at(from) else continue
+    pen = pens.at(from) else panic("no bead is over a wall")
 
     // A pen may have more beads than cells.
-    goal = draw(edit free[pen], edit rng) else rng.choice(by_pen[pen]) else continue
+    goal = draw(edit free[pen], edit rng) else rng.choice(by_pen[pen]) else panic("no pen is empty")
     toss(edit body, routes.between(from, goal), shape, edit rng)
   }
 
   // A bead that's on its way from the jar has no pen yet, so it may have any cell that's left.
   var left = free.flat_map(cells => cells)
   for edit body in poured {
-    if body.cell is none and draw(edit left, edit rng) is some(goal) {
-      toss(edit body, [spot_in(goal, shape)], shape, edit rng)
-    }
+    if body.cell is not none { continue }
+    goal = draw(edit left, edit rng) else panic("there are more open cells than beads")
+    toss(edit body, [spot_in(goal, shape)], shape, edit rng)
   }
 }
 
@@ -46,6 +57,8 @@ fn draw(edit cells: List<Cell>, edit rng: Rng) -> Cell? {
 }
 
 fn toss(edit body: Body, route: [Vec2], shape: Lattice, edit rng: Rng) {
+  claim body.is_taking_off() and body.cell == old body.cell
+
   // It may still be seen on its way to its cell, or be too near the rim to fly straight.
   body.at = spot_in(body.cell else shape.cell_at(body.at), shape)
   seconds = mix(shortest_flight, longest_flight, F32(rng.float()))

@@ -234,7 +234,21 @@ pub fn World.take_down_all(edit self) {
   @feelers.renew_scents(@book)
 }
 
+// The claims on every method cover the beads' kinds, the pins and the pens.
 pub fn World.shake(edit self) {
+  claim every place in @book.places { place is :loose | :pinned(_) }
+  claim every held in @book.jaws { held is none }
+  claim identical(self, World { ..old self, book: @book, bodies: @bodies, rng: @rng })
+
+  // A bead that's pinned or still in the jar isn't even seen to move, and all the rest take off.
+  claim every bead, body in @bodies {
+    if bead >= @jar.poured or @book.places[bead] is :pinned(_) {
+      identical(body, old @bodies[bead])
+    } else {
+      body.is_taking_off()
+    }
+  }
+
   shake.toss_all(edit @book, edit @bodies[..@jar.poured], @shape, @feelers.pens, edit @rng)
 }
 
