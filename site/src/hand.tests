@@ -176,6 +176,7 @@ type Act =
   | drag(Tool, Spot, Spot)
   | release(Tool)
   | take_down_all(Tool)
+  | shake
   | wait
 
 fn place(x: Spot, y: Spot) -> Vec2 { vec2(F32(x), F32(y)) }
@@ -215,6 +216,7 @@ test "whatever the viewer does, the beads stay the same, and only the viewer mov
       :drag(tool, x, y) => hand.use(tool, :drag(place(x, y)), edit world, 3.0)
       :release(tool) => hand.use(tool, :release, edit world, 3.0)
       :take_down_all(tool) => hand.use(tool, :take_down_all, edit world, 3.0)
+      :shake => world.shake()
       :wait => world.step(0.1, 6.0)
     }
 

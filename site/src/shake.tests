@@ -165,6 +165,19 @@ test "a second shake gives a new jumble, even before the first has settled" {
     < 5
 }
 
+test "the spoon passes under the beads that are in the air" {
+  var calm = settled_table(8)
+  calm.shake()
+  var stirred = copy calm
+  stirred.dip_spoon(vec2(20.0, 15.0), 6.0)
+  for _ in 0..16 {
+    calm.step(0.05, 0.0)
+    stirred.step(0.05, 0.0)
+  }
+
+  expect stirred.bodies.map(body => body.at) == calm.bodies.map(body => body.at)
+}
+
 // ## Walls
 
 test "among walls, each pen keeps its beads and is jumbled by itself" {
@@ -271,4 +284,34 @@ test "beads that haven't rested since the jar are tossed into any pen" {
   run_for(edit world, 20, pace: 0.0)
   beyond = fresh.count(bead => world.bodies[bead].at.x > 35.0)
   expect count_lying(world) == 718 and fresh.size / 10 < beyond < fresh.size / 3
+}
+
+type Spot = Int where 0 <= it < 100
+type Event = build(List<Spot>) | take_down | pin(Spot) | shake | wait
+
+test "whatever is built and pinned, even in mid-air, a shake ends with every pen's beads at rest" (
+  events: List<Event>,
+) {
+  shape = Lattice { columns: 10, rows: 10 }
+  var world = World.new(shape, 9)
+  spilled = census(world.book)
+  run_for(edit world, each(2, 10), pace: 0.0)
+  for event in events {
+    match event {
+      :build(spots) => _ = world.build(spots.map(spot => Cell(spot)), world.walls.standing.size)
+      :take_down => if not world.walls.standing.is_empty() { world.take_down(0) }
+      :pin(spot) => if world.book.cells[spot] is some(bead) { world.toggle_pin(bead) }
+      :shake => world.shake()
+      :wait => for _ in 0..4 { world.step(0.1) }
+    }
+  }
+
+  run_for(edit world, 15, pace: 0.0)
+  (counts, pins) = (count_by_pen(world), world.pinned())
+  world.shake()
+  run_for(edit world, 2, pace: 0.0)
+  expect count_by_pen(world) == counts and world.pinned() == pins and census(world.book) == spilled
+  for pen, cells in world.feelers.pens.cells(shape) {
+    expect cells.count(cell => world.book.cells[cell] is not none) == min(counts[pen].1, cells.size)
+  }
 }
