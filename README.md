@@ -44,10 +44,10 @@ A shake tosses every unpinned bead that has left the jar, and each comes down in
 
 Each rule is proved, up to the point that's named under it.
 
-1. **The number of beads of every kind never changes after a spill.** No step of the world and no gesture adds a bead, removes one or changes its kind. Each bead is always in exactly one place: loose, in one cell, or in one ant's jaws. The page makes new beads only when its frame loop starts, and only the shelf of jars and its shortcut ask for a spill.
+1. **The number of beads of every kind never changes after a spill.** No step of the world, no gesture and no shake adds a bead, removes one or changes its kind. Each bead is always in exactly one place: loose, in one cell, or in one ant's jaws. The page makes new beads only when its frame loop starts, and only the shelf of jars and its shortcut ask for a spill.
    - That nothing else restarts the loop is only tested. Every page test counts the worlds against the spills, and some work each control and key to see that the beads stay.
 2. **An ant carries one bead at most,** and a cell holds one at most.
-3. **An ant never moves a pinned bead.** Nor does the spoon. No step of the world moves, pins or unpins one. Only a gesture with the Pin tool does. A tap pins or frees one bead, and changes no other. A drag chooses its bead at a grab, and moves no other pin. It pins that bead under the pointer, knocking loose whatever lay there. If that has a pin of its own, both stay put, and if the pointer is on a wall, the bead is pinned where it is. If no bead was in reach of the grab, the drag pins and moves nothing, wherever it goes. A bead, or the spoon, is let go when its drag ends or goes on with another tool, even if the GPU is lost just then.
+3. **An ant never moves a pinned bead.** Nor does the spoon, or a shake. No step of the world moves, pins or unpins one. Only a gesture with the Pin tool does. A tap pins or frees one bead, and changes no other. A drag chooses its bead at a grab, and moves no other pin. It pins that bead under the pointer, knocking loose whatever lay there. If that has a pin of its own, both stay put, and if the pointer is on a wall, the bead is pinned where it is. If no bead was in reach of the grab, the drag pins and moves nothing, wherever it goes. A bead, or the spoon, is let go when its drag ends or goes on with another tool, even if the GPU is lost just then.
    - Turning the events of the pointer and the keys into gestures is only tested. That includes that a drag grabs just once, where it begins or where its tool is changed to Pin or Wall, and that the pointer and Space can't use the tool at the same time. A drag that has lost its bead, as to a spill or a lost GPU, takes no other.
    - Finding the bead that's meant is only tested. A pin that's close by is found first, so that it's easy to take out. So that nothing is done unseen, a gesture counts only as letting go while the GPU is lost, which is only tested.
 4. **A better local match never makes an ant less likely to put its bead down,** or more likely to pick one up.
@@ -64,15 +64,17 @@ Each rule is proved, up to the point that's named under it.
 7. **An urge on a followed ant's card is the chance that it really has** of picking the bead up or putting it down in that cell, rounded down to a percent. It has an urge exactly when it could do either.
    - That the card shows what was worked out, and keeps its height, is only tested.
 8. **No ant or bead leaves its pen,** except a dragged pin, a bead that hasn't rested since it left the jar, or what a new wall moves aside. The pens are never out of date: open cells that join are in the same one, and none has cells on both sides of a closed wall. Among walls, an ant only ever steps to an open cell beside its own.
-   - That a rolling bead can't get through a wall that closes no pen is only tested. So is that ants and beads are seen in the cells that they're recorded in, and that ants don't stick or pile up.
+   - That a rolling or tossed bead can't get through a wall that closes no pen is only tested. So is that ants and beads are seen in the cells that they're recorded in, and that ants don't stick or pile up.
 9. **No bead rests on a wall, and no ant stands on one.** Building and taking down lose no bead, move or free no pin, and leave each ant its bead. A new wall leaves what's not in its way in the same cell, and moves the rest to an open cell of the pen that it was in, if any is left.
    - That it's the nearest such cell is only tested, against a ruler. So is that spare beads settle once there's room.
 10. **Nothing in another pen changes an ant's match.** Two tables give the same match if they agree on the beads and pins in the ant's pen, whatever else differs.
     - That the steering and "% sorted" leave out other pens' beads is only tested.
 11. **Walls never cover more than a fifth of the cells,** and a cell is refused only when they cover just that, rounded down. A cell is walled exactly when some wall has it. Only a drag with the Wall tool builds, and it walls each cell of its line but a pin's, until the wall runs out. A tap with that tool takes down the one wall that it finds, the button takes down all, and nothing else changes a world's walls.
     - Turning a drag into a line is only tested: that it's one wall, unbroken, sealed and a cell wide, but for an extra cell now and then where it starts or meets a side rim. So are finding the wall that a tap means, that a spill keeps the walls, and each pen's share of the ants.
+12. **A shake never adds or loses a bead, changes its kind, or moves or frees a pin.** It tosses every other bead that has left the jar, and empties every ant's jaws. It leaves the ants, the jar and the beads in it, the walls, the spoon and what the ants notice just as they were. Only the menu of jars and its shortcut ask for one.
+    - Where and when the beads land is only tested: that it's even over the table or the pen, owes nothing to where they were, differs at each shake and is over in time. So is that the view, the followed ant, the graph and a pin's drag carry on, and that a shake does nothing while the GPU is lost.
 
-The proofs are about the record of where each bead is, and not about the picture. No step of the world can panic, and nor can what a tool does to it. A panic in the rest of a frame, which is the view, the readout and the drawing, isn't ruled out, and would stop the frame loop until the next spill. These are only tested too:
+The proofs are about the record of where each bead is, and not about the picture. No step of the world can panic, and nor can what a tool does to it. A panic in the rest of a frame, which is the start of a shake, the view, the readout and the drawing, isn't ruled out, and would stop the frame loop until the next spill. These are only tested too:
 
 - That the ants do sort, by each trait, that a heap gathers round a pin, even one against the rim, and that stirring undoes it.
 - Which cells are near which, how beads roll, and which way ants turn.
@@ -90,7 +92,7 @@ It's all in site/src.
 | Part | Files |
 |-|-|
 | The rules, in whole numbers | `beads`, `ledger`, `pens`, `feelers`, `urges` and `choices` |
-| What moves | `world`, with `lattice`, `ants`, `bodies`, `spill`, `spoon`, `pins`, `walls`, `trowel`, `refuges` and `hand` |
+| What moves | `world`, with `lattice`, `ants`, `bodies`, `spill`, `spoon`, `pins`, `walls`, `trowel`, `refuges`, `hand`, `shake`, `routes` and `flights` |
 | The picture | `scene`, with `camera`, `looks`, `jars`, `light` and each `draw_` file. There are no images, since a shader cuts each shape out of a quad |
 | The page | `app`, whose claims say which code may change the ledger, and `play`, with `tabletop`, `toolbar`, `settings`, `readout`, `following` and `keys` |
 
