@@ -30,3 +30,27 @@ These four slips were made together in a scratch copy, and all 210 claims were s
 - Taking a wall down moves an ant to wherever another one is, in any pen (rule 8).
 - The page shakes the table in every frame in which no shake was asked for (rule 12).
 - An ant never moves forward (rule 4).
+
+## 2027-01-09, a second review, of 6e885ba
+
+One more bug was found. The code hasn't changed since the review above, so its findings still stand.
+
+### What was tried
+
+- **The world (155 by 96):** pins with the slider and the traits in several mixes, two hours of the ants' time, rings drawn round heaps, and spills into as many as 48 panes. All of 8,000 walls that began or ended on another wall sealed against it, and all of 2,000 drawn through a pin left a gate.
+- **The page, in Chromium:** Caps Lock, French digits, two mouse buttons at once, a drag that ends on a button, three fingers, a long press, closing the menu or Help by a tap outside it, leaving and coming Back, and a dense phone screen that's turned. With 247 pins, a frame's script took about 2 ms. No real GPU or other browser was tried.
+
+### Bug: toward Rivers, ants pile up on the pins and stay there
+
+- **Input.** At 1280 by 800, have the ants notice Size alone, and move the slider all the way to Rivers. After the spill, pin six beads that are well apart. Choose Hurry, and wait five minutes.
+- **Right answer.** The ants go on spreading over the table with their beads. README.md says that "ants don't stick or pile up", and that the slider goes from islands to rivers.
+- **What happened.** A swarm of laden ants milled about on top of each pin's full heap, and hid its middle. The readout rose to "1,005 carried" after two minutes, and "1,395 carried" after five, while it said "98% sorted".
+- **How many.** In three runs of the world alone, from 881 to 1,150 of the 2,083 ants were within five cells of a pin, where an even share is about 76. From 136 to 206 then stayed within ten cells of it, holding the same bead, for five more minutes of their time. With the slider where it starts, those figures were 144 and 0.
+- **It isn't only Size.** Noticing Hue, a single pin held from 84 to 210 ants, where an even share is 13. It didn't happen without pins, and moving the slider back broke the swarms up.
+
+### For the owner to decide
+
+1. **A ring drawn round a heap can stop its ants working.** After four minutes of the ants' time by Hue, draw a ring 18 cells across on a thick heap, and switch to Size. In all ten tries, the pen had more beads than cells, as with 303 in 255. In two, every cell was full and every ant laden, and no cell changed in ten minutes. One of those was 45% sorted. A shake keeps the spare beads in the pen, and one of the two stayed locked after it. The ticket allows for spare beads, but also has the ants make a mosaic in each pen. Should a new wall put the spare ones outside?
+2. **Closing a gate with a finger can take the whole wall down.** At 390 by 740 with the whole table in view, a cell is about 6 pixels wide. A stroke of 8 pixels across a gate counted as a tap, and took down the wall from rim to rim, with no way to undo it. A stroke of 12 pixels counts as a drag. Should a tap on a gate close it?
+3. **Many pins make a jumble read as partly sorted.** With the ants paused, a table that had just been shaken read 0% by Size with no pins, 5% with 50, and 16% with 200. By Hue it read 0%, 2% and 7%. Should "% sorted" leave out the scents?
+4. **While a lost GPU is on its way back, the page says "This page needs WebGPU."** It did so three seconds into a loss of five, and then recovered. A viewer who believes it and reloads loses the mosaic, the pins and the walls. Should it say to wait?
