@@ -1,6 +1,8 @@
 import shading { Vec2, vec2 }
 import ./feelers { Keenness }
+import ./pens { column_of }
 import ./tidiness
+import ./walls { walls_of }
 import ./world { World, full_table, run_for }
 
 test "each cell has the scent of the nearest pin, which fades with distance" {
@@ -120,4 +122,37 @@ test "toward Rivers, six pins gather heaps by hue, and no swarms" {
 test "toward Rivers, six pins gather heaps by shine, and no swarms" {
   set_time_limit(5m)
   expect_heaps_without_swarms(Senses { shine: true }, each(10, 6))
+}
+
+const middling = Lattice { columns: 70, rows: 50 }
+type Anywhere = Int where 0 <= it < 3500
+type Others = List<Anywhere> where it.size <= 3
+
+test "whatever the settings, and wherever the pins are, the ants go on spreading over the table" (
+  senses: Senses,
+  keenness: Keenness,
+  first: Anywhere,
+  others: Others,
+  has_wall: Bool,
+) {
+  set_time_limit(5m)
+  built = walls_of(middling, if has_wall { [column_of(middling, 30)] } else { [] })
+  var world = spilled_with(World.within(built, first), senses, keenness)
+  for cell in [first] + others {
+    bead = world.book.places.find_where(place => place is :lying(_)) else panic("some bead lies")
+    world.move_pin(bead, middling.center(cell))
+  }
+
+  run_for(edit world, 30, pace: 6.0)
+
+  // A few ants may be anywhere by chance, so they're counted ten times.
+  is_near = near_pins(world, 5.0)
+  var seen = 0
+  for _ in 0..10 {
+    run_for(edit world, 1, pace: 6.0)
+    seen += world.ants.count(ant => is_near[ant.cell])
+  }
+
+  even_share = 10 * world.ants.size * is_near.count(near => near) / middling.cell_count()
+  expect seen <= 3 * even_share
 }
