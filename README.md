@@ -3,7 +3,7 @@
 A jar of glass beads is tipped onto a slate table, and ants tidy it. Each ant tends to pick up a bead that differs from what lies nearby, and to put it down among similar ones. Nobody plans the result, but within a minute the mess has become islands and gradients. A full window has about 7,000 beads and 2,000 ants, and a phone has fewer.
 
 - **Stir** the heaps with a spoon, and watch them mend.
-- **Pin** a bead, or drag it somewhere new. Its scent makes it the start of a heap. A tap near a pin frees that pin, so zoom in to pin a bead that's right beside one.
+- **Pin** a bead, or drag it somewhere new. Its scent makes it the start of a heap. The scent draws no ant that can't feel a free cell, so ants walk on across a full heap and don't swarm there. A tap near a pin frees that pin, so zoom in to pin a bead that's right beside one.
 - Draw a **Wall**, and the ants fill each pen with a mosaic of its own. A tap takes the nearest wall down, and a button takes them all down.
 - **Shake the table**, from the menu of jars or with `x`, and watch the same beads be sorted again round the same pins.
 - Choose whether the ants notice **hue, size or shine**, in any mix, and see the table as they do.
@@ -81,7 +81,7 @@ It's also proved that neither the passing of time nor a tool can crash the simul
 These are only tested too:
 
 - That the ants do sort, by each trait, that a heap gathers round a pin, even one against the rim, and that stirring undoes it.
-- How beads roll, which way ants turn, and that ants don't stick or pile up.
+- How beads roll, which way ants turn, and that ants don't stick or pile up. At any setting, no more than three times an even share of them are within five cells of the pins.
 - That each tool works from the keyboard, that the pointer and Space can't use it at the same time, and that a held key acts once unless it zooms.
 - That no tool or shake changes the table while the GPU is lost, and that a drag which has lost its bead, as to a spill, takes no other.
 - That neither a button nor a followed ant's card covers any of the picture, and that the card keeps its height.

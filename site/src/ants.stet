@@ -204,7 +204,7 @@ fn Ant.lean(self, book: Ledger, kind: Kind, feelers: Feelers) -> F32 {
 }
 
 fn Ant.feel_along(self, way: Vec2, book: Ledger, kind: Kind, feelers: Feelers) -> Int {
-  require book.cells.size == feelers.shape.cell_count()
+  require @cell < book.cells.size == feelers.shape.cell_count()
   claim never panics
 
   // This loose bound is only to show that `lean` can't overflow.
@@ -221,7 +221,9 @@ fn Ant.feel_along(self, way: Vec2, book: Ledger, kind: Kind, feelers: Feelers) -
     }
 
     // A scent carries over the rim, or ants would always veer away from a pin that's beside it.
-    found += feelers.lure_at(kind, cell, @cell)
+    // It doesn't draw an ant that has no room for its bead, or that would circle the pin for ever.
+    lure = feelers.lure_at(kind, cell, @cell)
+    if lure <= 0 or feelers.has_room_near(book, @cell) { found += lure }
   }
 
   found

@@ -30,6 +30,23 @@ test "an ant doesn't turn toward beads in another pen" {
   expect leans[0] > 0.0 and leans[1] == leans[0] and leans[2] == 0.0
 }
 
+test "a scent draws an ant only while it can feel a free cell, but always drives a stranger off" {
+  (pin, gap) = (290, each(Cell(0), 210, 212))
+  kinds = List.filled_by(400, bead => if bead == pin { red } else { Kind { ..red, hue: 9 } })
+  var book = Ledger.new(kinds, 400, 0)
+  for cell in 0..400 {
+    if cell != gap { book.settle(cell, cell) }
+  }
+
+  var scented = Feelers { shape }
+  book.set_pinned(pin, true)
+  scented.renew_scents(book)
+  ant = Ant { at: shape.center(210), heading: vec2(1.0, 0.0), cell: 210 }
+  (drawn, unscented) = (ant.lean(book, red, scented), ant.lean(book, red, Feelers { shape }))
+  expect if gap == 0 { drawn == unscented } else { drawn > unscented }
+  expect ant.lean(book, Kind { ..red, hue: 22 }, scented) < 0.0
+}
+
 test "each roll takes an equal share of luck" {
   for roll in 0..1000 {
     expect roll_of((F32(roll) + 0.01) / 1000.0) == roll == roll_of((F32(roll) + 0.99) / 1000.0)

@@ -51,6 +51,18 @@ pub fn Feelers.lure_at(self, kind: Kind, cell: Cell, from: Cell) -> Int {
   if layer.get(cell) is some(some(scent)) { scent.lure_for(kind, @senses) } else { 0 }
 }
 
+// Says that an ant in this cell can feel a free one in its pen.
+pub fn Feelers.has_room_near(self, book: Ledger, cell: Cell) -> Bool {
+  require cell < book.cells.size == @shape.cell_count()
+
+  book.cells[cell] is none
+    or within_reach.any(
+      offset => @shape.neighbor(cell, offset) is some(near)
+        and book.cells[near] is none
+        and @pens.are_together(cell, near)
+    )
+}
+
 // What pins add to a bead's fit in a cell, or take from it. Only the strongest pull each way
 // counts, so that no crowd of pins can outweigh a heap.
 fn Feelers.pull_at(self, kind: Kind, cell: Cell) -> Int {
