@@ -68,3 +68,48 @@ test "a spill gives each of 24 panes its share, on a wide table or an upright on
   expect world.feelers.pens.count == 24
   expect_shares(world)
 }
+
+// These are percentages of the table's sides, and a stroke runs through two such places to the rim.
+type Percent = Int where 0 <= it <= 100
+data Stroke { x: Percent, y: Percent, to_x: Percent, to_y: Percent }
+type Strokes = List<Stroke> where it.size <= 4
+type Length = Int where 26 <= it <= 80
+
+// Each takes half a second, so they all come while beads are still on their way.
+type Meddling = wait | shake | stir(Percent, Percent)
+type Meddlings = List<Meddling> where it.size <= 16
+
+fn place(shape: Lattice, x: Percent, y: Percent) -> Vec2 {
+  shape.size() * vec2(F32(x), F32(y)) / 100.0
+}
+
+test "whatever the walls, and however a spill is stirred or shaken, each pen gets its share" (
+  columns: Length,
+  rows: Length,
+  first: Stroke,
+  others: Strokes,
+  meddlings: Meddlings,
+) {
+  set_time_limit(120s)
+  shape = Lattice { columns, rows }
+  lines = ([first] + others).map(stroke => {
+    (from, to) = (place(shape, stroke.x, stroke.y), place(shape, stroke.to_x, stroke.to_y))
+    way = (to - from).normalize() else vec2(1.0, 0.0)
+    (from - way * 120.0, from + way * 120.0)
+  })
+
+  var world = World.within(walls_along(shape, lines), first.x)
+  for meddling in meddlings {
+    match meddling {
+      :wait => {}
+      :shake => world.shake()
+      :stir(x, y) => world.dip_spoon(place(shape, x, y), 8.0)
+    }
+
+    for _ in 0..10 { world.step(0.05, 6.0) }
+  }
+
+  world.let_go()
+  run_for(edit world, 15)
+  expect_shares(world)
+}

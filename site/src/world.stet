@@ -7,7 +7,7 @@ import ./bodies { Body }
 import ./feelers { Feelers, Keenness }
 import ./lattice { Lattice }
 import ./ledger { AntId, BeadId, Cell, Ledger }
-import ./pens { Pens }
+import ./pens { Pen, Pens }
 import ./pins
 import ./refuges { Upheaval }
 import ./shake
@@ -67,9 +67,23 @@ spec fn World.keeps_ants_penned(self, before: World) -> Bool {
 
 pub fn World.new(shape: Lattice, seed: Int) -> World { World.within(Walls.new(shape), seed) }
 
+// Says that a pen has from half to one and a half times its share of the beads, unless it's small.
+spec fn World.has_share_in(self, pen: Pen) -> Bool {
+  (pens, cells) = (@feelers.pens, range_list(0, @shape.cell_count()))
+  area = cells.count(cell => pens.at(cell) == pen)
+  open = cells.count(cell => pens.is_open(cell))
+  held = @bodies.count(body => body.cell is some(cell) and pens.at(cell) == pen)
+  area < 150 or @bodies.size * area <= 2 * held * open <= 3 * @bodies.size * area
+}
+
 // A spill on a table where these walls stand.
 pub fn World.within(take walls: Walls, seed: Int) -> World {
   claim result.walls == old walls
+
+  // The claims on every method then keep each bead in its pen.
+  claim if result.feelers.pens.has_walls() {
+    every pen in 0..result.feelers.pens.count { result.has_share_in(pen) }
+  }
 
   var rng = random.new(seed)
   shape = walls.shape
