@@ -29,13 +29,13 @@ Cells without a wall are *open*, and open cells that join side to side make a *p
 - A new wall moves an ant or a bead to the nearest open cell of its pen, or of any pen if none is left. A bead that finds that cell taken rolls on from there, and stays loose for as long as its pen is full.
 - No ant or bead crosses a wall, except a dragged pin, a bead that hasn't rested since it left the jar, or what a new wall moves aside. While the pointer is on a wall, a dragged pin waits in its last cell.
 - To an ant, walls and other pens are bare table, and only the pins of its own pen have a scent. That scent carries over a wall as it does over the rim, so a heap still gathers round a pin that's beside one.
-- While walls stand, a spill keeps them and the table's size. Each pen gets its share of the ants, which start anywhere in it.
+- While walls stand, a spill keeps them and the table's size. Each pen gets its share of the ants, which start anywhere in it, and of the beads, by its number of cells. A bead belongs to its pen from the start, and rolls there from the jar over any walls, whatever the spoon does. A wall that's drawn after the spill began has no say in the shares.
 
 ## Shaking
 
 A shake tosses every unpinned bead that has left the jar, and each comes down in a cell that's drawn at random. It isn't a spill, so all else carries on, including a drag.
 
-- **Among walls, each pen is shaken by itself.** The ticket has beads land all over the table, but no bead may cross a wall, and that rule comes first. So a bead lands anywhere in its own pen, and flies round walls and through gates to get there. One that hasn't rested since it left the jar has no pen yet, and lands in any.
+- **Among walls, each pen is shaken by itself.** The ticket has beads land all over the table, but no bead may cross a wall, and that rule comes first. So a bead lands anywhere in its own pen, and flies round walls and through gates to get there. One that's still on its way from the jar flies straight to its pen. If the spill began without walls it has no pen yet, and lands in any.
 - A bead is in the air for a second or so, out of reach of the ants and the spoon. If its cell has been taken by then, it rolls on to a free one. If a new wall is in its way, it bounces off and rolls.
 - While beads are in the air, the pinned ones are drawn over them, and "% sorted" counts the tossed ones as out of place.
 - A shake that's asked for while the GPU is lost does nothing, then or later.
@@ -75,6 +75,8 @@ Each rule is proved, except for what's named under it. Three gaps are shared by 
     - *Only tested:* that a drag lays one unbroken, sealed wall. It's a cell wide, but for an extra cell now and then where it starts or meets a side rim. So is that a spill keeps the walls, and gives each pen its share of the ants.
 12. **A shake never adds or loses a bead, changes its kind, or moves or frees a pin.** It tosses every other bead that has left the jar, and empties every ant's jaws. The ants, the jar, the walls, the spoon and what the ants notice stay as they were.
     - *Only tested:* that the beads land in time, evenly over their pen, and in a new jumble at each shake. So is that the view, the followed ant, the graph and a pin's drag carry on.
+13. **A spill among walls gives every pen of 150 cells or more from half to one and a half times its share of the beads,** by its number of cells. In fact every pen is dealt its share to within one bead. Only a dragged pin or a change to the walls can give a bead another pen.
+    - *Only tested:* that the beads are seen to leave the jar, travel to their pens and come to rest there.
 
 It's also proved that neither the passing of time nor a tool can crash the simulation. A crash isn't ruled out at the start of a spill or a shake, or in the view, the readout or the drawing. It would freeze the table until the next spill.
 

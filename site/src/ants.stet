@@ -58,8 +58,12 @@ pub fn in_pens(count: Size, shape: Lattice, pens: Pens, edit rng: Rng) -> List<A
   open = by_pen.sum(cells => cells.size)
   var colony = List<Ant>(), served = 0
   for cells in by_pen {
+    invariant every ant in colony { ant.is_in_the_open(shape, pens) }
+
     served += cells.size
     while colony.size * open < count * served {
+      invariant every ant in colony { ant.is_in_the_open(shape, pens) }
+
       colony.push(Ant.in_cell(cells[rng.below(cells.size)], shape, edit rng))
     }
   }

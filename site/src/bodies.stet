@@ -18,12 +18,14 @@ const longest_hop: F32 = 0.4
 const rim_margin: F32 = 0.5
 
 // `cell` is the one that it's in or over, which it may not be seen to have reached yet. It's none
-// until the bead first comes to rest, and for that long it passes over walls. It has a `flight`
-// from a shake until it comes down.
+// until the bead first comes to rest, and for that long it passes over walls. But a spill among
+// walls deals it a cell at once, and it `is_bound` for that, over any wall, until it gets there. It
+// has a `flight` from a shake until it comes down.
 pub data Body {
   at: Vec2 = Vec2.zero(),
   velocity: Vec2 = Vec2.zero(),
   cell: Cell? = none,
+  is_bound: Bool = false,
   flight: Flight? = none,
 }
 
@@ -75,6 +77,15 @@ pub fn Body.roll(
   }
 }
 
+// Moves a bead that's bound for its cell. It slows as any rolling bead does.
+pub fn Body.roll_to_cell(edit self, shape: Lattice, seconds: F32) {
+  claim @cell == old @cell
+
+  cell = @cell else return
+  @ease_toward(shape.center(cell), 1.0 - exp(-friction * seconds))
+  if shape.cell_at(@at) == cell { (@is_bound, @velocity) = (false, Vec2.zero()) }
+}
+
 // Moves a tossed bead along its route. Once that's over, or a new wall has turned it back, it's
 // left to roll.
 pub fn Body.fly(edit self, shape: Lattice, pens: Pens, seconds: F32) {
@@ -89,7 +100,7 @@ pub fn Body.fly(edit self, shape: Lattice, pens: Pens, seconds: F32) {
     spent = min(needed, left)
     @velocity = (turn - @at).normalize_or_zero() * flight.speed
     aimed = @at + @velocity * spent
-    _ = @travel(shape, pens, spent)
+    _ = if @is_bound { @roll_on(shape, spent) } else { @travel(shape, pens, spent) }
     has_bounced = (@at - aimed).length() > 0.01
     if has_bounced { return }
     if needed <= left { _ = flight.turns.pop() }

@@ -184,14 +184,35 @@ pub fn Pens.can_step(self, shape: Lattice, from: Cell, to: Cell) -> Bool {
   not @has_walls() or (@are_together(from, to) and shape.touches(from, to))
 }
 
+// The number of a pen's cells, and of all open cells, among the table's first `cell_count`.
+pub spec fn Pens.area(self, pen: Pen, cell_count: Size) -> Int {
+  range_list(0, cell_count).count(cell => @at(cell) == pen)
+}
+
+pub spec fn Pens.open_area(self, cell_count: Size) -> Int {
+  range_list(0, cell_count).count(cell => @is_open(cell))
+}
+
+pub proof fn pens_cover_the_rest(pens: Pens, is_walled: [Bool]) {
+  require every cell, walled in is_walled { pens.is_open(cell) != walled }
+  claim pens.open_area(is_walled.size) == is_walled.size - is_walled.count(walled => walled)
+
+  if not is_walled.is_empty() { pens_cover_the_rest(pens, is_walled[..is_walled.size - 1]) }
+}
+
 // The cells of each pen.
 pub fn Pens.cells(self, shape: Lattice) -> List<List<Cell>> {
-  claim every cells in result {
-    every cell in cells { cell < shape.cell_count() and @is_open(cell) }
+  claim result.size == @count and result.sum(cells => cells.size) == @open_area(shape.cell_count())
+  claim every pen, cells in result {
+    cells.size == @area(pen, shape.cell_count())
+      and every cell in cells { cell < shape.cell_count() and @at(cell) == pen }
   }
 
   var found = List.filled(@count, List<Cell>())
   for cell in 0..shape.cell_count() {
+    invariant found.sum(cells => cells.size) == @open_area(cell)
+    invariant every pen, cells in found { cells.size == @area(pen, cell) }
+
     if @at(cell) is some(pen) { found[pen].push(cell) }
   }
 

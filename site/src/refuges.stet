@@ -89,7 +89,7 @@ pub fn Upheaval.move_ants(self, edit colony: [Ant]) {
   }
 }
 
-// A carried bead goes with its ant, and one that's on its way from the jar is left to pass over.
+// A carried bead goes with its ant, and one from the jar that has no cell yet is left to pass over.
 pub spec fn Upheaval.moves_fairly(self, place: Place, before: Body, after: Body) -> Bool {
   match place {
     :lying(from) | :pinned(from) => after.cell is some(to) and @allows(from, to)
@@ -145,6 +145,7 @@ fn Upheaval.move_body(self, edit body: Body, from: Cell, book: Ledger) -> Cell {
 
   refuge = @refuges(from).min_by(cell => book.cells[cell] is not none)
     else panic("most of the table is open")
-  (body.at, body.cell) = (@shape.center(refuge), refuge)
+  body.cell = refuge
+  if not body.is_bound { body.at = @shape.center(refuge) }
   refuge
 }

@@ -272,8 +272,9 @@ test "beads in the air bounce off a new wall" {
   expect count_lying(world) >= 711
 }
 
-test "beads that haven't rested since the jar are tossed into any pen" {
-  var world = World.within(walls_of(small_table, [column_of(small_table, 34)]), 7)
+test "beads that haven't rested since a spill without walls are tossed into any pen" {
+  var world = World.new(small_table, 7)
+  expect world.build(column_of(small_table, 34), 0)
   for _ in 0..15 { world.step(0.05, 0.0) }
   fresh = List<Size>
     .filled_by(world.jar.poured, bead => bead)

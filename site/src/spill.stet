@@ -4,6 +4,9 @@ import random { Rng }
 import shading { Vec2, cos, direction, saturate, sin, vec2 }
 import ./beads { BeadSize, Kind, Shine }
 import ./bodies { Body }
+import ./lattice { Lattice }
+import ./ledger { Cell }
+import ./pens { Pen, Pens }
 
 const pouring_seconds: F32 = 6.0
 
@@ -40,6 +43,73 @@ fn Spill.is_wide(self) -> Bool { @table_size.x >= @table_size.y }
 
 // The width of the jar's neck.
 pub fn Spill.neck(self) -> F32 { min(@table_size.x, @table_size.y) * 0.11 }
+
+// Says that a pen holds its share of `count` by its number of cells, to within one.
+pub spec fn is_share(held: Int, count: Size, pen: Pen, shape: Lattice, pens: Pens) -> Bool {
+  open = pens.open_area(shape.cell_count())
+  (held * open - count * pens.area(pen, shape.cell_count())).abs() < open
+}
+
+// Beads that were left to roll would miss the corners. So among walls each is dealt a cell, and
+// they leave in about the order that the jar passes those.
+pub fn Spill.deal(self, count: Size, shape: Lattice, pens: Pens, edit rng: Rng) -> List<Body> {
+  proved require count < pens.open_area(shape.cell_count())
+  claim result.size == count and every body in result { body.is_penned(:loose, [], shape, pens) }
+  claim every pen in 0..pens.count {
+    is_share(
+      result.count(body => body.cell is some(cell) and pens.at(cell) == pen),
+      count,
+      pen,
+      shape,
+      pens,
+    )
+  }
+
+  cells = share_out(count, shape, pens, edit rng).sorted_by(cell => {
+    place = shape.center(cell) / @table_size
+    (if @is_wide() { place.x } else { place.y }) + shading.random(cell) * 0.25
+  })
+
+  cells.map(cell => Body { cell, is_bound: true })
+}
+
+// Draws some open cells at random.
+fn share_out(count: Size, shape: Lattice, pens: Pens, edit rng: Rng) -> List<Cell> {
+  proved require count < pens.open_area(shape.cell_count())
+  claim result.size == count
+  claim every cell in result { cell < shape.cell_count() and pens.is_open(cell) }
+  claim every pen in 0..pens.count {
+    is_share(result.count(cell => pens.at(cell) == pen), count, pen, shape, pens)
+  }
+
+  by_pen = pens.cells(shape)
+  open = by_pen.sum(cells => cells.size)
+  var drawn = List<Cell>(), served = 0
+  for done, cells in by_pen {
+    invariant served == by_pen[..done].sum(some_cells => some_cells.size)
+    invariant drawn.size == count * served / open
+    invariant every cell in drawn {
+      cell < shape.cell_count() and pens.at(cell) is some(pen) and pen < done
+    }
+
+    invariant every pen in 0..done {
+      is_share(drawn.count(cell => pens.at(cell) == pen), count, pen, shape, pens)
+    }
+
+    served += cells.size
+    more = rng.sample(cells, count * served / open - drawn.size)
+    prove more.size == count * served / open - drawn.size
+    prove is_share(more.size, count, done, shape, pens)
+    prove every pen in 0..=done {
+      (drawn + more).count(cell => pens.at(cell) == pen)
+        == if pen == done { more.size } else { drawn.count(cell => pens.at(cell) == pen) }
+    }
+
+    drawn.append(more)
+  }
+
+  drawn
+}
 
 pub fn Spill.step(edit self, edit all: [Body], edit rng: Rng, seconds: F32) {
   claim every bead, body in all { body.cell == (old all)[bead].cell }

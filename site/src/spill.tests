@@ -3,7 +3,7 @@ import ./lattice { Lattice }
 import ./ledger { census }
 import ./pens { column_of, row_of }
 import ./walls { Walls, walls_of }
-import ./world { World, count_by_pen, full_table, run_for }
+import ./world { World, count_by_pen, full_table, run_for, small_table }
 
 fn walls_along(shape: Lattice, strokes: [(Vec2, Vec2)]) -> Walls {
   var world = World.new(shape, 0)
@@ -67,6 +67,33 @@ test "a spill gives each of 24 panes its share, on a wide table or an upright on
   run_for(edit world, 15)
   expect world.feelers.pens.count == 24
   expect_shares(world)
+}
+
+test "among walls, each bead is seen to leave the jar and travel, whatever happens on the way" {
+  var world = World.within(panes(small_table, 2, 2), 1)
+  upset = each("nothing", "shake", "build", "take down")
+  for frame in 0..600 {
+    (seen, poured) = (world.bodies.map(body => body.at), world.jar.poured)
+    if frame == 150 {
+      match upset {
+        "shake" => world.shake()
+        "build" => expect world.build(column_of(small_table, 15), 2)
+        "take down" => world.take_down_all()
+        else => {}
+      }
+    }
+
+    world.step(0.02, 0.0)
+    for bead, body in world.bodies[..world.jar.poured] {
+      if bead < poured {
+        expect (body.at - seen[bead]).length() < 2.0
+      } else {
+        expect (body.at - world.jar.mouth()).length() < world.jar.neck()
+      }
+    }
+  }
+
+  expect world.book.places.all(place => place is :lying(_))
 }
 
 // These are percentages of the table's sides, and a stroke runs through two such places to the rim.

@@ -7,7 +7,7 @@ import ./bodies { Body }
 import ./feelers { Feelers, Keenness }
 import ./lattice { Lattice }
 import ./ledger { AntId, BeadId, Cell, Ledger }
-import ./pens { Pen, Pens }
+import ./pens { Pen, Pens, pens_cover_the_rest }
 import ./pins
 import ./refuges { Upheaval }
 import ./shake
@@ -69,9 +69,8 @@ pub fn World.new(shape: Lattice, seed: Int) -> World { World.within(Walls.new(sh
 
 // Says that a pen has from half to one and a half times its share of the beads, unless it's small.
 spec fn World.has_share_in(self, pen: Pen) -> Bool {
-  (pens, cells) = (@feelers.pens, range_list(0, @shape.cell_count()))
-  area = cells.count(cell => pens.at(cell) == pen)
-  open = cells.count(cell => pens.is_open(cell))
+  pens = @feelers.pens
+  (area, open) = (pens.area(pen, @shape.cell_count()), pens.open_area(@shape.cell_count()))
   held = @bodies.count(body => body.cell is some(cell) and pens.at(cell) == pen)
   area < 150 or @bodies.size * area <= 2 * held * open <= 3 * @bodies.size * area
 }
@@ -97,14 +96,22 @@ pub fn World.within(take walls: Walls, seed: Int) -> World {
     List.filled_by(ant_count, _ => Ant.at_rim(shape, edit rng))
   }
 
+  proof pens_cover_the_rest(pens, walls.is_walled)
+  jar = Spill.new(shape.size())
+  in_jar = if pens.has_walls() {
+    jar.deal(bead_count, shape, pens, edit rng)
+  } else {
+    List.filled(bead_count, Body {})
+  }
+
   World {
     shape,
     walls,
     book: Ledger.new(kinds, shape.cell_count(), colony.size),
-    bodies: List.filled(bead_count, Body {}),
+    bodies: in_jar,
     ants: colony,
     feelers: Feelers { shape, pens },
-    jar: Spill.new(shape.size()),
+    jar,
     rng,
   }
 }
@@ -352,6 +359,7 @@ fn World.move_beads(edit self, seconds: F32) {
     edit body = @bodies[bead]
     match @book.places[bead] {
       :loose if body.flight is not none => body.fly(@shape, @feelers.pens, seconds)
+      :loose if body.is_bound => body.roll_to_cell(@shape, seconds)
       :loose => body.roll(bead, edit @book, @shape, @feelers.pens, edit @rng, seconds)
       :lying(cell) | :pinned(cell) => {
         if @book.places[bead] is :lying(_) { body.catch_up(cell, @shape, @feelers.pens) }
