@@ -27,3 +27,26 @@ test "each ant's thought is about the bead in its jaws, or else the one underfoo
 
   expect eager_to_drop > 0 and content_to_leave > 0 and crowded > 0
 }
+
+// The bead, the match and the urge on a card.
+data Told { kind: Kind, fit: Int, percent: Int }
+
+fn told_of(world: World, ant: AntId) -> Told? {
+  (:inspecting(verdict) | :carrying(verdict)) = thought_of(world, ant) else return none
+  Told { kind: verdict.kind, fit: verdict.fit, percent: try verdict.chance }
+}
+
+test "an ant whose urge reads 100% has put its bead down there" {
+  var world = World.new(small_table, 10), certain = 0
+  run_for(edit world, 15, pace: 4.0)
+  for _ in 0..400 {
+    world.step(0.05)
+    for id in 0..world.ants.size {
+      if told_of(world, id)?.percent != 100 { continue }
+      expect world.book.jaws[id] is none
+      certain += 1
+    }
+  }
+
+  expect certain > 100
+}
