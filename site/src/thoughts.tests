@@ -1,3 +1,6 @@
+import ./beads { Senses }
+import ./lattice { Lattice }
+import ./ledger { Cell }
 import ./world { run_for, small_table }
 
 // An ant that's sure to put its bead down soon has, so it takes a few looks to catch one.
@@ -49,4 +52,68 @@ test "an ant whose urge reads 100% has put its bead down there" {
   }
 
   expect certain > 100
+}
+
+const patch = Lattice { columns: 16, rows: 14 }
+type Spot = Int where 0 <= it < 224
+type Event = walk | shake | stir(Spot) | build(List<Spot>) | pin(Spot) | notice(Senses)
+
+// What an ant that enters this cell has to choose about, if anything.
+fn choice_in(cell: Cell, before: World, ant: AntId) -> Told? {
+  book = before.book
+  bead = try match (book.jaws[ant], book.cells[cell]) {
+    (some(held), none) => some(held)
+    (none, some(lying)) if not book.has_pin_at(cell) => some(lying)
+    else => none
+  }
+
+  fit = before.feelers.fit(book, book.kinds[bead], cell)
+  chance = if book.jaws[ant] is none { urges.lift_chance(fit) } else { urges.drop_chance(fit) }
+  Told { kind: book.kinds[bead], fit: (fit / 10).clamp(0, 100), percent: chance / 10 }
+}
+
+// Watches from outside for one step. An ant's card changes only as it enters a cell.
+fn watch_step(edit world: World, edit cards: List<Told?>) {
+  before = copy world
+  world.step(0.05)
+  acted = List<AntId>
+    .filled_by(cards.size, id => id)
+    .filter(id => world.book.jaws[id] != before.book.jaws[id])
+  for id, ant in world.ants {
+    if ant.cell == before.ants[id].cell { continue }
+
+    // The ants take turns, so a neighbor may have changed the table before this one came.
+    is_disturbed = acted.any(other => other < id and (world.ants[other].at - ant.at).length() < 4.5)
+    cards[id] = if is_disturbed { told_of(world, id) } else { choice_in(ant.cell, before, id) }
+  }
+}
+
+test "whatever happens, a card tells of the choice that its ant made as it entered its cell" (
+  seed: u8,
+  events: List<Event>,
+) {
+  var world = World.new(patch, seed)
+  run_for(edit world, 10, pace: 0.0)
+  var cards = List<Told?>.filled(world.ants.size, none)
+  for event in List.filled(25, Event.walk) + events {
+    before = copy world
+    match event {
+      :walk => for _ in 0..5 { watch_step(edit world, edit cards) }
+      :shake => world.shake()
+      :stir(spot) => {
+        world.dip_spoon(patch.center(spot), 4.0)
+        world.let_go()
+        run_for(edit world, 1, pace: 0.0)
+      }
+      :build(spots) => _ = world.build(spots.map(spot => Cell(spot)), world.walls.standing.size)
+      :pin(spot) => if world.book.cells[spot] is some(bead) { world.toggle_pin(bead) }
+      :notice(senses) => world.notice(senses)
+    }
+
+    for id, ant in world.ants {
+      is_upset = ant.cell != before.ants[id].cell or world.book.jaws[id] != before.book.jaws[id]
+      if event is not :walk and is_upset { cards[id] = none }
+      expect told_of(world, id) == cards[id]
+    }
+  }
 }
