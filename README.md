@@ -8,7 +8,7 @@ A jar of glass beads is tipped onto a slate table, and ants tidy it. Each ant te
 - **Shake the table**, from the menu of jars or with `x`, and watch the same beads be sorted again round the same pins.
 - Choose whether the ants notice **hue, size or shine**, in any mix, and see the table as they do.
 - Slide from **islands to rivers**, which sets how keenly an ant turns toward beads like its own.
-- **Follow** one ant, and see what it makes of each place that it passes. While it carries a bead over a taken cell, its card says "No room here" in place of its urge.
+- **Follow** one ant, and see what it makes of each place that it passes. Its card tells of the choice that it made as it entered its cell: the bead, the match and the urge as they were then, and what came of it. There's no urge if it has made no choice there, or if a shake or the spoon has since emptied its jaws. If it's carrying a bead over a taken cell instead, the card says "No room here".
 - Zoom in, hurry or pause the ants, or spill another jar. `?` lists the keys.
 - A reload or a spill starts afresh, without asking. Neither the mosaic nor its pins are kept. A spill keeps the walls, and a reload doesn't.
 - Without a pointer, Tab to the table. The arrows move a sight, and Space is the button, which is held down to drag.
@@ -63,8 +63,8 @@ Each rule is proved, except for what's named under it. Three gaps are shared by 
    - *Only tested:* that each ant walks about with its own bead, and that its dice are used fairly. So is that a closely matching pin counts for more than a plain bead, from about five cells off.
 5. **Two beads seem the same to an ant** exactly when they agree in every trait that it notices. A bead that's nearer in one such trait, and no farther in the others, seems more alike, unless both are so far off that they clash.
 6. **The scents are always those of the pins.** A scent starts with its pin, moves with it and ends with it. Only the ants of that pin's pen smell it, and that changes as soon as the walls do.
-7. **An urge on a followed ant's card is the chance that it really has** of picking the bead up or putting it down in that cell, rounded down to a percent.
-   - *What's proved* is that an ant which chose there now would have that chance. But the ant has already chosen by the time that the card shows it, so it can walk on from an urge of 100%. REVIEWS.md lists that as a bug.
+7. **An urge on a followed ant's card is the chance that it really had** of picking the bead up or putting it down as it entered that cell, rounded down to a percent. The card's outcome is what it then did, so 100% always goes with the act.
+   - *Only tested:* that the card shows the bead and the match of that same choice, that it holds still until the ant moves on, and that a chance below 1% reads "<1%".
 8. **No ant or bead leaves its pen,** except a dragged pin, a bead that hasn't rested since it left the jar, or what a new wall moves aside. The pens are always just what the walls part the table into, and no ant steps over a wall.
    - *Only tested:* that a rolling or tossed bead can't get through a wall that closes no pen, and that taking a wall down moves no ant or rolling bead.
 9. **No bead rests on a wall, and no ant stands on one.** Building and taking down lose no bead, move or free no pin, and leave each ant its bead. A new wall moves only what's in its way, and keeps that in its old pen if any of the pen is left.

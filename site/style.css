@@ -26,13 +26,19 @@ main:not(:has(.thought)) canvas:focus-visible + .sight { display: block; }
 
 /* The card is under the picture, so that it can't hide the ant. Its size is fixed, since what it says
    changes at each of the ant's steps. */
-.thought { display: grid; grid-template: repeat(3, 1.5rem) / minmax(0, 1fr) auto; align-items: center; column-gap: 0.75rem; width: min(46rem, 100% - 1rem); margin: 0.4rem auto; white-space: nowrap; }
+.thought { display: grid; grid-template: repeat(3, 1.5rem) / minmax(0, 1fr) 5.75rem; align-items: center; column-gap: 0.75rem; width: min(46rem, 100% - 1rem); margin: 0.4rem auto; white-space: nowrap; }
 .thought p { grid-column: 1 / -1; margin: 0; text-align: center; }
-.thought button { grid-area: 2 / -2 / -1 / -1; }
+.thought button { grid-area: 2 / -2; }
+.outcome { grid-area: 3 / -2; text-align: center; color: #ffd995; }
 .gauge { display: grid; grid-template-columns: 8rem minmax(0, 1fr) 2.5rem; align-items: center; gap: 0.5rem; text-align: right; font-variant-numeric: tabular-nums; }
 .gauge progress { width: 100%; }
 .no-room { text-align: center; }
-@media (min-width: 38rem) { .thought { grid-template: repeat(2, 1.5rem) / repeat(2, minmax(0, 1fr)) auto; } }
+@media (min-width: 38rem) {
+  .thought { grid-template: repeat(2, 1.5rem) / repeat(2, minmax(0, 1fr)) 5.75rem; }
+  .thought p { grid-column: 1 / -2; }
+  .gauge, .no-room { grid-row: 2; }
+  .outcome { grid-row: 1; }
+}
 
 .toolbar { min-height: 3.75rem; display: flex; flex-wrap: wrap; place-content: center; align-items: center; gap: 0.5rem 1.25rem; padding: 0 0.5rem; }
 .toolbar .row { --gap: 0.5rem; flex-wrap: nowrap; }

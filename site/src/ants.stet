@@ -2,7 +2,7 @@
 import random { Rng }
 import shading { Vec2, direction, vec2 }
 import ./beads { Kind }
-import ./choices
+import ./choices { Choice }
 import ./feelers { Feelers }
 import ./lattice { Lattice }
 import ./ledger { AntId, Cell, Ledger }
@@ -21,6 +21,8 @@ pub const longest_step: F32 = 0.07
 
 // `at` is where its jaws are, and `heading` has a length of 1.0. It turns by `curve` radians for
 // each cell that it walks, and stands still for the next `pause` seconds. `stride` moves its legs.
+// `choice` is the one that it made as it entered its cell. That's kept for the viewer, and the ant
+// never looks at it.
 pub data Ant {
   at: Vec2,
   heading: Vec2,
@@ -28,6 +30,7 @@ pub data Ant {
   curve: F32 = 0.0,
   pause: F32 = 0.0,
   stride: F32 = 0.0,
+  choice: Choice? = none,
 }
 
 pub spec fn Ant.is_in_the_open(self, shape: Lattice, pens: Pens) -> Bool {
@@ -112,9 +115,10 @@ pub fn Ant.step(
 
   // It makes one choice in each cell that it enters, by a roll that no bead has any say in.
   claim if @cell == old @cell {
-    identical(book, old book)
+    identical(book, old book) and @choice == old @choice
   } else {
     choices.is_choice(old book, book, id, @cell, feelers, next_roll(old rng))
+      and choices.is_record(@choice, old book, book, id, @cell, feelers)
   }
 
   if @pause > 0.0 {
@@ -132,7 +136,7 @@ pub fn Ant.step(
 
   (luck, whim) = rng.float32_pair()
   carried_before = book.jaws[id]
-  choices.choose(edit book, id, cell, feelers, roll_of(luck))
+  @choice = choices.choose(edit book, id, cell, feelers, roll_of(luck))
   if book.jaws[id] != carried_before { @pause = handling_seconds }
 
   @curve = (whim - 0.5) * 0.5

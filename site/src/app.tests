@@ -436,6 +436,36 @@ test "over a taken cell the card says that there's no room, and the picture keep
   expect (tab.bounding_box(canvas), tab.bounding_box(card), tab.bounding_box("Let it go")) == boxes
 }
 
+test "the card says what came of each urge, and the picture keeps its size throughout" {
+  set_time_limit(120s)
+  (width, height) = each((1280, 800), (360, 640))
+  tab = open_table()
+  for key in ["f", "h"] { tab.press(key) }
+  wait(12s)
+  tap(tab, 210.0, 120.0)
+  tab.resize(width, height)
+  wait(200ms)
+  tab.click("Play")
+  (card, picture) = (css(".thought"), tab.bounding_box(canvas))
+  for (urge, outcome) in [
+    ("Urge to pick up", "Left it"), ("Urge to pick up", "Picked it up"),
+    ("Urge to put down", "Kept it"), ("Urge to put down", "Put it down"),
+  ] {
+    expect becomes_true(2m, () => tab.texts(css(".outcome")) == [outcome])
+    expect tab.texts(css(".gauge .muted")) == ["Match here", urge]
+    expect tab.bounding_box(canvas) == picture and not tab.overflows_horizontally(card)
+    for other in tab.bounding_boxes(css(".thought > :not(.outcome)")) {
+      expect not other.overlaps(tab.bounding_box(css(".outcome")))
+    }
+  }
+
+  expect becomes_true(2m, () => tab.has_text(card, "<1%") and tab.has_text(card, "Kept it"))
+  tab.click("Pause")
+  tab.press("x")
+  wait(200ms)
+  expect tab.count(css(".gauge, .outcome")) == 0 and tab.bounding_box(canvas) == picture
+}
+
 test "on a phone, the card isn't in front of the ant that it's about" {
   set_time_limit(120s)
   tab = open_table(width: 375, height: 553)

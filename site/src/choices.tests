@@ -15,7 +15,7 @@ fn drops_among(hues: [beads.Hue]) -> Int {
   var drops = 0
   for roll in 0..urges.certain {
     var tried = copy book
-    choose(edit tried, 0, 24, by_hue, roll)
+    _ = choose(edit tried, 0, 24, by_hue, roll)
     if tried.jaws[0] is none { drops += 1 }
   }
 

@@ -1,11 +1,11 @@
-// Following one ant: the view closes in on it, and a card shows what it's weighing up.
+// Following one ant: the view closes in on it, and a card shows what it made of its cell.
 import shading { Rgb, Vec2, exp, white }
 import ./ledger { AntId }
 import ./looks { Eyes }
 import ./settings { Pace }
 import ./swatch { Swatch }
 import ./tabletop
-import ./thoughts { Thought, Verdict, thought_of }
+import ./thoughts { Thought, Verdict, thought_of, words_for }
 import ./world { World }
 
 // After this long the viewer has the zoom back.
@@ -76,18 +76,19 @@ view Weighing(doing: Str, urge: Str, verdict: Verdict) {
     <Swatch color={@bead_color}/>
     " {doing} a {verdict.kind.size.name} {verdict.kind.shine.name} bead"
   </p>
-  <Gauge label="Match here" percent={verdict.fit}/>
-  if verdict.chance is some(chance) {
-    <Gauge label={urge} percent={chance}/>
-  } else {
+  <Gauge label="Match here" percent={verdict.fit} figure="{verdict.fit}%"/>
+  if verdict.urge is some(felt) {
+    <Gauge label={urge} percent={felt.percent} figure={felt.figure()}/>
+    <div class="outcome">{words_for(felt.outcome)}</div>
+  } else if not verdict.has_room {
     <div class="no-room">"No room here"</div>
   }
 }
 
-view Gauge(label: Str, percent: Int) {
+view Gauge(label: Str, percent: Int, figure: Str) {
   <div class="gauge">
     <span class="muted">{label}</span>
     <progress aria-label={label} max="100" value={percent}></progress>
-    <span>"{percent}%"</span>
+    <span>{figure}</span>
   </div>
 }

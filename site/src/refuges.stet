@@ -81,11 +81,16 @@ pub fn Upheaval.move_ants(self, edit colony: [Ant]) {
     ant.is_in_the_open(@shape, @after) and @allows((old colony)[id].cell, ant.cell)
   }
 
+  // An ant that's moved has made no choice in its new cell.
+  claim every id, ant in colony {
+    ant.choice == if ant.cell == (old colony)[id].cell { (old colony)[id].choice } else { none }
+  }
+
   for edit ant in colony {
     if @after.is_open(ant.cell) { continue }
     ant.cell = @refuges(ant.cell).min_by(cell => (@shape.center(cell) - ant.at).length())
       else panic("most of the table is open")
-    ant.at = @shape.center(ant.cell)
+    (ant.at, ant.choice) = (@shape.center(ant.cell), none)
   }
 }
 

@@ -58,7 +58,7 @@ pub fn Spoon.stir(self, edit book: Ledger, edit poured: [Body], seconds: F32) {
 
 pub fn Spoon.scare(self, edit colony: [Ant]) {
   claim every id, ant in colony {
-    ant.cell == (old colony)[id].cell and identical(ant.at, (old colony)[id].at)
+    identical(ant, Ant { ..(old colony)[id], heading: ant.heading })
   }
 
   for edit ant in colony {

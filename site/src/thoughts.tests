@@ -1,26 +1,29 @@
 import ./beads { Senses }
 import ./lattice { Lattice }
 import ./ledger { Cell }
-import ./world { run_for, small_table }
+import ./world { heap_and_stray, run_for, send_ant, small_table }
 
-// An ant that's sure to put its bead down soon has, so it takes a few looks to catch one.
-test "each ant's thought is about the bead in its jaws, or else the one underfoot" {
+// An ant is seldom sure to put its bead down, so it takes a few looks to catch one.
+test "each ant's thought is about the bead that it chose about, or else the one in its jaws" {
   var world = World.new(small_table, 10), eager_to_drop = 0, content_to_leave = 0, crowded = 0
   run_for(edit world, 15, pace: 4.0)
   for _ in 0..20 {
     for id, ant in world.ants {
       (held, underfoot) = (world.book.jaws[id], world.book.cells[ant.cell])
       match thought_of(world, id) {
-        :searching => expect held is none and underfoot is none
+        :searching => expect held is none and ant.choice is none
         :inspecting(verdict) => {
-          expect held is none and underfoot.map(bead => world.book.kinds[bead]) == verdict.kind
-          if verdict.fit >= 55 and verdict.chance == 0 { content_to_leave += 1 }
+          urge = verdict.urge else panic("an ant that inspects a bead chooses")
+          expect urge.outcome == if held is none { :left } else { :picked_up }
+          if held is some(bead) { expect world.book.kinds[bead] == verdict.kind }
+          if verdict.fit >= 55 and urge.percent == 0 { content_to_leave += 1 }
         }
         :carrying(verdict) => {
-          expect held.map(bead => world.book.kinds[bead]) == verdict.kind
-          expect (verdict.chance is none) == (underfoot is not none)
-          if verdict.fit >= 45 and verdict.chance == 100 { eager_to_drop += 1 }
-          if verdict.fit >= 45 and verdict.chance is none { crowded += 1 }
+          expect (held is none) == (verdict.urge?.outcome == Outcome.put_down)
+          if held is some(bead) { expect world.book.kinds[bead] == verdict.kind }
+          expect verdict.has_room == (verdict.urge is not none or underfoot is none)
+          if verdict.fit >= 45 and verdict.urge?.percent == 100 { eager_to_drop += 1 }
+          if verdict.fit >= 45 and not verdict.has_room { crowded += 1 }
         }
       }
     }
@@ -34,9 +37,13 @@ test "each ant's thought is about the bead in its jaws, or else the one underfoo
 // The bead, the match and the urge on a card.
 data Told { kind: Kind, fit: Int, percent: Int }
 
+fn verdict_of(world: World, ant: AntId) -> Verdict? {
+  if thought_of(world, ant) is :inspecting(verdict) | :carrying(verdict) { verdict } else { none }
+}
+
 fn told_of(world: World, ant: AntId) -> Told? {
-  (:inspecting(verdict) | :carrying(verdict)) = thought_of(world, ant) else return none
-  Told { kind: verdict.kind, fit: verdict.fit, percent: try verdict.chance }
+  verdict = try verdict_of(world, ant)
+  Told { kind: verdict.kind, fit: verdict.fit, percent: (try verdict.urge).percent }
 }
 
 test "an ant whose urge reads 100% has put its bead down there" {
@@ -81,6 +88,14 @@ fn watch_step(edit world: World, edit cards: List<Told?>) {
     .filter(id => world.book.jaws[id] != before.book.jaws[id])
   for id, ant in world.ants {
     if ant.cell == before.ants[id].cell { continue }
+    if verdict_of(world, id)?.urge is some(urge) {
+      expect words_for(urge.outcome) == match (before.book.jaws[id], world.book.jaws[id]) {
+        (none, some(_)) => "Picked it up"
+        (none, none) => "Left it"
+        (some(_), none) => "Put it down"
+        (some(_), some(_)) => "Kept it"
+      }
+    }
 
     // The ants take turns, so a neighbor may have changed the table before this one came.
     is_disturbed = acted.any(other => other < id and (world.ants[other].at - ant.at).length() < 4.5)
@@ -116,4 +131,36 @@ test "whatever happens, a card tells of the choice that its ant made as it enter
       expect told_of(world, id) == cards[id]
     }
   }
+}
+
+// The match, the urge and the outcome, as the card words them.
+fn figures_of(world: World) -> Text {
+  verdict = verdict_of(world, 0) else return "searching"
+  urge = verdict.urge else return if verdict.has_room { "carrying" } else { "no room" }
+  "{verdict.fit}% {urge.figure()} {words_for(urge.outcome)}"
+}
+
+test "an ant lifts a stray bead, keeps it over bare table, and puts it down in a heap of its hue" {
+  (stray, bare, taken, gap) = (33, 41, 141, 142)
+  var world = heap_and_stray(stray, gap)
+  expect figures_of(world) == "searching"
+
+  send_ant(edit world, stray)
+  expect figures_of(world) == "0% 90% Picked it up" and thought_of(world, 0) is :inspecting(_)
+  var shaken = copy world
+  shaken.shake()
+  expect figures_of(shaken) == "searching"
+
+  send_ant(edit world, bare)
+  expect figures_of(world) == "0% <1% Kept it" and thought_of(world, 0) is :carrying(_)
+
+  send_ant(edit world, taken)
+  expect figures_of(world) == "no room"
+
+  send_ant(edit world, gap)
+  expect figures_of(world) == "100% 100% Put it down" and thought_of(world, 0) is :carrying(_)
+
+  // This bead is off the heap's middle, and has 23 of the others in reach.
+  send_ant(edit world, taken)
+  expect figures_of(world) == "76% <1% Left it"
 }

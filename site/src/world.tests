@@ -211,6 +211,23 @@ fn laid_out(senses: Senses, laid: [Laid]) -> World {
   world
 }
 
+// One ant, a stray red bead, and a heap of red ones round a gap.
+pub fn heap_and_stray(stray: Cell, gap: Cell) -> World {
+  heap = lattice.offsets_within(2.7).filter_map(offset => patch.neighbor(gap, offset))
+  var world = laid_out(Senses { hue: true }, (heap + [stray]).map(cell => Laid { kind: red, cell }))
+  world.book = Ledger.new(world.book.kinds, patch.cell_count(), 1)
+  for bead, cell in heap + [stray] { world.book.settle(bead, cell) }
+  world.ants = [Ant { at: patch.center(0), heading: vec2(1.0, 0.0), cell: 0 }]
+  world
+}
+
+// Has the first ant walk into this cell from the left.
+pub fn send_ant(edit world: World, cell: Cell) {
+  at = world.shape.center(cell) - vec2(0.6, 0.0)
+  world.ants[0] = Ant { at, heading: vec2(1.0, 0.0), cell: cell - 1 }
+  world.move_ants(0.05)
+}
+
 // The chance that a red bead is put down in the middle.
 fn chance_among(senses: Senses, laid: [Laid]) -> Int {
   world = laid_out(senses, laid)
