@@ -1,0 +1,99 @@
+// The page's tests of a drag that's cut short, or whose view changes.
+import test_tabs { BrowserTab, TestColor, css, wait }
+import ./viewer {
+  canvas, colors_along, has_no_pin, has_one_pin, is_wall, look, open_table, press_times, tap,
+}
+
+with test_tabs
+
+type Device = mouse | keyboard
+
+// To ants that notice nothing all is gray, so only a wall is brass, and the picture holds still.
+fn open_gray_table() -> BrowserTab {
+  tab = open_table()
+  for key in ["k", "1", "e", "w"] { tab.press(key) }
+  wait(15s)
+  tab
+}
+
+// Zooms in and drags a short way, and leaves the button down. Returns where the middle of that is
+// once the whole table is in view.
+fn begin_drag(tab: BrowserTab, device: Device) -> (F64, F64) {
+  if device == :mouse {
+    press_times(tab, "+", 4)
+    tab.point_at(canvas, 40.0, 40.0)
+    tab.pointer_down()
+    tab.point_at(canvas, 80.0, 40.0)
+  } else {
+    tab.focus(canvas)
+    press_times(tab, "left", 10)
+    press_times(tab, "up", 6)
+    press_times(tab, "+", 4)
+    tab.key_down("space")
+    press_times(tab, "down", 3)
+  }
+
+  wait(200ms)
+  if device == :mouse { (180.0, 128.0) } else { (50.0, 59.0) }
+}
+
+fn nudge_and_let_go(tab: BrowserTab, device: Device) {
+  if device == :mouse {
+    tab.point_at(canvas, 84.0, 40.0)
+    tab.pointer_up()
+  } else {
+    tab.press("down")
+    tab.key_up("space")
+  }
+}
+
+// Every third pixel of a square, once the beads that a wall moved have settled.
+fn picture_round(tab: BrowserTab, middle: (F64, F64)) -> List<TestColor> {
+  wait(12s)
+  look(tab)
+  seen = List
+    .filled_by(17, k => k)
+    .flat_map(
+      k => colors_along(tab, (middle.0 - 24.0, middle.1 - 24.0 + F64(k) * 3.0), (3.0, 0.0), 17)
+    )
+  tab.set_gpu_drawing(false)
+  seen
+}
+
+test "Escape or the minus key ends a wall where it was, and a new drag builds as usual" {
+  set_time_limit(120s)
+  (device, key, times) =
+    each((Device.mouse, "escape", 1), (Device.mouse, "-", 6), (Device.keyboard, "escape", 1))
+  tab = open_gray_table()
+  drawn = begin_drag(tab, device)
+  press_times(tab, key, times)
+  expect tab.is_disabled("Zoom out")
+  before = picture_round(tab, drawn)
+  expect before.any(is_wall)
+
+  nudge_and_let_go(tab, device)
+  expect picture_round(tab, drawn) == before
+
+  viewer.drag(tab, (290.0, 220.0), (330.0, 220.0))
+  expect picture_round(tab, (310.0, 220.0)).any(is_wall)
+}
+
+test "a pin that's being dragged stays in the cell that it had at Escape" {
+  set_time_limit(120s)
+  device = each(Device.mouse, Device.keyboard)
+  tab = open_gray_table()
+  tab.press("p")
+  left_at = begin_drag(tab, device)
+  tab.press("escape")
+  nudge_and_let_go(tab, device)
+  tab.resize(1000, 300)
+  wait(2s)
+  expect has_one_pin(tab)
+
+  tab.resize(420, 484)
+  wait(200ms)
+  tap(tab, left_at.0, left_at.1)
+  wait(2s)
+  tab.resize(1000, 300)
+  expect has_no_pin(tab)
+}
