@@ -97,3 +97,47 @@ test "a pin that's being dragged stays in the cell that it had at Escape" {
   tab.resize(1000, 300)
   expect has_no_pin(tab)
 }
+
+type ViewChange = escape | minus | zero | wheel_out | wheel_partly | other_device | button | resize
+
+fn change_view(tab: BrowserTab, device: Device, change: ViewChange) {
+  match change {
+    :escape => tab.press("escape")
+    :minus => press_times(tab, "-", 2)
+    :zero => tab.press("0")
+    :wheel_out => for _ in 0..10 { tab.scroll_by(canvas, 0.0, 300.0) }
+    :wheel_partly => {
+      if device == :keyboard { tab.point_at(canvas, 400.0, 280.0) }
+      for _ in 0..2 { tab.scroll_by(canvas, 0.0, 300.0) }
+    }
+    :other_device => if device == :mouse {
+      press_times(tab, "right", 12)
+    } else {
+      viewer.drag(tab, (400.0, 280.0), (100.0, 100.0))
+    }
+    :button => tab.press_in("Show all", "enter")
+    :resize => tab.resize(1000, 484)
+  }
+}
+
+// It doesn't say which changes end the drag. A wall that jumped would cross the square round it.
+test "however the view changes in mid-drag, a wall is laid only where it was drawn" {
+  set_time_limit(120s)
+  (device, change) =
+    (each(Device.mouse, Device.keyboard), ViewChange.all[each(0..ViewChange.all.size)])
+  tab = open_gray_table()
+  (x, y) = begin_drag(tab, device)
+  change_view(tab, device, change)
+  wait(200ms)
+  nudge_and_let_go(tab, device)
+
+  tab.resize(420, 484)
+  tab.press("escape")
+  wait(12s)
+  look(tab)
+  expect viewer.colors_in(tab, (x - 5.0, y - 5.0), 10).any(is_wall)
+  for side in [-30.0, 30.0] {
+    expect not colors_along(tab, (x - 30.0, y + side), (2.0, 0.0), 31).any(is_wall)
+    expect not colors_along(tab, (x + side, y - 30.0), (0.0, 2.0), 31).any(is_wall)
+  }
+}
