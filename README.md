@@ -9,6 +9,7 @@ A jar of glass beads is tipped onto a slate table, and ants tidy it. Each ant te
 - Choose whether the ants notice **hue, size or shine**, in any mix, and see the table as they do.
 - Slide from **islands to rivers**, which sets how keenly an ant turns toward beads like its own.
 - **Follow** one ant, and see what it makes of each place that it passes. Its card tells of the choice that it made as it entered its cell: the bead, the match and the urge as they were then, and what came of it. There's no urge if it has made no choice there, or if a shake or the spoon has since emptied its jaws. If it's carrying a bead over a taken cell instead, the card says "No room here".
+- **Escape** shows the whole table, and ends a drag with any tool. What was done stays, nothing more happens until the next press, and letting go isn't a tap. While Help or the menu is open, Escape only closes that.
 - Zoom in, hurry or pause the ants, or spill another jar. `?` lists the keys.
 - A reload or a spill starts afresh, without asking. Neither the mosaic nor its pins are kept. A spill keeps the walls, and a reload doesn't.
 - Without a pointer, Tab to the table. The arrows move a sight, and Space is the button, which is held down to drag.
@@ -24,6 +25,7 @@ It's written in Stet, and needs a browser that has WebGPU.
 Cells without a wall are *open*, and open cells that join side to side make a *pen*.
 
 - One drag lays one wall, a cell wide, and nothing off the table. Walls may cover a fifth of the cells. A drag that would pass that lays no more, and the Wall tool says so until a wall comes down.
+- A wall is laid only where it was drawn. A change of view that would make it jump by over half a cell ends the drag, as Escape does. A zoom on the pointer or the sight doesn't, and a drag with another tool goes on.
 - A wall skips a pinned bead's cell, which stays open as a gate. Once the pin has gone, another wall can close it.
 - A tap takes down the nearest wall in the Pin tool's reach, or the newest on a tie. Cells that another wall shares stay walled.
 - A new wall moves an ant or a bead to the nearest open cell of its pen, or of any pen if none is left. A bead that finds that cell taken rolls on from there, and stays loose for as long as its pen is full.
@@ -84,6 +86,7 @@ These are only tested too:
 
 - That the ants do sort, by each trait, that a heap gathers round a pin, even one against the rim, and that stirring undoes it.
 - How beads roll, which way ants turn, and that ants don't stick or pile up. At any setting, no more than three times an even share of them are within five cells of the pins.
+- That a wall is laid only where it was drawn, however the view changes, and that Escape ends a drag.
 - That each tool works from the keyboard, that the pointer and Space can't use it at the same time, and that a held key acts once unless it zooms.
 - That no tool or shake changes the table while the GPU is lost, and that a drag which has lost its bead, as to a spill, takes no other.
 - That neither a button nor a followed ant's card covers any of the picture, and that the card keeps its height.

@@ -67,7 +67,10 @@ fn run(order: Order) {
     :spill => settings.spill(settings.jar)
     :shake => play.ask_for_shake()
     :zoom(scale) => tabletop.zoom_by(scale)
-    :look_at_all => following.stop_and_zoom_out()
+    :look_at_all => {
+      tabletop.end_drag()
+      following.stop_and_zoom_out()
+    }
     :help => @shows_help = true
   }
 }

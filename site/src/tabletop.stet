@@ -14,12 +14,47 @@ var pointers = gestures.Pointers.new()
 
 // One finger or the main button uses the tool, and anything else moves the view. That includes the
 // finger that's left after a pinch. There's one hand, so while Space or a pointer is down, the
-// other can't use the tool.
-var uses_tool = true
+// other can't use the tool. A press whose drag has been ended is `spent`, and does nothing more.
+type Role = uses_tool | moves_view | spent
+var role = Role.spent
 
 // Space is the keyboard's button. A press is a tap, unless an arrow makes a drag of it.
-type Button = up | pressed | dragging
+type Button = up | pressed | dragging | spent
 var space = Button.up
+
+// The pixel of the pointer that's using the tool, and the place that its press or Space's has
+// reached.
+var pixel = (0.0, 0.0)
+var reached = Vec2.zero()
+
+// A wall can't be seen to jump by less than this many cells.
+const longest_slip: F32 = 0.5
+
+// A wall runs on from the place that its drag has reached. So whatever changes the view, that drag
+// ends if the place is no longer under the pointer or the sight.
+task end_slipped_wall {
+  run while @role == :uses_tool or @space is :pressed | :dragging
+  restart on @viewpoint
+
+  under = if @role == :uses_tool {
+    @viewpoint.place_at(@pixel.0, @pixel.1)
+  } else {
+    @viewpoint.sighted()
+  }
+
+  if settings.tool != :wall {
+    @reached = under
+  } else if (under - @reached).length() > longest_slip {
+    end_drag()
+  }
+}
+
+// What was done stays, and the tool does nothing more until the next press.
+pub fn end_drag() {
+  if @role == :uses_tool { @role = :spent }
+  if @space != :up { @space = :spent }
+  @waiting.push(:release)
+}
 
 // A drag chooses its bead or begins its wall once, and only again if its tool is changed and
 // changed back.
@@ -71,36 +106,41 @@ fn drag(from: Vec2, to: Vec2) {
   }
 
   @waiting.push(:drag(to))
+  @reached = to
 }
 
 fn press(event: PointerEvent) {
   @pointers.press(event)
-  @uses_tool = event.button == 0 and @pointers.count() == 1 and @space == :up
-  if not @uses_tool { return @waiting.push(:release) }
+  is_alone = event.button == 0 and @pointers.count() == 1 and @space == :up
+  @role = if is_alone { :uses_tool } else { :moves_view }
+  if not is_alone { return @waiting.push(:release) }
   @has_grabbed = false
+  (@pixel, @reached) = ((event.x, event.y), @viewpoint.place_at(event.x, event.y))
 
   // A finger may be the first of a pinch, but a mouse can start stirring at once.
-  if settings.tool == :stir and not event.touch {
-    @waiting.push(:drag(@viewpoint.place_at(event.x, event.y)))
-  }
+  if settings.tool == :stir and not event.touch { @waiting.push(:drag(@reached)) }
 }
 
 fn move(event: PointerEvent) {
   motion = @pointers.move(event) else return
-  if not @uses_tool { return pan_and_zoom(motion) }
+  if @role == :spent { return }
+  if @role == :moves_view { return pan_and_zoom(motion) }
+  @pixel = (motion.x, motion.y)
   from = @viewpoint.place_at(motion.x - motion.dx, motion.y - motion.dy)
   drag(from, @viewpoint.place_at(motion.x, motion.y))
   if settings.tool == :follow { pan_and_zoom(motion) }
 }
 
 fn lift(event: PointerEvent) {
-  is_tap = @pointers.lift(event) and @uses_tool
+  is_tap = @pointers.lift(event) and @role == :uses_tool
   @waiting.push(if is_tap { :tap(@viewpoint.place_at(event.x, event.y)) } else { :release })
+  if @pointers.count() == 0 { @role = :spent }
 }
 
 fn cancel(event: PointerEvent) {
   @pointers.cancel(event)
   @waiting.push(:release)
+  if @pointers.count() == 0 { @role = :spent }
 }
 
 // The arrows move the sight only while the table has the focus, since the slider uses them too.
@@ -111,7 +151,7 @@ fn press_key(event: KeyEvent) {
   event.stop_propagation()
   from = @viewpoint.sighted()
   @viewpoint.steer(motion)
-  if @space != :up and motion.scale == 1.0 {
+  if @space is :pressed | :dragging and motion.scale == 1.0 {
     @space = :dragging
     drag(from, @viewpoint.sighted())
   }
@@ -121,7 +161,8 @@ fn press_space() {
   if @space != :up or @pointers.count() > 0 { return }
   @space = :pressed
   @has_grabbed = false
-  if settings.tool == :stir { @waiting.push(:drag(@viewpoint.sighted())) }
+  @reached = @viewpoint.sighted()
+  if settings.tool == :stir { @waiting.push(:drag(@reached)) }
 }
 
 fn lift_space() {

@@ -82,6 +82,10 @@ test "a pin that's being dragged stays in the cell that it had at Escape" {
   set_time_limit(120s)
   device = each(Device.mouse, Device.keyboard)
   tab = open_gray_table()
+
+  // A shake brings beads to the corner.
+  tab.press("x")
+  wait(2s)
   tab.press("p")
   left_at = begin_drag(tab, device)
   tab.press("escape")
@@ -96,6 +100,86 @@ test "a pin that's being dragged stays in the cell that it had at Escape" {
   wait(2s)
   tab.resize(1000, 300)
   expect has_no_pin(tab)
+}
+
+// A tool's hint goes once one of its gestures has been passed to the world. The spoon is dipped at
+// the press, so the press is made with another tool.
+test "after Escape, a press neither drags nor taps, with any tool" {
+  set_time_limit(120s)
+  (device, is_moved) = (each(Device.mouse, Device.keyboard), each(true, false))
+  tab = open_table()
+  for tool in Tool.all {
+    tab.focus(canvas)
+    tab.point_at(canvas, 80.0, 40.0)
+    tab.press("f")
+    if device == :mouse { tab.pointer_down() } else { tab.key_down("space") }
+    tab.press(tool.name.first_bytes(1))
+    tab.press("escape")
+    if device == :keyboard { tab.key_repeat("space") }
+    if is_moved { tab.point_at(canvas, 120.0, 40.0) }
+    if is_moved or device == :mouse { nudge_and_let_go(tab, device) } else { tab.key_up("space") }
+    wait(200ms)
+    expect tab.is_visible(tool.hint)
+  }
+
+  tap(tab, 80.0, 40.0)
+  wait(200ms)
+  expect not tab.is_visible(Tool.follow.hint)
+}
+
+test "Escape lifts the spoon, and the pointer that's still down doesn't move the view" {
+  set_time_limit(120s)
+  tab = open_gray_table()
+  tab.press("s")
+  tab.point_at(canvas, 200.0, 120.0)
+  tab.pointer_down()
+  wait(200ms)
+  tab.press("escape")
+  tab.press("+")
+  before = picture_round(tab, (240.0, 150.0))
+  tab.point_at(canvas, 240.0, 150.0)
+  expect picture_round(tab, (240.0, 150.0)) == before
+}
+
+test "a press that the view has slipped under isn't a tap, so it takes no wall down" {
+  set_time_limit(120s)
+  tab = open_gray_table()
+  viewer.drag(tab, (20.0, 150.0), (400.0, 150.0))
+  press_times(tab, "+", 4)
+  tab.point_at(canvas, 60.0, 150.0)
+  tab.pointer_down()
+  tab.press("-")
+  tab.pointer_up()
+  wait(200ms)
+  expect tab.is_visible("Take down all walls")
+
+  tap(tab, 60.0, 150.0)
+  wait(200ms)
+  expect not tab.is_visible("Take down all walls")
+}
+
+// The wheel zooms on the pointer, and the keys zoom on the sight.
+test "a wall goes on through a zoom that leaves its end where it was" {
+  set_time_limit(120s)
+  device = each(Device.mouse, Device.keyboard)
+  tab = open_gray_table()
+  tab.focus(canvas)
+  tab.point_at(canvas, 170.0, 150.0)
+  if device == :mouse {
+    tab.pointer_down()
+    tab.point_at(canvas, 210.0, 150.0)
+    tab.scroll_by(canvas, 0.0, -100.0)
+    tab.point_at(canvas, 210.0, 290.0)
+  } else {
+    tab.key_down("space")
+    tab.press("down")
+    tab.press("+")
+    press_times(tab, "down", 8)
+  }
+
+  expect not tab.is_disabled("Zoom out")
+  tab.press("escape")
+  expect picture_round(tab, (210.0, 220.0)).any(is_wall)
 }
 
 type ViewChange = escape | minus | zero | wheel_out | wheel_partly | other_device | button | resize
