@@ -94,6 +94,36 @@ test "the sorting survives the loss of the GPU" {
   expect colors_along(tab, (320.0, 0.0), (0.0, 2.0), 10).any(is_walnut)
 }
 
+const waiting = "Waiting for the GPU. Your table is kept."
+const no_webgpu = "This page needs WebGPU."
+
+// To ants that notice nothing all is gray, and away from the pin's scent the picture holds still.
+test "while the GPU is lost the page says to wait, and then the table is as it was" {
+  set_time_limit(120s)
+  tab = open_table()
+  for key in ["k", "1", "e", "p"] { tab.press(key) }
+  wait(9s)
+  tap(tab, 320.0, 150.0)
+  tab.press("w")
+  drag(tab, (120.0, 50.0), (120.0, 250.0))
+  wait(15s)
+  look(tab)
+  before = colors_along(tab, (60.0, 150.0), (2.0, 0.0), 60)
+  pin = colors_in(tab, (315.0, 125.0), 20).map(is_brass)
+  expect before.any(viewer.is_wall) and pin.has(true) and not tab.is_visible(waiting)
+
+  tab.set_gpu_drawing(false)
+  tab.lose_gpu(missing_for: 5s)
+  wait(3s)
+  expect tab.is_visible(waiting) and not tab.is_visible(no_webgpu)
+
+  wait(4s)
+  look(tab)
+  expect tab.count(css(".caption")) == 0
+  expect colors_along(tab, (60.0, 150.0), (2.0, 0.0), 60) == before
+  expect colors_in(tab, (315.0, 125.0), 20).map(is_brass) == pin
+}
+
 test "a drag that ends while the GPU is lost lets go of its bead" {
   set_time_limit(120s)
   tab = open_table(width: 1000, height: 300)
