@@ -30,7 +30,10 @@ test "beads of many colors spill onto a bare table with a wooden rim" {
 
 test "a browser without WebGPU is told so" {
   tab = open_tab("/")
-  expect tab.is_visible("This page needs WebGPU.")
+  for _ in 0..5 {
+    expect tab.texts(css(".caption")) == ["This page needs WebGPU."]
+    wait(3s)
+  }
 }
 
 test "ants wait along the rim, and then march inward" {
@@ -122,6 +125,25 @@ test "while the GPU is lost the page says to wait, and then the table is as it w
   expect tab.count(css(".caption")) == 0
   expect colors_along(tab, (60.0, 150.0), (2.0, 0.0), 60) == before
   expect colors_in(tab, (315.0, 125.0), 20).map(is_brass) == pin
+}
+
+// The page looks for the GPU every two seconds, so these end before, between and long after its
+// tries.
+test "however long and often the GPU is lost, the page says to wait for just that long" {
+  set_time_limit(120s)
+  tab = open_table()
+  tab.press("k")
+  wait(1s)
+  for quarters in [each(1, 7, 9, 20, 240), each(3, 30)] {
+    tab.lose_gpu(missing_for: 250ms * quarters)
+    for _ in 0..quarters {
+      wait(250ms)
+      expect tab.texts(css(".caption")) == [waiting]
+    }
+
+    expect becomes_true(2500ms, () => not tab.is_visible(waiting))
+    expect tab.texts(css(".caption")) == [Tool.stir.hint]
+  }
 }
 
 test "a drag that ends while the GPU is lost lets go of its bead" {
