@@ -14,7 +14,7 @@ A jar of glass beads is tipped onto a slate table, and ants tidy it. Each ant te
 - A reload or a spill starts afresh, without asking. Neither the mosaic nor its pins are kept. A spill keeps the walls, and a reload doesn't.
 - Without a pointer, Tab to the table. The arrows move a sight, and Space is the button, which is held down to drag.
 
-It's written in Stet, and needs a browser that has WebGPU.
+It's written in Stet, and needs a browser that has WebGPU. If the browser takes its GPU away, the page says "Waiting for the GPU. Your table is kept." until the picture returns. Only a page that has never had one says "This page needs WebGPU."
 
     stet run      # serves it at http://127.0.0.1:8080
     stet prove    # proves the claims
@@ -88,6 +88,7 @@ These are only tested too:
 - How beads roll, which way ants turn, and that ants don't stick or pile up. At any setting, no more than three times an even share of them are within five cells of the pins.
 - That a wall is laid only where it was drawn, however the view changes, and that Escape ends a drag.
 - That each tool works from the keyboard, that the pointer and Space can't use it at the same time, and that a held key acts once unless it zooms.
+- What the page says while the GPU is lost or missing.
 - That no tool or shake changes the table while the GPU is lost, and that a drag which has lost its bead, as to a spill, takes no other.
 - That neither a button nor a followed ant's card covers any of the picture, and that the card keeps its height.
 - That a table goes on after its walls come down just as if it had never had them.

@@ -75,8 +75,10 @@ view Page() {
 }
 
 view Caption() {
-  if play.has_gpu == false {
+  if play.gpu_state == :missing {
     <p class="caption">"This page needs WebGPU."</p>
+  } else if play.gpu_state == :lost {
+    <p class="caption" role="alert">"Waiting for the GPU. Your table is kept."</p>
   } else if settings.tool == :wall and play.kept_walls is some(walls) and walls.has_run_out {
     <p class="caption" role="alert">"No more wall. Take some down."</p>
   } else if tabletop.hint is some(hint) {

@@ -137,8 +137,9 @@ test "however long and often the GPU is lost, the page says to wait for just tha
   for quarters in [each(1, 7, 9, 20, 240), each(3, 30)] {
     tab.lose_gpu(missing_for: 250ms * quarters)
     for _ in 0..quarters {
-      wait(250ms)
+      wait(125ms)
       expect tab.texts(css(".caption")) == [waiting]
+      wait(125ms)
     }
 
     expect becomes_true(2500ms, () => not tab.is_visible(waiting))

@@ -16,7 +16,9 @@ import ./world { World }
 const longest_frame_ms = 100.0
 const seconds_between_readings = 1.0
 
-pub var has_gpu: Bool? = none
+// A GPU is only `missing` from a page that has never had one.
+pub type GpuState = sought | missing | ready | lost
+pub var gpu_state = GpuState.sought
 
 // The walls that stand, if any do. They outlast the world at a spill.
 pub var kept_walls: Walls? = none
@@ -24,7 +26,7 @@ pub var kept_walls: Walls? = none
 // A shake waits for the next frame. It isn't a gesture, since that would end a drag.
 var is_shake_due = false
 
-pub fn ask_for_shake() { @is_shake_due = @has_gpu == true }
+pub fn ask_for_shake() { @is_shake_due = @gpu_state == :ready }
 
 // No proof can say when a task restarts. So every page test checks, after each event, that the only
 // worlds are the first and those that the viewer asked for.
@@ -34,10 +36,12 @@ tested claim @worlds_made <= settings.spill_count + 1
 // A browser may take its GPU away, as after a long sleep, and then have none for a while.
 task find_gpu {
   loop {
-    @has_gpu = await gpu.start()
-    if @has_gpu == true {
+    if await gpu.start() {
+      @gpu_state = :ready
       await gpu.lost()
-      @has_gpu = none
+      @gpu_state = :lost
+    } else if @gpu_state == :sought {
+      @gpu_state = :missing
     }
 
     await sleep(2s)
@@ -69,7 +73,7 @@ task run_frames {
     is_shaken = replace(edit @is_shake_due, false)
 
     // The world keeps nothing on the GPU, so it just waits if that's lost.
-    if @has_gpu == true {
+    if @gpu_state == :ready {
       if is_shaken { session.shake() }
       session.step(seconds)
       session.draw(canvas)
@@ -120,7 +124,7 @@ fn Session.obey_viewer(edit self, gestures: [Gesture]) {
     invariant if @hand.dragged is some(bead) { bead < @world.book.places.size }
 
     // Nothing is done to a table that can't be seen, but a drag still has to end.
-    gesture = if play.has_gpu == true { made } else { Gesture.release }
+    gesture = if play.gpu_state == :ready { made } else { Gesture.release }
     @hand.use(tool, gesture, edit @world, tabletop.viewpoint.reach())
     match (tool, gesture) {
       (:follow, :tap(at)) => following.start(@world, at)
