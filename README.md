@@ -42,6 +42,13 @@ A shake tosses every unpinned bead that has left the jar, and each comes down in
 - While beads are in the air, the pinned ones are drawn over them, and "% sorted" counts the tossed ones as out of place.
 - A shake that's asked for while the GPU is lost does nothing, then or later.
 
+## Limits
+
+- **A drag near a pin takes the pin,** as a tap does, even if it starts right on another bead. Zoom in to drag that bead.
+- **A very short stroke on a wall is a tap,** and takes the wall down. With a finger that's up to about 10 pixels, so zoom in to close a gate.
+- **A pen can be too full to sort.** A ring that's drawn round a thick heap may hold more beads than cells, and a shake keeps them there. Take the wall down to free them.
+- **Many pins raise "% sorted",** since their scents count in each bead's match. With 200 pins, a jumble reads about 16% by Size.
+
 ## The rules
 
 Each rule is proved, except for what's named under it. Three gaps are shared by them all, and are only tested:

@@ -54,3 +54,7 @@ One more bug was found. The code hasn't changed since the review above, so its f
 2. **Closing a gate with a finger can take the whole wall down.** At 390 by 740 with the whole table in view, a cell is about 6 pixels wide. A stroke of 8 pixels across a gate counted as a tap, and took down the wall from rim to rim, with no way to undo it. A stroke of 12 pixels counts as a drag. Should a tap on a gate close it?
 3. **Many pins make a jumble read as partly sorted.** With the ants paused, a table that had just been shaken read 0% by Size with no pins, 5% with 50, and 16% with 200. By Hue it read 0%, 2% and 7%. Should "% sorted" leave out the scents?
 4. **While a lost GPU is on its way back, the page says "This page needs WebGPU."** It did so three seconds into a loss of five, and then recovered. A viewer who believes it and reloads loses the mosaic, the pins and the walls. Should it say to wait?
+
+## Since these reviews
+
+Both bugs have been fixed. So have the bare corner pens, the wall that Escape laid, and the message during a loss of the GPU. The owner settled the other four questions as things are, and README.md gives them under Limits.
