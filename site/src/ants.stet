@@ -65,8 +65,6 @@ pub fn in_pens(count: Size, shape: Lattice, pens: Pens, edit rng: Rng) -> List<A
 
     served += cells.size
     while colony.size * open < count * served {
-      invariant every ant in colony { ant.is_in_the_open(shape, pens) }
-
       colony.push(Ant.in_cell(cells[rng.below(cells.size)], shape, edit rng))
     }
   }

@@ -105,6 +105,7 @@ pub proof fn a_way_leads_back(shape: Lattice, from: Cell, side: Offset, to: Cell
   require from < shape.cell_count() and sides.has(side) and shape.neighbor(from, side) == to
   claim shape.leads(to, from)
 
+  // The way back is the opposite side.
   spec back = Offset { down: -side.down, halves: -side.halves }
   prove to / shape.columns == from / shape.columns + side.down
   prove shape.neighbor(to, back) == from

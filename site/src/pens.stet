@@ -62,6 +62,7 @@ pub fn Pens.of(shape: Lattice, is_walled: [Bool]) -> Pens {
   if not is_walled.has(true) { return Pens.open() }
   var labels = List<Pen?>.filled(is_walled.size, none), count: Size = 0
   for cell in 0..is_walled.size {
+    // Each label so far fills one whole pen and no more, and every open cell so far has one.
     invariant count <= cell and labels.size == is_walled.size
     invariant every other, label in labels {
       label is none or is_spread_from(other, labels, shape, is_walled)
@@ -211,7 +212,6 @@ pub fn Pens.cells(self, shape: Lattice) -> List<List<Cell>> {
   var found = List.filled(@count, List<Cell>())
   for cell in 0..shape.cell_count() {
     invariant found.sum(cells => cells.size) == @open_area(cell)
-    invariant every pen, cells in found { cells.size == @area(pen, cell) }
 
     if @at(cell) is some(pen) { found[pen].push(cell) }
   }

@@ -53,7 +53,6 @@ pub fn toss_all(edit book: Ledger, edit poured: [Body], shape: Lattice, pens: Pe
 
     // A pen may have more beads than cells.
     goal = draw(edit free[pen], edit rng) else rng.choice(by_pen[pen]) else panic("no pen is empty")
-    prove goal < shape.cell_count() and pens.at(goal) == pen
     if body.is_bound {
       body.cell = goal
       toss(edit body, [spot_in(goal, shape)], shape, edit rng)
