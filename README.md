@@ -25,7 +25,7 @@ It's written in Stet, and needs a browser that has WebGPU. If the browser takes 
 Cells without a wall are *open*, and open cells that join side to side make a *pen*.
 
 - One drag lays one wall, a cell wide, and nothing off the table. Walls may cover a fifth of the cells. A drag that would pass that lays no more, and the Wall tool says so until a wall comes down.
-- A wall is laid only where it was drawn. A change of view that would make it jump by over half a cell ends the drag, as Escape does. A zoom on the pointer or the sight doesn't, and a drag with another tool goes on.
+- A wall is laid only where it was drawn. A change of view that would make it jump by over half a cell ends the drag, as Escape does. A zoom that keeps the wall's end under the pointer or the sight doesn't, and a drag with another tool goes on.
 - A wall skips a pinned bead's cell, which stays open as a gate. Once the pin has gone, another wall can close it.
 - A tap takes down the nearest wall in the Pin tool's reach, or the newest on a tie. Cells that another wall shares stay walled.
 - A new wall moves an ant or a bead to the nearest open cell of its pen, or of any pen if none is left. A bead that finds that cell taken rolls on from there, and stays loose for as long as its pen is full.
