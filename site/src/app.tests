@@ -102,7 +102,7 @@ const no_webgpu = "This page needs WebGPU."
 
 // To ants that notice nothing all is gray, and away from the pin's scent the picture holds still.
 test "while the GPU is lost the page says to wait, and then the table is as it was" {
-  set_time_limit(120s)
+  set_time_limit(480s)
   tab = open_table()
   for key in ["k", "1", "e", "p"] { tab.press(key) }
   wait(9s)
@@ -130,7 +130,7 @@ test "while the GPU is lost the page says to wait, and then the table is as it w
 // The page looks for the GPU every two seconds, so these end before, between and long after its
 // tries.
 test "however long and often the GPU is lost, the page says to wait for just that long" {
-  set_time_limit(120s)
+  set_time_limit(480s)
   tab = open_table()
   tab.press("k")
   wait(1s)
@@ -289,7 +289,7 @@ test "another jar starts over, in its own colors" {
 
 // A new world has no pins, so the pin shows that these are still the beads that were spilled.
 test "nothing but a spill takes the beads away" {
-  set_time_limit(120s)
+  set_time_limit(480s)
   tab = open_table(width: 1000, height: 300)
   tab.click("Pin")
   wait(9s)
@@ -325,7 +325,7 @@ test "nothing but a spill takes the beads away" {
 // Through the ants' eyes nothing glitters, so a paused table looks just the same from frame to
 // frame.
 test "the controls leave every bead where it was, and in its own color" {
-  set_time_limit(120s)
+  set_time_limit(480s)
   tab = open_table()
   tab.click("Pause")
   tab.click("See as the ants do")

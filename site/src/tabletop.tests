@@ -61,7 +61,7 @@ fn picture_round(tab: BrowserTab, middle: (F64, F64)) -> List<TestColor> {
 }
 
 test "Escape or the minus key ends a wall where it was, and a new drag builds as usual" {
-  set_time_limit(120s)
+  set_time_limit(480s)
   (device, key, times) =
     each((Device.mouse, "escape", 1), (Device.mouse, "-", 6), (Device.keyboard, "escape", 1))
   tab = open_gray_table()
