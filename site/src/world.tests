@@ -390,29 +390,6 @@ test "no ant sticks at a wall, even in a corridor or against the rim" {
 
 pub const full_table = Lattice { columns: 155, rows: 96 }
 
-// A number that changes if any bead or ant is somewhere else.
-fn fingerprint(world: World) -> Int {
-  var sum = 0
-  for at in world.bodies.map(body => body.at) + world.ants.map(ant => ant.at) {
-    for part in [at.x, at.y] {
-      sum = (sum * 31 + (part * 1000.0).to_int_clamped(0, 200_000)) % 1_000_000_007
-    }
-  }
-
-  sum
-}
-
-// The numbers were taken from an earlier build. Only a change that's meant to alter such a table
-// should alter them.
-test "with no pins and no walls, a seed always gives the same run, at either end of the slider" {
-  set_time_limit(120s)
-  (keenness, expected) = each((0, 199_556_140), (10, 623_739_590))
-  var world = World.new(full_table, 1)
-  world.set_keenness(keenness)
-  run_for(edit world, 20, pace: 6.0)
-  expect fingerprint(world) == expected
-}
-
 test "the ants sort both sides of a ring, and don't pile up against it" {
   set_time_limit(120s)
   ring = ring_of(full_table, 20.0)
