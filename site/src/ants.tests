@@ -1,4 +1,4 @@
-import ./pens { pens_with, row_of }
+import ./fixtures { pens_with, row_of }
 
 const shape = Lattice { columns: 20, rows: 20 }
 const red = Kind { hue: 0, size: :small, shine: :glossy }

@@ -1,5 +1,4 @@
-import ./pens { column_of, row_of }
-import ./walls { walls_of }
+import ./fixtures { column_of, row_of, walls_of }
 
 const shape = Lattice { columns: 30, rows: 30 }
 

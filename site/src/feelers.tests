@@ -1,4 +1,4 @@
-import ./pens { pens_with, row_of }
+import ./fixtures { pens_with, row_of }
 
 const shape = Lattice { columns: 9, rows: 9 }
 const middle = 40

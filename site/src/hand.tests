@@ -1,15 +1,10 @@
 import shading { vec2 }
 import ./feelers
-import ./lattice { Lattice }
-import ./ledger { census }
-import ./pens { row_of }
-import ./world { count_by_pen, full_table, run_for, small_table, stir_hard }
-
-fn spilled_world() -> World {
-  var world = World.new(small_table, 8)
-  run_for(edit world, 15, pace: 0.0)
-  world
+import ./fixtures {
+  build_along, census, count_by_pen, full_table, row_of, run_for, settled_world, small_table,
+  stir_hard,
 }
+import ./lattice { Lattice }
 
 // A whole drag with the Pin tool, from the first of these places to the last.
 fn drag_along(edit hand: Hand, edit world: World, path: [Vec2]) {
@@ -19,7 +14,7 @@ fn drag_along(edit hand: Hand, edit world: World, path: [Vec2]) {
 }
 
 test "a tap pins a bead, and another tap nearby frees that same one" {
-  var world = spilled_world(), hand = Hand()
+  var world = settled_world(8), hand = Hand()
   at = world.bodies[100].at
   hand.use(:pin, :tap(at), edit world, 3.0)
   expect world.pinned() == [100]
@@ -29,7 +24,7 @@ test "a tap pins a bead, and another tap nearby frees that same one" {
 }
 
 test "a tap pins or frees just the bead under it, and leaves the other pins alone" {
-  var world = spilled_world(), hand = Hand()
+  var world = settled_world(8), hand = Hand()
   for bead in [100, 300, 600] { hand.use(:pin, :tap(world.bodies[bead].at), edit world, 3.0) }
   expect world.pinned() == [100, 300, 600]
 
@@ -42,7 +37,7 @@ test "a tap pins or frees just the bead under it, and leaves the other pins alon
 }
 
 test "a fine tap on any bead finds that one, in spite of the head start of a pin beside it" {
-  var world = spilled_world()
+  var world = settled_world(8)
   for bead, body in world.bodies { expect world.bead_near(body.at, 1.5) == bead }
 
   for k in 0..70 { world.toggle_pin(k * 10) }
@@ -50,7 +45,7 @@ test "a fine tap on any bead finds that one, in spite of the head start of a pin
 }
 
 test "a dragged bead is pinned where it's left, and never takes another pin's cell" {
-  var world = spilled_world(), hand = Hand()
+  var world = settled_world(8), hand = Hand()
   (first, second, taken) = (world.bodies[100].at, world.bodies[600].at, world.bodies[300].at)
   for from in [first, second] { drag_along(edit hand, edit world, [from, taken]) }
 
@@ -60,7 +55,7 @@ test "a dragged bead is pinned where it's left, and never takes another pin's ce
 }
 
 test "a drag from bare table passes over a pin and through a heap, and takes nothing" {
-  var world = spilled_world(), hand = Hand()
+  var world = settled_world(8), hand = Hand()
   hand.use(:pin, :tap(world.bodies[100].at), edit world, 3.0)
   run_for(edit world, 20, pace: 4.0)
   (pin, before) = (world.bodies[100].at, copy world.book)
@@ -78,7 +73,7 @@ test "a drag from bare table passes over a pin and through a heap, and takes not
 
 // A key can change the tool while the pointer is down.
 test "the spoon is lifted when a drag goes on with another tool" {
-  var world = spilled_world(), hand = Hand()
+  var world = settled_world(8), hand = Hand()
   (from, to) = (vec2(10.0, 10.0), vec2(30.0, 20.0))
   hand.use(:stir, :drag(from), edit world, 3.0)
   hand.use(each(Tool.pin, Tool.wall, Tool.follow), :drag(to), edit world, 3.0)
@@ -87,7 +82,7 @@ test "the spoon is lifted when a drag goes on with another tool" {
 }
 
 test "a bead that was left behind for another tool doesn't leap back to the pointer" {
-  var world = spilled_world(), hand = Hand()
+  var world = settled_world(8), hand = Hand()
   (left, far) = (world.bodies[100].at, world.bodies[600].at)
   hand.use(:pin, :grab(left), edit world, 3.0)
   hand.use(:pin, :drag(left), edit world, 3.0)
@@ -97,7 +92,7 @@ test "a bead that was left behind for another tool doesn't leap back to the poin
 }
 
 test "a pinned bead stays put, and its kind gathers round it" {
-  var world = spilled_world(), hand = Hand()
+  var world = settled_world(8), hand = Hand()
   (bead, corner) = (each(100, 200, 300), vec2(36.0, 22.0))
   drag_along(edit hand, edit world, [world.bodies[bead].at, corner])
   hand.use(:stir, :tap(corner), edit world, 6.0)
@@ -109,7 +104,7 @@ test "a pinned bead stays put, and its kind gathers round it" {
 }
 
 test "a tap gives a bead its scent at once, a drag takes that along, and another tap ends it" {
-  var world = spilled_world(), hand = Hand()
+  var world = settled_world(8), hand = Hand()
   (kind, at, corner) = (world.book.kinds[100], world.bodies[100].at, vec2(42.0, 28.0))
   (here, there) = (small_table.cell_at(at), small_table.cell_at(corner))
   expect world.feelers.lure_at(kind, here, here) == 0
@@ -129,7 +124,7 @@ test "a tap gives a bead its scent at once, a drag takes that along, and another
 
 // Bead 400 lies against the rim.
 test "a bead that's pinned by a tap starts a heap too" {
-  var world = spilled_world(), hand = Hand()
+  var world = settled_world(8), hand = Hand()
   bead = each(100, 200, 300, 400)
   at = world.bodies[bead].at
   hand.use(:pin, :tap(at), edit world, 3.0)
@@ -146,7 +141,7 @@ test "a bead that's pinned by a tap starts a heap too" {
 // Drags a bead to a place, and gives the ants 80 seconds. This is then the percentage of the cells
 // within two of the pin that hold a bead like it.
 fn percent_gathered(bead: BeadId, to: Vec2) -> Int {
-  var world = spilled_world(), hand = Hand()
+  var world = settled_world(8), hand = Hand()
   drag_along(edit hand, edit world, [world.bodies[bead].at, to])
   run_for(edit world, 20, pace: 4.0)
 
@@ -232,13 +227,6 @@ test "whatever the viewer does, the beads stay the same, and only the viewer mov
 
 // ## Walls
 
-pub fn build_along(edit world: World, path: [Vec2]) {
-  var hand = Hand()
-  hand.use(:wall, :grab(path[0]), edit world, 3.0)
-  for to in path[1..] { hand.use(:wall, :drag(to), edit world, 3.0) }
-  hand.use(:wall, :release, edit world, 3.0)
-}
-
 fn tap_wall(edit world: World, at: Vec2) {
   var hand = Hand()
   hand.use(:wall, :tap(at), edit world, 3.0)
@@ -267,7 +255,7 @@ test "one slanting stroke makes two pens, which keep their ants and beads" {
 }
 
 test "a wall through a heap and a carrying ant moves them aside, and leaves a gate at a pin" {
-  var world = spilled_world(), hand = Hand()
+  var world = settled_world(8), hand = Hand()
   run_for(edit world, 20, pace: 4.0)
   ant = world.book.jaws.find_where(held => held is not none) else panic("some ant has a bead")
   row = row_of(small_table, world.ants[ant].cell / 44)
@@ -294,7 +282,7 @@ test "a wall through a heap and a carrying ant moves them aside, and leaves a ga
 }
 
 test "a dragged pin waits at a wall, is lifted over it, and can't be smelled from behind it" {
-  var world = spilled_world(), hand = Hand()
+  var world = settled_world(8), hand = Hand()
   build_along(edit world, [vec2(22.5, -2.0), vec2(22.5, 32.0)])
   (left, wall, right) = (16 * 44 + 21, 16 * 44 + 22, 16 * 44 + 24)
   expect world.walls.is_walled[wall] and world.feelers.pens.count == 2
@@ -317,7 +305,7 @@ test "a dragged pin waits at a wall, is lifted over it, and can't be smelled fro
 }
 
 test "a tap where two walls cross takes down the later, and leaves no gap in the other" {
-  var world = spilled_world(), hand = Hand()
+  var world = settled_world(8), hand = Hand()
   build_along(edit world, [vec2(-2.0, 12.0), vec2(46.0, 17.0)])
   first = copy world.walls
   build_along(edit world, [vec2(20.0, -2.0), vec2(24.0, 32.0)])
@@ -352,7 +340,7 @@ test "a long scribble stops at a fifth of the table, and loses nothing" {
 }
 
 test "a drag is one wall even if it leaves the table, and none if it lays nothing" {
-  var world = spilled_world()
+  var world = settled_world(8)
   build_along(edit world, [vec2(-2.0, -2.0), vec2(50.0, -2.0)])
   expect world.walls.standing.is_empty()
 
@@ -361,7 +349,7 @@ test "a drag is one wall even if it leaves the table, and none if it lays nothin
 }
 
 test "a wall that was left for another tool doesn't leap back to the pointer" {
-  var world = spilled_world(), hand = Hand()
+  var world = settled_world(8), hand = Hand()
   hand.use(:wall, :grab(vec2(5.0, 5.0)), edit world, 3.0)
   hand.use(:wall, :drag(vec2(9.0, 5.0)), edit world, 3.0)
   built = copy world.walls

@@ -1,3 +1,5 @@
+import ./fixtures { census }
+
 type Few = Int where 0 <= it < 4
 
 type Move =
@@ -10,20 +12,6 @@ type Move =
 
 fn four_beads() -> Ledger {
   Ledger.new([0, 0, 9, 18].map(hue => Kind { hue, size: :small, shine: :glossy }), 4, 4)
-}
-
-// Counts the beads as a person would, by looking in each cell, in each ant's jaws and at what's
-// loose.
-pub fn census(book: Ledger) -> List<(beads.Hue, Int, Int)> {
-  var found = book.cells.filter_map(held => held) + book.jaws.filter_map(held => held)
-  for bead, place in book.places {
-    if place is :loose { found.push(bead) }
-  }
-
-  found
-    .map(bead => book.kinds[bead])
-    .map(kind => (kind.hue, Int(kind.size), Int(kind.shine)))
-    .sorted()
 }
 
 test "an ant carries a bead to a free cell, and only one at a time" {

@@ -1,18 +1,7 @@
+import ./fixtures { column_of, pens_with, row_of }
+
 const shape = Lattice { columns: 8, rows: 7 }
 type Spot = Int where 0 <= it < 56
-
-// The pens of a table that has a wall in each of these cells.
-pub fn pens_with(table_shape: Lattice, walled: [Cell]) -> Pens {
-  Pens.of(table_shape, List.filled_by(table_shape.cell_count(), cell => walled.has(cell)))
-}
-
-pub fn row_of(table_shape: Lattice, row: Size) -> List<Cell> {
-  List<Cell>.filled_by(table_shape.columns, column => row * table_shape.columns + column)
-}
-
-pub fn column_of(table_shape: Lattice, column: Size) -> List<Cell> {
-  List<Cell>.filled_by(table_shape.rows, row => row * table_shape.columns + column)
-}
 
 expect pens_with(shape, []).count == 1 and not pens_with(shape, []).has_walls()
 expect pens_with(shape, row_of(shape, 3)).count == 2

@@ -1,7 +1,9 @@
 import shading { vec2 }
-import ./ledger { census }
-import ./pens { column_of, row_of }
-import ./world { World, count_by_pen, ring_of, run_for, small_table, stir_hard }
+import ./fixtures {
+  census, column_of, count_by_pen, row_of, run_for, settled_world, small_table, stir_hard,
+  world_with_overfull_pen,
+}
+import ./world { World }
 
 const shape = Lattice { columns: 10, rows: 10 }
 type Spot = Int where 0 <= it < 100
@@ -50,17 +52,7 @@ test "a new wall moves just what's in its way, to the nearest open cell of its p
 }
 
 test "the beads that a pen has no room for stay loose in it, until its wall comes down" {
-  var world = World.new(small_table, 2)
-  run_for(edit world, 15, pace: 0.0)
-
-  // Each ring sweeps some of the beads inward.
-  for k in 0..6 {
-    if k > 1 { world.take_down(0) }
-    expect world.build(ring_of(small_table, 7.0 - F32(k) * 0.8), world.walls.standing.size)
-    run_for(edit world, 2, pace: 0.0)
-  }
-
-  world.take_down(0)
+  var world = world_with_overfull_pen()
   run_for(edit world, 20, pace: 0.0)
   room = world.feelers.pens.cells(small_table)[1].size
   penned = count_by_pen(world)[1].1
@@ -81,8 +73,7 @@ test "a wall that's built in mid-spill lets the beads from the jar pass" {
 }
 
 test "a pin that's freed and stirred before it's seen to arrive stays in its new pen" {
-  var world = World.new(small_table, 4)
-  run_for(edit world, 15, pace: 0.0)
+  var world = settled_world(4)
   expect world.build(row_of(small_table, 17), 0)
   bead = world.bead_near(vec2(10.0, 5.0), 5.0) else panic("no bead is near")
   world.move_pin(bead, vec2(10.0, 25.0))

@@ -1,8 +1,8 @@
 // Runs from a fixed seed, whose numbers were recorded from an earlier build. Only a change that's
 // meant to alter such a run should alter them.
 import shading { vec2 }
-import ./hand { build_along }
-import ./world { World, full_table, run_for, stir_hard }
+import ./fixtures { build_along, full_table, run_for, stir_hard }
+import ./world { World }
 
 // A number that changes if any bead or ant is somewhere else.
 fn fingerprint(world: World) -> Int {

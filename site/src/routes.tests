@@ -1,6 +1,6 @@
 import ./bodies { Body }
+import ./fixtures { column_of, pens_with, row_of }
 import ./flights { Flight }
-import ./pens { column_of, pens_with, row_of }
 
 const shape = Lattice { columns: 12, rows: 11 }
 type Spot = Int where 0 <= it < 132

@@ -1,7 +1,7 @@
 import shading { vec2 }
+import ./fixtures { run_for, settled_world, small_table }
 import ./jars { Jar }
 import ./looks { Look }
-import ./world { run_for, small_table }
 
 const eyes = Eyes { glass: Jar.rainbow.colors() }
 
@@ -35,8 +35,7 @@ test "each bead that has left the jar is drawn once, whether lying, pinned, carr
 }
 
 test "tossed beads are drawn once each, high in the air, and never over a pinned one" {
-  var world = World.new(small_table, 13)
-  run_for(edit world, 15, pace: 0.0)
+  var world = settled_world(13)
   world.toggle_pin(100)
   world.shake()
   world.step(0.5, 0.0)

@@ -1,9 +1,11 @@
 import shading { Vec2, vec2 }
-import ./ledger { census }
-import ./pens { column_of, row_of }
+import ./fixtures {
+  awkward_walls, census, column_of, count_by_pen, full_table, row_of, run_for, settled_world,
+  small_table, walls_of, world_with_overfull_pen,
+}
 import ./tidiness
-import ./walls { Walls, walls_of }
-import ./world { World, awkward_walls, count_by_pen, full_table, ring_of, run_for, small_table }
+import ./walls { Walls }
+import ./world { World }
 
 fn percent_sorted(world: World) -> Int { tidiness.percent_sorted(world.book, world.feelers) }
 
@@ -14,12 +16,6 @@ fn sorted_table() -> World {
   var world = World.new(full_table, 1)
   run_for(edit world, 20, pace: 6.0)
   expect percent_sorted(world) >= 80
-  world
-}
-
-fn settled_table(seed: Int) -> World {
-  var world = World.new(small_table, seed)
-  run_for(edit world, 15, pace: 0.0)
   world
 }
 
@@ -137,7 +133,7 @@ test "lying, rolling and carried beads are all seen to fly, and land at any pace
 }
 
 test "over many shakes, every cell gets its share of beads, corners and all" {
-  var world = settled_table(4), times_held = List.filled(small_table.cell_count(), 0)
+  var world = settled_world(4), times_held = List.filled(small_table.cell_count(), 0)
   for _ in 0..100 {
     world.shake()
     for _ in 0..17 { world.step(0.1, 0.0) }
@@ -151,7 +147,7 @@ test "over many shakes, every cell gets its share of beads, corners and all" {
 }
 
 test "a second shake gives a new jumble, even before the first has settled" {
-  var once = settled_table(5)
+  var once = settled_world(5)
   once.shake()
   for _ in 0..each(0, 10) { once.step(0.05, 0.0) }
   var twice = copy once
@@ -166,7 +162,7 @@ test "a second shake gives a new jumble, even before the first has settled" {
 }
 
 test "the spoon passes under the beads that are in the air" {
-  var calm = settled_table(8)
+  var calm = settled_world(8)
   calm.shake()
   var stirred = copy calm
   stirred.dip_spoon(vec2(20.0, 15.0), 6.0)
@@ -239,16 +235,7 @@ test "even in a maze, the beads land evenly and in time" {
 }
 
 test "a pen with more beads than cells is filled again, and keeps the rest" {
-  var world = settled_table(2)
-
-  // Each ring sweeps some of the beads inward.
-  for k in 0..6 {
-    if k > 1 { world.take_down(0) }
-    expect world.build(ring_of(small_table, 7.0 - F32(k) * 0.8), world.walls.standing.size)
-    run_for(edit world, 2, pace: 0.0)
-  }
-
-  world.take_down(0)
+  var world = world_with_overfull_pen()
   (counts, room) = (count_by_pen(world), world.feelers.pens.cells(small_table)[1].size)
   world.shake()
   expect world.count_tossed() == 718
@@ -259,7 +246,7 @@ test "a pen with more beads than cells is filled again, and keeps the rest" {
 }
 
 test "beads in the air bounce off a new wall" {
-  var world = settled_table(6)
+  var world = settled_world(6)
   world.shake()
   for _ in 0..each(0, 5, 15) { world.step(0.05, 0.0) }
   expect world.build(column_of(small_table, 20), 0)

@@ -1,9 +1,9 @@
-import ./hand { build_along }
+import ./fixtures {
+  build_along, census, column_of, count_by_pen, full_table, row_of, run_for, small_table, walls_of,
+}
 import ./lattice { Lattice }
-import ./ledger { census }
-import ./pens { column_of, row_of }
-import ./walls { Walls, walls_of }
-import ./world { World, count_by_pen, full_table, run_for, small_table }
+import ./walls { Walls }
+import ./world { World }
 
 fn walls_along(shape: Lattice, strokes: [(Vec2, Vec2)]) -> Walls {
   var world = World.new(shape, 0)

@@ -2,11 +2,10 @@
 import shading { vec2 }
 import ./beads { Senses }
 import ./feelers { Keenness }
+import ./fixtures { column_of, full_table, run_for, walls_of }
 import ./lattice { Lattice }
-import ./pens { column_of }
 import ./tidiness
-import ./walls { walls_of }
-import ./world { World, full_table, run_for }
+import ./world { World }
 
 fn spilled_with(take world: World, senses: Senses, keenness: Keenness) -> World {
   world.notice(senses)

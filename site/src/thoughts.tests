@@ -1,7 +1,8 @@
 import ./beads { Senses }
+import ./fixtures { run_for, small_table }
 import ./lattice { Lattice }
 import ./ledger { Cell }
-import ./world { heap_and_stray, run_for, send_ant, small_table }
+import ./world { heap_and_stray, send_ant }
 
 // An ant is seldom sure to put its bead down, so it takes a few looks to catch one.
 test "each ant's thought is about the bead that it chose about, or else the one in its jaws" {

@@ -1,6 +1,6 @@
 import shading { vec2 }
+import ./fixtures { pens_with, row_of }
 import ./geometry
-import ./pens { pens_with, row_of }
 
 const shape = Lattice { columns: 24, rows: 24 }
 

@@ -1,16 +1,7 @@
 import shading { vec2 }
-import ./pens { column_of, row_of }
+import ./fixtures { column_of, row_of, walls_of }
 
 const shape = Lattice { columns: 12, rows: 11 }
-
-pub fn walls_of(table_shape: Lattice, drawn: [List<Cell>]) -> Walls {
-  var walls = Walls.new(table_shape)
-  for older, wall in drawn {
-    for cell in wall { expect walls.lay(cell, older) }
-  }
-
-  walls
-}
 
 test "walls cover a fifth of the cells, rounded down, and a shared cell counts once" {
   var walls = walls_of(shape, [row_of(shape, 2), column_of(shape, 5), [0, 1, 2, 3]])

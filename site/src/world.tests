@@ -1,17 +1,13 @@
 import shading { vec2 }
 import ./beads { Kind }
+import ./fixtures {
+  awkward_walls, census, count_by_pen, full_table, pen_under, ring_of, row_of, run_for,
+  settled_world, small_table, stir_hard, walls_of,
+}
 import ./lattice
-import ./ledger { Cell, census }
-import ./pens { column_of, row_of }
+import ./ledger { Cell }
 import ./tidiness
 import ./urges
-import ./walls { walls_of }
-
-pub const small_table = Lattice { columns: 44, rows: 34 }
-
-pub fn run_for(edit world: World, seconds: Int, pace: F32 = 1.0) {
-  for _ in 0..seconds * 20 { world.step(0.05, pace) }
-}
 
 test "a spill empties the jar, and every bead comes to rest in a cell of its own" {
   var world = World.new(small_table, 1)
@@ -133,8 +129,7 @@ test "ants don't pile up in the corners" {
 }
 
 test "a quick stroke of the spoon scatters all that's in its path, and nothing else" {
-  var world = World.new(small_table, 6)
-  run_for(edit world, 15, pace: 0.0)
+  var world = settled_world(6)
   before = copy world
   world.dip_spoon(vec2(5.0, 15.0), 3.0)
   world.dip_spoon(vec2(40.0, 15.0), 3.0)
@@ -170,8 +165,7 @@ test "stirring undoes the sorting, and loses no bead" {
 }
 
 test "a pinned bead isn't seen to budge, under the ants or the spoon" {
-  var world = World.new(small_table, 14)
-  run_for(edit world, 15, pace: 0.0)
+  var world = settled_world(14)
   for k in 0..20 { world.toggle_pin(k * 35) }
   seen = world.pinned().map(bead => (bead, world.bodies[bead].at))
   expect seen.size == 20
@@ -187,46 +181,7 @@ test "a pinned bead isn't seen to budge, under the ants or the spoon" {
 
 // ## Pins and the match
 
-const patch = Lattice { columns: 15, rows: 15 }
 const patch_middle = 112
-const red = Kind { hue: 0, size: :small, shine: :glossy }
-
-data Laid { kind: Kind, cell: Cell, is_pinned: Bool = false }
-
-// A world with no ants, and just these beads. One whose cell is taken stays in the jar.
-fn laid_out(senses: Senses, laid: [Laid]) -> World {
-  var world = World {
-    ..World.new(patch, 0),
-    book: Ledger.new(laid.map(one => one.kind), patch.cell_count(), 0),
-    bodies: List.filled(laid.size, Body {}),
-    ants: [],
-  }
-
-  world.notice(senses)
-  for bead, one in laid {
-    world.book.settle(bead, one.cell)
-    if one.is_pinned { world.toggle_pin(bead) }
-  }
-
-  world
-}
-
-// One ant, a stray red bead, and a heap of red ones round a gap.
-pub fn heap_and_stray(stray: Cell, gap: Cell) -> World {
-  heap = lattice.offsets_within(2.7).filter_map(offset => patch.neighbor(gap, offset))
-  var world = laid_out(Senses { hue: true }, (heap + [stray]).map(cell => Laid { kind: red, cell }))
-  world.book = Ledger.new(world.book.kinds, patch.cell_count(), 1)
-  for bead, cell in heap + [stray] { world.book.settle(bead, cell) }
-  world.ants = [Ant { at: patch.center(0), heading: vec2(1.0, 0.0), cell: 0 }]
-  world
-}
-
-// Has the first ant walk into this cell from the left.
-pub fn send_ant(edit world: World, cell: Cell) {
-  at = world.shape.center(cell) - vec2(0.6, 0.0)
-  world.ants[0] = Ant { at, heading: vec2(1.0, 0.0), cell: cell - 1 }
-  world.move_ants(0.05)
-}
 
 // The chance that a red bead is put down in the middle.
 fn chance_among(senses: Senses, laid: [Laid]) -> Int {
@@ -295,47 +250,6 @@ test "whatever else is on the table, a pin counts the same way as its bead" (
 
 // ## Walls
 
-// The numbers of ants and of beads in each pen, by where they're seen.
-pub fn count_by_pen(world: World) -> List<(Int, Int)> {
-  var counts = List.filled(world.feelers.pens.count, (0, 0))
-  for ant in world.ants { counts[pen_under(world, ant.at)].0 += 1 }
-  for body in world.bodies { counts[pen_under(world, body.at)].1 += 1 }
-  counts
-}
-
-fn pen_under(world: World, at: Vec2) -> Size {
-  world.feelers.pens.at(world.shape.cell_at(at)) else panic("something is on a wall")
-}
-
-// The spoon lashes to and fro between two places.
-pub fn stir_hard(edit world: World, from: Vec2, to: Vec2) {
-  for k in 0..30 {
-    world.dip_spoon(if k % 2 == 0 { from } else { to }, 6.0)
-    world.step(0.1, 6.0)
-  }
-
-  world.let_go()
-}
-
-// The cells that are just inside a circle.
-pub fn ring_of(shape: Lattice, radius: F32) -> List<Cell> {
-  inside = List.filled_by(
-    shape.cell_count(),
-    cell => (shape.center(cell) - shape.size() / 2.0).length() < radius,
-  )
-  List<Cell>
-    .filled_by(shape.cell_count(), cell => cell)
-    .filter(cell => inside[cell] and shape.beside(cell).any(other => not inside[other]))
-}
-
-// This has a corridor one cell wide, a strip along the rim and a pen of one cell.
-pub fn awkward_walls() -> Walls {
-  walls_of(small_table, [
-    row_of(small_table, 1), row_of(small_table, 20), row_of(small_table, 22),
-    column_of(small_table, 30), small_table.beside(450),
-  ])
-}
-
 test "a spill gives each pen its share of the ants, and leaves no bead on a wall" {
   var world = World.within(awkward_walls(), each(1, 2))
   run_for(edit world, 20, pace: 0.0)
@@ -387,8 +301,6 @@ test "no ant sticks at a wall, even in a corridor or against the rim" {
 
   for cells in visited { expect cells.size >= 6 or cells.has(450) }
 }
-
-pub const full_table = Lattice { columns: 155, rows: 96 }
 
 test "the ants sort both sides of a ring, and don't pile up against it" {
   set_time_limit(120s)
