@@ -1,10 +1,12 @@
 // The tables, walls and worlds that tests share, and the ways to run and count them.
 import shading { Vec2 }
-import ./beads
+import ./beads { Senses }
+import ./feelers { Feelers }
 import ./hand { Hand }
 import ./lattice { Lattice }
 import ./ledger { Cell, Ledger }
 import ./pens { Pens }
+import ./tidiness
 import ./walls { Walls }
 import ./world { World }
 
@@ -126,4 +128,9 @@ pub fn count_by_pen(world: World) -> List<(Int, Int)> {
 
 pub fn pen_under(world: World, at: Vec2) -> Size {
   world.feelers.pens.at(world.shape.cell_at(at)) else panic("something is on a wall")
+}
+
+// How well sorted the table is by these traits, whatever the ants notice and whatever is pinned.
+pub fn sorted_by(world: World, senses: Senses) -> Int {
+  tidiness.percent_sorted(world.book, Feelers { shape: world.shape, senses })
 }

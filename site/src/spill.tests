@@ -1,9 +1,48 @@
 import ./fixtures {
-  build_along, census, column_of, count_by_pen, full_table, row_of, run_for, small_table, walls_of,
+  awkward_walls, build_along, census, column_of, count_by_pen, full_table, row_of, run_for,
+  small_table, walls_of,
 }
 import ./lattice { Lattice }
 import ./walls { Walls }
 import ./world { World }
+
+test "a spill empties the jar, and every bead comes to rest in a cell of its own" {
+  var world = World.new(small_table, 1)
+  run_for(edit world, 1, pace: 0.0)
+  expect 100 < world.jar.poured < 200
+
+  run_for(edit world, 19, pace: 0.0)
+  expect world.book.cells.count(held => held is not none) == 718
+  for bead, place in world.book.places {
+    expect place == :lying(small_table.cell_at(world.bodies[bead].at))
+  }
+}
+
+test "a spill reaches every quarter of the table, whichever way round that is" {
+  shape = each(small_table, Lattice { columns: 26, rows: 58 })
+  var world = World.new(shape, 2)
+  run_for(edit world, 10, pace: 0.0)
+  middle = shape.size() / 2.0
+  (is_left, is_top) = (each(true, false), each(true, false))
+  expect world.bodies.count(
+    body => (body.at.x < middle.x) == is_left and (body.at.y < middle.y) == is_top
+  ) > 100
+}
+
+// ## Among walls
+
+test "a spill gives each pen its share of the ants, and leaves no bead on a wall" {
+  var world = World.within(awkward_walls(), each(1, 2))
+  run_for(edit world, 20, pace: 0.0)
+  expect world.ants.size == 209 and world.book.places.all(place => place is :lying(_))
+
+  counts = count_by_pen(world)
+  open = small_table.cell_count() - world.walls.covered
+  expect counts.size == 9 and counts.count(((_, beads)) => beads > 0) >= 6
+  for pen, cells in world.feelers.pens.cells(small_table) {
+    expect (counts[pen].0 * open - 209 * cells.size).abs() < open
+  }
+}
 
 fn walls_along(shape: Lattice, strokes: [(Vec2, Vec2)]) -> Walls {
   var world = World.new(shape, 0)

@@ -3,7 +3,7 @@ import shading { vec2 }
 import ./beads { Kind }
 import ./lattice
 
-pub const patch = Lattice { columns: 15, rows: 15 }
+const patch = Lattice { columns: 15, rows: 15 }
 pub const red = Kind { hue: 0, size: :small, shine: :glossy }
 
 pub data Laid { kind: Kind, cell: Cell, is_pinned: Bool = false }

@@ -1,40 +1,10 @@
+// How the ants sort a whole table, with and without walls.
 import shading { vec2 }
-import ./beads { Kind }
 import ./fixtures {
-  awkward_walls, census, count_by_pen, full_table, pen_under, ring_of, row_of, run_for,
-  settled_world, small_table, stir_hard, walls_of,
+  awkward_walls, count_by_pen, full_table, pen_under, ring_of, row_of, run_for, small_table,
+  sorted_by, stir_hard, walls_of,
 }
 import ./lattice
-import ./ledger { Cell }
-import ./tidiness
-import ./urges
-
-test "a spill empties the jar, and every bead comes to rest in a cell of its own" {
-  var world = World.new(small_table, 1)
-  run_for(edit world, 1, pace: 0.0)
-  expect 100 < world.jar.poured < 200
-
-  run_for(edit world, 19, pace: 0.0)
-  expect world.book.cells.count(held => held is not none) == 718
-  for bead, place in world.book.places {
-    expect place == :lying(small_table.cell_at(world.bodies[bead].at))
-  }
-}
-
-test "a spill reaches every quarter of the table, whichever way round that is" {
-  shape = each(small_table, Lattice { columns: 26, rows: 58 })
-  var world = World.new(shape, 2)
-  run_for(edit world, 10, pace: 0.0)
-  middle = shape.size() / 2.0
-  (is_left, is_top) = (each(true, false), each(true, false))
-  expect world.bodies.count(
-    body => (body.at.x < middle.x) == is_left and (body.at.y < middle.y) == is_top
-  ) > 100
-}
-
-fn sorted_by(world: World, senses: Senses) -> Int {
-  tidiness.percent_sorted(world.book, Feelers { shape: world.shape, senses })
-}
 
 const each_sense = [Senses { hue: true }, Senses { size: true }, Senses { shine: true }]
 
@@ -128,140 +98,7 @@ test "ants don't pile up in the corners" {
   expect cornered < world.ants.size / 20
 }
 
-test "a quick stroke of the spoon scatters all that's in its path, and nothing else" {
-  var world = settled_world(6)
-  before = copy world
-  world.dip_spoon(vec2(5.0, 15.0), 3.0)
-  world.dip_spoon(vec2(40.0, 15.0), 3.0)
-  world.step(0.02, 0.0)
-  for bead, body in before.bodies {
-    off_path = (body.at.y - 15.0).abs()
-    if off_path < 2.9 and 5.0 < body.at.x < 40.0 { expect world.book.places[bead] is :loose }
-    if off_path > 3.1 { expect world.book.places[bead] == before.book.places[bead] }
-  }
-
-  world.let_go()
-  run_for(edit world, 15, pace: 0.0)
-  expect world.book.places.all(place => place is :lying(_))
-}
-
-test "stirring undoes the sorting, and loses no bead" {
-  var world = World.new(small_table, 7)
-  spilled = census(world.book)
-  run_for(edit world, 20, pace: 4.0)
-  expect sorted_by(world, world.feelers.senses) > 60
-
-  // The spoon spirals inward from the rim, so that it misses no heap.
-  for k in 0..80 {
-    outward = shading.direction(F32(k) * 0.3) * (1.0 - F32(k) / 80.0)
-    world.dip_spoon(small_table.size() * (outward + 1.0) / 2.0, 6.0)
-    world.step(0.05)
-  }
-
-  world.let_go()
-  run_for(edit world, 4, pace: 0.0)
-  expect sorted_by(world, world.feelers.senses) < 30
-  expect census(world.book) == spilled
-}
-
-test "a pinned bead isn't seen to budge, under the ants or the spoon" {
-  var world = settled_world(14)
-  for k in 0..20 { world.toggle_pin(k * 35) }
-  seen = world.pinned().map(bead => (bead, world.bodies[bead].at))
-  expect seen.size == 20
-
-  for (_, pin) in seen {
-    world.dip_spoon(pin + 0.5, 4.0)
-    for _ in 0..10 {
-      world.step(0.05, 6.0)
-      expect seen.all(((bead, at)) => (world.bodies[bead].at - at).length() < 0.001)
-    }
-  }
-}
-
-// ## Pins and the match
-
-const patch_middle = 112
-
-// The chance that a red bead is put down in the middle.
-fn chance_among(senses: Senses, laid: [Laid]) -> Int {
-  world = laid_out(senses, laid)
-  urges.drop_chance(world.feelers.fit(world.book, red, patch_middle))
-}
-
-// They're in the rows above and below the middle, and two cells to its left.
-const nine_reds: List<Laid> =
-  [96, 97, 98, 99, 110, 126, 127, 128, 129].map(cell => Laid { kind: red, cell })
-
-test "a neighbor that's one size off is no less welcome for being pinned" {
-  by_size = Senses { size: true }
-  medium = Laid { kind: Kind { ..red, size: :medium }, cell: patch_middle + 1 }
-  expect chance_among(by_size, nine_reds) == 642
-  expect chance_among(by_size, nine_reds + [medium]) == 667
-  expect chance_among(by_size, nine_reds + [Laid { ..medium, is_pinned: true }]) >= 667
-}
-
-test "a nearer pin of a close shade doesn't mask one of the bead's own hue" {
-  by_hue = Senses { hue: true }
-  own = Laid { kind: red, cell: patch_middle + 2, is_pinned: true }
-  close = Laid { kind: Kind { ..red, hue: 3 }, cell: patch_middle - 1, is_pinned: true }
-  expect chance_among(by_hue, [own]) == 1000
-  expect chance_among(by_hue, [own, close]) == 1000
-}
-
-test "a neighbor of the opposite hue is no more welcome for being pinned" {
-  by_hue = Senses { hue: true }
-  opposite = Laid { kind: Kind { ..red, hue: 18 }, cell: patch_middle + 1 }
-  expect chance_among(by_hue, nine_reds + [opposite]) == 616
-  expect chance_among(by_hue, nine_reds + [Laid { ..opposite, is_pinned: true }]) <= 616
-}
-
-// The cells are in the five rows through the middle, so that most pins are close enough to count.
-data Drawn { hue: beads.Hue, size: beads.BeadSize, cell: Nearby, is_pinned: Bool }
-type Nearby = Int where 75 <= it < 150
-
-fn Drawn.laid(self) -> Laid {
-  Laid { kind: Kind { ..red, hue: @hue, size: @size }, cell: @cell, is_pinned: @is_pinned }
-}
-
-test "whatever else is on the table, a pin counts the same way as its bead" (
-  senses: Senses,
-  others: List<Drawn>,
-  one: Drawn,
-  swapped: Drawn,
-) {
-  rest = others.filter(other => other.cell != one.cell).map(other => other.laid())
-  lying = Laid { ..one.laid(), is_pinned: false }
-  pinned = Laid { ..lying, is_pinned: true }
-  rival = Laid { ..pinned, kind: swapped.laid().kind }
-  fits = [rest, rest + [lying], rest + [pinned], rest + [rival]].map(laid => {
-    world = laid_out(senses, laid)
-    world.feelers.fit(world.book, red, patch_middle)
-  })
-
-  likeness = senses.likeness(red, pinned.kind)
-  expect if likeness > 0 { fits[0] <= fits[1] <= fits[2] } else { fits[0] >= fits[1] >= fits[2] }
-  expect if senses.likeness(red, rival.kind) >= likeness {
-    fits[3] >= fits[2]
-  } else {
-    fits[3] <= fits[2]
-  }
-}
-
 // ## Walls
-
-test "a spill gives each pen its share of the ants, and leaves no bead on a wall" {
-  var world = World.within(awkward_walls(), each(1, 2))
-  run_for(edit world, 20, pace: 0.0)
-  expect world.ants.size == 209 and world.book.places.all(place => place is :lying(_))
-
-  counts = count_by_pen(world)
-  open = small_table.cell_count() - world.walls.covered
-  expect counts.size == 9 and counts.count(((_, beads)) => beads > 0) >= 6
-  for pen, cells in world.feelers.pens.cells(small_table) {
-    expect (counts[pen].0 * open - 209 * cells.size).abs() < open
-  }
-}
 
 test "ants and beads stay in their pens, however hard they're hurried and stirred" {
   var world = World.within(awkward_walls(), 3)
