@@ -1,9 +1,10 @@
 import test_tabs { BrowserTab, becomes_true, css, open_tab, wait }
 import ./hand { Tool }
 import ./viewer {
-  has_no_pin, has_one_pin, work_the_controls, brightness, canvas, colors_along, colors_in, drag,
-  is_ant, is_blue, is_brass, is_green, is_jar, is_red, is_ring, is_silver, is_slate, is_walnut,
-  look, open_table, percent_sorted, press_times, tap,
+  Device, brightness, canvas, colors_along, colors_in, drag, has_no_pin, has_one_pin, hold_down,
+  is_ant, is_blue, is_brass, is_green, is_jar, is_red, is_ring, is_silver, is_slate, is_wall,
+  is_walnut, let_go, look, open_gray_table, open_table, percent_sorted, press_times, tap,
+  work_the_controls,
 }
 
 with test_tabs
@@ -16,12 +17,10 @@ test "beads of many colors spill onto a bare table with a wooden rim" {
   expect colors_along(tab, (320.0, 0.0), (0.0, 2.0), 10).any(is_walnut)
 
   // None has come to rest yet, so these are drawn with the beads that ants carry.
-  tab.set_gpu_drawing(false)
   wait(200ms)
   look(tab)
   expect colors_in(tab, (40.0, 130.0), 20).any(c => is_red(c) or is_green(c) or is_blue(c))
 
-  tab.set_gpu_drawing(false)
   wait(7s)
   look(tab)
   seen = colors_along(tab, (100.0, 150.0), (2.0, 0.0), 100)
@@ -43,7 +42,6 @@ test "ants wait along the rim, and then march inward" {
   expect colors_along(tab, (385.0, 60.0), (0.0, 3.0), 60).any(is_ant)
   expect not colors_along(tab, (335.0, 90.0), (0.0, 2.0), 60).any(is_ant)
 
-  tab.set_gpu_drawing(false)
   wait(2500ms)
   look(tab)
   expect colors_along(tab, (335.0, 90.0), (0.0, 2.0), 60).any(is_ant)
@@ -100,12 +98,10 @@ test "the sorting survives the loss of the GPU" {
 const waiting = "Waiting for the GPU. Your table is kept."
 const no_webgpu = "This page needs WebGPU."
 
-// To ants that notice nothing all is gray, and away from the pin's scent the picture holds still.
+// The beads that it compares are out of reach of the pin's scent.
 test "while the GPU is lost the page says to wait, and then the table is as it was" {
   set_time_limit(480s)
-  tab = open_table()
-  for key in ["k", "1", "e", "p"] { tab.press(key) }
-  wait(9s)
+  tab = open_gray_table(:pin, after: 9s)
   tap(tab, 320.0, 150.0)
   tab.press("w")
   drag(tab, (120.0, 50.0), (120.0, 250.0))
@@ -113,9 +109,8 @@ test "while the GPU is lost the page says to wait, and then the table is as it w
   look(tab)
   before = colors_along(tab, (60.0, 150.0), (2.0, 0.0), 60)
   pin = colors_in(tab, (315.0, 125.0), 20).map(is_brass)
-  expect before.any(viewer.is_wall) and pin.has(true) and not tab.is_visible(waiting)
+  expect before.any(is_wall) and pin.has(true) and not tab.is_visible(waiting)
 
-  tab.set_gpu_drawing(false)
   tab.lose_gpu(missing_for: 5s)
   wait(3s)
   expect tab.is_visible(waiting) and not tab.is_visible(no_webgpu)
@@ -172,13 +167,12 @@ test "a drag that ends while the GPU is lost lets go of its bead" {
   expect tab.texts(css(".counts"))[0].ends_with(" · 2 pinned")
 }
 
-type Device = mouse | keyboard
 type Interruption = nothing | same_tool_again | other_device | lost_gpu | spill
 
-fn begin_drag(tab: BrowserTab, device: Device) {
+fn hold_and_drag_to_and_fro(tab: BrowserTab, device: Device) {
   tab.focus(canvas)
   tab.point_at(canvas, 500.0, 80.0)
-  if device == :mouse { tab.pointer_down() } else { tab.key_down("space") }
+  hold_down(tab, device)
   drag_to_and_fro(tab, device)
 }
 
@@ -189,10 +183,6 @@ fn drag_to_and_fro(tab: BrowserTab, device: Device) {
   }
 }
 
-fn end_drag(tab: BrowserTab, device: Device) {
-  if device == :mouse { tab.pointer_up() } else { tab.key_up("space") }
-}
-
 // The drag begins before any bead has landed. Once they have, it would pin one if it chose again.
 test "a drag that began with no bead in reach never takes one, whatever interrupts it" {
   set_time_limit(120s)
@@ -200,7 +190,7 @@ test "a drag that began with no bead in reach never takes one, whatever interrup
   tab = open_table(width: 1000, height: 300)
   tab.press("p")
   tab.press("k")
-  begin_drag(tab, device)
+  hold_and_drag_to_and_fro(tab, device)
   wait(9s)
   for interruption in Interruption.all {
     match interruption {
@@ -224,8 +214,8 @@ test "a drag that began with no bead in reach never takes one, whatever interrup
     expect (interruption, has_no_pin(tab)) == (interruption, true)
   }
 
-  end_drag(tab, device)
-  begin_drag(tab, device)
+  let_go(tab, device)
+  hold_and_drag_to_and_fro(tab, device)
   wait(1s)
   expect has_one_pin(tab)
 }
@@ -236,7 +226,7 @@ test "a drag chooses a bead where a key changes its tool to Pin, even if it hasn
   tab = open_table(width: 1000, height: 300)
   tab.press("p")
   tab.press("k")
-  begin_drag(tab, device)
+  hold_and_drag_to_and_fro(tab, device)
   wait(9s)
   tab.press("f")
   tab.press("p")
@@ -280,7 +270,6 @@ test "another jar starts over, in its own colors" {
   expect percent_sorted(tab) == 0
   expect colors_along(tab, (135.0, 150.0), (0.0, 1.0), 130).any(is_jar)
 
-  tab.set_gpu_drawing(false)
   wait(7s)
   look(tab)
   seen = colors_along(tab, (100.0, 150.0), (2.0, 0.0), 100)
@@ -334,7 +323,6 @@ test "the controls leave every bead where it was, and in its own color" {
   before = colors_along(tab, (150.0, 150.0), (2.0, 0.0), 60)
   expect before.any(is_red) and before.any(is_blue)
 
-  tab.set_gpu_drawing(false)
   tab.resize(600, 400)
   wait(200ms)
   tab.resize(420, 484)
@@ -362,7 +350,6 @@ test "the wheel and the buttons zoom in, until the rim is out of sight" {
   look(tab)
   expect colors_along(tab, (320.0, 0.0), (0.0, 2.0), 10).all(is_slate)
 
-  tab.set_gpu_drawing(false)
   tab.click("Show all")
   look(tab)
   expect colors_along(tab, (320.0, 0.0), (0.0, 2.0), 10).any(is_walnut)
@@ -388,7 +375,6 @@ test "a drag stirs with a spoon, and spoils the sorting" {
   look(tab)
   expect colors_along(tab, (240.0, 150.0), (2.0, 1.5), 8).all(is_silver)
 
-  tab.set_gpu_drawing(false)
   tab.pointer_up()
   wait(4s)
   look(tab)
@@ -412,7 +398,6 @@ test "a bead is dragged to a corner and pinned, and a tap frees it" {
   brass_with_pin = colors_in(tab, (72.0, 46.0), 12).count(is_brass)
   light_with_scent = brightness(colors_in(tab, (42.0, 48.0), 12))
 
-  tab.set_gpu_drawing(false)
   tap(tab, 70.0, 70.0)
   look(tab)
   expect brass_with_pin > colors_in(tab, (72.0, 46.0), 12).count(is_brass) + 25
@@ -463,7 +448,6 @@ test "the view closes in on a followed ant, and slows down until it's let go" {
   expect colors_along(tab, (185.0, 107.0), (1.0, 0.0), 15).any(is_ring)
   expect colors_along(tab, (221.0, 107.0), (1.0, 0.0), 15).any(is_ring)
 
-  tab.set_gpu_drawing(false)
   tab.click("Slow")
   tab.click("Let it go")
   expect tab.count(css(".thought")) == 0 and tab.attribute("Play", "aria-pressed") == "true"
@@ -636,7 +620,6 @@ test "Space holds the spoon under the sight, until the table loses the focus" {
   look(tab)
   expect colors_along(tab, (202.0, 164.0), (2.0, 1.5), 8).all(is_silver)
 
-  tab.set_gpu_drawing(false)
   tab.press("?")
   wait(1s)
   look(tab)

@@ -1,7 +1,8 @@
 // The page's tests of walls.
-import test_tabs { BrowserTab, css, open_blank_tab, wait }
+import test_tabs { BrowserTab, css, wait }
 import ./viewer {
-  brightness, canvas, colors_in, drag, is_wall, look, open_table, percent_sorted, press_times, tap,
+  brightness, canvas, colors_along, colors_in, drag, is_wall, look, open_gray_table, open_table,
+  percent_sorted, press_times, tap,
 }
 
 with test_tabs
@@ -9,9 +10,7 @@ with test_tabs
 // Says that a wall is seen to cross each of several columns of pixels, at about this height.
 fn shows_wall(tab: BrowserTab, y: F64, columns: [F64]) -> Bool {
   look(tab)
-  is_seen = columns.all(x => viewer.colors_along(tab, (x, y - 6.0), (0.0, 1.0), 13).any(is_wall))
-  tab.set_gpu_drawing(false)
-  is_seen
+  columns.all(x => colors_along(tab, (x, y - 6.0), (0.0, 1.0), 13).any(is_wall))
 }
 
 const under_the_sight: List<F64> = [140.0, 150.0, 160.0, 170.0, 180.0, 190.0, 200.0]
@@ -57,25 +56,20 @@ test "a finger's wall is laid as it goes" {
   expect not shows_wall(tab, 100.0, under_the_sight)
 }
 
-// To ants that notice nothing all is gray, and only a scent changes from frame to frame.
 test "a pin's scent is drawn only in its own pen" {
   set_time_limit(120s)
-  tab = open_table()
-  for key in ["k", "1", "e", "w"] { tab.press(key) }
-  wait(9s)
+  tab = open_gray_table(:wall, after: 9s)
   drag(tab, (210.0, 2.0), (210.0, 298.0))
   wait(9s)
   look(tab)
   (left, right) = (colors_in(tab, (185.0, 160.0), 12), colors_in(tab, (222.0, 160.0), 12))
 
-  tab.set_gpu_drawing(false)
   tab.press("p")
   tap(tab, 228.0, 140.0)
   look(tab)
   expect colors_in(tab, (185.0, 160.0), 12) == left
   expect brightness(colors_in(tab, (222.0, 160.0), 12)) > brightness(right)
 
-  tab.set_gpu_drawing(false)
   tab.press("w")
   tap(tab, 210.0, 50.0)
   look(tab)
@@ -185,13 +179,7 @@ const controls = [
 
 test "with walls standing, no control covers the picture or another, or is off the screen" {
   set_time_limit(120s)
-  tab = open_blank_tab()
-  if each(true, false) { tab.add_touch_screen() }
-  tab.add_gpu()
-  tab.resize(360, 640)
-  tab.visit("/")
-  tab.set_frame_rate(10)
-  tab.set_gpu_drawing(false)
+  tab = open_table(width: 360, height: 640, has_touch: each(true, false))
   tab.press("w")
   picture = tab.bounding_box(canvas)
   drag(tab, (100.0, 100.0), (200.0, 200.0))

@@ -1,24 +1,15 @@
 // The page's tests of a drag that's cut short, or whose view changes.
 import test_tabs { BrowserTab, TestColor, css, wait }
 import ./viewer {
-  canvas, colors_along, has_no_pin, has_one_pin, is_wall, look, open_table, press_times, tap,
+  Device, canvas, colors_along, colors_in, has_no_pin, has_one_pin, hold_down, is_wall, key_for,
+  let_go, look, open_gray_table, open_table, press_times, tap,
 }
 
 with test_tabs
 
-type Device = mouse | keyboard
-
-// To ants that notice nothing all is gray, so only a wall is brass, and the picture holds still.
-fn open_gray_table() -> BrowserTab {
-  tab = open_table()
-  for key in ["k", "1", "e", "w"] { tab.press(key) }
-  wait(15s)
-  tab
-}
-
 // Zooms in and drags a short way, and leaves the button down. Returns where the middle of that is
 // once the whole table is in view.
-fn begin_drag(tab: BrowserTab, device: Device) -> (F64, F64) {
+fn zoom_in_and_drag(tab: BrowserTab, device: Device) -> (F64, F64) {
   if device == :mouse {
     press_times(tab, "+", 4)
     tab.point_at(canvas, 40.0, 40.0)
@@ -38,34 +29,27 @@ fn begin_drag(tab: BrowserTab, device: Device) -> (F64, F64) {
 }
 
 fn nudge_and_let_go(tab: BrowserTab, device: Device) {
-  if device == :mouse {
-    tab.point_at(canvas, 84.0, 40.0)
-    tab.pointer_up()
-  } else {
-    tab.press("down")
-    tab.key_up("space")
-  }
+  if device == :mouse { tab.point_at(canvas, 84.0, 40.0) } else { tab.press("down") }
+  let_go(tab, device)
 }
 
 // Every third pixel of a square, once the beads that a wall moved have settled.
 fn picture_round(tab: BrowserTab, middle: (F64, F64)) -> List<TestColor> {
   wait(12s)
   look(tab)
-  seen = List
+  List
     .filled_by(17, k => k)
     .flat_map(
       k => colors_along(tab, (middle.0 - 24.0, middle.1 - 24.0 + F64(k) * 3.0), (3.0, 0.0), 17)
     )
-  tab.set_gpu_drawing(false)
-  seen
 }
 
 test "Escape or the minus key ends a wall where it was, and a new drag builds as usual" {
   set_time_limit(480s)
   (device, key, times) =
     each((Device.mouse, "escape", 1), (Device.mouse, "-", 6), (Device.keyboard, "escape", 1))
-  tab = open_gray_table()
-  drawn = begin_drag(tab, device)
+  tab = open_gray_table(:wall)
+  drawn = zoom_in_and_drag(tab, device)
   press_times(tab, key, times)
   expect tab.is_disabled("Zoom out")
   before = picture_round(tab, drawn)
@@ -81,13 +65,13 @@ test "Escape or the minus key ends a wall where it was, and a new drag builds as
 test "a pin that's being dragged stays in the cell that it had at Escape" {
   set_time_limit(120s)
   device = each(Device.mouse, Device.keyboard)
-  tab = open_gray_table()
+  tab = open_gray_table(:wall)
 
   // A shake brings beads to the corner.
   tab.press("x")
   wait(2s)
   tab.press("p")
-  left_at = begin_drag(tab, device)
+  left_at = zoom_in_and_drag(tab, device)
   tab.press("escape")
   nudge_and_let_go(tab, device)
   tab.resize(1000, 300)
@@ -112,8 +96,8 @@ test "after Escape, a press neither drags nor taps, with any tool" {
     tab.focus(canvas)
     tab.point_at(canvas, 80.0, 40.0)
     tab.press("f")
-    if device == :mouse { tab.pointer_down() } else { tab.key_down("space") }
-    tab.press(tool.name.first_bytes(1))
+    hold_down(tab, device)
+    tab.press(key_for(tool))
     tab.press("escape")
     if device == :keyboard { tab.key_repeat("space") }
     if is_moved { tab.point_at(canvas, 120.0, 40.0) }
@@ -129,7 +113,7 @@ test "after Escape, a press neither drags nor taps, with any tool" {
 
 test "Escape lifts the spoon, and the pointer that's still down doesn't move the view" {
   set_time_limit(120s)
-  tab = open_gray_table()
+  tab = open_gray_table(:wall)
   tab.press("s")
   tab.point_at(canvas, 200.0, 120.0)
   tab.pointer_down()
@@ -143,7 +127,7 @@ test "Escape lifts the spoon, and the pointer that's still down doesn't move the
 
 test "a press that the view has slipped under isn't a tap, so it takes no wall down" {
   set_time_limit(120s)
-  tab = open_gray_table()
+  tab = open_gray_table(:wall)
   viewer.drag(tab, (20.0, 150.0), (400.0, 150.0))
   press_times(tab, "+", 4)
   tab.point_at(canvas, 60.0, 150.0)
@@ -162,7 +146,7 @@ test "a press that the view has slipped under isn't a tap, so it takes no wall d
 test "a wall goes on through a zoom that leaves its end where it was" {
   set_time_limit(120s)
   device = each(Device.mouse, Device.keyboard)
-  tab = open_gray_table()
+  tab = open_gray_table(:wall)
   tab.focus(canvas)
   tab.point_at(canvas, 170.0, 150.0)
   if device == :mouse {
@@ -209,8 +193,8 @@ test "however the view changes in mid-drag, a wall is laid only where it was dra
   set_time_limit(120s)
   (device, change) =
     (each(Device.mouse, Device.keyboard), ViewChange.all[each(0..ViewChange.all.size)])
-  tab = open_gray_table()
-  (x, y) = begin_drag(tab, device)
+  tab = open_gray_table(:wall)
+  (x, y) = zoom_in_and_drag(tab, device)
   change_view(tab, device, change)
   wait(200ms)
   nudge_and_let_go(tab, device)
@@ -219,7 +203,7 @@ test "however the view changes in mid-drag, a wall is laid only where it was dra
   tab.press("escape")
   wait(12s)
   look(tab)
-  expect viewer.colors_in(tab, (x - 5.0, y - 5.0), 10).any(is_wall)
+  expect colors_in(tab, (x - 5.0, y - 5.0), 10).any(is_wall)
   for side in [-30.0, 30.0] {
     expect not colors_along(tab, (x - 30.0, y + side), (2.0, 0.0), 31).any(is_wall)
     expect not colors_along(tab, (x + side, y - 30.0), (0.0, 2.0), 31).any(is_wall)

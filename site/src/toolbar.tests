@@ -12,9 +12,7 @@ const shake = "Shake the table"
 // A line of pixels across the beads.
 fn picture(tab: BrowserTab) -> List<TestColor> {
   look(tab)
-  seen = colors_along(tab, (150.0, 150.0), (2.0, 0.0), 60)
-  tab.set_gpu_drawing(false)
-  seen
+  colors_along(tab, (150.0, 150.0), (2.0, 0.0), 60)
 }
 
 fn differ(a: [TestColor], b: [TestColor]) -> Bool {
@@ -79,7 +77,6 @@ test "a held x shakes once, and the followed ant, the view, the settings and the
   framing = colors_along(tab, (65.0, 4.0), (0.0, 1.0), 22)
   expect framing.any(is_ring) and framing.any(is_walnut)
 
-  tab.set_gpu_drawing(false)
   pressed = tab.texts(css("[aria-pressed=true]"))
   graph = tab.attribute(css("polyline"), "points") else panic("there's a graph")
   expect percent_sorted(tab) > 30 and pressed.has("Size")

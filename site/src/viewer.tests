@@ -1,12 +1,14 @@
 // Steps that the page's tests share, and the colors that they look for.
 import test_tabs { BrowserTab, TestColor, css, open_blank_tab, wait }
+import ./hand { Tool }
 
 pub const canvas = css("canvas")
 
 // The GPU is drawn in software, so the window is small, and it only draws when a test looks. The
 // usual size leaves 420 by 300 pixels for the canvas.
-pub fn open_table(width: Int = 420, height: Int = 484) -> BrowserTab {
+pub fn open_table(width: Int = 420, height: Int = 484, has_touch: Bool = false) -> BrowserTab {
   tab = open_blank_tab()
+  if has_touch { tab.add_touch_screen() }
   tab.add_gpu()
   tab.resize(width, height)
   tab.visit("/")
@@ -15,9 +17,22 @@ pub fn open_table(width: Int = 420, height: Int = 484) -> BrowserTab {
   tab
 }
 
+// The ants are paused and notice nothing, and the viewer sees as they do. So every bead is gray,
+// only a wall or a pin is brass, and only a scent changes from frame to frame.
+pub fn open_gray_table(tool: Tool, after: Duration = 15s) -> BrowserTab {
+  tab = open_table()
+  for key in ["k", "1", "e", key_for(tool)] { tab.press(key) }
+  wait(after)
+  tab
+}
+
+pub fn key_for(tool: Tool) -> Str { tool.name.first_bytes(1) }
+
+// Has the GPU draw a frame. The canvas keeps that picture until the next look.
 pub fn look(tab: BrowserTab) {
   tab.set_gpu_drawing(true)
   wait(100ms)
+  tab.set_gpu_drawing(false)
 }
 
 // The colors of evenly spaced pixels along a line.
@@ -64,6 +79,17 @@ pub fn has_one_pin(tab: BrowserTab) -> Bool {
 }
 
 pub fn has_no_pin(tab: BrowserTab) -> Bool { tab.texts(css(".counts"))[0].ends_with(" carried") }
+
+// The two ways to hold a tool's button down.
+pub type Device = mouse | keyboard
+
+pub fn hold_down(tab: BrowserTab, device: Device) {
+  if device == :mouse { tab.pointer_down() } else { tab.key_down("space") }
+}
+
+pub fn let_go(tab: BrowserTab, device: Device) {
+  if device == :mouse { tab.pointer_up() } else { tab.key_up("space") }
+}
 
 // Does all that shouldn't move a bead, with frames in between, and puts each setting back.
 pub fn work_the_controls(tab: BrowserTab) {
