@@ -8,7 +8,7 @@ import ./play
 import ./settings { Trait }
 import ./tabletop
 
-type Order =
+pub type Order =
   | take_tool(Tool)
   | notice(Trait)
   | swap_eyes
@@ -20,7 +20,7 @@ type Order =
   | look_at_all
   | help
 
-const commands: List<Command<Order>> = [
+pub const commands: List<Command<Order>> = [
   Command { id: :take_tool(:stir), label: "Stir", keys: "s" },
   Command { id: :take_tool(:pin), label: "Pin", keys: "p" },
   Command { id: :take_tool(:wall), label: "Wall", keys: "w" },

@@ -1,17 +1,11 @@
-// The page's tests of walls.
+// The Wall tool.
 import test_tabs { BrowserTab, css, wait }
 import ./viewer {
-  brightness, canvas, colors_along, colors_in, drag, is_wall, look, open_gray_table, open_table,
-  percent_sorted, press_times, tap,
+  brightness, canvas, colors_in, drag, look, open_gray_table, open_table, press_times, shows_wall,
+  take_down, tap,
 }
 
 with test_tabs
-
-// Says that a wall is seen to cross each of several columns of pixels, at about this height.
-fn shows_wall(tab: BrowserTab, y: F64, columns: [F64]) -> Bool {
-  look(tab)
-  columns.all(x => colors_along(tab, (x, y - 6.0), (0.0, 1.0), 13).any(is_wall))
-}
 
 const under_the_sight: List<F64> = [140.0, 150.0, 160.0, 170.0, 180.0, 190.0, 200.0]
 
@@ -76,7 +70,6 @@ test "a pin's scent is drawn only in its own pen" {
   expect colors_in(tab, (185.0, 160.0), 12) != left
 }
 
-const take_down = "Take down all walls"
 const no_more = "No more wall. Take some down."
 
 fn open_with_wall(width: Int = 420, height: Int = 484) -> BrowserTab {
@@ -149,52 +142,4 @@ test "a spill keeps the walls and the table while walls stand, and a reload keep
   tab.press("shift+n")
   wait(500ms)
   expect not tab.is_visible(take_down) and tab.texts(css(".counts"))[0].starts_with("1,928 beads")
-}
-
-// With no trait noticed, a bead is well placed if it has nine neighbors, and a narrow pen has few.
-test "the readout follows at once when a wall between two pens comes down" {
-  set_time_limit(120s)
-  tab = open_table()
-  for key in ["k", "1", "w"] { tab.press(key) }
-  wait(9s)
-  for k in 0..8 {
-    drag(tab, (1.0, 100.0 + F64(k) * 11.0), (419.0, 100.0 + F64(k) * 11.0))
-  }
-
-  wait(15s)
-  tab.set_frame_rate(60)
-  for y in [122.0, 155.0] {
-    walled = percent_sorted(tab)
-    tap(tab, 210.0, y)
-    wait(50ms)
-    expect percent_sorted(tab) > walled
-  }
-}
-
-const controls = [
-  "Stir", "Pin", "Wall", "Follow", "Zoom in", "Zoom out", "Show all", "Hue", "Size", "Shine",
-  "See as the ants do", "From islands to rivers", "Pause", "Slow", "Play", "Hurry", "Spill a jar",
-  "Help", take_down,
-]
-
-test "with walls standing, no control covers the picture or another, or is off the screen" {
-  set_time_limit(120s)
-  tab = open_table(width: 360, height: 640, has_touch: each(true, false))
-  tab.press("w")
-  picture = tab.bounding_box(canvas)
-  drag(tab, (100.0, 100.0), (200.0, 200.0))
-  wait(200ms)
-  expect tab.bounding_box(canvas) == picture
-
-  for (width, height) in [
-    (360, 640), (560, 640), (680, 640), (840, 360), (1160, 700), (1280, 800),
-  ] {
-    tab.resize(width, height)
-    boxes = controls.map(label => tab.bounding_box(label)) + [tab.bounding_box(canvas)]
-    for k, box in boxes {
-      expect box.x >= 0.0 and box.x + box.width <= F64(width)
-      expect box.y >= 0.0 and box.y + box.height <= F64(height)
-      expect not boxes[..k].any(other => other.overlaps(box))
-    }
-  }
 }

@@ -1,11 +1,104 @@
-// The page's tests of a drag that's cut short, or whose view changes.
+// A drag with any tool that's interrupted, is cut short, or has its view changed.
 import test_tabs { BrowserTab, TestColor, css, wait }
+import ../hand { Tool }
 import ./viewer {
-  Device, canvas, colors_along, colors_in, has_no_pin, has_one_pin, hold_down, is_wall, key_for,
-  let_go, look, open_gray_table, open_table, press_times, tap,
+  Device, canvas, colors_along, colors_in, drag, has_no_pin, has_one_pin, hold_down, is_wall,
+  key_for, let_go, look, open_gray_table, open_table, press_times, take_down, tap,
 }
 
 with test_tabs
+
+// ## Which bead a drag takes
+
+type Interruption = nothing | same_tool_again | other_device | lost_gpu | spill
+
+fn hold_and_drag_to_and_fro(tab: BrowserTab, device: Device) {
+  tab.focus(canvas)
+  tab.point_at(canvas, 500.0, 80.0)
+  hold_down(tab, device)
+  drag_to_and_fro(tab, device)
+}
+
+fn drag_to_and_fro(tab: BrowserTab, device: Device) {
+  for (x, arrow) in [(484.0, "left"), (500.0, "right")] {
+    if device == :mouse { tab.point_at(canvas, x, 80.0) } else { tab.press(arrow) }
+    wait(200ms)
+  }
+}
+
+// The drag begins before any bead has landed. Once they have, it would pin one if it chose again.
+test "a drag that began with no bead in reach never takes one, whatever interrupts it" {
+  set_time_limit(120s)
+  device = each(Device.mouse, Device.keyboard)
+  tab = open_table(width: 1000, height: 300)
+  tab.press("p")
+  tab.press("k")
+  hold_and_drag_to_and_fro(tab, device)
+  wait(9s)
+  for interruption in Interruption.all {
+    match interruption {
+      :nothing => {}
+      :same_tool_again => tab.press("p")
+      :other_device => if device == :mouse { tab.press("space") } else { tap(tab, 500.0, 80.0) }
+      :lost_gpu => {
+        tab.lose_gpu(missing_for: 1s)
+        wait(200ms)
+        drag_to_and_fro(tab, device)
+        wait(4s)
+      }
+      :spill => {
+        tab.press("shift+n")
+        wait(9s)
+      }
+    }
+
+    drag_to_and_fro(tab, device)
+    wait(1s)
+    expect (interruption, has_no_pin(tab)) == (interruption, true)
+  }
+
+  let_go(tab, device)
+  hold_and_drag_to_and_fro(tab, device)
+  wait(1s)
+  expect has_one_pin(tab)
+}
+
+test "a drag chooses a bead where a key changes its tool to Pin, even if it hasn't moved since" {
+  set_time_limit(120s)
+  device = each(Device.mouse, Device.keyboard)
+  tab = open_table(width: 1000, height: 300)
+  tab.press("p")
+  tab.press("k")
+  hold_and_drag_to_and_fro(tab, device)
+  wait(9s)
+  tab.press("f")
+  tab.press("p")
+  drag_to_and_fro(tab, device)
+  wait(1s)
+  expect has_one_pin(tab)
+}
+
+test "a drag doesn't take a pin that it left before its tool was Pin" {
+  set_time_limit(120s)
+  tab = open_table(width: 1000, height: 300)
+  tab.press("p")
+  tab.press("k")
+  wait(9s)
+  tab.press_in(canvas, "space")
+  wait(1s)
+  expect has_one_pin(tab)
+
+  tab.press("f")
+  tab.key_down("space")
+  press_times(tab, "left", 4)
+  tab.press("p")
+  tab.press("left")
+  tab.key_up("space")
+  wait(1s)
+  expect tab.texts(css(".counts"))[0].ends_with(" · 2 pinned")
+}
+
+// ## Escape, and changes of view
 
 // Zooms in and drags a short way, and leaves the button down. Returns where the middle of that is
 // once the whole table is in view.
@@ -58,7 +151,7 @@ test "Escape or the minus key ends a wall where it was, and a new drag builds as
   nudge_and_let_go(tab, device)
   expect picture_round(tab, drawn) == before
 
-  viewer.drag(tab, (290.0, 220.0), (330.0, 220.0))
+  drag(tab, (290.0, 220.0), (330.0, 220.0))
   expect picture_round(tab, (310.0, 220.0)).any(is_wall)
 }
 
@@ -128,18 +221,18 @@ test "Escape lifts the spoon, and the pointer that's still down doesn't move the
 test "a press that the view has slipped under isn't a tap, so it takes no wall down" {
   set_time_limit(120s)
   tab = open_gray_table(:wall)
-  viewer.drag(tab, (20.0, 150.0), (400.0, 150.0))
+  drag(tab, (20.0, 150.0), (400.0, 150.0))
   press_times(tab, "+", 4)
   tab.point_at(canvas, 60.0, 150.0)
   tab.pointer_down()
   tab.press("-")
   tab.pointer_up()
   wait(200ms)
-  expect tab.is_visible("Take down all walls")
+  expect tab.is_visible(take_down)
 
   tap(tab, 60.0, 150.0)
   wait(200ms)
-  expect not tab.is_visible("Take down all walls")
+  expect not tab.is_visible(take_down)
 }
 
 // The wheel zooms on the pointer, and the keys zoom on the sight.
@@ -181,7 +274,7 @@ fn change_view(tab: BrowserTab, device: Device, change: ViewChange) {
     :other_device => if device == :mouse {
       press_times(tab, "right", 12)
     } else {
-      viewer.drag(tab, (400.0, 280.0), (100.0, 100.0))
+      drag(tab, (400.0, 280.0), (100.0, 100.0))
     }
     :button => tab.press_in("Show all", "enter")
     :resize => tab.resize(1000, 484)

@@ -1,8 +1,9 @@
 // Steps that the page's tests share, and the colors that they look for.
 import test_tabs { BrowserTab, TestColor, css, open_blank_tab, wait }
-import ./hand { Tool }
+import ../hand { Tool }
 
 pub const canvas = css("canvas")
+pub const take_down = "Take down all walls"
 
 // The GPU is drawn in software, so the window is small, and it only draws when a test looks. The
 // usual size leaves 420 by 300 pixels for the canvas.
@@ -23,6 +24,15 @@ pub fn open_gray_table(tool: Tool, after: Duration = 15s) -> BrowserTab {
   tab = open_table()
   for key in ["k", "1", "e", key_for(tool)] { tab.press(key) }
   wait(after)
+  tab
+}
+
+// Through the ants' eyes nothing glitters, so this looks just the same from frame to frame.
+pub fn open_still_table(width: Int = 420, height: Int = 484) -> BrowserTab {
+  tab = open_table(width: width, height: height)
+  tab.press("k")
+  tab.press("e")
+  wait(20s)
   tab
 }
 
@@ -54,6 +64,22 @@ pub fn colors_in(tab: BrowserTab, top_left: (F64, F64), side: Size) -> List<Test
     side * side,
     k => tab.color_at(canvas, top_left.0 + F64(k % side), top_left.1 + F64(k / side)),
   )
+}
+
+// A line of pixels across the beads.
+pub fn look_across(tab: BrowserTab) -> List<TestColor> {
+  look(tab)
+  colors_along(tab, (150.0, 150.0), (2.0, 0.0), 60)
+}
+
+pub fn differ(a: [TestColor], b: [TestColor]) -> Bool {
+  List.filled_by(a.size, k => a[k] != b[k]).count(differs => differs) > a.size / 3
+}
+
+// Says that a wall is seen to cross each of several columns of pixels, at about this height.
+pub fn shows_wall(tab: BrowserTab, y: F64, columns: [F64]) -> Bool {
+  look(tab)
+  columns.all(x => colors_along(tab, (x, y - 6.0), (0.0, 1.0), 13).any(is_wall))
 }
 
 pub fn percent_sorted(tab: BrowserTab) -> Int {

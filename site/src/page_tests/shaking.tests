@@ -1,36 +1,18 @@
-// The page's tests of shaking.
-import test_tabs { BrowserTab, TestColor, css, wait }
+// Shaking the table.
+import test_tabs { BrowserTab, css, wait }
+import ../hand { Tool }
 import ./viewer {
-  canvas, colors_along, has_no_pin, has_one_pin, is_ring, is_walnut, look, open_table,
-  percent_sorted, tap,
+  canvas, colors_along, differ, has_no_pin, has_one_pin, is_ring, is_walnut, look, look_across,
+  open_still_table, open_table, percent_sorted, tap,
 }
 
 with test_tabs
 
 const shake = "Shake the table"
 
-// A line of pixels across the beads.
-fn picture(tab: BrowserTab) -> List<TestColor> {
-  look(tab)
-  colors_along(tab, (150.0, 150.0), (2.0, 0.0), 60)
-}
-
-fn differ(a: [TestColor], b: [TestColor]) -> Bool {
-  List.filled_by(a.size, k => a[k] != b[k]).count(differs => differs) > a.size / 3
-}
-
-// Through the ants' eyes nothing glitters, so this looks just the same from frame to frame.
-fn open_still_table(width: Int = 420, height: Int = 484) -> BrowserTab {
-  tab = open_table(width: width, height: height)
-  tab.press("k")
-  tab.press("e")
-  wait(20s)
-  tab
-}
-
 // Two seconds is longer than any flight, so the table is still by then unless it's shaken again.
 fn expect_one_shake_while_held(tab: BrowserTab, key: Str) {
-  before = picture(tab)
+  before = look_across(tab)
   tab.key_down(key)
   for _ in 0..10 {
     wait(200ms)
@@ -38,15 +20,15 @@ fn expect_one_shake_while_held(tab: BrowserTab, key: Str) {
   }
 
   tab.key_up(key)
-  after = picture(tab)
+  after = look_across(tab)
   wait(5s)
-  expect differ(before, after) and picture(tab) == after
+  expect differ(before, after) and look_across(tab) == after
 }
 
 test "on a phone, the menu shakes the table, and the beads are seen to move" {
   set_time_limit(120s)
   tab = open_still_table(width: 360, height: 640)
-  before = picture(tab)
+  before = look_across(tab)
   tab.click("Spill a jar")
   (item, rule) = (tab.bounding_box(shake), tab.bounding_box(css("[role=menu] hr")))
   expect item.x >= 0.0 and item.x + item.width <= 360.0 and item.y + item.height <= 640.0
@@ -54,9 +36,9 @@ test "on a phone, the menu shakes the table, and the beads are seen to move" {
 
   tab.click(shake)
   wait(100ms)
-  flying = picture(tab)
+  flying = look_across(tab)
   wait(4700ms)
-  after = picture(tab)
+  after = look_across(tab)
   expect differ(before, flying) and differ(flying, after) and differ(before, after)
 
   table_box = tab.bounding_box(canvas)
@@ -100,31 +82,15 @@ test "a key that's held down in the open menu shakes once too" {
   expect_one_shake_while_held(tab, each("x", "enter"))
 }
 
-test "a shake that's asked for while the GPU is lost does nothing, then or later" {
-  set_time_limit(120s)
-  tab = open_still_table()
-  before = picture(tab)
-  tab.lose_gpu(missing_for: 1s)
-  wait(500ms)
-  tab.press("x")
-  tab.click("Spill a jar")
-  tab.click(shake)
-  wait(8s)
-  expect picture(tab) == before
-
-  tab.press("x")
-  expect differ(picture(tab), before)
-}
-
 test "a shake works with any tool, and isn't taken for a try of it" {
   set_time_limit(120s)
   tab = open_still_table()
   for tool in Tool.all {
     tab.click(tool.label)
-    before = picture(tab)
+    before = look_across(tab)
     tab.press("x")
     wait(2s)
-    expect differ(before, picture(tab)) and tab.is_visible(tool.hint)
+    expect differ(before, look_across(tab)) and tab.is_visible(tool.hint)
   }
 }
 
@@ -148,21 +114,4 @@ test "a pin's drag goes on through a shake" {
   tap(tab, 400.0, 100.0)
   wait(2s)
   expect has_no_pin(tab)
-}
-
-// A pinned bead fits its own scent, and for a moment it's the only one on the table.
-test "a table with a pin doesn't read as sorted while its beads are in the air" {
-  set_time_limit(120s)
-  tab = open_table(width: 1000, height: 300)
-  tab.press("p")
-  tab.press("k")
-  wait(9s)
-  tap(tab, 500.0, 100.0)
-  for _ in 0..5 {
-    tab.press("x")
-    wait(500ms)
-    expect percent_sorted(tab) < 5
-  }
-
-  expect has_one_pin(tab)
 }

@@ -1,0 +1,110 @@
+// The Follow tool, and the followed ant's card.
+import test_tabs { becomes_true, css, wait }
+import ./viewer { canvas, colors_along, is_ring, look, open_table, tap }
+
+with test_tabs
+
+test "the view closes in on a followed ant, and slows down until it's let go" {
+  set_time_limit(120s)
+  tab = open_table()
+  tab.click("Follow")
+  wait(9s)
+  tap(tab, 210.0, 120.0)
+  wait(3s)
+  expect tab.attribute("Slow", "aria-pressed") == "true"
+  expect becomes_true(30s, () => tab.has_text(css(".thought"), "Urge to put down"))
+  expect tab.has_text(css(".thought"), "Carrying a ")
+  expect tab.texts(css(".gauge .muted")) == ["Match here", "Urge to put down"]
+
+  // The card leaves 215 pixels for a view that's 18 cells high, so the ring's radius is 18.
+  tab.click("Pause")
+  wait(2s)
+  look(tab)
+  expect colors_along(tab, (185.0, 107.0), (1.0, 0.0), 15).any(is_ring)
+  expect colors_along(tab, (221.0, 107.0), (1.0, 0.0), 15).any(is_ring)
+
+  tab.click("Slow")
+  tab.click("Let it go")
+  expect tab.count(css(".thought")) == 0 and tab.attribute("Play", "aria-pressed") == "true"
+}
+
+test "over a taken cell the card says that there's no room, and the picture keeps its size" {
+  set_time_limit(120s)
+  (width, height) = each((1280, 800), (360, 640))
+  tab = open_table()
+  tab.click("Follow")
+  wait(9s)
+  tap(tab, 210.0, 120.0)
+  tab.resize(width, height)
+  card = css(".thought")
+  expect becomes_true(30s, () => tab.has_text(card, "No room here"))
+  expect tab.has_text(card, "Carrying a ") and not tab.has_text(card, "Urge to put down")
+  expect tab.texts(css(".gauge .muted")) == ["Match here"] and tab.count(css("progress")) == 1
+  expect not tab.overflows_horizontally(card)
+  boxes = (tab.bounding_box(canvas), tab.bounding_box(card), tab.bounding_box("Let it go"))
+
+  expect becomes_true(30s, () => tab.has_text(card, "Urge to put down"))
+  expect not tab.has_text(card, "No room here") and tab.count(css("progress")) == 2
+  expect (tab.bounding_box(canvas), tab.bounding_box(card), tab.bounding_box("Let it go")) == boxes
+}
+
+test "the card says what came of each urge, and the picture keeps its size throughout" {
+  set_time_limit(120s)
+  (width, height) = each((1280, 800), (360, 640))
+  tab = open_table()
+  for key in ["f", "h"] { tab.press(key) }
+  wait(12s)
+  tap(tab, 210.0, 120.0)
+  tab.resize(width, height)
+  wait(200ms)
+  tab.click("Play")
+  (card, picture) = (css(".thought"), tab.bounding_box(canvas))
+  for (urge, outcome) in [
+    ("Urge to pick up", "Left it"), ("Urge to pick up", "Picked it up"),
+    ("Urge to put down", "Kept it"), ("Urge to put down", "Put it down"),
+  ] {
+    expect becomes_true(2m, () => tab.texts(css(".outcome")) == [outcome])
+    expect tab.texts(css(".gauge .muted")) == ["Match here", urge]
+    expect tab.bounding_box(canvas) == picture and not tab.overflows_horizontally(card)
+    for other in tab.bounding_boxes(css(".thought > :not(.outcome)")) {
+      expect not other.overlaps(tab.bounding_box(css(".outcome")))
+    }
+  }
+
+  expect becomes_true(2m, () => tab.has_text(card, "<1%") and tab.has_text(card, "Kept it"))
+  tab.click("Pause")
+  tab.press("x")
+  wait(200ms)
+  expect tab.count(css(".gauge, .outcome")) == 0 and tab.bounding_box(canvas) == picture
+}
+
+test "on a phone, the card isn't in front of the ant that it's about" {
+  set_time_limit(120s)
+  tab = open_table(width: 375, height: 553)
+  tab.click("Follow")
+  tap(tab, 180.0, 150.0)
+  wait(200ms)
+
+  // The view keeps the ant in its middle.
+  table_box = tab.bounding_box(canvas)
+  expect tab.bounding_box(css(".thought")).y > table_box.y + table_box.height / 2.0
+}
+
+// The view stops at the rim, so a followed ant may be anywhere in the picture.
+test "in any window, the card covers none of the picture, and holds still as its words change" {
+  set_time_limit(120s)
+  tab = open_table()
+  tab.click("Follow")
+  tap(tab, 210.0, 120.0)
+  for (width, height) in [(360, 640), (640, 360), (800, 360), (1160, 700)] {
+    tab.resize(width, height)
+    tab.click("Hurry")
+    expect becomes_true(30s, () => tab.count(css(".gauge")) == 0)
+    (card, button) = (tab.bounding_box(css(".thought")), tab.bounding_box("Let it go"))
+    expect not card.overlaps(tab.bounding_box(canvas))
+
+    expect becomes_true(30s, () => tab.count(css(".gauge")) == 2)
+    expect (tab.bounding_box(css(".thought")), tab.bounding_box("Let it go")) == (card, button)
+    expect not tab.overflows_horizontally(css(".thought"))
+  }
+}
