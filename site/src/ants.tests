@@ -47,6 +47,24 @@ test "a scent draws an ant only while it can feel a free cell, but always drives
   expect ant.lean(book, Kind { ..red, hue: 22 }, scented) < 0.0
 }
 
+// The pin is four rows below the ant, the wall is in the row above it, and cell 170 is just beyond.
+test "a free cell beyond a wall doesn't let a scent draw an ant" {
+  (pin, wall, gap) = (290, row_of(shape, 9), each(Cell(170), 212))
+  kinds = List.filled_by(400, bead => if bead == pin { red } else { Kind { ..red, hue: 9 } })
+  var book = Ledger.new(kinds, 400, 0)
+  for cell in 0..400 {
+    if cell != gap and not wall.has(cell) { book.settle(cell, cell) }
+  }
+
+  book.set_pinned(pin, true)
+  unscented = Feelers { shape, pens: pens_with(shape, wall) }
+  var scented = copy unscented
+  scented.renew_scents(book)
+  ant = Ant { at: shape.center(210), heading: vec2(1.0, 0.0), cell: 210 }
+  (drawn, plain) = (ant.lean(book, red, scented), ant.lean(book, red, unscented))
+  expect if gap == 170 { drawn == plain } else { drawn > max(plain, 0.0) }
+}
+
 test "each roll takes an equal share of luck" {
   for roll in 0..1000 {
     expect roll_of((F32(roll) + 0.01) / 1000.0) == roll == roll_of((F32(roll) + 0.99) / 1000.0)

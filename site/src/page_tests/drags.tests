@@ -3,7 +3,8 @@ import test_tabs { BrowserTab, TestColor, css, wait }
 import ../hand { Tool }
 import ./viewer {
   Device, canvas, colors_along, colors_in, drag, has_no_pin, has_one_pin, hold_down, is_wall,
-  key_for, let_go, look, open_gray_table, open_table, press_times, take_down, tap,
+  key_for, let_go, look, open_gray_table, open_table, press_times, shows_wall, shows_whole_table,
+  take_down, tap,
 }
 
 with test_tabs
@@ -144,7 +145,7 @@ test "Escape or the minus key ends a wall where it was, and a new drag builds as
   tab = open_gray_table(:wall)
   drawn = zoom_in_and_drag(tab, device)
   press_times(tab, key, times)
-  expect tab.is_disabled("Zoom out")
+  expect shows_whole_table(tab)
   before = picture_round(tab, drawn)
   expect before.any(is_wall)
 
@@ -153,6 +154,28 @@ test "Escape or the minus key ends a wall where it was, and a new drag builds as
 
   drag(tab, (290.0, 220.0), (330.0, 220.0))
   expect picture_round(tab, (310.0, 220.0)).any(is_wall)
+}
+
+test "an Escape that closes Help doesn't end a wall's drag" {
+  set_time_limit(120s)
+  tab = open_gray_table(:wall)
+  tab.point_at(canvas, 100.0, 100.0)
+  tab.pointer_down()
+  tab.point_at(canvas, 180.0, 100.0)
+  tab.press("?")
+  expect tab.is_visible("Nobody is in charge")
+
+  tab.press("escape")
+  tab.point_at(canvas, 300.0, 100.0)
+  tab.pointer_up()
+  wait(12s)
+  expect shows_wall(tab, 100.0, List.filled_by(50, k => 102.0 + F64(k) * 4.0))
+  expect not shows_wall(tab, 100.0, [88.0]) and not shows_wall(tab, 100.0, [312.0])
+
+  // It's all one wall, so one tap takes it down.
+  tap(tab, 120.0, 100.0)
+  wait(200ms)
+  expect not tab.is_visible(take_down)
 }
 
 test "a pin that's being dragged stays in the cell that it had at Escape" {
@@ -254,7 +277,7 @@ test "a wall goes on through a zoom that leaves its end where it was" {
     press_times(tab, "down", 8)
   }
 
-  expect not tab.is_disabled("Zoom out")
+  expect not shows_whole_table(tab)
   tab.press("escape")
   expect picture_round(tab, (210.0, 220.0)).any(is_wall)
 }

@@ -1,6 +1,6 @@
 // The Follow tool, and the followed ant's card.
-import test_tabs { becomes_true, css, wait }
-import ./viewer { canvas, colors_along, is_ring, look, open_table, tap }
+import test_tabs { BrowserTab, becomes_true, css, wait }
+import ./viewer { canvas, colors_along, is_on, is_ring, look, open_table, shows_whole_table, tap }
 
 with test_tabs
 
@@ -11,7 +11,7 @@ test "the view closes in on a followed ant, and slows down until it's let go" {
   wait(9s)
   tap(tab, 210.0, 120.0)
   wait(3s)
-  expect tab.attribute("Slow", "aria-pressed") == "true"
+  expect is_on(tab, "Slow")
   expect becomes_true(30s, () => tab.has_text(css(".thought"), "Urge to put down"))
   expect tab.has_text(css(".thought"), "Carrying a ")
   expect tab.texts(css(".gauge .muted")) == ["Match here", "Urge to put down"]
@@ -25,7 +25,48 @@ test "the view closes in on a followed ant, and slows down until it's let go" {
 
   tab.click("Slow")
   tab.click("Let it go")
-  expect tab.count(css(".thought")) == 0 and tab.attribute("Play", "aria-pressed") == "true"
+  expect tab.count(css(".thought")) == 0 and is_on(tab, "Play")
+}
+
+fn follow_at(pace: Str) -> BrowserTab {
+  tab = open_table()
+  tab.click(pace)
+  tab.click("Follow")
+  wait(200ms)
+  tap(tab, 210.0, 120.0)
+  wait(2s)
+  expect tab.count(css(".thought")) == 1 and not shows_whole_table(tab)
+  tab
+}
+
+test "letting an ant go brings back the whole table, and the pace unless another was chosen" {
+  set_time_limit(120s)
+  tab = follow_at("Hurry")
+  expect is_on(tab, "Slow")
+
+  has_chosen = each(false, true)
+  if has_chosen { tab.click("Play") }
+  tab.click("Let it go")
+  wait(200ms)
+  expect is_on(tab, if has_chosen { "Play" } else { "Hurry" }) and shows_whole_table(tab)
+}
+
+test "ants that are paused stay paused while one is followed, and after" {
+  set_time_limit(120s)
+  tab = follow_at("Pause")
+  expect is_on(tab, "Pause")
+
+  tab.click("Let it go")
+  wait(200ms)
+  expect is_on(tab, "Pause") and shows_whole_table(tab)
+}
+
+test "another tool lets the ant go and brings back the pace, but leaves the view zoomed in" {
+  set_time_limit(120s)
+  tab = follow_at("Hurry")
+  tab.click("Pin")
+  wait(200ms)
+  expect tab.count(css(".thought")) == 0 and is_on(tab, "Hurry") and not shows_whole_table(tab)
 }
 
 test "over a taken cell the card says that there's no room, and the picture keeps its size" {

@@ -2,16 +2,14 @@
 import test_tabs { css, open_tab, wait }
 import ../hand { Tool }
 import ../keys { commands }
-import ./viewer { canvas, open_table }
+import ./viewer { canvas, is_on, open_table }
 
 with test_tabs
 
 test "the keys work the controls, and the help lists them" {
   tab = open_tab("/")
   for key in ["p", "1", "3", "e", "k"] { tab.press(key) }
-  for label in ["Pin", "Shine", "See as the ants do", "Pause"] {
-    expect tab.attribute(label, "aria-pressed") == "true"
-  }
+  for label in ["Pin", "Shine", "See as the ants do", "Pause"] { expect is_on(tab, label) }
 
   expect tab.count(css("[aria-pressed=true]")) == 4
 
@@ -49,7 +47,7 @@ test "the ants stay paused if the key is held down" {
   tab.key_down("k")
   tab.key_repeat("k")
   tab.key_up("k")
-  expect tab.attribute("Pause", "aria-pressed") == "true"
+  expect is_on(tab, "Pause")
 }
 
 // This goes through the list, so it covers a shortcut that's added later.

@@ -2,8 +2,9 @@
 import test_tabs { becomes_true, css, open_tab, wait }
 import ../hand { Tool }
 import ./viewer {
-  canvas, colors_along, colors_in, differ, drag, has_one_pin, is_brass, is_wall, is_walnut, look,
-  look_across, open_gray_table, open_still_table, open_table, percent_sorted, tap,
+  canvas, colors_along, colors_in, differ, drag, has_no_pin, has_one_pin, is_brass, is_wall,
+  is_walnut, look, look_across, open_gray_table, open_still_table, open_table, percent_sorted,
+  shows_wall, tap,
 }
 
 with test_tabs
@@ -114,4 +115,27 @@ test "a shake that's asked for while the GPU is lost does nothing, then or later
 
   tab.press("x")
   expect differ(look_across(tab), before)
+}
+
+test "a spill that's asked for while the GPU is lost replaces the table, and keeps its wall" {
+  set_time_limit(120s)
+  tab = open_gray_table(:pin, after: 9s)
+  tap(tab, 320.0, 150.0)
+  wait(200ms)
+  tab.press("w")
+  drag(tab, (100.0, 100.0), (220.0, 100.0))
+  wait(2s)
+  tab.resize(1000, 300)
+  expect has_one_pin(tab)
+
+  tab.lose_gpu(missing_for: 5s)
+  wait(1s)
+  tab.press("shift+n")
+  expect becomes_true(8s, () => not tab.is_visible(waiting))
+  wait(200ms)
+  expect has_no_pin(tab) and percent_sorted(tab) == 0
+
+  tab.resize(420, 484)
+  wait(15s)
+  expect shows_wall(tab, 100.0, [110.0, 160.0, 210.0])
 }

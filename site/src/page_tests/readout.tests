@@ -1,5 +1,5 @@
 // The figures and the graph above the table.
-import test_tabs { css, wait }
+import test_tabs { BrowserTab, css, wait }
 import ./viewer { drag, has_one_pin, open_table, percent_sorted, tap }
 
 with test_tabs
@@ -87,4 +87,25 @@ test "a table with a pin doesn't read as sorted while its beads are in the air" 
   }
 
   expect has_one_pin(tab)
+}
+
+// The percentages on the graph, oldest first.
+fn readings(tab: BrowserTab) -> List<Int> {
+  points = tab.attribute(css("polyline"), "points") else panic("there's a graph")
+  points.split(' ').list().map(point => 100 - (point.cut(',').1?.to_int() else panic("{point}")))
+}
+
+test "the graph has a reading a second, keeps the latest 120, and starts again at a spill" {
+  set_time_limit(120s)
+  tab = open_table()
+  wait(100500ms)
+  early = readings(tab)
+  wait(50s)
+  late = readings(tab)
+  expect early.size == 101 and late.size == 120
+  expect late[..70] == early[31..] and late.last() == percent_sorted(tab)
+
+  tab.press("shift+n")
+  wait(2500ms)
+  expect readings(tab).size == 3
 }

@@ -2,8 +2,8 @@
 import test_tabs { BrowserTab, css, wait }
 import ../hand { Tool }
 import ./viewer {
-  canvas, colors_along, differ, has_no_pin, has_one_pin, is_ring, is_walnut, look, look_across,
-  open_still_table, open_table, percent_sorted, tap,
+  canvas, colors_along, differ, has_no_pin, has_one_pin, is_on, is_ring, is_walnut, look,
+  look_across, open_still_table, open_table, percent_sorted, tap,
 }
 
 with test_tabs
@@ -66,7 +66,7 @@ test "a held x shakes once, and the followed ant, the view, the settings and the
   expect_one_shake_while_held(tab, "x")
   expect percent_sorted(tab) < 5 and tab.has_text(css(".thought"), "Let it go")
   expect tab.texts(css("[aria-pressed=true]")) == pressed
-  expect tab.attribute("Pause", "aria-pressed") == "true"
+  expect is_on(tab, "Pause")
   expect (tab.attribute(css("polyline"), "points") else "").starts_with(graph + " ")
 
   look(tab)

@@ -1,8 +1,8 @@
 // Spilling another jar, which nothing else may do.
 import test_tabs { css, open_tab, wait }
 import ./viewer {
-  colors_along, drag, has_one_pin, is_green, is_jar, is_red, look, open_table, percent_sorted, tap,
-  work_the_controls,
+  colors_along, drag, has_one_pin, is_green, is_jar, is_on, is_red, look, open_table,
+  percent_sorted, shows_whole_table, tap, work_the_controls,
 }
 
 with test_tabs
@@ -26,6 +26,23 @@ test "another jar starts over, in its own colors" {
   look(tab)
   seen = colors_along(tab, (100.0, 150.0), (2.0, 0.0), 100)
   expect seen.any(is_red) and not seen.any(is_green)
+}
+
+test "a spill keeps the tool and every setting, and shows the whole table" {
+  set_time_limit(120s)
+  tab = open_table()
+  wait(200ms)
+  tab.type("From islands to rivers", "10")
+  for label in ["Hue", "Size", "Hurry", "Pin", "See as the ants do", "Zoom in"] { tab.click(label) }
+  wait(200ms)
+  expect not shows_whole_table(tab)
+
+  tab.click("Spill a jar")
+  tab.click("Embers")
+  wait(500ms)
+  expect ["Size", "Hurry", "Pin", "See as the ants do"].all(label => is_on(tab, label))
+  expect tab.count(css("[aria-pressed=true]")) == 4 and tab.value("From islands to rivers") == "10"
+  expect shows_whole_table(tab)
 }
 
 // A new world has no pins, so the pin shows that these are still the beads that were spilled.

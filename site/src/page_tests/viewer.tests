@@ -100,6 +100,10 @@ pub fn press_times(tab: BrowserTab, key: Str, times: Int) {
   for _ in 0..times { tab.press(key) }
 }
 
+pub fn is_on(tab: BrowserTab, label: Str) -> Bool { tab.attribute(label, "aria-pressed") == "true" }
+
+pub fn shows_whole_table(tab: BrowserTab) -> Bool { tab.is_disabled("Zoom out") }
+
 pub fn has_one_pin(tab: BrowserTab) -> Bool {
   tab.texts(css(".counts"))[0].ends_with(" · 1 pinned")
 }

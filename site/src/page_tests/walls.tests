@@ -1,8 +1,8 @@
 // The Wall tool.
 import test_tabs { BrowserTab, css, wait }
 import ./viewer {
-  brightness, canvas, colors_in, drag, look, open_gray_table, open_table, press_times, shows_wall,
-  take_down, tap,
+  brightness, canvas, colors_in, drag, is_on, look, open_gray_table, open_table, press_times,
+  shows_wall, take_down, tap,
 }
 
 with test_tabs
@@ -15,7 +15,7 @@ test "a wall is built and taken down with the keys alone, and shows in the ants'
   tab.press("k")
   tab.press("w")
   wait(8s)
-  expect tab.attribute("Wall", "aria-pressed") == "true"
+  expect is_on(tab, "Wall")
   expect not shows_wall(tab, 150.0, under_the_sight)
 
   tab.focus(canvas)
@@ -100,7 +100,7 @@ test "a button takes all the walls down, and shows only while there are some for
 
   // The keys still work, though the button that had the focus is gone.
   tab.press("p")
-  expect tab.attribute("Pin", "aria-pressed") == "true"
+  expect is_on(tab, "Pin")
 }
 
 test "the page says when the wall has run out, until some is taken down" {

@@ -1,6 +1,6 @@
 // Moving the view.
 import test_tabs { open_tab, wait }
-import ./viewer { canvas, colors_along, is_slate, is_walnut, look, open_table }
+import ./viewer { canvas, colors_along, is_slate, is_walnut, look, open_table, shows_whole_table }
 
 with test_tabs
 
@@ -29,7 +29,7 @@ test "a pinch zooms without stirring, even if one finger lingers" {
   tab.finger_move(canvas, 120.0, 100.0)
   tab.finger_up()
   wait(200ms)
-  expect not tab.is_disabled("Zoom out")
+  expect not shows_whole_table(tab)
   expect tab.is_visible("Drag through the beads to stir them.")
 
   tab.finger_down(canvas, 190.0, 100.0)
@@ -42,8 +42,21 @@ test "the keys still zoom after a button or the slider is used" {
   tab = open_tab("/")
   tab.click("Pin")
   tab.press("+")
-  expect not tab.is_disabled("Zoom out")
+  expect not shows_whole_table(tab)
 
   tab.press_in("From islands to rivers", "escape")
-  expect tab.is_disabled("Zoom out")
+  expect shows_whole_table(tab)
+}
+
+test "while Help is open, the first Escape only closes it, and the second shows the whole table" {
+  set_time_limit(120s)
+  tab = open_table()
+  for key in ["+", "?"] { tab.press(key) }
+  expect tab.is_visible("Nobody is in charge")
+
+  tab.press("escape")
+  expect not tab.is_visible("Nobody is in charge") and not shows_whole_table(tab)
+
+  tab.press("escape")
+  expect shows_whole_table(tab)
 }
