@@ -1,6 +1,6 @@
 // How likely an ant is to pick a bead up or put it down. Both depend only on the bead's fit, which
-// says how well it matches its surroundings: 1000 is a bed of its own kind, 0 is bare table, and
-// less than that is bad company.
+// the card calls its match: 1000 is a bed of its own kind, 0 is bare table, and less than that is
+// bad company.
 
 pub const certain = 1000
 
