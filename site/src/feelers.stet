@@ -19,26 +19,26 @@ const within_reach: List<Offset> = lattice.offsets_within(2.7)
 pub type Keenness = Int where 0 <= it <= 10
 pub const usual_keenness: Keenness = 3
 
-// An ant steers by `scents`, which has a list for each pen, and weighs `close_scents` in the match.
-// Each list has an item for each cell, or is empty until the first pin.
+// `steering_scents` has a list for each pen. Those lists and `match_scents` have an item for each
+// cell, or are empty until the first pin.
 pub data Feelers {
   shape: Lattice,
   pens: Pens = Pens.open(),
   senses: Senses = Senses { hue: true },
   keenness: Keenness = usual_keenness,
-  scents: List<List<Scent?>> = [],
-  close_scents: List<List<Scent>> = [],
+  steering_scents: List<List<Scent?>> = [],
+  match_scents: List<List<Scent>> = [],
 }
 
 // Says that the scents are those of the pins on this table.
 pub spec fn Feelers.smells_pins_of(self, book: Ledger) -> Bool {
-  pins.are_scents_of(@scents, book, @shape, @pens)
-    and pins.are_close_scents_of(@close_scents, book, @shape, @pens)
+  pins.are_steering_scents_of(@steering_scents, book, @shape, @pens)
+    and pins.are_match_scents_of(@match_scents, book, @shape, @pens)
 }
 
 pub fn Feelers.renew_scents(edit self, book: Ledger) {
-  @scents = pins.scents(book, @shape, @pens)
-  @close_scents = pins.close_scents(book, @shape, @pens)
+  @steering_scents = pins.steering_scents(book, @shape, @pens)
+  @match_scents = pins.match_scents(book, @shape, @pens)
 }
 
 // How like `kind` the bead in a cell is, to an ant in `from`. A bare cell counts for nothing, and
@@ -52,7 +52,7 @@ pub fn Feelers.likeness_at(self, book: Ledger, kind: Kind, place: Cell?, from: C
 // How much a cell's scent draws an ant in `from`.
 pub fn Feelers.lure_at(self, kind: Kind, cell: Cell, from: Cell) -> Int {
   pen = @pens.at(from) else return 0
-  layer = @scents.get(pen) else return 0
+  layer = @steering_scents.get(pen) else return 0
   if layer.get(cell) is some(some(scent)) { scent.lure_for(kind, @senses) } else { 0 }
 }
 
@@ -71,7 +71,7 @@ pub fn Feelers.has_room_near(self, book: Ledger, cell: Cell) -> Bool {
 // What pins add to a bead's fit in a cell, or take from it. Only the strongest pull each way
 // counts, so that no crowd of pins can outweigh a heap.
 fn Feelers.pull_at(self, kind: Kind, cell: Cell) -> Int {
-  close = @close_scents.get(cell) else return 0
+  close = @match_scents.get(cell) else return 0
   (toward, away) = pins.strongest_pulls(close, kind, @senses)
   toward + away
 }

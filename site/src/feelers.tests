@@ -32,17 +32,17 @@ test "a trait that isn't noticed makes no difference" {
 
 test "close to a pin, its scent helps a bead of its kind most, and drives a stranger away" {
   fits = [(0, 93), (1, 93), (4, 93), (5, 93), (18, 93), (0, 75), (0, 65)].map(((hue, strength)) => {
-    close_scents = List<List<Scent>>.filled(81, [Scent { kind: red, strength }])
-    Feelers { shape, close_scents }.fit(table_of(red, []), Kind { ..red, hue }, middle)
+    match_scents = List<List<Scent>>.filled(81, [Scent { kind: red, strength }])
+    Feelers { shape, match_scents }.fit(table_of(red, []), Kind { ..red, hue }, middle)
   })
 
   expect fits == [572, 458, 114, 0, -155, 164, 0]
 }
 
 test "a pin that's a loose match neither helps a bead nor counts against it" {
-  close_scents = List<List<Scent>>.filled(81, [Scent { kind: red, strength: 93 }])
+  match_scents = List<List<Scent>>.filled(81, [Scent { kind: red, strength: 93 }])
   fits = [5, 6, 9, 10].map(
-    hue => Feelers { shape, close_scents }.fit(table_of(red, []), Kind { ..red, hue }, middle)
+    hue => Feelers { shape, match_scents }.fit(table_of(red, []), Kind { ..red, hue }, middle)
   )
   expect fits == [0, 0, 0, -155]
 }
@@ -53,7 +53,7 @@ test "of several pins, the one that helps most and the one that hinders most bot
     strength,
   })
 
-  feelers = Feelers { shape, close_scents: List<List<Scent>>.filled(81, close) }
+  feelers = Feelers { shape, match_scents: List<List<Scent>>.filled(81, close) }
   expect feelers.fit(table_of(red, []), red, middle) == 572 - 155
 }
 

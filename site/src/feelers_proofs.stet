@@ -18,22 +18,22 @@ spec fn Visit.company(self, offset: Offset) -> Int {
   }
 }
 
-spec fn Visit.close_scents(self) -> [Scent] {
-  if @cell < @feelers.close_scents.size { @feelers.close_scents[@cell] } else { [] }
+spec fn Visit.match_scents(self) -> [Scent] {
+  if @cell < @feelers.match_scents.size { @feelers.match_scents[@cell] } else { [] }
 }
 
 spec fn Visit.likeness_to(self, scent: Scent) -> Int { @feelers.senses.likeness(@kind, scent.kind) }
 
 // Says that a scent here is at least as strong and as alike as `there` is in the other visit.
 spec fn Visit.has_as_fair(self, there: Scent, other: Visit) -> Bool {
-  any here in @close_scents() {
+  any here in @match_scents() {
     here.strength >= there.strength and @likeness_to(here) >= other.likeness_to(there)
   }
 }
 
 // Says that a scent here is at least as strong and as unlike as `there` is in the other visit.
 spec fn Visit.has_as_foul(self, there: Scent, other: Visit) -> Bool {
-  any here in @close_scents() {
+  any here in @match_scents() {
     here.strength >= there.strength and @likeness_to(here) <= other.likeness_to(there)
   }
 }
@@ -41,10 +41,10 @@ spec fn Visit.has_as_foul(self, there: Scent, other: Visit) -> Bool {
 // Says that no welcome scent of the other visit is lost, and that no unwelcome one is gained. A
 // bead is welcome if its likeness is above zero.
 spec fn Visit.has_pins_as_good_as(self, other: Visit) -> Bool {
-  (every there in other.close_scents() {
+  (every there in other.match_scents() {
     if other.likeness_to(there) > 0 { @has_as_fair(there, other) }
   })
-    and every here in @close_scents() {
+    and every here in @match_scents() {
       if @likeness_to(here) <= 0 { other.has_as_foul(here, self) }
     }
 }
@@ -61,8 +61,8 @@ proof fn better_pins_pull_no_less(worse: Visit, better: Visit) {
   claim worse.feelers.pull_at(worse.kind, worse.cell)
     <= better.feelers.pull_at(better.kind, better.cell)
 
-  prove every here in better.close_scents() {
-    every there in worse.close_scents() {
+  prove every here in better.match_scents() {
+    every there in worse.match_scents() {
       (if better.likeness_to(here) >= worse.likeness_to(there) > 0
           and here.strength >= there.strength {
         here.pull_on(better.kind, better.feelers.senses)
@@ -161,13 +161,13 @@ spec fn is_no_worse(before: Met?, after: Met?) -> Bool {
 spec fn Visit.smells(self, scent: Scent, from: Cell) -> Bool {
   @book.cells[from] is some(bead)
     and @book.places[bead] is :pinned(_)
-    and pins.is_close_scent_of(scent, @cell, @book.kinds[bead], from, @feelers.shape, @feelers.pens)
+    and pins.is_match_scent_of(scent, @cell, @book.kinds[bead], from, @feelers.shape, @feelers.pens)
 }
 
-proof fn a_close_pin_is_smelled(visit: Visit, scent: Scent, from: Cell) {
+proof fn a_close_pin_counts(visit: Visit, scent: Scent, from: Cell) {
   require visit.feelers.smells_pins_of(visit.book)
   require from < visit.book.cells.size and visit.smells(scent, from)
-  claim visit.close_scents().has(scent)
+  claim visit.match_scents().has(scent)
 }
 
 // This is about the beads and pins themselves, however many there are and wherever they lie.
@@ -188,27 +188,27 @@ pub proof fn a_better_table_never_hurts(worse: Visit, better: Visit) {
   claim urges.lift_chance(worse_fit) >= urges.lift_chance(better_fit)
 
   // A welcome pin of the worse table has one in the same cell of the better.
-  prove every there in worse.close_scents() {
+  prove every there in worse.match_scents() {
     if worse.likeness_to(there) > 0 { better.has_as_fair(there, worse) }
   } by {
     prove every from in 0..worse.book.cells.size {
       if worse.smells(there, from) { better.has_as_fair(there, worse) }
     } by {
       if better.book.cells[from] is some(bead) {
-        a_close_pin_is_smelled(better, Scent { ..there, kind: better.book.kinds[bead] }, from)
+        a_close_pin_counts(better, Scent { ..there, kind: better.book.kinds[bead] }, from)
       }
     }
   }
 
   // An unwelcome pin of the better table has one in the same cell of the worse.
-  prove every here in better.close_scents() {
+  prove every here in better.match_scents() {
     if better.likeness_to(here) <= 0 { worse.has_as_foul(here, better) }
   } by {
     prove every from in 0..worse.book.cells.size {
       if better.smells(here, from) { worse.has_as_foul(here, better) }
     } by {
       if worse.book.cells[from] is some(bead) {
-        a_close_pin_is_smelled(worse, Scent { ..here, kind: worse.book.kinds[bead] }, from)
+        a_close_pin_counts(worse, Scent { ..here, kind: worse.book.kinds[bead] }, from)
       }
     }
   }
@@ -234,7 +234,7 @@ pub proof fn other_pens_change_no_match(one: Visit, other: Visit) {
 
 // The scent in the visited cell, to an ant that's feeling it from `from`.
 spec fn Visit.scent(self, from: Cell) -> Scent? {
-  layer = try @feelers.scents.get(try @feelers.pens.at(from))
+  layer = try @feelers.steering_scents.get(try @feelers.pens.at(from))
   layer.get(@cell) else none
 }
 

@@ -119,7 +119,7 @@ test "a tap gives a bead its scent at once, a drag takes that along, and another
 
   run_for(edit world, 2, pace: 0.0)
   hand.use(:pin, :tap(corner), edit world, 3.0)
-  expect world.feelers.scents.all(layer => layer.all(scent => scent is none))
+  expect world.feelers.steering_scents.all(layer => layer.all(scent => scent is none))
 }
 
 // Bead 400 lies against the rim.
@@ -297,11 +297,11 @@ test "a dragged pin waits at a wall, is lifted over it, and can't be smelled fro
 
   kind = world.book.kinds[bead]
   expect world.feelers.lure_at(kind, left, left) == 0 == world.feelers.lure_at(kind, right, left)
-  expect world.feelers.close_scents[left].is_empty()
+  expect world.feelers.match_scents[left].is_empty()
 
   tap_wall(edit world, small_table.center(wall))
   expect world.feelers.lure_at(kind, left, left) == 445
-  expect world.feelers.close_scents[left].size == 1
+  expect world.feelers.match_scents[left].size == 1
 }
 
 test "a tap where two walls cross takes down the later, and leaves no gap in the other" {

@@ -1,5 +1,8 @@
 // A pinned bead gives off a scent, which draws beads like it and drives the rest away. That makes
-// it the start of a heap.
+// it the start of a heap. A scent works in two ways, and each has its own record:
+//
+// - The steering scents lure an ant that has a bead, from far off. Only the nearest pin's counts.
+// - The match scents pull on a bead's fit, and so on the ant's choice. Every close pin's is kept.
 import ./beads { Kind, Likeness, Senses }
 import ./lattice { Lattice, Offset }
 import ./ledger { Cell, Ledger }
@@ -24,7 +27,7 @@ const whiffs: List<Whiff> = (
 // A scent counts in the match only where it's stronger than this, or ants would strew their beads
 // about as soon as they caught it.
 const faint = 65
-const close_whiffs: List<Whiff> = whiffs.filter(whiff => whiff.strength > faint)
+const match_whiffs: List<Whiff> = whiffs.filter(whiff => whiff.strength > faint)
 
 // How much an ant that carries this kind wants to head here. Only a close match is drawn.
 pub fn Scent.lure_for(self, kind: Kind, senses: Senses) -> Int {
@@ -103,14 +106,14 @@ pub proof fn a_scent_pulls_one_way(
   }
 }
 
-// ## Where the scents are
+// ## The scents that steer
 
 // Says that every cell within range of `from` has a scent as strong as a pin there would give it.
-spec fn is_smelled(found: [Scent?], from: Cell, shape: Lattice) -> Bool {
-  every whiff in whiffs { is_smelled_at(found, from, whiff, shape) }
+spec fn steers_from(found: [Scent?], from: Cell, shape: Lattice) -> Bool {
+  every whiff in whiffs { steers_at(found, from, whiff, shape) }
 }
 
-spec fn is_smelled_at(found: [Scent?], from: Cell, whiff: Whiff, shape: Lattice) -> Bool {
+spec fn steers_at(found: [Scent?], from: Cell, whiff: Whiff, shape: Lattice) -> Bool {
   if shape.neighbor(from, whiff.offset) is some(cell) {
     cell < found.size and (found[cell]?.strength else 0) >= whiff.strength
   }
@@ -138,20 +141,20 @@ spec fn has_source(
   }
 }
 
-spec fn is_smelled_in_its_pen(
-  found: [List<Scent?>],
-  from: Cell,
-  shape: Lattice,
-  pens: Pens,
-) -> Bool {
-  if pens.at(from) is some(pen) { pen < found.size and is_smelled(found[pen], from, shape) }
+spec fn steers_in_its_pen(found: [List<Scent?>], from: Cell, shape: Lattice, pens: Pens) -> Bool {
+  if pens.at(from) is some(pen) { pen < found.size and steers_from(found[pen], from, shape) }
 }
 
 // Says that every pin can be smelled from its own pen, and that every scent that a pen's ants
 // follow comes from a bead that's pinned in that pen now.
-pub spec fn are_scents_of(found: [List<Scent?>], book: Ledger, shape: Lattice, pens: Pens) -> Bool {
+pub spec fn are_steering_scents_of(
+  found: [List<Scent?>],
+  book: Ledger,
+  shape: Lattice,
+  pens: Pens,
+) -> Bool {
   (every place in book.places {
-    if place is :pinned(from) { is_smelled_in_its_pen(found, from, shape, pens) }
+    if place is :pinned(from) { steers_in_its_pen(found, from, shape, pens) }
   })
     and every pen, layer in found {
       every cell, held in layer {
@@ -160,44 +163,31 @@ pub spec fn are_scents_of(found: [List<Scent?>], book: Ledger, shape: Lattice, p
     }
 }
 
-pub proof fn scents_last_while_pins_do(
-  found: [List<Scent?>],
-  close: [List<Scent>],
-  before: Ledger,
-  after: Ledger,
-  shape: Lattice,
-  pens: Pens,
-) {
-  require are_scents_of(found, before, shape, pens) and after.keeps_beads_and_pins(before)
-  require are_close_scents_of(close, before, shape, pens)
-  claim are_scents_of(found, after, shape, pens) and are_close_scents_of(close, after, shape, pens)
-}
-
 // For each pen, the scent that steers its ants toward each cell, which is that of the pen's nearest
 // pin. It lies over the whole table, as if the rest were bare, or ants would always veer away from
 // a pin that's beside a wall. A pen without pins has an empty list.
-pub fn scents(book: Ledger, shape: Lattice, pens: Pens) -> List<List<Scent?>> {
-  claim are_scents_of(result, book, shape, pens)
+pub fn steering_scents(book: Ledger, shape: Lattice, pens: Pens) -> List<List<Scent?>> {
+  claim are_steering_scents_of(result, book, shape, pens)
   claim never panics
 
   var found = List.filled(pens.count, List<Scent?>())
   for bead, place in book.places {
     // The pins so far can still be smelled, since a scent only gives way to a stronger one.
     invariant every done in 0..bead {
-      if book.places[done] is :pinned(from) { is_smelled_in_its_pen(found, from, shape, pens) }
+      if book.places[done] is :pinned(from) { steers_in_its_pen(found, from, shape, pens) }
     }
 
     :pinned(cell) = place else continue
     pen = pens.at(cell) else continue
     if found[pen].is_empty() { found[pen] = List<Scent?>.filled(shape.cell_count(), none) }
-    spread(edit found[pen], book.kinds[bead], cell, shape)
+    add_steering_scent(edit found[pen], book.kinds[bead], cell, shape)
   }
 
   found
 }
 
 // Says that a cell's scent is as it was, unless a stronger one has come from a pin in `from`.
-spec fn is_spread(
+spec fn is_steering_kept_or_beaten(
   before: Scent?,
   after: Scent?,
   cell: Cell,
@@ -212,13 +202,15 @@ spec fn is_spread(
       and carries_to(cell, scent.strength, from, shape))
 }
 
-fn spread(edit found: [Scent?], kind: Kind, from: Cell, shape: Lattice) {
+fn add_steering_scent(edit found: [Scent?], kind: Kind, from: Cell, shape: Lattice) {
   require found.size == shape.cell_count()
-  claim is_smelled(found, from, shape)
-  claim every cell, held in found { is_spread((old found)[cell], held, cell, kind, from, shape) }
+  claim steers_from(found, from, shape)
+  claim every cell, held in found {
+    is_steering_kept_or_beaten((old found)[cell], held, cell, kind, from, shape)
+  }
 
   for done, whiff in whiffs {
-    invariant every earlier in whiffs[..done] { is_smelled_at(found, from, earlier, shape) }
+    invariant every earlier in whiffs[..done] { steers_at(found, from, earlier, shape) }
 
     cell = shape.neighbor(from, whiff.offset) else continue
     if whiff.strength > (found[cell]?.strength else 0) {
@@ -227,9 +219,9 @@ fn spread(edit found: [Scent?], kind: Kind, from: Cell, shape: Lattice) {
   }
 }
 
-// ## Which pins are close to a cell
+// ## The scents that count in the match
 
-spec fn is_listed_at(
+spec fn counts_in_match_at(
   found: [List<Scent>],
   kind: Kind,
   from: Cell,
@@ -242,7 +234,8 @@ spec fn is_listed_at(
   }
 }
 
-spec fn is_listed(
+// Says that each cell of its pen that's close to `from` has the scent of a pin of this kind there.
+spec fn counts_in_matches(
   found: [List<Scent>],
   kind: Kind,
   from: Cell,
@@ -250,20 +243,22 @@ spec fn is_listed(
   pens: Pens,
 ) -> Bool {
   every whiff in whiffs {
-    if whiff.strength > faint { is_listed_at(found, kind, from, whiff, shape, pens) }
+    if whiff.strength > faint { counts_in_match_at(found, kind, from, whiff, shape, pens) }
   }
 }
 
 // Says that each cell lists every pin of its pen that's close to it, and only beads that are pinned
 // in that pen now.
-pub spec fn are_close_scents_of(
+pub spec fn are_match_scents_of(
   found: [List<Scent>],
   book: Ledger,
   shape: Lattice,
   pens: Pens,
 ) -> Bool {
   (every bead, place in book.places {
-    if place is :pinned(from) { is_listed(found, book.kinds[bead], from, shape, pens) }
+    if place is :pinned(from) {
+      counts_in_matches(found, book.kinds[bead], from, shape, pens)
+    }
   })
     and every cell, close in found {
       every scent in close {
@@ -273,24 +268,26 @@ pub spec fn are_close_scents_of(
 }
 
 // The scents that count in each cell's match. All are kept, so that no pin can mask another.
-pub fn close_scents(book: Ledger, shape: Lattice, pens: Pens) -> List<List<Scent>> {
-  claim are_close_scents_of(result, book, shape, pens)
+pub fn match_scents(book: Ledger, shape: Lattice, pens: Pens) -> List<List<Scent>> {
+  claim are_match_scents_of(result, book, shape, pens)
 
   var found = List.filled(shape.cell_count(), List<Scent>())
   for bead, place in book.places {
     invariant every done in 0..bead {
       if book.places[done] is :pinned(from) {
-        is_listed(found, book.kinds[done], from, shape, pens)
+        counts_in_matches(found, book.kinds[done], from, shape, pens)
       }
     }
 
-    if place is :pinned(cell) { list_round(edit found, book.kinds[bead], cell, shape, pens) }
+    if place is :pinned(cell) {
+      add_match_scent(edit found, book.kinds[bead], cell, shape, pens)
+    }
   }
 
   found
 }
 
-pub spec fn is_close_scent_of(
+pub spec fn is_match_scent_of(
   scent: Scent,
   cell: Cell,
   kind: Kind,
@@ -304,22 +301,22 @@ pub spec fn is_close_scent_of(
     and carries_to(cell, scent.strength, from, shape)
 }
 
-fn list_round(edit found: [List<Scent>], kind: Kind, from: Cell, shape: Lattice, pens: Pens) {
+fn add_match_scent(edit found: [List<Scent>], kind: Kind, from: Cell, shape: Lattice, pens: Pens) {
   require found.size == shape.cell_count()
-  claim is_listed(found, kind, from, shape, pens)
+  claim counts_in_matches(found, kind, from, shape, pens)
   claim every cell, close in old found {
     every scent in close { found[cell].has(scent) }
   }
 
   claim every cell, close in found {
     every scent in close {
-      (old found)[cell].has(scent) or is_close_scent_of(scent, cell, kind, from, shape, pens)
+      (old found)[cell].has(scent) or is_match_scent_of(scent, cell, kind, from, shape, pens)
     }
   }
 
-  for done, whiff in close_whiffs {
-    invariant every earlier in close_whiffs[..done] {
-      is_listed_at(found, kind, from, earlier, shape, pens)
+  for done, whiff in match_whiffs {
+    invariant every earlier in match_whiffs[..done] {
+      counts_in_match_at(found, kind, from, earlier, shape, pens)
     }
 
     prove whiffs.has(whiff)
@@ -328,6 +325,23 @@ fn list_round(edit found: [List<Scent>], kind: Kind, from: Cell, shape: Lattice,
   }
 
   prove every whiff in whiffs {
-    if whiff.strength > faint { close_whiffs.has(whiff) }
+    if whiff.strength > faint { match_whiffs.has(whiff) }
   }
+}
+
+// ## Both
+
+pub proof fn scents_last_while_pins_do(
+  steering: [List<Scent?>],
+  matching: [List<Scent>],
+  before: Ledger,
+  after: Ledger,
+  shape: Lattice,
+  pens: Pens,
+) {
+  require are_steering_scents_of(steering, before, shape, pens)
+    and after.keeps_beads_and_pins(before)
+  require are_match_scents_of(matching, before, shape, pens)
+  claim are_steering_scents_of(steering, after, shape, pens)
+    and are_match_scents_of(matching, after, shape, pens)
 }

@@ -9,7 +9,7 @@ test "each cell has the scent of the nearest pin, which fades with distance" {
     book.set_pinned(bead, true)
   }
 
-  found = scents(book, Lattice { columns: 40, rows: 1 }, Pens.open())[0]
+  found = steering_scents(book, Lattice { columns: 40, rows: 1 }, Pens.open())[0]
   expect found[0] == Scent { kind: red, strength: 100 }
   expect found[1] == Scent { kind: red, strength: 93 }
   expect found[4] == Scent { kind: red, strength: 75 }
@@ -30,7 +30,7 @@ test "the scents agree with a ruler, wherever the pins are" (spots: Spots) {
     book.set_pinned(bead, true)
   }
 
-  layer = scents(book, shape, Pens.open())[0]
+  layer = steering_scents(book, shape, Pens.open())[0]
   for cell in 0..shape.cell_count() {
     found = layer.get(cell) else none
     distances = spots.map(pin => (shape.center(pin) - shape.center(cell)).length())
@@ -41,7 +41,7 @@ test "the scents agree with a ruler, wherever the pins are" (spots: Spots) {
     if found is some(scent) { expect distances[scent.kind.hue] < nearest + 0.17 }
   }
 
-  for cell, close in close_scents(book, shape, Pens.open()) {
+  for cell, close in match_scents(book, shape, Pens.open()) {
     in_range = List<Int>
       .filled_by(spots.size, bead => bead)
       .filter(

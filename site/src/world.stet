@@ -344,8 +344,8 @@ fn World.move_ants(edit self, seconds: F32) {
 
   // No ant has moved a pin, so the scents needn't be renewed.
   proof pins.scents_last_while_pins_do(
-    @feelers.scents,
-    @feelers.close_scents,
+    @feelers.steering_scents,
+    @feelers.match_scents,
     old @book,
     @book,
     @shape,
