@@ -1,11 +1,13 @@
 // Following one ant: the view closes in on it, and a card shows what it made of its cell.
 import shading { Rgb, Vec2, exp, white }
+import ./beads { Kind }
+import ./choices { Choice }
 import ./ledger { AntId }
 import ./looks { Eyes }
 import ./settings { Pace }
 import ./swatch { Swatch }
 import ./tabletop
-import ./thoughts { Thought, Verdict, thought_of, words_for }
+import ./thoughts { Thought, match_percent, thought_of, urge_figure, urge_percent, words_for }
 import ./world { World }
 
 // After this long the viewer has the zoom back.
@@ -51,38 +53,40 @@ pub fn keep_up(world: World, eyes: Eyes, seconds: F32) {
     closes_in: @seconds_followed < closing_in_seconds,
   )
   @thought = thought_of(world, id)
-  if @thought is :inspecting(verdict) | :carrying(verdict) {
-    @bead_color = eyes.see(verdict.kind).color
-  }
+  if @thought.kind() is some(kind) { @bead_color = eyes.see(kind).color }
 }
 
 pub view Card() {
   <section class="thought" aria-label="The ant that you're following">
     match @thought {
+      :chose(choice) => <Decision choice={choice}/>
       :searching => <p>"Looking for a bead that's out of place"</p>
-      :inspecting(verdict) => <Weighing
-        doing="Inspecting"
-        urge="Urge to pick up"
-        verdict={verdict}
-      />
-      :carrying(verdict) => <Weighing doing="Carrying" urge="Urge to put down" verdict={verdict}/>
+      :carrying(kind, fit, has_room) => {
+        <BeadAndMatch doing="Carrying" kind={kind} fit={fit}/>
+        if not has_room { <div class="no-room">"No room here"</div> }
+      }
     }
     <button class="small" on.click={stop_and_zoom_out()}>"Let it go"</button>
   </section>
 }
 
-view Weighing(doing: Str, urge: Str, verdict: Verdict) {
+view Decision(choice: Choice) {
+  doing = if choice.outcome.was_held { "Carrying" } else { "Inspecting" }
+  label = if choice.outcome.was_held { "Urge to put down" } else { "Urge to pick up" }
+
+  <BeadAndMatch doing={doing} kind={choice.kind} fit={choice.fit}/>
+  <Gauge label={label} percent={urge_percent(choice)} figure={urge_figure(choice)}/>
+  <div class="outcome">{words_for(choice.outcome)}</div>
+}
+
+view BeadAndMatch(doing: Str, kind: Kind, fit: Int) {
+  percent = match_percent(fit)
+
   <p>
     <Swatch color={@bead_color}/>
-    " {doing} a {verdict.kind.size.name} {verdict.kind.shine.name} bead"
+    " {doing} a {kind.size.name} {kind.shine.name} bead"
   </p>
-  <Gauge label="Match here" percent={verdict.fit} figure="{verdict.fit}%"/>
-  if verdict.urge is some(felt) {
-    <Gauge label={urge} percent={felt.percent} figure={felt.figure()}/>
-    <div class="outcome">{words_for(felt.outcome)}</div>
-  } else if not verdict.has_room {
-    <div class="no-room">"No room here"</div>
-  }
+  <Gauge label="Match here" percent={percent} figure="{percent}%"/>
 }
 
 view Gauge(label: Str, percent: Int, figure: Str) {

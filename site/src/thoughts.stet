@@ -1,49 +1,60 @@
 // What an ant made of the cell that it's in, for a viewer who follows it.
 import ./beads { Kind }
-import ./choices { Outcome }
+import ./choices { Choice, Outcome }
 import ./ledger { AntId, Ledger }
 import ./urges { Roll }
 import ./world { World }
 
-// `percent` is the chance that the ant had of acting, rounded down.
-pub data Urge { percent: Int, outcome: Outcome }
-
-// `fit` is a percentage. An ant that has made no choice here has no urge, and may have no room.
-pub data Verdict { kind: Kind, fit: Int, urge: Urge? = none, has_room: Bool = true }
-
-pub type Thought = searching | inspecting(Verdict) | carrying(Verdict)
+// An ant that has no choice to tell of is `searching` if its jaws are empty, and else `carrying`.
+pub type Thought = chose(Choice) | searching | carrying(kind: Kind, fit: Int, has_room: Bool)
 
 pub fn thought_of(world: World, ant: AntId) -> Thought {
-  // An urge is shown just while the ant's jaws are as its choice left them.
-  claim result.urge()
+  // A choice is told of just while the ant's jaws are as it left them.
+  claim result.choice()
     == if world.ants[ant].choice is some(choice)
         and choice.outcome.is_held == (world.book.jaws[ant] is not none) {
-          some(Urge { percent: choice.chance / 10, outcome: choice.outcome })
+          some(choice)
         } else {
           none
         }
 
-  claim if result.urge() is some(urge) and urge.percent >= 100 {
-    urge.outcome is :picked_up | :put_down
-  }
-
   (cell, held) = (world.ants[ant].cell, world.book.jaws[ant])
   if world.ants[ant].choice is some(choice) and choice.outcome.is_held == (held is not none) {
-    urge = Urge { percent: choice.chance / 10, outcome: choice.outcome }
-    verdict = Verdict { kind: choice.kind, fit: percent_of(choice.fit), urge }
-    return if choice.outcome.was_held { :carrying(verdict) } else { :inspecting(verdict) }
+    return :chose(choice)
   }
 
   kind = world.book.kinds[held else return :searching]
-  fit = percent_of(world.feelers.fit(world.book, kind, cell))
-  :carrying(Verdict { kind, fit, has_room: world.book.cells[cell] is none })
+  :carrying(kind, world.feelers.fit(world.book, kind, cell), world.book.cells[cell] is none)
 }
 
-fn percent_of(fit: Int) -> Int { (fit / 10).clamp(0, 100) }
+// The bead that it's about.
+pub fn Thought.kind(self) -> Kind? {
+  match self {
+    :chose(choice) => choice.kind
+    :searching => none
+    :carrying(kind, _, _) => kind
+  }
+}
+
+spec fn Thought.choice(self) -> Choice? {
+  if self is :chose(choice) { choice } else { none }
+}
+
+// ## The card's figures and words
+
+pub fn match_percent(fit: Int) -> Int { (fit / 10).clamp(0, 100) }
+
+// The chance that the ant had of acting, rounded down.
+pub fn urge_percent(choice: Choice) -> Int {
+  claim result * 10 <= choice.chance < result * 10 + 10
+  claim if result >= 100 { choice.outcome is :picked_up | :put_down }
+
+  choice.chance / 10
+}
 
 // No chance is ever zero.
-pub fn Urge.figure(self) -> Text {
-  if @percent == 0 { "<1%" } else { "{@percent}%" }
+pub fn urge_figure(choice: Choice) -> Text {
+  if urge_percent(choice) == 0 { "<1%" } else { "{urge_percent(choice)}%" }
 }
 
 pub table words_for(outcome: Outcome) -> Str {
@@ -51,13 +62,6 @@ pub table words_for(outcome: Outcome) -> Str {
   :left      => "Left it"
   :put_down  => "Put it down"
   :kept      => "Kept it"
-}
-
-spec fn Thought.urge(self) -> Urge? {
-  match self {
-    :searching => none
-    :inspecting(verdict) | :carrying(verdict) => verdict.urge
-  }
 }
 
 // An ant has just chosen on the table `before`, as `Ant.step` claims. It acted on just the share of
@@ -75,10 +79,10 @@ pub proof fn an_urge_is_the_real_chance(before: Ledger, world: World, ant: AntId
   )
 
   spec has_acted = world.book.places != before.places
-  claim match thought_of(world, ant).urge() {
+  claim match thought_of(world, ant).choice() {
     none => not has_acted
-    some(urge) => (if roll < max(urge.percent * 10, 1) { has_acted })
-      and (if roll >= urge.percent * 10 + 9 { not has_acted })
-      and has_acted == (urge.outcome is :picked_up | :put_down)
+    some(choice) => (if roll < max(urge_percent(choice) * 10, 1) { has_acted })
+      and (if roll >= urge_percent(choice) * 10 + 9 { not has_acted })
+      and has_acted == (choice.outcome is :picked_up | :put_down)
   }
 }

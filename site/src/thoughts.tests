@@ -11,20 +11,23 @@ test "each ant's thought is about the bead that it chose about, or else the one 
   for _ in 0..20 {
     for id, ant in world.ants {
       (held, underfoot) = (world.book.jaws[id], world.book.cells[ant.cell])
+      if held is some(bead) {
+        expect thought_of(world, id).kind() == world.book.kinds[bead]
+      }
+
       match thought_of(world, id) {
         :searching => expect held is none and ant.choice is none
-        :inspecting(verdict) => {
-          urge = verdict.urge else panic("an ant that inspects a bead chooses")
-          expect urge.outcome == if held is none { :left } else { :picked_up }
-          if held is some(bead) { expect world.book.kinds[bead] == verdict.kind }
-          if verdict.fit >= 55 and urge.percent == 0 { content_to_leave += 1 }
+        :chose(choice) if not choice.outcome.was_held => {
+          expect choice.outcome == if held is none { :left } else { :picked_up }
+          if match_percent(choice.fit) >= 55 and urge_percent(choice) == 0 { content_to_leave += 1 }
         }
-        :carrying(verdict) => {
-          expect (held is none) == (verdict.urge?.outcome == Outcome.put_down)
-          if held is some(bead) { expect world.book.kinds[bead] == verdict.kind }
-          expect verdict.has_room == (verdict.urge is not none or underfoot is none)
-          if verdict.fit >= 45 and verdict.urge?.percent == 100 { eager_to_drop += 1 }
-          if verdict.fit >= 45 and not verdict.has_room { crowded += 1 }
+        :chose(choice) => {
+          expect choice.outcome == if held is none { :put_down } else { :kept }
+          if match_percent(choice.fit) >= 45 and urge_percent(choice) == 100 { eager_to_drop += 1 }
+        }
+        :carrying(_, fit, has_room) => {
+          expect held is not none and has_room == (underfoot is none)
+          if match_percent(fit) >= 45 and not has_room { crowded += 1 }
         }
       }
     }
@@ -36,15 +39,15 @@ test "each ant's thought is about the bead that it chose about, or else the one 
 }
 
 // The bead, the match and the urge on a card.
-data Told { kind: Kind, fit: Int, percent: Int }
-
-fn verdict_of(world: World, ant: AntId) -> Verdict? {
-  if thought_of(world, ant) is :inspecting(verdict) | :carrying(verdict) { verdict } else { none }
-}
+data Told { kind: Kind, match_percent: Int, urge_percent: Int }
 
 fn told_of(world: World, ant: AntId) -> Told? {
-  verdict = try verdict_of(world, ant)
-  Told { kind: verdict.kind, fit: verdict.fit, percent: (try verdict.urge).percent }
+  :chose(choice) = thought_of(world, ant) else return none
+  Told {
+    kind: choice.kind,
+    match_percent: match_percent(choice.fit),
+    urge_percent: urge_percent(choice),
+  }
 }
 
 test "an ant whose urge reads 100% has put its bead down there" {
@@ -53,7 +56,7 @@ test "an ant whose urge reads 100% has put its bead down there" {
   for _ in 0..400 {
     world.step(0.05)
     for id in 0..world.ants.size {
-      if told_of(world, id)?.percent != 100 { continue }
+      if told_of(world, id)?.urge_percent != 100 { continue }
       expect world.book.jaws[id] is none
       certain += 1
     }
@@ -77,7 +80,11 @@ fn choice_in(cell: Cell, before: World, ant: AntId) -> Told? {
 
   fit = before.feelers.fit(book, book.kinds[bead], cell)
   chance = if book.jaws[ant] is none { urges.lift_chance(fit) } else { urges.drop_chance(fit) }
-  Told { kind: book.kinds[bead], fit: (fit / 10).clamp(0, 100), percent: chance / 10 }
+  Told {
+    kind: book.kinds[bead],
+    match_percent: (fit / 10).clamp(0, 100),
+    urge_percent: chance / 10,
+  }
 }
 
 // Watches from outside for one step. An ant's card changes only as it enters a cell.
@@ -89,8 +96,8 @@ fn watch_step(edit world: World, edit cards: List<Told?>) {
     .filter(id => world.book.jaws[id] != before.book.jaws[id])
   for id, ant in world.ants {
     if ant.cell == before.ants[id].cell { continue }
-    if verdict_of(world, id)?.urge is some(urge) {
-      expect words_for(urge.outcome) == match (before.book.jaws[id], world.book.jaws[id]) {
+    if thought_of(world, id) is :chose(choice) {
+      expect words_for(choice.outcome) == match (before.book.jaws[id], world.book.jaws[id]) {
         (none, some(_)) => "Picked it up"
         (none, none) => "Left it"
         (some(_), none) => "Put it down"
@@ -136,9 +143,12 @@ test "whatever happens, a card tells of the choice that its ant made as it enter
 
 // The match, the urge and the outcome, as the card words them.
 fn figures_of(world: World) -> Text {
-  verdict = verdict_of(world, 0) else return "searching"
-  urge = verdict.urge else return if verdict.has_room { "carrying" } else { "no room" }
-  "{verdict.fit}% {urge.figure()} {words_for(urge.outcome)}"
+  match thought_of(world, 0) {
+    :chose(choice) =>
+      "{match_percent(choice.fit)}% {urge_figure(choice)} {words_for(choice.outcome)}"
+    :searching => "searching"
+    :carrying(_, _, has_room) => if has_room { "carrying" } else { "no room" }
+  }
 }
 
 test "an ant lifts a stray bead, keeps it over bare table, and puts it down in a heap of its hue" {
@@ -147,19 +157,19 @@ test "an ant lifts a stray bead, keeps it over bare table, and puts it down in a
   expect figures_of(world) == "searching"
 
   send_ant(edit world, stray)
-  expect figures_of(world) == "0% 90% Picked it up" and thought_of(world, 0) is :inspecting(_)
+  expect figures_of(world) == "0% 90% Picked it up"
   var shaken = copy world
   shaken.shake()
   expect figures_of(shaken) == "searching"
 
   send_ant(edit world, bare)
-  expect figures_of(world) == "0% <1% Kept it" and thought_of(world, 0) is :carrying(_)
+  expect figures_of(world) == "0% <1% Kept it"
 
   send_ant(edit world, taken)
   expect figures_of(world) == "no room"
 
   send_ant(edit world, gap)
-  expect figures_of(world) == "100% 100% Put it down" and thought_of(world, 0) is :carrying(_)
+  expect figures_of(world) == "100% 100% Put it down"
 
   // This bead is off the heap's middle, and has 23 of the others in reach.
   send_ant(edit world, taken)

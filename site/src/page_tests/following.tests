@@ -100,12 +100,14 @@ test "the card says what came of each urge, and the picture keeps its size throu
   wait(200ms)
   tab.click("Play")
   (card, picture) = (css(".thought"), tab.bounding_box(canvas))
-  for (urge, outcome) in [
-    ("Urge to pick up", "Left it"), ("Urge to pick up", "Picked it up"),
-    ("Urge to put down", "Kept it"), ("Urge to put down", "Put it down"),
+  for (doing, urge, outcome) in [
+    ("Inspecting a ", "Urge to pick up", "Left it"),
+    ("Inspecting a ", "Urge to pick up", "Picked it up"),
+    ("Carrying a ", "Urge to put down", "Kept it"),
+    ("Carrying a ", "Urge to put down", "Put it down"),
   ] {
     expect becomes_true(2m, () => tab.texts(css(".outcome")) == [outcome])
-    expect tab.texts(css(".gauge .muted")) == ["Match here", urge]
+    expect tab.texts(css(".gauge .muted")) == ["Match here", urge] and tab.has_text(card, doing)
     expect tab.bounding_box(canvas) == picture and not tab.overflows_horizontally(card)
     for other in tab.bounding_boxes(css(".thought > :not(.outcome)")) {
       expect not other.overlaps(tab.bounding_box(css(".outcome")))
