@@ -7,6 +7,7 @@ import ./feelers { Feelers }
 import ./lattice { Lattice }
 import ./ledger { AntId, Cell, Ledger }
 import ./pens { Pens }
+import ./shares { share_out }
 import ./urges { Roll }
 
 const cells_a_second: F32 = 7.0
@@ -37,8 +38,12 @@ pub spec fn Ant.is_in_the_open(self, shape: Lattice, pens: Pens) -> Bool {
   @cell < shape.cell_count() and pens.is_open(@cell)
 }
 
-// The ants wait along the rim, and set off one by one as the beads arrive.
-pub fn Ant.at_rim(shape: Lattice, edit rng: Rng) -> Ant {
+// Without walls the ants wait along the rim, and set off one by one as the beads arrive.
+pub fn along_rim(count: Size, shape: Lattice, edit rng: Rng) -> List<Ant> {
+  List.filled_by(count, _ => Ant.at_rim(shape, edit rng))
+}
+
+fn Ant.at_rim(shape: Lattice, edit rng: Rng) -> Ant {
   (x, y) = rng.normal32_pair()
   (depth, patience) = rng.float32_pair()
   outward = vec2(x, y).normalize() else vec2(1.0, 0.0)
@@ -55,16 +60,16 @@ pub fn Ant.at_rim(shape: Lattice, edit rng: Rng) -> Ant {
 
 // Among walls the ants start anywhere, and each pen gets its share of them by its number of cells.
 pub fn in_pens(count: Size, shape: Lattice, pens: Pens, edit rng: Rng) -> List<Ant> {
+  proved require pens.open_area(shape.cell_count()) > 0
   claim every ant in result { ant.is_in_the_open(shape, pens) }
 
   by_pen = pens.cells(shape)
-  open = by_pen.sum(cells => cells.size)
-  var colony = List<Ant>(), served = 0
-  for cells in by_pen {
+  var colony = List<Ant>()
+  for pen, share in share_out(count, by_pen, :up) {
     invariant every ant in colony { ant.is_in_the_open(shape, pens) }
 
-    served += cells.size
-    while colony.size * open < count * served {
+    cells = by_pen[pen]
+    for _ in 0..share {
       colony.push(Ant.in_cell(cells[rng.below(cells.size)], shape, edit rng))
     }
   }

@@ -7,6 +7,7 @@ import ./bodies { Body }
 import ./lattice { Lattice }
 import ./ledger { Cell }
 import ./pens { Pen, Pens }
+import ./shares { share_out }
 
 const pouring_seconds: F32 = 6.0
 
@@ -65,7 +66,7 @@ pub fn Spill.deal(self, count: Size, shape: Lattice, pens: Pens, edit rng: Rng) 
     )
   }
 
-  cells = share_out(count, shape, pens, edit rng).sorted_by(cell => {
+  cells = draw_cells(count, shape, pens, edit rng).sorted_by(cell => {
     place = shape.center(cell) / @table_size
     (if @is_wide() { place.x } else { place.y }) + shading.random(cell) * 0.25
   })
@@ -73,8 +74,8 @@ pub fn Spill.deal(self, count: Size, shape: Lattice, pens: Pens, edit rng: Rng) 
   cells.map(cell => Body { cell, is_bound: true })
 }
 
-// Draws some open cells at random.
-fn share_out(count: Size, shape: Lattice, pens: Pens, edit rng: Rng) -> List<Cell> {
+// Draws each pen's share of `count` cells at random.
+fn draw_cells(count: Size, shape: Lattice, pens: Pens, edit rng: Rng) -> List<Cell> {
   proved require count < pens.open_area(shape.cell_count())
   claim result.size == count
   claim every cell in result { cell < shape.cell_count() and pens.is_open(cell) }
@@ -83,11 +84,10 @@ fn share_out(count: Size, shape: Lattice, pens: Pens, edit rng: Rng) -> List<Cel
   }
 
   by_pen = pens.cells(shape)
-  open = by_pen.sum(cells => cells.size)
-  var drawn = List<Cell>(), served = 0
+  shares = share_out(count, by_pen, :down)
+  var drawn = List<Cell>()
   for done, cells in by_pen {
-    invariant served == by_pen[..done].sum(some_cells => some_cells.size)
-    invariant drawn.size == count * served / open
+    invariant drawn.size == shares[..done].sum()
     invariant every cell in drawn {
       cell < shape.cell_count() and pens.at(cell) is some(pen) and pen < done
     }
@@ -96,9 +96,8 @@ fn share_out(count: Size, shape: Lattice, pens: Pens, edit rng: Rng) -> List<Cel
       is_share(drawn.count(cell => pens.at(cell) == pen), count, pen, shape, pens)
     }
 
-    served += cells.size
-    more = rng.sample(cells, count * served / open - drawn.size)
-    prove more.size == count * served / open - drawn.size
+    more = rng.sample(cells, shares[done])
+    prove more.size == shares[done]
     prove is_share(more.size, count, done, shape, pens)
     prove every pen in 0..=done {
       (drawn + more).count(cell => pens.at(cell) == pen)

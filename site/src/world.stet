@@ -90,18 +90,15 @@ pub fn World.within(take walls: Walls, seed: Int) -> World {
   bead_count = shape.cell_count() * beads_per_hundred_cells / 100
   ant_count = shape.cell_count() * ants_per_hundred_cells / 100
   kinds = spill.mixed_beads(bead_count, edit rng)
-  colony = if pens.has_walls() {
-    ants.in_pens(ant_count, shape, pens, edit rng)
-  } else {
-    List.filled_by(ant_count, _ => Ant.at_rim(shape, edit rng))
-  }
-
-  proof pens_cover_the_rest(pens, walls.is_walled)
   jar = Spill.new(shape.size())
-  in_jar = if pens.has_walls() {
-    jar.deal(bead_count, shape, pens, edit rng)
+  proof pens_cover_the_rest(pens, walls.is_walled)
+
+  // Among walls, each pen has its ants and beads from the start. Without any, the ants come from
+  // the rim and the beads roll where they will.
+  (colony, in_jar) = if pens.has_walls() {
+    (ants.in_pens(ant_count, shape, pens, edit rng), jar.deal(bead_count, shape, pens, edit rng))
   } else {
-    List.filled(bead_count, Body {})
+    (ants.along_rim(ant_count, shape, edit rng), List.filled(bead_count, Body {}))
   }
 
   World {
