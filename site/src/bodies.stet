@@ -177,7 +177,7 @@ pub fn Body.catch_up(edit self, cell: Cell, shape: Lattice, pens: Pens) {
   }
 }
 
-// A body's cell may be a step behind its place. That's harmless until the pens are drawn afresh.
+// Gives the body of each resting or carried bead the cell of its place in the ledger.
 pub fn note_cells(edit all: [Body], book: Ledger, colony: [Ant]) {
   require all.size == book.places.size and colony.size == book.jaws.size
   claim every bead, body in all {

@@ -120,14 +120,14 @@ pub fn census(book: Ledger) -> List<(beads.Hue, Int, Int)> {
 
 // The numbers of ants and of beads in each pen, by where they're seen.
 pub fn count_by_pen(world: World) -> List<(Int, Int)> {
-  var counts = List.filled(world.feelers.pens.count, (0, 0))
+  var counts = List.filled(world.pens.count, (0, 0))
   for ant in world.ants { counts[pen_under(world, ant.at)].0 += 1 }
   for body in world.bodies { counts[pen_under(world, body.at)].1 += 1 }
   counts
 }
 
 pub fn pen_under(world: World, at: Vec2) -> Size {
-  world.feelers.pens.at(world.shape.cell_at(at)) else panic("something is on a wall")
+  world.pens.at(world.shape.cell_at(at)) else panic("something is on a wall")
 }
 
 // How well sorted the table is by these traits, whatever the ants notice and whatever is pinned.

@@ -269,23 +269,23 @@ test "a wall through a heap and a carrying ant moves them aside, and leaves a ga
   build_along(edit world, [vec2(-2.0, pin.y), vec2(46.0, pin.y)])
   expect world.walls.standing == [row.filter(cell => cell != gate)]
   expect world.book.has_pin_at(gate) and world.book.cells[gate] == before.cells[gate]
-  expect world.feelers.pens.count == 1
+  expect world.pens.count == 1
   expect world.book.jaws == before.jaws and census(world.book) == census(before)
   expect_walls_clear(world)
   expect not world.bodies.any(body => world.walls.is_walled[small_table.cell_at(body.at)])
 
   hand.use(:pin, :tap(pin), edit world, 3.0)
-  expect world.pinned().is_empty() and world.feelers.pens.count == 1
+  expect world.pinned().is_empty() and world.pens.count == 1
 
   build_along(edit world, [pin - vec2(2.0, 0.0), pin + vec2(2.0, 0.0)])
-  expect world.feelers.pens.count == 2
+  expect world.pens.count == 2
 }
 
 test "a dragged pin waits at a wall, is lifted over it, and can't be smelled from behind it" {
   var world = settled_world(8), hand = Hand()
   build_along(edit world, [vec2(22.5, -2.0), vec2(22.5, 32.0)])
   (left, wall, right) = (16 * 44 + 21, 16 * 44 + 22, 16 * 44 + 24)
-  expect world.walls.is_walled[wall] and world.feelers.pens.count == 2
+  expect world.walls.is_walled[wall] and world.pens.count == 2
 
   hand.use(:pin, :grab(vec2(15.0, 14.0)), edit world, 6.0)
   bead = hand.dragged else panic("no bead is near")
@@ -309,18 +309,18 @@ test "a tap where two walls cross takes down the later, and leaves no gap in the
   build_along(edit world, [vec2(-2.0, 12.0), vec2(46.0, 17.0)])
   first = copy world.walls
   build_along(edit world, [vec2(20.0, -2.0), vec2(24.0, 32.0)])
-  expect world.feelers.pens.count == 4
+  expect world.pens.count == 4
 
   shared =
     world.walls.standing[1].first_where(cell => first.is_walled[cell]) else panic("they cross")
   tap_wall(edit world, small_table.center(shared))
-  expect world.walls == first and world.feelers.pens.count == 2
+  expect world.walls == first and world.pens.count == 2
 
   tap_wall(edit world, vec2(10.0, 25.0))
   expect world.walls == first
 
   hand.use(:wall, :take_down_all, edit world, 3.0)
-  expect world.walls.standing.is_empty() and world.feelers.pens.count == 1
+  expect world.walls.standing.is_empty() and world.pens.count == 1
 }
 
 test "a long scribble stops at a fifth of the table, and loses nothing" {

@@ -119,7 +119,7 @@ fn Session.obey_viewer(edit self, gestures: [Gesture]) {
 
   @world.notice(settings.senses)
   @world.set_keenness(settings.keenness)
-  (tool, pen_count) = (settings.tool, @world.feelers.pens.count)
+  (tool, pen_count) = (settings.tool, @world.pens.count)
   for made in gestures {
     invariant if @hand.dragged is some(bead) { bead < @world.book.places.size }
 
@@ -134,7 +134,7 @@ fn Session.obey_viewer(edit self, gestures: [Gesture]) {
   }
 
   if not gestures.is_empty() { keep_walls(@world.walls) }
-  if @world.feelers.pens.count != pen_count { readout.revise(@world) }
+  if @world.pens.count != pen_count { readout.revise(@world) }
 }
 
 fn keep_walls(built: Walls) {

@@ -34,7 +34,7 @@ test "a new wall moves just what's in its way, to the nearest open cell of its p
     world.step(0.1)
     before = copy world
     _ = world.build(line, world.walls.standing.size)
-    (was, now) = (before.feelers.pens, world.feelers.pens)
+    (was, now) = (before.pens, world.pens)
     for id, ant in world.ants {
       expect is_fair_move(before.ants[id].cell, shape.cell_at(ant.at), was, now)
     }
@@ -54,7 +54,7 @@ test "a new wall moves just what's in its way, to the nearest open cell of its p
 test "the beads that a pen has no room for stay loose in it, until its wall comes down" {
   var world = world_with_overfull_pen()
   run_for(edit world, 20, pace: 0.0)
-  room = world.feelers.pens.cells(small_table)[1].size
+  room = world.pens.cells(small_table)[1].size
   penned = count_by_pen(world)[1].1
   expect penned > room and world.book.places.count(place => place is :loose) == penned - room
 
@@ -79,7 +79,7 @@ test "a pin that's freed and stirred before it's seen to arrive stays in its new
   world.move_pin(bead, vec2(10.0, 25.0))
   world.toggle_pin(bead)
   stir_hard(edit world, vec2(10.0, 5.0), vec2(10.0, 25.0))
-  expect world.feelers.pens.at(small_table.cell_at(world.bodies[bead].at)) == 1
+  expect world.pens.at(small_table.cell_at(world.bodies[bead].at)) == 1
 }
 
 test "once its walls are down, a table goes on just as if it had never had them" {

@@ -50,7 +50,7 @@ test "a table that's pinned, walled, stirred and shaken, and loses a wall, alway
 
   build_along(edit world, slanting)
   build_along(edit world, across)
-  expect world.pinned().size == 3 and world.feelers.pens.count == 4
+  expect world.pinned().size == 3 and world.pens.count == 4
 
   stir_hard(edit world, vec2(20.0, 15.0), vec2(130.0, 70.0))
   world.shake()

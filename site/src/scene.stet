@@ -89,7 +89,7 @@ fn pins_of(world: World, eyes: Eyes) -> gpu.Buffer<Pin> {
 
 // A number for a cell's pen, which is 0 for a wall.
 fn pen_mark(world: World, cell: Cell) -> u32 {
-  if world.feelers.pens.at(cell) is some(pen) { u32(pen + 1) } else { 0 }
+  if world.pens.at(cell) is some(pen) { u32(pen + 1) } else { 0 }
 }
 
 // The glow is so soft that one pixel for each cell is enough, however close the viewer comes.
@@ -115,7 +115,7 @@ fn Scene.add_table(self, edit pass: RenderPass, size: Vec2, glow: Texture) {
 // A scent is drawn only in its pin's pen.
 fn Scene.add_scents(self, edit pass: RenderPass, pins: gpu.Buffer<Pin>, world: World) {
   shape = world.shape
-  is_parted = world.feelers.pens.count > 1 and pins.size > 0
+  is_parted = world.pens.count > 1 and pins.size > 0
   marks = gpu.Buffer.of(
     List.filled_by(if is_parted { shape.cell_count() } else { 1 }, cell => pen_mark(world, cell))
   )

@@ -230,13 +230,13 @@ test "even in a maze, the beads land evenly and in time" {
   before = copy world
   world.shake()
   run_for(edit world, 2, pace: 0.0)
-  expect world.feelers.pens.count == 1 and count_lying(world) == 7142
+  expect world.pens.count == 1 and count_lying(world) == 7142
   expect_half_crossed(before, world, at => at.y < full_table.size().y / 2.0)
 }
 
 test "a pen with more beads than cells is filled again, and keeps the rest" {
   var world = world_with_overfull_pen()
-  (counts, room) = (count_by_pen(world), world.feelers.pens.cells(small_table)[1].size)
+  (counts, room) = (count_by_pen(world), world.pens.cells(small_table)[1].size)
   world.shake()
   expect world.count_tossed() == 718
 
@@ -299,7 +299,7 @@ test "whatever is built and pinned, even in mid-air, a shake ends with every pen
   world.shake()
   run_for(edit world, 2, pace: 0.0)
   expect count_by_pen(world) == counts and world.pinned() == pins and census(world.book) == spilled
-  for pen, cells in world.feelers.pens.cells(shape) {
+  for pen, cells in world.pens.cells(shape) {
     expect cells.count(cell => world.book.cells[cell] is not none) == min(counts[pen].1, cells.size)
   }
 }

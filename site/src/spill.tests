@@ -39,7 +39,7 @@ test "a spill gives each pen its share of the ants, and leaves no bead on a wall
   counts = count_by_pen(world)
   open = small_table.cell_count() - world.walls.covered
   expect counts.size == 9 and counts.count(((_, beads)) => beads > 0) >= 6
-  for pen, cells in world.feelers.pens.cells(small_table) {
+  for pen, cells in world.pens.cells(small_table) {
     expect (counts[pen].0 * open - 209 * cells.size).abs() < open
   }
 }
@@ -53,7 +53,7 @@ fn walls_along(shape: Lattice, strokes: [(Vec2, Vec2)]) -> Walls {
 // Goes by where the beads are seen.
 fn expect_shares(world: World) {
   (counts, open) = (count_by_pen(world), world.shape.cell_count() - world.walls.covered)
-  for pen, cells in world.feelers.pens.cells(world.shape) {
+  for pen, cells in world.pens.cells(world.shape) {
     share = world.bodies.size * cells.size
     if cells.size >= 150 { expect share <= counts[pen].1 * open * 2 <= share * 3 }
   }
@@ -78,8 +78,8 @@ test "a spill fills a pen in each corner, and a shake leaves each its beads" {
   counts = count_by_pen(world)
   expect counts.size == 5 and census(world.book) == spilled
   for corner in [0, 154, 95 * 155, 96 * 155 - 1] {
-    pen = world.feelers.pens.at(corner) else panic("the corner is open")
-    expect 195 < world.feelers.pens.cells(full_table)[pen].size < 230
+    pen = world.pens.at(corner) else panic("the corner is open")
+    expect 195 < world.pens.cells(full_table)[pen].size < 230
     expect 52 <= counts[pen].1 <= 154
   }
 
@@ -104,7 +104,7 @@ test "a spill gives each of 24 panes its share, on a wide table or an upright on
   (across, down) = each((6, 4), (4, 6))
   var world = World.within(panes(shape, across, down), 1)
   run_for(edit world, 15)
-  expect world.feelers.pens.count == 24
+  expect world.pens.count == 24
   expect_shares(world)
 }
 

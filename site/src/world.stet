@@ -15,6 +15,8 @@ import ./spill { Spill }
 import ./spoon { Spoon }
 import ./walls { Walls }
 
+part world_walls
+
 // Beads fill a little under half of the table, which leaves room between the islands.
 const beads_per_hundred_cells = 48
 const ants_per_hundred_cells = 14
@@ -22,6 +24,7 @@ const ants_per_hundred_cells = 14
 pub type World {
   pub readonly shape: Lattice,
   pub readonly walls: Walls,
+  pub readonly pens: Pens,
   pub readonly book: Ledger,
   pub readonly bodies: List<Body>,
   pub readonly ants: List<Ant>,
@@ -37,15 +40,14 @@ pub type World {
   claim @jar.poured <= @bodies.size
   // The scents are never out of date.
   claim @feelers.smells_pins_of(@book)
-  // Nor are the pens.
-  claim @walls.shape == @shape and @feelers.pens == Pens.of(@shape, @walls.is_walled)
-  claim every cell, is_walled in @walls.is_walled { @feelers.pens.is_open(cell) != is_walled }
+  // Nor are the pens, or what the ants know of them.
+  claim @walls.shape == @shape and @pens == Pens.of(@shape, @walls.is_walled)
+  claim @feelers.pens == @pens
+  claim every cell, is_walled in @walls.is_walled { @pens.is_open(cell) != is_walled }
   // No bead rests on a wall, no ant stands on one, and a bead's body is in the pen of its place.
   claim every cell, held in @book.cells { held is none or not @walls.is_walled[cell] }
-  claim every ant in @ants { ant.is_in_the_open(@shape, @feelers.pens) }
-  claim every bead, body in @bodies {
-    body.is_penned(@book.places[bead], @ants, @shape, @feelers.pens)
-  }
+  claim every ant in @ants { ant.is_in_the_open(@shape, @pens) }
+  claim every bead, body in @bodies { body.is_penned(@book.places[bead], @ants, @shape, @pens) }
   // These hold for a method that's added later, too.
   claim every method { @book.has_same_beads(old @book) and @shape == old @shape }
   claim every method except [toggle_pin, move_pin] { @book.keeps_beads_and_pins(old @book) }
@@ -53,25 +55,22 @@ pub type World {
   claim every method except [notice] { @feelers.senses == old @feelers.senses }
   // While the walls stay as they are, nothing leaves its pen but a dragged pin.
   claim every method except [build, take_down, take_down_all] {
-    @walls == old @walls and @feelers.pens == old @feelers.pens and @keeps_ants_penned(old self)
+    @walls == old @walls and @pens == old @pens and @keeps_ants_penned(old self)
   }
   claim every method except [build, take_down, take_down_all, move_pin] {
-    every bead, body in @bodies { body.keeps_pen(old @bodies[bead], @feelers.pens) }
+    every bead, body in @bodies { body.keeps_pen(old @bodies[bead], @pens) }
   }
 
 spec fn World.keeps_ants_penned(self, before: World) -> Bool {
-  every id, ant in @ants {
-    @feelers.pens.at(ant.cell) == @feelers.pens.at(before.ants[id].cell)
-  }
+  every id, ant in @ants { @pens.at(ant.cell) == @pens.at(before.ants[id].cell) }
 }
 
 pub fn World.new(shape: Lattice, seed: Int) -> World { World.within(Walls.new(shape), seed) }
 
 // Says that a pen has from half to one and a half times its share of the beads, unless it's small.
 spec fn World.has_share_in(self, pen: Pen) -> Bool {
-  pens = @feelers.pens
-  (area, open) = (pens.area(pen, @shape.cell_count()), pens.open_area(@shape.cell_count()))
-  held = @bodies.count(body => body.cell is some(cell) and pens.at(cell) == pen)
+  (area, open) = (@pens.area(pen, @shape.cell_count()), @pens.open_area(@shape.cell_count()))
+  held = @bodies.count(body => body.cell is some(cell) and @pens.at(cell) == pen)
   area < 150 or @bodies.size * area <= 2 * held * open <= 3 * @bodies.size * area
 }
 
@@ -80,8 +79,8 @@ pub fn World.within(take walls: Walls, seed: Int) -> World {
   claim result.walls == old walls
 
   // The claims on every method then keep each bead in its pen.
-  claim if result.feelers.pens.has_walls() {
-    every pen in 0..result.feelers.pens.count { result.has_share_in(pen) }
+  claim if result.pens.has_walls() {
+    every pen in 0..result.pens.count { result.has_share_in(pen) }
   }
 
   var rng = random.new(seed)
@@ -108,6 +107,7 @@ pub fn World.within(take walls: Walls, seed: Int) -> World {
     bodies: in_jar,
     ants: colony,
     feelers: Feelers { shape, pens },
+    pens,
     jar,
     rng,
   }
@@ -180,78 +180,6 @@ pub spec fn World.has_dragged(self, before: World, bead: BeadId, to: Vec2) -> Bo
   }
 }
 
-// Adds these cells to the wall of a drag that began when `older` walls stood, and leaves a gate at
-// each pin. Returns false if the wall ran out on the way.
-pub fn World.build(edit self, line: [Cell], older: Size) -> Bool {
-  require every cell in line { cell < @shape.cell_count() }
-  claim @book.jaws == old @book.jaws
-  claim every cell, is_walled in @walls.is_walled {
-    if old @walls.is_walled[cell] { is_walled } else if is_walled { line.has(cell) }
-  }
-
-  claim if result {
-    every cell in line { @walls.is_walled[cell] or @book.has_pin_at(cell) }
-  } else {
-    @walls.covered == @shape.cell_count() / 5 and @walls.has_run_out
-  }
-
-  claim every id, ant in @ants {
-    @upheaval_since(old self).allows(old @ants[id].cell, ant.cell)
-  }
-
-  claim every bead, body in @bodies {
-    identical(body, old @bodies[bead])
-      or @upheaval_since(old self).moves_fairly(old @book.places[bead], old @bodies[bead], body)
-  }
-
-  covered = @walls.covered
-  var is_laid = true
-  for cell in line {
-    invariant every place in @book.places {
-      if place is :pinned(gate) { not @walls.is_walled[gate] }
-    }
-
-    if @book.has_pin_at(cell) { continue }
-    is_laid = @walls.lay(cell, older)
-    if not is_laid { break }
-  }
-
-  if @walls.covered == covered { return is_laid }
-  upheaval = Upheaval {
-    shape: @shape,
-    before: @feelers.pens,
-    after: Pens.of(@shape, @walls.is_walled),
-  }
-
-  upheaval.move_ants(edit @ants)
-  upheaval.move_beads(edit @book, edit @bodies, @ants)
-  @feelers.pens = upheaval.after
-  @feelers.renew_scents(@book)
-  is_laid
-}
-
-spec fn World.upheaval_since(self, before: World) -> Upheaval {
-  Upheaval { shape: @shape, before: before.feelers.pens, after: @feelers.pens }
-}
-
-pub fn World.take_down(edit self, wall: Size) {
-  require wall < @walls.standing.size
-  claim identical(@book, old @book)
-
-  bodies.note_cells(edit @bodies, @book, @ants)
-  @walls.take_down(wall)
-  @feelers.pens = Pens.of(@shape, @walls.is_walled)
-  @feelers.renew_scents(@book)
-}
-
-pub fn World.take_down_all(edit self) {
-  claim identical(@book, old @book)
-
-  @walls = Walls.new(@shape)
-  @feelers.pens = Pens.of(@shape, @walls.is_walled)
-  @feelers.renew_scents(@book)
-}
-
 // The claims on every method cover the beads' kinds, the pins and the pens.
 pub fn World.shake(edit self) {
   claim every place in @book.places { place is :loose | :pinned(_) }
@@ -267,7 +195,7 @@ pub fn World.shake(edit self) {
     }
   }
 
-  shake.toss_all(edit @book, edit @bodies[..@jar.poured], @shape, @feelers.pens, edit @rng)
+  shake.toss_all(edit @book, edit @bodies[..@jar.poured], @shape, @pens, edit @rng)
 }
 
 pub fn World.notice(edit self, senses: Senses) {
@@ -346,7 +274,7 @@ fn World.move_ants(edit self, seconds: F32) {
     old @book,
     @book,
     @shape,
-    @feelers.pens,
+    @pens,
   )
 }
 
@@ -355,11 +283,11 @@ fn World.move_beads(edit self, seconds: F32) {
   for bead in 0..@jar.poured {
     edit body = @bodies[bead]
     match @book.places[bead] {
-      :loose if body.flight is not none => body.fly(@shape, @feelers.pens, seconds)
+      :loose if body.flight is not none => body.fly(@shape, @pens, seconds)
       :loose if body.is_bound => body.roll_to_cell(@shape, seconds)
-      :loose => body.roll(bead, edit @book, @shape, @feelers.pens, edit @rng, seconds)
+      :loose => body.roll(bead, edit @book, @shape, @pens, edit @rng, seconds)
       :lying(cell) | :pinned(cell) => {
-        if @book.places[bead] is :lying(_) { body.catch_up(cell, @shape, @feelers.pens) }
+        if @book.places[bead] is :lying(_) { body.catch_up(cell, @shape, @pens) }
         body.ease_toward(@shape.center(cell), easing)
         body.cell = cell
       }

@@ -143,14 +143,14 @@ test "the ants sort both sides of a ring, and don't pile up against it" {
   set_time_limit(120s)
   ring = ring_of(full_table, 20.0)
   var world = World.within(walls_of(full_table, [ring]), 6)
-  inside = world.feelers.pens.cells(full_table)[1].size
+  inside = world.pens.cells(full_table)[1].size
   open = full_table.cell_count() - ring.size
   expect (world.ants.count(ant => pen_under(world, ant.at) == 1) * open - 2083 * inside).abs()
     < open
 
   run_for(edit world, 20, pace: 6.0)
   expect world.walls.standing == [ring] and ring.all(cell => world.book.cells[cell] is none)
-  for cells in world.feelers.pens.cells(full_table) {
+  for cells in world.pens.cells(full_table) {
     fits = cells.filter_map(
       cell => world.feelers.fit(world.book, world.book.kinds[try world.book.cells[cell]], cell)
     )
