@@ -5,7 +5,7 @@ import ./ants { Ant }
 import ./flights { Flight }
 import ./lattice { Lattice }
 import ./ledger { BeadId, Cell, Ledger, Place }
-import ./pens { Pens }
+import ./pens { Pen, Pens }
 
 // The distance that a bead rolls is its speed divided by this.
 pub const friction: F32 = 2.2
@@ -17,21 +17,39 @@ const longest_hop: F32 = 0.4
 // A bead's middle comes no nearer to the rim than this.
 const rim_margin: F32 = 0.5
 
-// `cell` is the one that it's in or over, which it may not be seen to have reached yet. It's none
-// until the bead first comes to rest, and for that long it passes over walls. But a spill among
-// walls deals it a cell at once, and it `is_bound` for that, over any wall, until it gets there. It
-// has a `flight` from a shake until it comes down.
+// How a bead stands to the walls, which is also what gives it a pen.
+pub type Course =
+  // It's from a spill without walls, and hasn't rested yet. It has no pen, and passes over walls.
+  | astray
+  // A spill among walls dealt it this cell. It's in that pen already, and gets there over any wall.
+  | bound_for(Cell)
+  // It's in or over this cell, which it may not be seen to have reached yet. Walls hold it in.
+  | over(Cell)
+
+// The cell whose pen the bead belongs to.
+pub fn Course.cell(self) -> Cell? {
+  match self {
+    :astray => none
+    :bound_for(cell) | :over(cell) => cell
+  }
+}
+
+// A shake gives a bead a `flight` until it comes down, whatever its course.
 pub data Body {
   at: Vec2 = Vec2.zero(),
   velocity: Vec2 = Vec2.zero(),
-  cell: Cell? = none,
-  is_bound: Bool = false,
+  course: Course = :astray,
   flight: Flight? = none,
 }
 
-// Says that a bead which has rested is over an open cell, in the pen of its place in the ledger.
+pub spec fn Body.is_in(self, pen: Pen, pens: Pens) -> Bool {
+  @course.cell() is some(cell) and pens.at(cell) == pen
+}
+
+// Says that only a loose bead is astray, and that any other's course has an open cell, in the pen
+// of its place in the ledger.
 pub spec fn Body.is_penned(self, place: Place, colony: [Ant], shape: Lattice, pens: Pens) -> Bool {
-  cell = @cell else return place is :loose
+  cell = @course.cell() else return place is :loose
   cell < shape.cell_count() and pens.is_open(cell) and match place {
     :loose => true
     :lying(held_in) | :pinned(held_in) => pens.at(held_in) == pens.at(cell)
@@ -39,15 +57,25 @@ pub spec fn Body.is_penned(self, place: Place, colony: [Ant], shape: Lattice, pe
   }
 }
 
-// Says that it's in the pen that it was in, unless it was still on its way from the jar.
+// Says that it belongs to the same pen as before, unless it was astray and had none.
 pub spec fn Body.keeps_pen(self, before: Body, pens: Pens) -> Bool {
-  if before.cell is some(from) { @cell is some(to) and pens.at(to) == pens.at(from) }
+  if before.course.cell() is some(from) {
+    @course.cell() is some(to) and pens.at(to) == pens.at(from)
+  }
 }
 
 pub spec fn Body.is_taking_off(self) -> Bool { @flight is some(flight) and flight.flown == 0.0 }
 
-// Moves a loose bead, which settles in the first free cell that it crosses once it's slow enough.
-pub fn Body.roll(
+// Nearly every bead comes through here in every frame, so its course is changed in place. In
+// JavaScript, making a new one would slow the whole step.
+pub fn Body.set_over(edit self, cell: Cell) {
+  claim identical(self, Body { ..old self, course: :over(cell) })
+
+  if edit @course is :over(under) { under = cell } else { @course = :over(cell) }
+}
+
+// Moves a loose bead on for one step.
+pub fn Body.move_loose(
   edit self,
   bead: BeadId,
   edit book: Ledger,
@@ -56,12 +84,39 @@ pub fn Body.roll(
   edit rng: Rng,
   seconds: F32,
 ) {
-  require bead < book.places.size and book.cells.size == shape.cell_count()
+  proved require bead < book.places.size and book.cells.size == shape.cell_count()
   proved require book.places[bead] is :loose and @is_penned(:loose, [], shape, pens)
   claim book.keeps_beads_and_pins(old book)
   claim @keeps_pen(old self, pens) and @is_penned(:loose, [], shape, pens)
   claim book.places == old book.places
-    or (@cell is some(cell) and book.places == (old book.places).with_item_at(bead, :lying(cell)))
+    or (@course is :over(cell)
+      and book.places == (old book.places).with_item_at(bead, :lying(cell)))
+
+  match @course {
+    _ if @flight is not none => @fly(shape, pens, seconds)
+    :bound_for(cell) => @roll_to(cell, shape, seconds)
+    :astray | :over(_) => @roll(bead, edit book, shape, pens, edit rng, seconds)
+  }
+}
+
+// It settles in the first free cell that it crosses once it's slow enough.
+fn Body.roll(
+  edit self,
+  bead: BeadId,
+  edit book: Ledger,
+  shape: Lattice,
+  pens: Pens,
+  edit rng: Rng,
+  seconds: F32,
+) {
+  proved require bead < book.places.size and book.cells.size == shape.cell_count()
+  proved require book.places[bead] is :loose and @is_penned(:loose, [], shape, pens)
+  proved require @course is not :bound_for(_)
+  claim book.keeps_beads_and_pins(old book)
+  claim @keeps_pen(old self, pens) and @is_penned(:loose, [], shape, pens)
+  claim book.places == old book.places
+    or (@course is :over(cell)
+      and book.places == (old book.places).with_item_at(bead, :lying(cell)))
 
   @velocity *= exp(-friction * seconds)
   cell = @travel(shape, pens, seconds)
@@ -69,7 +124,7 @@ pub fn Body.roll(
 
   if book.cells[cell] is none and pens.is_open(cell) {
     book.settle(bead, cell)
-    (@velocity, @cell) = (Vec2.zero(), cell)
+    (@velocity, @course) = (Vec2.zero(), :over(cell))
   } else {
     // It skitters on over the top of the heap.
     jolt = direction(F32(rng.float()) * 6.28)
@@ -77,13 +132,12 @@ pub fn Body.roll(
   }
 }
 
-// Moves a bead that's bound for its cell. It slows as any rolling bead does.
-pub fn Body.roll_to_cell(edit self, shape: Lattice, seconds: F32) {
-  claim @cell == old @cell
+// Moves a bead that's bound for this cell. It slows as any rolling bead does.
+fn Body.roll_to(edit self, cell: Cell, shape: Lattice, seconds: F32) {
+  claim @course == old @course or @course == :over(cell)
 
-  cell = @cell else return
   @ease_toward(shape.center(cell), 1.0 - exp(-friction * seconds))
-  if shape.cell_at(@at) == cell { (@is_bound, @velocity) = (false, Vec2.zero()) }
+  if shape.cell_at(@at) == cell { (@course, @velocity) = (:over(cell), Vec2.zero()) }
 }
 
 // Moves a tossed bead along its route. Once that's over, or a new wall has turned it back, it's
@@ -100,7 +154,7 @@ pub fn Body.fly(edit self, shape: Lattice, pens: Pens, seconds: F32) {
     spent = min(needed, left)
     @velocity = (turn - @at).normalize_or_zero() * flight.speed
     aimed = @at + @velocity * spent
-    _ = if @is_bound { @roll_on(shape, spent) } else { @travel(shape, pens, spent) }
+    _ = @travel(shape, pens, spent)
     has_bounced = (@at - aimed).length() > 0.01
     if has_bounced { return }
     if needed <= left { _ = flight.turns.pop() }
@@ -117,13 +171,14 @@ pub fn spot_in(cell: Cell, shape: Lattice) -> Vec2 {
 
 // Returns the cell that it ends over.
 fn Body.travel(edit self, shape: Lattice, pens: Pens, seconds: F32) -> Cell {
-  cell = if @cell is some(from) and pens.has_walls() {
+  :over(from) = @course else return @roll_on(shape, seconds)
+  cell = if pens.has_walls() {
     @roll_in_pen(from, shape, pens, seconds)
   } else {
     @roll_on(shape, seconds)
   }
 
-  if @cell is not none { @cell = cell }
+  @set_over(cell)
   cell
 }
 
@@ -136,7 +191,7 @@ fn Body.roll_on(edit self, shape: Lattice, seconds: F32) -> Cell {
 // Goes a cell at a time, so that it meets each wall however fast it is.
 fn Body.roll_in_pen(edit self, from: Cell, shape: Lattice, pens: Pens, seconds: F32) -> Cell {
   require from < shape.cell_count()
-  claim result < shape.cell_count() and pens.are_together(from, result) and @cell == old @cell
+  claim result < shape.cell_count() and pens.are_together(from, result) and @course == old @course
 
   // It may have been knocked loose while it was still seen on its way there.
   if shape.cell_at(@at) != from { @at = shape.center(from) }
@@ -160,6 +215,7 @@ fn Body.roll_in_pen(edit self, from: Cell, shape: Lattice, pens: Pens, seconds: 
 
 fn Body.bounce_off_rim(edit self, shape: Lattice) {
   inside = shape.keep_inside(@at, rim_margin)
+  if inside == @at { return }
   @velocity *= vec2(
     if inside.x == @at.x { 1.0 } else { -0.8 },
     if inside.y == @at.y { 1.0 } else { -0.8 },
@@ -172,8 +228,18 @@ pub fn Body.ease_toward(edit self, goal: Vec2, share: F32) { @at = @at.mix(goal,
 
 // A bead that an ant has left isn't seen to take a short cut through a wall.
 pub fn Body.catch_up(edit self, cell: Cell, shape: Lattice, pens: Pens) {
-  if pens.has_walls() and not pens.can_step(shape, shape.cell_at(@at), cell) {
-    @at = shape.center(cell)
+  if not pens.has_walls() { return }
+  under = shape.cell_at(@at)
+  if under != cell and not pens.can_step(shape, under, cell) { @at = shape.center(cell) }
+}
+
+// A new wall has taken its cell, so it gets this one. If it's still on its way, it just heads here.
+pub fn Body.move_aside(edit self, cell: Cell, shape: Lattice) {
+  claim @course.cell() == cell
+
+  match @course {
+    :bound_for(_) => @course = :bound_for(cell)
+    :astray | :over(_) => (@course, @at) = (:over(cell), shape.center(cell))
   }
 }
 
@@ -181,17 +247,17 @@ pub fn Body.catch_up(edit self, cell: Cell, shape: Lattice, pens: Pens) {
 pub fn note_cells(edit all: [Body], book: Ledger, colony: [Ant]) {
   require all.size == book.places.size and colony.size == book.jaws.size
   claim every bead, body in all {
-    body.cell == match book.places[bead] {
-      :lying(cell) | :pinned(cell) => some(cell)
-      :carried(ant) => some(colony[ant].cell)
-      :loose => (old all)[bead].cell
+    body.course == match book.places[bead] {
+      :lying(cell) | :pinned(cell) => Course.over(cell)
+      :carried(ant) => Course.over(colony[ant].cell)
+      :loose => (old all)[bead].course
     }
   }
 
   for bead, edit body in all {
     match book.places[bead] {
-      :lying(cell) | :pinned(cell) => body.cell = cell
-      :carried(ant) => body.cell = colony[ant].cell
+      :lying(cell) | :pinned(cell) => body.set_over(cell)
+      :carried(ant) => body.set_over(colony[ant].cell)
       :loose => {}
     }
   }

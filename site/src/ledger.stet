@@ -7,7 +7,7 @@ pub type BeadId = Size
 pub type AntId = Size
 pub type Cell = Size
 
-// A loose bead is still in the jar, or is rolling.
+// A loose bead is in the jar, rolling or in the air. Its body, in bodies.stet, says how it moves.
 pub type Place = loose | lying(Cell) | pinned(Cell) | carried(AntId)
 
 // `kinds` and `places` have an item for each bead, `cells` for each cell and `jaws` for each ant.

@@ -6,7 +6,7 @@ import ./ledger { Cell, Ledger, Place }
 import ./pens { Pens }
 
 // The pens as they were before some wall was laid, and as they are now.
-pub data Upheaval { shape: Lattice, before: Pens, after: Pens }
+pub data Upheaval { shape: Lattice, before: read Pens, after: read Pens }
 
 fn Upheaval.is_left_of_pen(self, from: Cell, cell: Cell) -> Bool {
   @after.is_open(cell) and @before.are_together(from, cell)
@@ -94,11 +94,13 @@ pub fn Upheaval.move_ants(self, edit colony: [Ant]) {
   }
 }
 
-// A carried bead goes with its ant, and one from the jar that has no cell yet is left to pass over.
+// A carried bead goes with its ant, and one that's astray is left to pass over.
 pub spec fn Upheaval.moves_fairly(self, place: Place, before: Body, after: Body) -> Bool {
   match place {
-    :lying(from) | :pinned(from) => after.cell is some(to) and @allows(from, to)
-    :loose => if before.cell is some(from) { after.cell is some(to) and @allows(from, to) }
+    :lying(from) | :pinned(from) => after.course.cell() is some(to) and @allows(from, to)
+    :loose => if before.course.cell() is some(from) {
+      after.course.cell() is some(to) and @allows(from, to)
+    }
     :carried(_) => true
   }
 }
@@ -113,7 +115,7 @@ pub fn Upheaval.move_beads(self, edit book: Ledger, edit all: [Body], colony: [A
   }
 
   proved require every body in all {
-    if body.cell is some(cell) { cell < @shape.cell_count() }
+    if body.course.cell() is some(cell) { cell < @shape.cell_count() }
   }
 
   claim book.keeps_beads_and_pins(old book) and book.jaws == old book.jaws
@@ -124,10 +126,13 @@ pub fn Upheaval.move_beads(self, edit book: Ledger, edit all: [Body], colony: [A
 
   for bead, edit body in all {
     match book.places[bead] {
-      :carried(ant) => (body.at, body.cell) = (colony[ant].at, colony[ant].cell)
-      :pinned(cell) => body.cell = cell
+      :carried(ant) => {
+        body.at = colony[ant].at
+        body.set_over(colony[ant].cell)
+      }
+      :pinned(cell) => body.set_over(cell)
       :lying(cell) if @after.is_open(cell) => {
-        body.cell = cell
+        body.set_over(cell)
         body.catch_up(cell, @shape, @after)
       }
       :lying(cell) => {
@@ -135,7 +140,7 @@ pub fn Upheaval.move_beads(self, edit book: Ledger, edit all: [Body], colony: [A
         refuge = @move_body(edit body, cell, book)
         book.settle(bead, refuge)
       }
-      :loose => if body.cell is some(cell) and not @after.is_open(cell) {
+      :loose => if body.course.cell() is some(cell) and not @after.is_open(cell) {
         _ = @move_body(edit body, cell, book)
       }
     }
@@ -146,11 +151,10 @@ pub fn Upheaval.move_beads(self, edit book: Ledger, edit all: [Body], colony: [A
 fn Upheaval.move_body(self, edit body: Body, from: Cell, book: Ledger) -> Cell {
   proved require from < book.cells.size == @shape.cell_count()
   proved require not @after.is_open(from) and @leaves_room()
-  claim body.cell == result and @allows(from, result)
+  claim body.course.cell() == result and @allows(from, result)
 
   refuge = @refuges(from).min_by(cell => book.cells[cell] is not none)
     else panic("most of the table is open")
-  body.cell = refuge
-  if not body.is_bound { body.at = @shape.center(refuge) }
+  body.move_aside(refuge, @shape)
   refuge
 }

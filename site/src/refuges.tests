@@ -10,7 +10,8 @@ type Spot = Int where 0 <= it < 100
 
 fn cells_of(spots: [Spot]) -> List<Cell> { spots.map(spot => Cell(spot)) }
 
-// Says that something has gone from one cell to the other as the ticket says, going by a ruler.
+// Says that something has stayed put, or else has gone from a walled cell to the nearest open one
+// of its pen, or of any pen if none is left. It goes by a ruler.
 fn is_fair_move(from: Cell, to: Cell, before: Pens, after: Pens) -> Bool {
   if after.is_open(from) { return to == from }
   open = List<Cell>.filled_by(100, cell => cell).filter(cell => after.is_open(cell))
@@ -40,8 +41,8 @@ test "a new wall moves just what's in its way, to the nearest open cell of its p
     }
 
     for bead, body in world.bodies {
-      from = before.bodies[bead].cell else panic("every bead has rested")
-      expect is_fair_move(from, body.cell else panic("it has still rested"), was, now)
+      :over(from) = before.bodies[bead].course else panic("every bead has rested")
+      expect body.course is :over(to) and is_fair_move(from, to, was, now)
       expect now.is_open(shape.cell_at(body.at))
       if now.is_open(from) { expect world.book.places[bead] == before.book.places[bead] }
     }

@@ -20,7 +20,7 @@ test "a bead flies from a cell to any other of its pen without meeting a wall" (
   for to in own {
     var body = Body {
       at: start,
-      cell: from,
+      course: :over(from),
       flight: Flight.new(start, routes.between(from, to), 1.0),
     }
 
@@ -29,7 +29,7 @@ test "a bead flies from a cell to any other of its pen without meeting a wall" (
       expect not walled.has(shape.cell_at(body.at))
     }
 
-    expect body.cell == to and body.flight is none and body.velocity == Vec2.zero()
+    expect body.course == :over(to) and body.flight is none and body.velocity == Vec2.zero()
   }
 }
 

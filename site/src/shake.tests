@@ -265,7 +265,7 @@ test "beads that haven't rested since a spill without walls are tossed into any 
   for _ in 0..15 { world.step(0.05, 0.0) }
   fresh = List<Size>
     .filled_by(world.jar.poured, bead => bead)
-    .filter(bead => world.bodies[bead].cell is none)
+    .filter(bead => world.bodies[bead].course == :astray)
   expect fresh.size > 70 and fresh.all(bead => world.bodies[bead].at.x < 30.0)
 
   world.shake()

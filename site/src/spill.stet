@@ -57,13 +57,7 @@ pub fn Spill.deal(self, count: Size, shape: Lattice, pens: Pens, edit rng: Rng) 
   proved require count < pens.open_area(shape.cell_count())
   claim result.size == count and every body in result { body.is_penned(:loose, [], shape, pens) }
   claim every pen in 0..pens.count {
-    is_share(
-      result.count(body => body.cell is some(cell) and pens.at(cell) == pen),
-      count,
-      pen,
-      shape,
-      pens,
-    )
+    is_share(result.count(body => body.is_in(pen, pens)), count, pen, shape, pens)
   }
 
   cells = draw_cells(count, shape, pens, edit rng).sorted_by(cell => {
@@ -71,7 +65,7 @@ pub fn Spill.deal(self, count: Size, shape: Lattice, pens: Pens, edit rng: Rng) 
     (if @is_wide() { place.x } else { place.y }) + shading.random(cell) * 0.25
   })
 
-  cells.map(cell => Body { cell, is_bound: true })
+  cells.map(cell => Body { course: :bound_for(cell) })
 }
 
 // Draws each pen's share of `count` cells at random.
@@ -111,7 +105,7 @@ fn draw_cells(count: Size, shape: Lattice, pens: Pens, edit rng: Rng) -> List<Ce
 }
 
 pub fn Spill.step(edit self, edit all: [Body], edit rng: Rng, seconds: F32) {
-  claim every bead, body in all { body.cell == (old all)[bead].cell }
+  claim every bead, body in all { body.course == (old all)[bead].course }
 
   @seconds = min(@seconds + seconds, pouring_seconds * 2.0)
   due = (saturate(@progress()) * F32(all.size)).to_int_clamped(0, all.size)

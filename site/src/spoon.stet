@@ -40,7 +40,7 @@ pub fn Spoon.stir(self, edit book: Ledger, edit poured: [Body], seconds: F32) {
   require poured.size <= book.places.size
   claim book.keeps_beads_and_pins(old book)
   claim every bead, place in book.places { place is :loose or place == (old book).places[bead] }
-  claim every bead, body in poured { body.cell == (old poured)[bead].cell }
+  claim every bead, body in poured { body.course == (old poured)[bead].course }
 
   sweep = (@at - @from) / max(seconds, 0.001)
   for bead, edit body in poured {

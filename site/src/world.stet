@@ -70,7 +70,7 @@ pub fn World.new(shape: Lattice, seed: Int) -> World { World.within(Walls.new(sh
 // Says that a pen has from half to one and a half times its share of the beads, unless it's small.
 spec fn World.has_share_in(self, pen: Pen) -> Bool {
   (area, open) = (@pens.area(pen, @shape.cell_count()), @pens.open_area(@shape.cell_count()))
-  held = @bodies.count(body => body.cell is some(cell) and @pens.at(cell) == pen)
+  held = @bodies.count(body => body.is_in(pen, @pens))
   area < 150 or @bodies.size * area <= 2 * held * open <= 3 * @bodies.size * area
 }
 
@@ -159,14 +159,14 @@ pub fn World.toggle_pin(edit self, bead: BeadId) {
 pub fn World.move_pin(edit self, bead: BeadId, to: Vec2) {
   require bead < @book.places.size
   claim @has_dragged(old self, bead, to)
-  claim every other, body in @bodies { other == bead or body.cell == old @bodies[other].cell }
+  claim every other, body in @bodies { other == bead or body.course == old @bodies[other].course }
 
   (:lying(from) | :pinned(from)) = @book.places[bead] else return
   cell = if @walls.is_walled[@shape.cell_at(to)] { from } else { @shape.cell_at(to) }
   if @book.places[bead] == :pinned(cell) { return }
   @book.set_pinned(bead, true)
   @book.move_pin(bead, cell)
-  if @book.places[bead] == :pinned(cell) { @bodies[bead].cell = cell }
+  if @book.places[bead] == :pinned(cell) { @bodies[bead].course = :over(cell) }
   @feelers.renew_scents(@book)
 }
 
@@ -283,15 +283,16 @@ fn World.move_beads(edit self, seconds: F32) {
   for bead in 0..@jar.poured {
     edit body = @bodies[bead]
     match @book.places[bead] {
-      :loose if body.flight is not none => body.fly(@shape, @pens, seconds)
-      :loose if body.is_bound => body.roll_to_cell(@shape, seconds)
-      :loose => body.roll(bead, edit @book, @shape, @pens, edit @rng, seconds)
+      :loose => body.move_loose(bead, edit @book, @shape, @pens, edit @rng, seconds)
       :lying(cell) | :pinned(cell) => {
         if @book.places[bead] is :lying(_) { body.catch_up(cell, @shape, @pens) }
         body.ease_toward(@shape.center(cell), easing)
-        body.cell = cell
+        body.set_over(cell)
       }
-      :carried(ant) => (body.at, body.cell) = (@ants[ant].at, @ants[ant].cell)
+      :carried(ant) => {
+        body.at = @ants[ant].at
+        body.set_over(@ants[ant].cell)
+      }
     }
   }
 }

@@ -38,8 +38,7 @@ pub fn World.build(edit self, line: [Cell], older: Size) -> Bool {
   }
 
   if @walls.covered == covered { return is_laid }
-  before = @pens
-  redraw_pens(edit @pens, edit @feelers, @walls, @book)
+  before = redraw_pens(edit @pens, edit @feelers, @walls, @book)
   upheaval = Upheaval { shape: @shape, before, after: @pens }
   upheaval.move_ants(edit @ants)
   upheaval.move_beads(edit @book, edit @bodies, @ants)
@@ -79,10 +78,16 @@ pub fn World.take_down_all(edit self) {
   redraw_pens(edit @pens, edit @feelers, @walls, @book)
 }
 
-// This follows every change to the walls. A scent is only smelled in its pin's pen, so the scents
-// change with the pens.
-fn redraw_pens(edit pens: Pens, edit feelers: Feelers, walls: Walls, book: Ledger) {
-  pens = Pens.of(walls.shape, walls.is_walled)
+// This follows every change to the walls, and returns the pens as they were. A scent is only
+// smelled in its pin's pen, so the scents change with the pens.
+fn redraw_pens(
+  edit pens: Pens,
+  edit feelers: Feelers,
+  walls: Walls,
+  book: Ledger,
+) -> ignorable Pens {
+  before = replace(edit pens, Pens.of(walls.shape, walls.is_walled))
   feelers.pens = pens
   feelers.renew_scents(book)
+  before
 }
