@@ -20,7 +20,7 @@ pub type Hand { pub readonly dragged: BeadId? = none, pub readonly trowel: Trowe
 
 pub fn Hand.new() -> Hand { Hand {} }
 
-// `reach` is the radius of the spoon's swirl. The other tools are finer.
+// `reach` is the radius of the spoon's swirl. The Pin and Wall tools are finer.
 pub fn Hand.use(edit self, tool: Tool, gesture: Gesture, edit world: World, reach: F32) {
   proved require if @dragged is some(bead) { bead < world.book.places.size }
   claim never panics
@@ -30,18 +30,21 @@ pub fn Hand.use(edit self, tool: Tool, gesture: Gesture, edit world: World, reac
   // The spoon is held down just while the viewer drags it.
   claim world.spoon.is_held == ((tool, gesture) is (:stir, :drag(_)))
 
+  // This is said apart from `fine_reach`, so that a slip there can't change the claims too.
+  spec claimed_reach = reach / 2.0
+
   // Only the Pin tool changes a pin, and only it or a new wall changes the ledger. A tap is about
   // the nearest bead, and a drag is about the one that it grabbed, if any, until it ends or the
   // tool changes.
   spec held = match (tool, gesture) {
-    (:pin, :grab(at)) => (old world).bead_near(at, reach / 2.0)
+    (:pin, :grab(at)) => (old world).bead_near(at, claimed_reach)
     (:pin, :drag(_)) => old @dragged
     else => none
   }
 
   claim @dragged == held
   claim if (tool, gesture) is (:pin, :tap(at))
-      and (old world).bead_near(at, reach / 2.0) is some(bead) {
+      and (old world).bead_near(at, claimed_reach) is some(bead) {
     world.book.has_toggled(old world.book, bead)
   } else if (tool, gesture) is (:pin, :drag(to)) and held is some(bead) {
     world.has_dragged(old world, bead, to)
@@ -55,7 +58,7 @@ pub fn Hand.use(edit self, tool: Tool, gesture: Gesture, edit world: World, reac
   claim if gesture is :take_down_all {
     world.walls.standing.is_empty()
   } else if (tool, gesture) is (:wall, :tap(at))
-      and (old world).walls.near(at, reach / 2.0) is some(wall) {
+      and (old world).walls.near(at, claimed_reach) is some(wall) {
     world.walls.standing
       == (old world.walls.standing)[..wall] + (old world.walls.standing)[wall + 1..]
   } else if (tool, gesture) is (:wall, :drag(_)) and old @trowel is not none {
@@ -66,14 +69,13 @@ pub fn Hand.use(edit self, tool: Tool, gesture: Gesture, edit world: World, reac
     world.walls == old world.walls
   }
 
+  fine_reach = reach / 2.0
   match (tool, gesture) {
     (:stir, :tap(at) | :drag(at)) => world.dip_spoon(at, reach)
-    (:pin, :tap(at)) => if world.bead_near(at, reach / 2.0) is some(bead) { world.toggle_pin(bead) }
-    (:pin, :grab(at)) => @dragged = world.bead_near(at, reach / 2.0)
+    (:pin, :tap(at)) => if world.bead_near(at, fine_reach) is some(bead) { world.toggle_pin(bead) }
+    (:pin, :grab(at)) => @dragged = world.bead_near(at, fine_reach)
     (:pin, :drag(to)) => if @dragged is some(bead) { world.move_pin(bead, to) }
-    (:wall, :tap(at)) => if world.walls.near(at, reach / 2.0) is some(wall) {
-      world.take_down(wall)
-    }
+    (:wall, :tap(at)) => if world.walls.near(at, fine_reach) is some(wall) { world.take_down(wall) }
     (:wall, :grab(at)) => @trowel = Trowel.new(at, world.walls.standing.size)
     (:wall, :drag(to)) => if edit @trowel is some(trowel) {
       is_laid = world.build(trowel.move(to, world.shape), trowel.older)
