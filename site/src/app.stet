@@ -3,7 +3,9 @@ import widgets/tooltips
 import ./ants
 import ./choices
 import ./following
+import ./gesture_queue
 import ./hand
+import ./hints
 import ./keys
 import ./ledger
 import ./play
@@ -53,14 +55,14 @@ claim never uses world.World.take_down except [hand.Hand.use]
 claim never uses world.World.take_down_all except [hand.Hand.use]
 
 // Nothing can take a gesture on its way to the world.
-claim never uses tabletop.take_gestures except [play.run_frames]
+claim never uses gesture_queue.take_all except [play.run_frames]
 
 view Page() {
   <main class="dark" on.keydown={keys.press(event)}>
     <header class="top">
       <h1>"The Bead Sorters"</h1>
       if settings.tool == :wall and play.kept_walls is not none {
-        <button class="take-down" on.click={tabletop.take_down_walls()}>
+        <button class="take-down" on.click={gesture_queue.push(:take_down_all)}>
           "Take down all walls"
         </button>
       }
@@ -81,7 +83,7 @@ view Caption() {
     <p class="caption" role="alert">"Waiting for the GPU. Your table is kept."</p>
   } else if settings.tool == :wall and play.kept_walls is some(walls) and walls.has_run_out {
     <p class="caption" role="alert">"No more wall. Take some down."</p>
-  } else if tabletop.hint is some(hint) {
+  } else if hints.hint is some(hint) {
     <p class="caption">{hint}</p>
   }
 }

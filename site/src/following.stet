@@ -6,8 +6,8 @@ import ./ledger { AntId }
 import ./looks { Eyes }
 import ./settings { Pace }
 import ./swatch { Swatch }
-import ./tabletop
 import ./thoughts { Thought, match_percent, thought_of, urge_figure, urge_percent, words_for }
+import ./viewpoint
 import ./world { World }
 
 // After this long the viewer has the zoom back.
@@ -40,14 +40,14 @@ pub fn stop() {
 
 pub fn stop_and_zoom_out() {
   stop()
-  tabletop.zoom_by(0.0)
+  viewpoint.zoom_by(0.0)
 }
 
 pub fn keep_up(world: World, eyes: Eyes, seconds: F32) {
   if settings.tool != :follow { stop() }
   id = @ant else return
   @seconds_followed += seconds
-  tabletop.glide_to(
+  viewpoint.glide_to(
     world.ants[id].middle(),
     1.0 - exp(-6.0 * seconds),
     closes_in: @seconds_followed < closing_in_seconds,

@@ -7,6 +7,7 @@ import ./hand { Tool }
 import ./play
 import ./settings { Trait }
 import ./tabletop
+import ./viewpoint
 
 pub type Order =
   | take_tool(Tool)
@@ -66,7 +67,7 @@ fn run(order: Order) {
     :hurry => settings.set_pace(if settings.pace == :hurried { :steady } else { :hurried })
     :spill => settings.spill(settings.jar)
     :shake => play.ask_for_shake()
-    :zoom(scale) => tabletop.zoom_by(scale)
+    :zoom(scale) => viewpoint.zoom_by(scale)
     :look_at_all => {
       tabletop.end_drag()
       following.stop_and_zoom_out()

@@ -3,6 +3,7 @@ import browser
 import gpu
 import graphics
 import ./following
+import ./gesture_queue
 import ./hand { Gesture, Hand }
 import ./lattice { Lattice }
 import ./looks { Eyes }
@@ -10,6 +11,7 @@ import ./readout
 import ./scene
 import ./settings
 import ./tabletop
+import ./viewpoint
 import ./walls { Walls }
 import ./world { World }
 
@@ -56,7 +58,7 @@ task run_frames {
 
   // Every gesture reaches the session before the frame is over.
   claim before Window.next_frame() {
-    after tabletop.take_gestures() returned taken { Session.obey_viewer(gestures: taken) called }
+    after gesture_queue.take_all() returned taken { Session.obey_viewer(gestures: taken) called }
   }
 
   // The card has to go before the canvas is measured for a new table.
@@ -69,7 +71,7 @@ task run_frames {
     // A hidden tab gets no frames, so the gap is limited.
     seconds = F32((now - last_frame).clamp(0.0, longest_frame_ms) / 1000.0)
     last_frame = now
-    session.obey_viewer(tabletop.take_gestures())
+    session.obey_viewer(gesture_queue.take_all())
     is_shaken = replace(edit @is_shake_due, false)
 
     // The world keeps nothing on the GPU, so it just waits if that's lost.
@@ -95,12 +97,12 @@ fn Session.start(canvas: HTMLCanvasElement) -> Session {
   world = if @kept_walls is some(kept) {
     World.within(kept, seed)
   } else {
-    World.new(Lattice.for_window(tabletop.size_of(canvas)), seed)
+    World.new(Lattice.for_window(viewpoint.size_of(canvas)), seed)
   }
 
   @worlds_made += 1
   readout.clear()
-  tabletop.show_table(world.shape.size())
+  viewpoint.show_table(world.shape.size())
   Session { world, eyes: Eyes { glass: settings.jar.colors() } }
 }
 
@@ -125,7 +127,7 @@ fn Session.obey_viewer(edit self, gestures: [Gesture]) {
 
     // Nothing is done to a table that can't be seen, but a drag still has to end.
     gesture = if play.gpu_state == :ready { made } else { Gesture.release }
-    @hand.use(tool, gesture, edit @world, tabletop.viewpoint.reach())
+    @hand.use(tool, gesture, edit @world, viewpoint.current.reach())
     match (tool, gesture) {
       (:follow, :tap(at)) => following.start(@world, at)
       (:follow, :drag(_)) => following.stop()
@@ -155,6 +157,6 @@ fn Session.step(edit self, seconds: F32) {
 
 fn Session.draw(self, canvas: HTMLCanvasElement) {
   graphics.resize_to_display(canvas)
-  tabletop.fit_to(canvas)
-  scene.draw(canvas, @world, @eyes, tabletop.viewpoint.seen(), following.ant)
+  viewpoint.fit_to(canvas)
+  scene.draw(canvas, @world, @eyes, viewpoint.current.seen(), following.ant)
 }

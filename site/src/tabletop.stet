@@ -1,14 +1,12 @@
 // The canvas, and what the pointer and the keyboard do on it.
 import browser
-import shading { Vec2, vec2 }
-import extra/gestures { Motion }
-import extra/zoomable/buttons
-import ./camera { Camera }
-import ./hand { Gesture, Tool }
+import shading { Vec2 }
+import extra/gestures
+import ./gesture_queue
 import ./settings
+import ./viewpoint
 
 pub var screen: HTMLCanvasElement? = none
-pub var viewpoint = Camera { window: vec2(1.0, 1.0), table_size: vec2(1.0, 1.0) }
 
 var pointers = gestures.Pointers.new()
 
@@ -34,12 +32,12 @@ const longest_slip: F32 = 0.5
 // ends if the place is no longer under the pointer or the sight.
 task end_slipped_wall {
   run while @role == :uses_tool or @space is :pressed | :dragging
-  restart on @viewpoint
+  restart on viewpoint.current
 
   under = if @role == :uses_tool {
-    @viewpoint.place_at(@pixel.0, @pixel.1)
+    viewpoint.current.place_at(@pixel.0, @pixel.1)
   } else {
-    @viewpoint.sighted()
+    viewpoint.current.sighted()
   }
 
   if settings.tool != :wall {
@@ -53,7 +51,7 @@ task end_slipped_wall {
 pub fn end_drag() {
   if @role == :uses_tool { @role = :spent }
   if @space != :up { @space = :spent }
-  @waiting.push(:release)
+  gesture_queue.push(:release)
 }
 
 // A drag chooses its bead or begins its wall once, and only again if its tool is changed and
@@ -66,46 +64,13 @@ task forget_grab {
   @has_grabbed = false
 }
 
-// These wait for the next frame, so that none is lost however quick it was.
-var waiting: List<Gesture> = []
-
-// A tool's hint shows until it has been tried.
-var tried = Set<Tool>()
-pub live hint: Str? = if @tried.has(settings.tool) { none } else { settings.tool.hint }
-
-pub fn take_gestures() -> List<Gesture> {
-  if @waiting.any(gesture => gesture is not :release) { @tried.add(settings.tool) }
-  replace(edit @waiting, [])
-}
-
-pub fn take_down_walls() { @waiting.push(:take_down_all) }
-
-pub fn size_of(canvas: HTMLCanvasElement) -> Vec2 {
-  vec2(F32(max(canvas.client_width, 1)), F32(max(canvas.client_height, 1)))
-}
-
-// Shows the whole of a new table.
-pub fn show_table(table_size: Vec2) {
-  @viewpoint = Camera { window: @viewpoint.window, table_size }
-}
-
-pub fn fit_to(canvas: HTMLCanvasElement) { @viewpoint.resize(size_of(canvas)) }
-
-fn pan_and_zoom(motion: Motion) { @viewpoint.move(motion) }
-
-pub fn zoom_by(scale: F64) { @viewpoint.zoom_by(scale) }
-
-pub fn glide_to(place: Vec2, share: F32, closes_in: Bool = false) {
-  @viewpoint.glide_to(place, share, closes_in)
-}
-
 fn drag(from: Vec2, to: Vec2) {
   if settings.tool is :pin | :wall and not @has_grabbed {
-    @waiting.push(:grab(from))
+    gesture_queue.push(:grab(from))
     @has_grabbed = true
   }
 
-  @waiting.push(:drag(to))
+  gesture_queue.push(:drag(to))
   @reached = to
 }
 
@@ -113,47 +78,49 @@ fn press(event: PointerEvent) {
   @pointers.press(event)
   is_alone = event.button == 0 and @pointers.count() == 1 and @space == :up
   @role = if is_alone { :uses_tool } else { :moves_view }
-  if not is_alone { return @waiting.push(:release) }
+  if not is_alone { return gesture_queue.push(:release) }
   @has_grabbed = false
-  (@pixel, @reached) = ((event.x, event.y), @viewpoint.place_at(event.x, event.y))
+  (@pixel, @reached) = ((event.x, event.y), viewpoint.current.place_at(event.x, event.y))
 
   // A finger may be the first of a pinch, but a mouse can start stirring at once.
-  if settings.tool == :stir and not event.touch { @waiting.push(:drag(@reached)) }
+  if settings.tool == :stir and not event.touch { gesture_queue.push(:drag(@reached)) }
 }
 
 fn move(event: PointerEvent) {
   motion = @pointers.move(event) else return
   if @role == :spent { return }
-  if @role == :moves_view { return pan_and_zoom(motion) }
+  if @role == :moves_view { return viewpoint.pan_and_zoom(motion) }
   @pixel = (motion.x, motion.y)
-  from = @viewpoint.place_at(motion.x - motion.dx, motion.y - motion.dy)
-  drag(from, @viewpoint.place_at(motion.x, motion.y))
-  if settings.tool == :follow { pan_and_zoom(motion) }
+  from = viewpoint.current.place_at(motion.x - motion.dx, motion.y - motion.dy)
+  drag(from, viewpoint.current.place_at(motion.x, motion.y))
+  if settings.tool == :follow { viewpoint.pan_and_zoom(motion) }
 }
 
 fn lift(event: PointerEvent) {
   is_tap = @pointers.lift(event) and @role == :uses_tool
-  @waiting.push(if is_tap { :tap(@viewpoint.place_at(event.x, event.y)) } else { :release })
+  gesture_queue.push(
+    if is_tap { :tap(viewpoint.current.place_at(event.x, event.y)) } else { :release }
+  )
   if @pointers.count() == 0 { @role = :spent }
 }
 
 fn cancel(event: PointerEvent) {
   @pointers.cancel(event)
-  @waiting.push(:release)
+  gesture_queue.push(:release)
   if @pointers.count() == 0 { @role = :spent }
 }
 
 // The arrows move the sight only while the table has the focus, since the slider uses them too.
 fn press_key(event: KeyEvent) {
   if event.key == " " { return press_space() }
-  window = @viewpoint.window.to_f64()
+  window = viewpoint.current.window.to_f64()
   motion = gestures.key(event, window.x, window.y) else return
   event.stop_propagation()
-  from = @viewpoint.sighted()
-  @viewpoint.steer(motion)
+  from = viewpoint.current.sighted()
+  viewpoint.steer(motion)
   if @space is :pressed | :dragging and motion.scale == 1.0 {
     @space = :dragging
-    drag(from, @viewpoint.sighted())
+    drag(from, viewpoint.current.sighted())
   }
 }
 
@@ -161,18 +128,18 @@ fn press_space() {
   if @space != :up or @pointers.count() > 0 { return }
   @space = :pressed
   @has_grabbed = false
-  @reached = @viewpoint.sighted()
-  if settings.tool == :stir { @waiting.push(:drag(@reached)) }
+  @reached = viewpoint.current.sighted()
+  if settings.tool == :stir { gesture_queue.push(:drag(@reached)) }
 }
 
 fn lift_space() {
-  if @space == :pressed { @waiting.push(:tap(@viewpoint.sighted())) }
+  if @space == :pressed { gesture_queue.push(:tap(viewpoint.current.sighted())) }
   cancel_space()
 }
 
 // The table doesn't hear of a key that's let go after the focus has left.
 fn cancel_space() {
-  if @space != :up { @waiting.push(:release) }
+  if @space != :up { gesture_queue.push(:release) }
   @space = :up
 }
 
@@ -191,21 +158,13 @@ pub view Tabletop(children: view()) {
       on.pointerup={lift(event)}
       on.pointercancel={cancel(event)}
       on.contextmenu={event.prevent_default()}
-      on.wheel.prevent={pan_and_zoom(gestures.wheel(event, always_zooms: true))}
+      on.wheel.prevent={viewpoint.pan_and_zoom(gestures.wheel(event, always_zooms: true))}
     ></canvas>
     <div
       class="sight"
-      style.left="{F64(@viewpoint.sight.x) * 100.0}%"
-      style.top="{F64(@viewpoint.sight.y) * 100.0}%"
+      style.left="{F64(viewpoint.current.sight.x) * 100.0}%"
+      style.top="{F64(viewpoint.current.sight.y) * 100.0}%"
     ></div>
     children()
   </div>
-}
-
-pub view ZoomButtons() {
-  <buttons.Buttons
-    can_zoom_in={@viewpoint.lens.scale < camera.most_zoom}
-    can_zoom_out={@viewpoint.lens.scale > 1.0}
-    on.zoom={zoom_by(value)}
-  />
 }

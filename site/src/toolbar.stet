@@ -1,12 +1,14 @@
 // The controls under the table.
 import icons { Icon }
+import extra/zoomable/buttons
 import widgets/menus
+import ./camera
 import ./hand { Tool }
 import ./jars { Jar }
 import ./play
 import ./settings { Pace, Trait }
 import ./swatch { Swatch }
-import ./tabletop { ZoomButtons }
+import ./viewpoint
 
 pub view Toolbar() {
   <footer class="toolbar">
@@ -35,6 +37,14 @@ view Tools() {
       </button>
     }
   </div>
+}
+
+view ZoomButtons() {
+  <buttons.Buttons
+    can_zoom_in={viewpoint.current.lens.scale < camera.most_zoom}
+    can_zoom_out={viewpoint.current.lens.scale > 1.0}
+    on.zoom={viewpoint.zoom_by(value)}
+  />
 }
 
 view Noticing() {
