@@ -3,6 +3,7 @@ import browser
 import shading { Vec2 }
 import extra/gestures
 import ./gesture_queue
+import ./presses { Button, Press }
 import ./settings
 import ./viewpoint
 
@@ -10,105 +11,88 @@ pub var screen: HTMLCanvasElement? = none
 
 var pointers = gestures.Pointers.new()
 
-// One finger or the main button uses the tool, and anything else moves the view. That includes the
-// finger that's left after a pinch. There's one hand, so while Space or a pointer is down, the
-// other can't use the tool. A press whose drag has been ended is `spent`, and does nothing more.
-type Role = uses_tool | moves_view | spent
-var role = Role.spent
+// There's one hand, so there's one press at most. One finger, the main button or Space makes it, if
+// nothing else is down. Any other pointer moves the view, as does the finger that's left after a
+// pinch.
+var press: Press? = none
 
-// Space is the keyboard's button. A press is a tap, unless an arrow makes a drag of it.
-type Button = up | pressed | dragging | spent
-var space = Button.up
+live is_by_pointer = @press is some(held) and held.button is :pointer(_, _)
+live is_by_space = @press is some(held) and held.button is :space
+live is_still = @press is some(held) and held.is_still()
+live is_active = @press is some(held) and not held.is_spent()
 
-// The pixel of the pointer that's using the tool, and the place that its press or Space's has
-// reached.
-var pixel = (0.0, 0.0)
-var reached = Vec2.zero()
-
-// A wall can't be seen to jump by less than this many cells.
-const longest_slip: F32 = 0.5
-
-// A wall runs on from the place that its drag has reached. So whatever changes the view, that drag
-// ends if the place is no longer under the pointer or the sight.
-task end_slipped_wall {
-  run while @role == :uses_tool or @space is :pressed | :dragging
+task tell_press_of_view {
+  run while @is_active
   restart on viewpoint.current
 
-  under = if @role == :uses_tool {
-    viewpoint.current.place_at(@pixel.0, @pixel.1)
-  } else {
-    viewpoint.current.sighted()
-  }
-
-  if settings.tool != :wall {
-    @reached = under
-  } else if (under - @reached).length() > longest_slip {
+  if edit @press is some(held) and not held.follow_view(settings.tool, viewpoint.current) {
     end_drag()
   }
 }
 
+task tell_press_of_tool {
+  restart on settings.tool
+
+  if edit @press is some(held) { held.change_tool() }
+}
+
 // What was done stays, and the tool does nothing more until the next press.
 pub fn end_drag() {
-  if @role == :uses_tool { @role = :spent }
-  if @space != :up { @space = :spent }
+  if edit @press is some(held) { held.spend() }
   gesture_queue.push(:release)
 }
 
-// A drag chooses its bead or begins its wall once, and only again if its tool is changed and
-// changed back.
-var has_grabbed = false
-
-task forget_grab {
-  restart on settings.tool
-
-  @has_grabbed = false
+fn begin(button: Button, may_stir: Bool = true) {
+  begun = Press(button, viewpoint.current)
+  if settings.tool == :stir and may_stir { gesture_queue.push(:drag(begun.reached)) }
+  @press = begun
 }
 
-fn drag(from: Vec2, to: Vec2) {
-  if settings.tool is :pin | :wall and not @has_grabbed {
-    gesture_queue.push(:grab(from))
-    @has_grabbed = true
+fn drag(from: Vec2, now: Button) {
+  if edit @press is some(held) {
+    for gesture in held.drag(settings.tool, from, now, viewpoint.current) {
+      gesture_queue.push(gesture)
+    }
+  }
+}
+
+// ## The mouse and fingers
+
+fn press_pointer(event: PointerEvent) {
+  @pointers.press(event)
+  if event.button == 0 and @pointers.count() == 1 and not @is_by_space {
+    // A finger may be the first of a pinch, but a mouse can start stirring at once.
+    return begin(:pointer(event.x, event.y), may_stir: not event.touch)
   }
 
-  gesture_queue.push(:drag(to))
-  @reached = to
+  if @is_by_pointer { @press = none }
+  gesture_queue.push(:release)
 }
 
-fn press(event: PointerEvent) {
-  @pointers.press(event)
-  is_alone = event.button == 0 and @pointers.count() == 1 and @space == :up
-  @role = if is_alone { :uses_tool } else { :moves_view }
-  if not is_alone { return gesture_queue.push(:release) }
-  @has_grabbed = false
-  (@pixel, @reached) = ((event.x, event.y), viewpoint.current.place_at(event.x, event.y))
-
-  // A finger may be the first of a pinch, but a mouse can start stirring at once.
-  if settings.tool == :stir and not event.touch { gesture_queue.push(:drag(@reached)) }
-}
-
-fn move(event: PointerEvent) {
+fn move_pointer(event: PointerEvent) {
   motion = @pointers.move(event) else return
-  if @role == :spent { return }
-  if @role == :moves_view { return viewpoint.pan_and_zoom(motion) }
-  @pixel = (motion.x, motion.y)
+  if not @is_by_pointer { return viewpoint.pan_and_zoom(motion) }
+  if not @is_active { return }
   from = viewpoint.current.place_at(motion.x - motion.dx, motion.y - motion.dy)
-  drag(from, viewpoint.current.place_at(motion.x, motion.y))
+  drag(from, :pointer(motion.x, motion.y))
   if settings.tool == :follow { viewpoint.pan_and_zoom(motion) }
 }
 
-fn lift(event: PointerEvent) {
-  is_tap = @pointers.lift(event) and @role == :uses_tool
+fn lift_pointer(event: PointerEvent) {
+  is_tap = @pointers.lift(event) and @is_by_pointer and @is_still
   gesture_queue.push(
     if is_tap { :tap(viewpoint.current.place_at(event.x, event.y)) } else { :release }
   )
-  if @pointers.count() == 0 { @role = :spent }
+  if @is_by_pointer and @pointers.count() == 0 { @press = none }
 }
 
-fn cancel(event: PointerEvent) {
+fn cancel_pointer(event: PointerEvent) {
   @pointers.cancel(event)
   gesture_queue.push(:release)
-  if @pointers.count() == 0 { @role = :spent }
+  if @is_by_pointer and @pointers.count() == 0 { @press = none }
 }
+
+// ## The keyboard
 
 // The arrows move the sight only while the table has the focus, since the slider uses them too.
 fn press_key(event: KeyEvent) {
@@ -118,29 +102,23 @@ fn press_key(event: KeyEvent) {
   event.stop_propagation()
   from = viewpoint.current.sighted()
   viewpoint.steer(motion)
-  if @space is :pressed | :dragging and motion.scale == 1.0 {
-    @space = :dragging
-    drag(from, viewpoint.current.sighted())
-  }
+  if @is_by_space and motion.scale == 1.0 { drag(from, :space) }
 }
 
 fn press_space() {
-  if @space != :up or @pointers.count() > 0 { return }
-  @space = :pressed
-  @has_grabbed = false
-  @reached = viewpoint.current.sighted()
-  if settings.tool == :stir { gesture_queue.push(:drag(@reached)) }
+  if not @is_by_space and @pointers.count() == 0 { begin(:space) }
 }
 
 fn lift_space() {
-  if @space == :pressed { gesture_queue.push(:tap(viewpoint.current.sighted())) }
+  if @is_by_space and @is_still { gesture_queue.push(:tap(viewpoint.current.sighted())) }
   cancel_space()
 }
 
 // The table doesn't hear of a key that's let go after the focus has left.
 fn cancel_space() {
-  if @space != :up { gesture_queue.push(:release) }
-  @space = :up
+  if not @is_by_space { return }
+  gesture_queue.push(:release)
+  @press = none
 }
 
 pub view Tabletop(children: view()) {
@@ -153,10 +131,10 @@ pub view Tabletop(children: view()) {
       on.keyup={if event.key == " " { lift_space() }}
       on.blur={cancel_space()}
       on.mount={@screen = element}
-      on.pointerdown={press(event)}
-      on.pointermove={move(event)}
-      on.pointerup={lift(event)}
-      on.pointercancel={cancel(event)}
+      on.pointerdown={press_pointer(event)}
+      on.pointermove={move_pointer(event)}
+      on.pointerup={lift_pointer(event)}
+      on.pointercancel={cancel_pointer(event)}
       on.contextmenu={event.prevent_default()}
       on.wheel.prevent={viewpoint.pan_and_zoom(gestures.wheel(event, always_zooms: true))}
     ></canvas>
