@@ -2,9 +2,9 @@
 import test_tabs { BrowserTab, TestColor, css, wait }
 import ../hand { Tool }
 import ./viewer {
-  Device, canvas, colors_along, colors_in, drag, has_no_pin, has_one_pin, hold_down, is_wall,
-  key_for, let_go, look, open_gray_table, open_table, press_times, shows_wall, shows_whole_table,
-  take_down, tap,
+  Device, canvas, colors_along, colors_in, drag, has_no_pin, has_one_pin, hold_down, is_silver,
+  is_wall, key_for, let_go, look, open_gray_table, open_table, press_times, shows_wall,
+  shows_whole_table, take_down, tap,
 }
 
 with test_tabs
@@ -280,6 +280,41 @@ test "a wall goes on through a zoom that leaves its end where it was" {
   expect not shows_whole_table(tab)
   tab.press("escape")
   expect picture_round(tab, (210.0, 220.0)).any(is_wall)
+}
+
+test "a dragged pin follows the pointer through a zoom" {
+  set_time_limit(120s)
+  tab = open_table(width: 1000, height: 300)
+  for key in ["p", "k"] { tab.press(key) }
+  wait(9s)
+  tab.point_at(canvas, 380.0, 100.0)
+  tab.pointer_down()
+  tab.point_at(canvas, 400.0, 100.0)
+  press_times(tab, "+", 3)
+  wait(200ms)
+  tab.point_at(canvas, 404.0, 100.0)
+  tab.pointer_up()
+  wait(2s)
+  expect has_one_pin(tab)
+
+  tap(tab, 404.0, 100.0)
+  wait(2s)
+  expect has_no_pin(tab)
+}
+
+test "the spoon follows the pointer through a zoom" {
+  set_time_limit(120s)
+  tab = open_gray_table(:stir)
+  tab.point_at(canvas, 100.0, 80.0)
+  tab.pointer_down()
+  tab.press("+")
+  wait(200ms)
+  tab.point_at(canvas, 200.0, 120.0)
+  wait(1s)
+
+  // The handle runs down and to the right of the pointer.
+  look(tab)
+  expect colors_along(tab, (240.0, 150.0), (2.0, 1.5), 8).all(is_silver)
 }
 
 type ViewChange = escape | minus | zero | wheel_out | wheel_partly | other_device | button | resize
