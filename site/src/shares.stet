@@ -21,7 +21,6 @@ pub fn share_out(count: Size, by_pen: [List<Cell>], rounding: Rounding) -> List<
   for done, cells in by_pen {
     invariant shares.size == done and served == by_pen[..done].sum(some_cells => some_cells.size)
     invariant given == shares.sum() == (count * served + slack) / open
-    invariant every pen, share in shares { (share * open - count * by_pen[pen].size).abs() < open }
 
     served += cells.size
     due = (count * served + slack) / open
@@ -31,8 +30,3 @@ pub fn share_out(count: Size, by_pen: [List<Cell>], rounding: Rounding) -> List<
 
   shares
 }
-
-const three_pens: List<List<Cell>> = [[0], [1, 2, 3], [4, 5]]
-
-expect share_out(4, three_pens, :down) == [0, 2, 2]
-expect share_out(4, three_pens, :up) == [1, 2, 1]

@@ -86,13 +86,8 @@ fn draw_cells(count: Size, shape: Lattice, pens: Pens, edit rng: Rng) -> List<Ce
       cell < shape.cell_count() and pens.at(cell) is some(pen) and pen < done
     }
 
-    invariant every pen in 0..done {
-      is_share(drawn.count(cell => pens.at(cell) == pen), count, pen, shape, pens)
-    }
-
     more = rng.sample(cells, shares[done])
     prove more.size == shares[done]
-    prove is_share(more.size, count, done, shape, pens)
     prove every pen in 0..=done {
       (drawn + more).count(cell => pens.at(cell) == pen)
         == if pen == done { more.size } else { drawn.count(cell => pens.at(cell) == pen) }

@@ -27,7 +27,10 @@ pub fn World.build(edit self, line: [Cell], older: Size) -> Bool {
 
   covered = @walls.covered
   var is_laid = true
-  for cell in line {
+  for done, cell in line {
+    // Each cell so far is walled or is a gate, and no pin is on a wall.
+    invariant is_laid
+      and every laid in line[..done] { @walls.is_walled[laid] or @book.has_pin_at(laid) }
     invariant every place in @book.places {
       if place is :pinned(gate) { not @walls.is_walled[gate] }
     }
